@@ -1,0 +1,18 @@
+# Notes
+
+## Open questions
+- **Nearest to what?** The fetch list is ordered by the distance from the car to a tile's closest
+  point. It could also have been from the camera, or to the tile's middle.
+- **What is behind the camera?** Whatever isn't in front of the lens. The camera follows the car from
+  above, so a pin just behind the car is still in front of the camera, and is shown.
+- **Which tiles are wanted?** Exactly those that a pixel would be taken from, at its row's zoom level.
+  Nothing is fetched ahead of a turn, and a coarser tile isn't fetched just to be a stand-in.
+
+## Rules that must always hold
+1. The map is where it should be: each pixel of ground shows the place that the camera sees there.
+2. A missing tile is replaced by the finest coarser one that's available, at the correct position.
+3. The fetch list names each wanted, missing tile exactly once, and no other.
+4. The fetch list is nearest first.
+5. A pin behind the camera never appears on screen.
+6. A pin on screen stands upright, with its tip on its own place on the map.
+7. No position, heading or set of tiles crashes a frame. Bad input is refused, and changes nothing.

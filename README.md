@@ -1,0 +1,3 @@
+# tiltmap
+
+A Stet package that draws flat map tiles as a road view stretching to the horizon.
