@@ -3,6 +3,7 @@
 pub module
 
 import ./src/grid
+import ./src/tiles
 
 pub type Coordinate = grid.Coordinate
 
@@ -10,3 +11,5 @@ pub type Position = grid.Position
 pub type OffMap = grid.OffMap
 pub type Zoom = grid.Zoom
 pub type TileId = grid.TileId
+pub type Tiles = tiles.Tiles
+pub type TileProblem = tiles.TileProblem

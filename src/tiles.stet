@@ -1,0 +1,80 @@
+// The tiles that have been fetched so far, and which one stands in for a tile that hasn't.
+
+import ./grid { TileId, Zoom }
+import ./texture { SizeBits, Texture }
+
+pub type Tiles { size_bits: SizeBits, zooms: List<Zoom>, held: Map<TileId, Texture> }
+  where not zooms.is_empty()
+
+pub type TileProblem = bad_size(Int) | no_zooms | wrong_pixel_count(Int)
+
+pub TileProblem is Shown {
+  fn text(self) -> Text {
+    match self {
+      :bad_size(size) => "a tile's size must be a power of two up to 4096, and {size} isn't"
+      :no_zooms => "the map needs at least one zoom level"
+      :wrong_pixel_count(count) => "a picture of {count} pixels isn't the size of a tile"
+    }
+  }
+}
+
+// Starts with no tiles. `size` is each one's width in pixels, and `zooms` are the levels that can
+// be fetched, in any order.
+pub fn Tiles.new(size: Int, zooms: [Zoom]) -> Tiles fails TileProblem {
+  if not (1 <= size <= 4096 and size.is_power_of_two()) { fail :bad_size(size) }
+  if zooms.is_empty() { fail :no_zooms }
+  Tiles { size_bits: size.trailing_zeros(), zooms: copy zooms, held: Map() }
+}
+
+// A tile's width and height, in pixels.
+pub fn Tiles.tile_size(self) -> Int { 1 << @size_bits }
+
+pub fn Tiles.has(self, id: TileId) -> Bool { @held.has(id) }
+
+// The tiles that are held, in no particular order.
+pub fn Tiles.ids(self) -> List<TileId> { @held.keys() }
+
+// Adds a tile or replaces it. Its pixels are 0xAARRGGBB, row by row from the north-west corner.
+pub fn Tiles.put(edit self, id: TileId, pixels: [u32]) fails TileProblem {
+  claim fails == (pixels.size != 1 << (2 * @size_bits))
+  claim if succeeds { @has(id) } else { identical(self, old self) }
+  claim every other: TileId { other == id or @has(other) == (old self).has(other) }
+
+  if pixels.size != 1 << (2 * @size_bits) { fail :wrong_pixel_count(pixels.size) }
+  @held[id] = Texture(@size_bits, pixels)
+}
+
+// Frees a tile's memory, if it's held.
+pub fn Tiles.remove(edit self, id: TileId) {
+  claim every other: TileId { @has(other) == (other != id and (old self).has(other)) }
+
+  _ = @held.swap_remove(id)
+}
+
+// The tile that's drawn where this one is wanted: itself if it's held, and otherwise the finest
+// coarser one that is. It's none if no tile covers it.
+pub fn Tiles.best_cover(self, wanted: TileId) -> TileId? {
+  claim if result is some(cover) {
+    @has(cover) and cover.zoom <= wanted.zoom and cover == wanted.ancestor(cover.zoom)
+  }
+
+  claim every zoom in 0..=wanted.zoom {
+    if @has(wanted.ancestor(zoom)) { result is some(cover) and cover.zoom >= zoom }
+  }
+
+  for zoom in reverse 0..wanted.zoom + 1 {
+    cover = wanted.ancestor(zoom)
+    if @has(cover) { return cover }
+  }
+
+  none
+}
+
+internal fn Tiles.texture(self, id: TileId) -> read Texture { @held[id] }
+
+// The level whose texels are closest in size to a pixel, where the whole map would be
+// `2.pow(map_bits)` pixels wide. A tie goes to the coarser level.
+internal fn Tiles.nearest_zoom(self, map_bits: F64) -> Zoom {
+  ideal = map_bits - F64(@size_bits)
+  @zooms.min_by(zoom => ((F64(zoom) - ideal).abs(), zoom)) else panic("there's always a level")
+}
