@@ -2,6 +2,7 @@
 
 pub module
 
+import ./src/camera
 import ./src/grid
 import ./src/tiles
 
@@ -13,3 +14,5 @@ pub type Zoom = grid.Zoom
 pub type TileId = grid.TileId
 pub type Tiles = tiles.Tiles
 pub type TileProblem = tiles.TileProblem
+pub type Camera = camera.Camera
+pub type CameraProblem = camera.CameraProblem

@@ -1,0 +1,149 @@
+// The camera's geometry: which line of the map a screen row shows, and where a place is on screen.
+//
+// The camera looks at the car from behind and above, from as far away as the screen is tall. Depth
+// is distance along its line of sight, with the car at 1. Nearness is 1 / depth, which is 0 at the
+// horizon and grows by the same amount with each row below it.
+
+import ./grid { Position, eastward, max_zoom, world_bits }
+import ./texture { Line }
+
+// These two limits keep the ends of every row within an Int, however far out the camera is zoomed.
+pub const max_screen_size = 16_384
+pub const max_depth = 100.0
+
+// At zoom 0 the whole map is 256 pixels wide, whatever the size of its tiles.
+const map_bits_at_zoom_0 = 8.0
+
+pub type ScreenSize = Int where 1 <= it <= max_screen_size
+
+pub data Camera {
+  // Where the car is.
+  position: Position,
+  // Degrees clockwise from north. This direction is up the screen.
+  heading: F64,
+  // The map's scale at the car, from 0 to 24. It needn't be a whole number.
+  zoom: F64 = 17.0,
+  // Degrees from looking straight down, from 0 up to but not including 90.
+  tilt: F64 = 60.0,
+  // How far down the screen the car is, from 0 to 1. It's always halfway across.
+  car_row: F64 = 0.75,
+}
+
+pub type CameraProblem = bad_heading | bad_zoom | bad_tilt | bad_car_row
+
+pub CameraProblem is Shown {
+  fn text(self) -> Text {
+    match self {
+      :bad_heading => "the heading isn't a finite number"
+      :bad_zoom => "the zoom must be from 0 to 24"
+      :bad_tilt => "the tilt must be at least 0 and less than 90"
+      :bad_car_row => "car_row must be from 0 to 1"
+    }
+  }
+}
+
+// A camera that has been checked, and fitted to a screen.
+pub type Projection {
+  pub readonly width: ScreenSize,
+  pub readonly height: ScreenSize,
+  car: Position,
+  car_x: F64,
+  car_y: F64,
+  zoom: F64,
+  // The map's units in one pixel, across the car's row.
+  pixel_size: F64,
+  sin_heading: F64,
+  cos_heading: F64,
+  cos_tilt: F64,
+  // The depth that's gained by going one pixel_size ahead.
+  depth_gain: F64,
+}
+
+pub fn Projection.new(camera: Camera, width: ScreenSize, height: ScreenSize) -> Projection {
+  if not camera.heading.is_finite() { fail CameraProblem.bad_heading }
+  if not (0.0 <= camera.zoom <= F64(max_zoom)) { fail CameraProblem.bad_zoom }
+  if not (0.0 <= camera.tilt < 90.0) { fail CameraProblem.bad_tilt }
+  if not (0.0 <= camera.car_row <= 1.0) { fail CameraProblem.bad_car_row }
+
+  heading = camera.heading.floor_mod(360.0).to_radians()
+  tilt = camera.tilt.to_radians()
+  Projection {
+    width,
+    height,
+    car: camera.position,
+    car_x: F64(width) / 2.0,
+    car_y: F64(height) * camera.car_row,
+    zoom: camera.zoom,
+    pixel_size: (F64(world_bits) - map_bits_at_zoom_0 - camera.zoom).exp2(),
+    sin_heading: heading.sin(),
+    cos_heading: heading.cos(),
+    cos_tilt: tilt.cos(),
+    depth_gain: tilt.sin() / F64(height),
+  }
+}
+
+// How far ahead of the car a row's middle would be, in pixels, if nothing shrank with distance.
+fn Projection.flat_ahead(self, row: Int) -> F64 { (@car_y - (F64(row) + 0.5)) / @cos_tilt }
+
+// The nearness of the ground in a row. It's negative in the sky.
+pub fn Projection.nearness(self, row: Int) -> F64 { 1.0 - @flat_ahead(row) * @depth_gain }
+
+// The line of the map that passes through the middles of a row's pixels.
+pub fn Projection.line(self, row: Int) -> Line {
+  require 0 <= row < @height, @nearness(row) >= 1.0 / max_depth
+
+  step = @pixel_size / @nearness(row)
+  ahead = @flat_ahead(row) * step
+  right = (0.5 - @car_x) * step
+  Line {
+    x: @car.x + units(right * @cos_heading + ahead * @sin_heading),
+    y: @car.y + units(right * @sin_heading - ahead * @cos_heading),
+    step_x: units(step * @cos_heading),
+    step_y: units(step * @sin_heading),
+  }
+}
+
+fn units(distance: F64) -> Int {
+  distance.round().to_int() else panic("the limits on size and depth keep a row within an Int")
+}
+
+// The detail that suits a row, as log2 of the map's width in texels.
+//
+// A pixel's width on the ground grows with the depth, and its length with the depth squared. Going
+// by the width makes distant roads flicker, and going by the length blurs them, so this is between.
+pub fn Projection.map_bits(self, row: Int) -> F64 {
+  @zoom + map_bits_at_zoom_0 + 1.5 * @nearness(row).log2()
+}
+
+// A place's depth. It's 0 or less if the place is behind the camera.
+pub fn Projection.depth(self, place: Position) -> F64 { 1.0 + @offset(place).ahead * @depth_gain }
+
+// Where a place is from the car, in multiples of pixel_size.
+data Offset { right: F64, ahead: F64 }
+
+fn Projection.offset(self, place: Position) -> Offset {
+  east = F64(eastward(@car.x, place.x)) / @pixel_size
+  south = F64(place.y - @car.y) / @pixel_size
+  Offset {
+    right: east * @cos_heading + south * @sin_heading,
+    ahead: east * @sin_heading - south * @cos_heading,
+  }
+}
+
+// Pixels from the screen's top left corner. It may be far outside the screen.
+pub data ScreenPoint { x: F64, y: F64, depth: F64 }
+
+// Where a place is seen, or none if it's behind the camera. Dividing by a negative depth would
+// put it in the sky.
+pub fn Projection.project(self, place: Position) -> ScreenPoint? {
+  claim (result is not none) == (@depth(place) > 0.0)
+
+  depth = @depth(place)
+  if not (depth > 0.0) { return none }
+  offset = @offset(place)
+  ScreenPoint {
+    x: @car_x + offset.right / depth,
+    y: @car_y - offset.ahead * @cos_tilt / depth,
+    depth,
+  }
+}
