@@ -3,7 +3,10 @@
 pub module
 
 import ./src/camera
+import ./src/frame
 import ./src/grid
+import ./src/problem
+import ./src/style
 import ./src/tiles
 
 pub type Coordinate = grid.Coordinate
@@ -15,4 +18,20 @@ pub type TileId = grid.TileId
 pub type Tiles = tiles.Tiles
 pub type TileProblem = tiles.TileProblem
 pub type Camera = camera.Camera
-pub type CameraProblem = camera.CameraProblem
+pub type Style = style.Style
+pub type Frame = frame.Frame
+pub type ScreenSize = camera.ScreenSize
+pub type DrawProblem = problem.DrawProblem
+
+// Draws one frame. To draw many, keep a Frame and call its `draw`, which reuses the memory.
+pub fn render(
+  tiles: Tiles,
+  camera: Camera,
+  width: Int,
+  height: Int,
+  style: Style = Style {},
+) -> Frame fails DrawProblem {
+  var frame = Frame(width, height)
+  frame.draw(tiles, camera, style)
+  frame
+}

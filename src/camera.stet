@@ -5,6 +5,7 @@
 // horizon and grows by the same amount with each row below it.
 
 import ./grid { Position, eastward, max_zoom, world_bits }
+import ./problem { DrawProblem }
 import ./texture { Line }
 
 // These two limits keep the ends of every row within an Int, however far out the camera is zoomed.
@@ -29,19 +30,6 @@ pub data Camera {
   car_row: F64 = 0.75,
 }
 
-pub type CameraProblem = bad_heading | bad_zoom | bad_tilt | bad_car_row
-
-pub CameraProblem is Shown {
-  fn text(self) -> Text {
-    match self {
-      :bad_heading => "the heading isn't a finite number"
-      :bad_zoom => "the zoom must be from 0 to 24"
-      :bad_tilt => "the tilt must be at least 0 and less than 90"
-      :bad_car_row => "car_row must be from 0 to 1"
-    }
-  }
-}
-
 // A camera that has been checked, and fitted to a screen.
 pub type Projection {
   pub readonly width: ScreenSize,
@@ -60,10 +48,10 @@ pub type Projection {
 }
 
 pub fn Projection.new(camera: Camera, width: ScreenSize, height: ScreenSize) -> Projection {
-  if not camera.heading.is_finite() { fail CameraProblem.bad_heading }
-  if not (0.0 <= camera.zoom <= F64(max_zoom)) { fail CameraProblem.bad_zoom }
-  if not (0.0 <= camera.tilt < 90.0) { fail CameraProblem.bad_tilt }
-  if not (0.0 <= camera.car_row <= 1.0) { fail CameraProblem.bad_car_row }
+  if not camera.heading.is_finite() { fail DrawProblem.bad_heading }
+  if not (0.0 <= camera.zoom <= F64(max_zoom)) { fail DrawProblem.bad_zoom }
+  if not (0.0 <= camera.tilt < 90.0) { fail DrawProblem.bad_tilt }
+  if not (0.0 <= camera.car_row <= 1.0) { fail DrawProblem.bad_car_row }
 
   heading = camera.heading.floor_mod(360.0).to_radians()
   tilt = camera.tilt.to_radians()

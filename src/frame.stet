@@ -1,0 +1,51 @@
+// A whole frame: its picture, and what drawing it found out about the tiles.
+
+import ./camera { Camera, Projection, ScreenSize }
+import ./grid { TileId }
+import ./ground { Covers }
+import ./problem { DrawProblem }
+import ./style { Style }
+import ./tiles { Tiles }
+
+pub type Frame {
+  pub readonly width: ScreenSize,
+  pub readonly height: ScreenSize,
+  // 0xAARRGGBB, row by row from the top left.
+  pub readonly pixels: List<u32>,
+  // The tiles that the picture was taken from, stand-ins included. The rest can be removed without
+  // changing it.
+  pub readonly drawn: Set<TileId> = Set(),
+} where pixels.size == width * height
+
+// Makes an empty frame. Keep it and draw into it again and again, so that its memory is reused.
+pub fn Frame.new(width: Int, height: Int) -> Frame fails DrawProblem {
+  columns = ScreenSize.of(width) else fail :bad_screen_size
+  rows = ScreenSize.of(height) else fail :bad_screen_size
+  Frame { width: columns, height: rows, pixels: List.filled(columns * rows, u32(0)) }
+}
+
+// Replaces everything in the frame with the view from this camera.
+pub fn Frame.draw(edit self, tiles: Tiles, camera: Camera, style: Style = Style {})
+    fails DrawProblem {
+  claim if fails { identical(self, old self) }
+
+  view = Projection(camera, @width, @height)
+  style.check()
+  covers = draw_rows(tiles, view, style, edit @pixels)
+  @drawn = Set.of(covers.filter_map((_, cover) => cover))
+}
+
+fn draw_rows(tiles: Tiles, view: Projection, style: Style, edit pixels: [u32]) -> Covers {
+  var covers: Covers = Map()
+  for row in 0..view.height {
+    edit out = pixels[row * view.width..(row + 1) * view.width]
+    if view.nearness(row) > 1.0 / style.haze_end {
+      zoom = tiles.nearest_zoom(view.map_bits(row))
+      ground.draw_row(tiles, view.line(row), zoom, style.blank, edit covers, edit out)
+    } else {
+      out.fill(style.sky)
+    }
+  }
+
+  covers
+}

@@ -1,0 +1,57 @@
+// Draws one row of the ground, a tile at a time.
+
+import ./grid { TileId, Zoom, tile_at, tile_bits, world_size, wrap }
+import ./texture { Line }
+import ./tiles { Tiles }
+
+// Each tile that a frame's rows have wanted, and the one that was drawn for it, if any.
+pub type Covers = Map<TileId, TileId?>
+
+// Fills `out` with the map along a line, at one zoom level. Where there's no tile it's `blank`.
+pub fn draw_row(
+  tiles: Tiles,
+  line: Line,
+  zoom: Zoom,
+  blank: u32,
+  edit covers: Covers,
+  edit out: [u32],
+) {
+  tile_width = 1 << tile_bits(zoom)
+  var done: Size = 0
+  while done < out.size {
+    decreases out.size - done
+
+    rest = line.after(done)
+    across = pixels_within(tile_width, rest.x & (tile_width - 1), rest.step_x, out.size - done)
+    count = pixels_within(tile_width, rest.y & (tile_width - 1), rest.step_y, across)
+    edit span = out[done..done + count]
+    if cover_at(tiles, rest, zoom, edit covers) is some(cover) {
+      // The line is in the whole map's coordinates, so a stand-in only differs in its texels' size.
+      texture = tiles.texture(cover)
+      texture.sample(tile_bits(cover.zoom) - texture.bits, rest, edit span)
+    } else {
+      span.fill(blank)
+    }
+
+    done += count
+  }
+}
+
+// How many pixels stay within a tile along one axis, if the first is `offset` into it.
+fn pixels_within(tile_width: Int, offset: Int, step: Int, at_most: Int) -> Int {
+  require 0 <= offset < tile_width, at_most >= 1
+  claim 1 <= result <= at_most
+  claim every i in 0..result { 0 <= offset + i * step < tile_width }
+  claim result == at_most or not (0 <= offset + result * step < tile_width)
+
+  if step == 0 { return at_most }
+  room = if step > 0 { tile_width - 1 - offset } else { offset }
+  min(room / step.abs() + 1, at_most)
+}
+
+// The tile to draw at the start of a line. Past the map's edges there's none, and none is wanted.
+fn cover_at(tiles: Tiles, line: Line, zoom: Zoom, edit covers: Covers) -> TileId? {
+  if not (0 <= line.y < world_size) { return none }
+  wanted = tile_at(zoom, wrap(line.x), line.y)
+  covers.get_or_insert_by(wanted, () => tiles.best_cover(wanted))
+}

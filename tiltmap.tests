@@ -1,0 +1,46 @@
+const blank: u32 = 0
+const world = TileId { zoom: 0, x: 0, y: 0 }
+
+// Looks straight down at the whole map, which is 256 pixels wide.
+fn overhead(heading: F64) -> Camera {
+  Camera { position: Position.on_map(0.5, 0.5), heading, zoom: 0.0, tilt: 0.0, car_row: 0.5 }
+}
+
+// The middle of each quarter of the picture, in reading order.
+fn quarters(frame: Frame) -> List<u32> {
+  [(64, 64), (192, 64), (64, 192), (192, 192)].map(((x, y)) => frame.pixels[y * 256 + x])
+}
+
+test "the map turns so that the heading is up" {
+  var tiles = Tiles(2, [0])
+  tiles.put(world, [1, 2, 3, 4])
+  expect quarters(render(tiles, overhead(0.0), 256, 256)) == [1, 2, 3, 4]
+  expect quarters(render(tiles, overhead(90.0), 256, 256)) == [2, 4, 1, 3]
+  expect quarters(render(tiles, overhead(180.0), 256, 256)) == [4, 3, 2, 1]
+}
+
+test "a missing tile shows its own part of a coarser one, and else is blank" {
+  north_east = TileId { zoom: 1, x: 1, y: 0 }
+  var tiles = Tiles(2, [0, 1]), frame = Frame(256, 256)
+  tiles.put(north_east, [9, 9, 9, 9])
+  frame.draw(tiles, overhead(0.0), style: Style { blank })
+  expect quarters(frame) == [blank, 9, blank, blank]
+
+  tiles.put(world, [1, 2, 3, 4])
+  frame.draw(tiles, overhead(0.0))
+  expect quarters(frame) == [1, 9, 3, 4]
+  expect frame.drawn == Set.of([world, north_east])
+}
+
+test "bad input is refused, and leaves the frame as it was" {
+  expect Frame(each(-1, 0, 16_385), 1) fails :bad_screen_size
+  expect Frame(1, each(0, 16_385)) fails :bad_screen_size
+
+  tiles = Tiles(2, [0])
+  var frame = render(tiles, overhead(0.0), 2, 2)
+  before = frame.pixels
+  expect frame.draw(tiles, overhead(F64.nan())) fails :bad_heading
+  style = Style { blank, haze_end: each(0.0, 100.1, F64.nan()) }
+  expect frame.draw(tiles, overhead(0.0), style: style) fails :bad_haze
+  expect frame.pixels == before
+}
