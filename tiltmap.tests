@@ -32,6 +32,18 @@ test "a missing tile shows its own part of a coarser one, and else is blank" {
   expect frame.drawn == Set.of([world, north_east])
 }
 
+test "a tile is asked for until it arrives, even while another stands in" {
+  var tiles = Tiles(2, [1])
+  tiles.put(world, [1, 2, 3, 4])
+  camera = Camera { ..overhead(0.0), position: Position.on_map(0.6, 0.45) }
+  var frame = render(tiles, camera, 256, 256)
+  expect frame.fetch.map(id => "{id}") == ["1/1/0", "1/1/1", "1/0/0", "1/0/1"]
+
+  tiles.put(frame.fetch[0], [9, 9, 9, 9])
+  frame.draw(tiles, camera)
+  expect frame.fetch.map(id => "{id}") == ["1/1/1", "1/0/0", "1/0/1"]
+}
+
 test "bad input is refused, and leaves the frame as it was" {
   expect Frame(each(-1, 0, 16_385), 1) fails :bad_screen_size
   expect Frame(1, each(0, 16_385)) fails :bad_screen_size

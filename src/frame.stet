@@ -1,6 +1,7 @@
 // A whole frame: its picture, and what drawing it found out about the tiles.
 
 import ./camera { Camera, Projection, ScreenSize }
+import ./fetch { fetch_list, has_no_repeats, is_nearest_first }
 import ./grid { TileId }
 import ./ground { Covers }
 import ./problem { DrawProblem }
@@ -12,6 +13,8 @@ pub type Frame {
   pub readonly height: ScreenSize,
   // 0xAARRGGBB, row by row from the top left.
   pub readonly pixels: List<u32>,
+  // Each tile that the picture wanted and didn't have, once, nearest to the car first.
+  pub readonly fetch: List<TileId> = [],
   // The tiles that the picture was taken from, stand-ins included. The rest can be removed without
   // changing it.
   pub readonly drawn: Set<TileId> = Set(),
@@ -28,10 +31,18 @@ pub fn Frame.new(width: Int, height: Int) -> Frame fails DrawProblem {
 pub fn Frame.draw(edit self, tiles: Tiles, camera: Camera, style: Style = Style {})
     fails DrawProblem {
   claim if fails { identical(self, old self) }
+  claim if succeeds {
+    has_no_repeats(@fetch) and is_nearest_first(@fetch, camera.position)
+  }
+
+  claim if succeeds {
+    every id in @fetch { not tiles.has(id) }
+  }
 
   view = Projection(camera, @width, @height)
   style.check()
   covers = draw_rows(tiles, view, style, edit @pixels)
+  @fetch = fetch_list(Set.of(covers.keys()), tiles, camera.position)
   @drawn = Set.of(covers.filter_map((_, cover) => cover))
 }
 

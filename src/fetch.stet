@@ -1,0 +1,55 @@
+// Which tiles to fetch, and in what order.
+
+import ./grid { Coordinate, Position, TileId, eastward, tile_bits }
+import ./tiles { Tiles }
+
+// The wanted tiles that aren't held, nearest to the car first. Of two that are as near, the coarser
+// is first, since it can stand in for more of the picture.
+pub fn fetch_list(wanted: Set<TileId>, tiles: Tiles, car: Position) -> List<TileId> {
+  claim every id: TileId { result.has(id) == (wanted.has(id) and not tiles.has(id)) }
+  claim has_no_repeats(result)
+  claim is_nearest_first(result, car)
+
+  var missing = wanted.keys().filter(id => not tiles.has(id))
+  missing.sort_by(id => (squared_distance(car, id), id.zoom))
+  missing
+}
+
+pub spec fn has_no_repeats(ids: [TileId]) -> Bool {
+  every j in 0..ids.size {
+    every i in 0..j { ids[i] != ids[j] }
+  }
+}
+
+pub spec fn is_nearest_first(ids: [TileId], car: Position) -> Bool {
+  every j in 0..ids.size {
+    every i in 0..j {
+      squared_distance(car, ids[i]) <= squared_distance(car, ids[j])
+    }
+  }
+}
+
+// To the tile's closest point, so it's 0 for a tile that the car is in.
+fn squared_distance(car: Position, id: TileId) -> i128 {
+  width = 1 << tile_bits(id.zoom)
+  across = gap_east_or_west(car.x, id.x * width, id.x * width + width - 1)
+  down = gap_north_or_south(car.y, id.y * width, id.y * width + width - 1)
+  i128(across) * across + i128(down) * down
+}
+
+// The shorter way around the world.
+fn gap_east_or_west(car: Coordinate, west: Coordinate, east: Coordinate) -> Coordinate {
+  require west <= east
+  claim every x in west..=east { result <= eastward(car, x).abs() }
+  claim any x in west..=east { result == eastward(car, x).abs() }
+
+  if west <= car <= east { return 0 }
+  min(eastward(car, west).abs(), eastward(car, east).abs())
+}
+
+fn gap_north_or_south(car: Coordinate, north: Coordinate, south: Coordinate) -> Coordinate {
+  require north <= south
+  claim result == (car.clamp(north, south) - car).abs()
+
+  max(max(north - car, car - south), 0)
+}
