@@ -44,6 +44,20 @@ test "a tile is asked for until it arrives, even while another stands in" {
   expect frame.fetch.map(id => "{id}") == ["1/1/1", "1/0/0", "1/0/1"]
 }
 
+test "the ground fades into haze, and above the horizon there's sky" {
+  var tiles = Tiles(1, [0])
+  tiles.put(world, [0xff00_0000])
+  style = Style { haze: 0xff00_00ff, sky: 0xff00_ff00 }
+
+  // At this tilt the horizon is 100 rows above the car.
+  camera = Camera { ..overhead(0.0), zoom: 10.0, tilt: 2.0.atan().to_degrees(), car_row: 0.75 }
+  column = render(tiles, camera, 1, 200, style: style).pixels
+  expect column[150] == 0xff00_0000
+  expect column[50] == style.haze
+  expect column[50..].reversed().is_sorted()
+  expect column[..50].all(pixel => (pixel & 0xff00) != 0)
+}
+
 test "bad input is refused, and leaves the frame as it was" {
   expect Frame(each(-1, 0, 16_385), 1) fails :bad_screen_size
   expect Frame(1, each(0, 16_385)) fails :bad_screen_size

@@ -1,6 +1,7 @@
 // A whole frame: its picture, and what drawing it found out about the tiles.
 
 import ./camera { Camera, Projection, ScreenSize }
+import ./color
 import ./fetch { fetch_list, has_no_repeats, is_nearest_first }
 import ./grid { TileId }
 import ./ground { Covers }
@@ -50,12 +51,16 @@ fn draw_rows(tiles: Tiles, view: Projection, style: Style, edit pixels: [u32]) -
   var covers: Covers = Map()
   for row in 0..view.height {
     edit out = pixels[row * view.width..(row + 1) * view.width]
-    if view.nearness(row) > 1.0 / style.haze_end {
-      zoom = tiles.nearest_zoom(view.map_bits(row))
-      ground.draw_row(tiles, view.line(row), zoom, style.blank, edit covers, edit out)
-    } else {
-      out.fill(style.sky)
+    nearness = view.nearness(row)
+    haze = style.haze_share(nearness)
+    if haze == color.whole {
+      out.fill(style.backdrop(nearness))
+      continue
     }
+
+    zoom = tiles.nearest_zoom(view.map_bits(row))
+    ground.draw_row(tiles, view.line(row), zoom, style.blank, edit covers, edit out)
+    if haze > 0 { color.mix_into(edit out, style.haze, haze) }
   }
 
   covers

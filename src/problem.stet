@@ -9,7 +9,7 @@ pub DrawProblem is Shown {
       :bad_zoom => "the zoom must be from 0 to 24"
       :bad_tilt => "the tilt must be at least 0 and less than 90"
       :bad_car_row => "car_row must be from 0 to 1"
-      :bad_haze => "the haze must end beyond 0, and no farther than 100"
+      :bad_haze => "the haze needs 0 < haze_start < haze_end <= 100"
     }
   }
 }

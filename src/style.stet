@@ -1,16 +1,35 @@
 // How a frame looks. Every color is 0xAARRGGBB.
 
 import ./camera { max_depth }
+import ./color { Share, mix, share }
 import ./problem { DrawProblem }
 
 pub data Style {
-  sky: u32 = 0xff7f_b2e5,
+  // High in the sky. Toward the horizon it fades into the haze.
+  sky: u32 = 0xff5f_a3e6,
+  haze: u32 = 0xffe3_edf5,
   // The ground where no tile covers it.
   blank: u32 = 0xffe4_e1da,
-  // How far the ground can be seen, up to 100. The car is at 1.
-  haze_end: F64 = 8.0,
+  // The depths at which the haze begins and at which it hides the ground, where the car is at 1.
+  // No tiles are wanted beyond its end, which can be up to 100.
+  haze_start: F64 = 1.5,
+  haze_end: F64 = 12.0,
 }
 
 internal fn Style.check(self) fails DrawProblem {
-  if not (0.0 < @haze_end <= max_depth) { fail :bad_haze }
+  if not (0.0 < @haze_start < @haze_end <= max_depth) { fail :bad_haze }
+}
+
+// How thick the haze is in a row. It thickens smoothly up the screen, so that it has no edge.
+internal fn Style.haze_share(self, nearness: F64) -> Share {
+  (clear, hidden) = (1.0 / @haze_start, 1.0 / @haze_end)
+  if nearness <= hidden { return color.whole }
+  if nearness >= clear { return 0 }
+  way = (clear - nearness) / (clear - hidden)
+  share(way * way * (3.0 - 2.0 * way))
+}
+
+// The color of a row in which no ground can be seen.
+internal fn Style.backdrop(self, nearness: F64) -> u32 {
+  if nearness >= 0.0 { @haze } else { mix(@sky, @haze, share((4.0 * nearness).exp())) }
 }

@@ -1,0 +1,19 @@
+test "the haze only thickens with depth, from none at its start to all at its end" {
+  style = Style { haze_start: 2.0, haze_end: 10.0 }
+  expect [1.0, 0.5, 0.3, 0.1, 0.0, -3.0].map(nearness => style.haze_share(nearness))
+    == [0, 0, 128, 256, 256, 256]
+
+  expect List.filled_by(1000, i => style.haze_share(1.0 - F64(i) / 999.0)).is_sorted()
+}
+
+test "the sky fades into the haze at the horizon" {
+  style = Style {}
+  expect style.backdrop(each(0.05, 0.0, -1e-6)) == style.haze
+  expect style.backdrop(-5.0) == style.sky
+}
+
+test "the haze has to start before it ends, and end within reach" {
+  expect Style { haze_end: 100.0 }.check() succeeds
+  expect Style { haze_start: each(0.0, -1.0, 12.0, F64.nan()) }.check() fails :bad_haze
+  expect Style { haze_end: each(1.0, 100.1, F64.nan()) }.check() fails :bad_haze
+}
