@@ -1,5 +1,5 @@
 import random
-import ./model { Eye, any_camera }
+import ../tests/model { Eye, any_camera }
 
 fn middle() -> Position { Position.on_map(0.5, 0.5) }
 

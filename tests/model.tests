@@ -2,8 +2,8 @@
 // in three dimensions, where the package works with rows and depths.
 
 import random
-import ./camera { Camera }
-import ./grid { Position }
+import ../src/camera { Camera }
+import ../src/grid { Position }
 
 // East, south and up, in widths of the map.
 pub data Vector { x: F64, y: F64, z: F64 }
