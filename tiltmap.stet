@@ -5,6 +5,7 @@ pub module
 import ./src/camera
 import ./src/frame
 import ./src/grid
+import ./src/markers
 import ./src/problem
 import ./src/style
 import ./src/tiles
@@ -18,6 +19,8 @@ pub type TileId = grid.TileId
 pub type Tiles = tiles.Tiles
 pub type TileProblem = tiles.TileProblem
 pub type Camera = camera.Camera
+pub type Pin = markers.Pin
+pub type ShownPin = markers.ShownPin
 pub type Style = style.Style
 pub type Frame = frame.Frame
 pub type ScreenSize = camera.ScreenSize
@@ -29,9 +32,10 @@ pub fn render(
   camera: Camera,
   width: Int,
   height: Int,
+  pins: [Pin] = [],
   style: Style = Style {},
 ) -> Frame fails DrawProblem {
   var frame = Frame(width, height)
-  frame.draw(tiles, camera, style)
+  frame.draw(tiles, camera, pins, style)
   frame
 }

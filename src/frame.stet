@@ -5,6 +5,7 @@ import ./color
 import ./fetch { fetch_list, has_no_repeats, is_nearest_first }
 import ./grid { TileId }
 import ./ground { Covers }
+import ./markers { Pin, ShownPin }
 import ./problem { DrawProblem }
 import ./style { Style }
 import ./tiles { Tiles }
@@ -19,6 +20,8 @@ pub type Frame {
   // The tiles that the picture was taken from, stand-ins included. The rest can be removed without
   // changing it.
   pub readonly drawn: Set<TileId> = Set(),
+  // The pins that can be seen, in the order that they were painted, which is farthest first.
+  pub readonly pins: List<ShownPin> = [],
 } where pixels.size == width * height
 
 // Makes an empty frame. Keep it and draw into it again and again, so that its memory is reused.
@@ -29,8 +32,13 @@ pub fn Frame.new(width: Int, height: Int) -> Frame fails DrawProblem {
 }
 
 // Replaces everything in the frame with the view from this camera.
-pub fn Frame.draw(edit self, tiles: Tiles, camera: Camera, style: Style = Style {})
-    fails DrawProblem {
+pub fn Frame.draw(
+  edit self,
+  tiles: Tiles,
+  camera: Camera,
+  pins: [Pin] = [],
+  style: Style = Style {},
+) fails DrawProblem {
   claim if fails { identical(self, old self) }
   claim if succeeds {
     has_no_repeats(@fetch) and is_nearest_first(@fetch, camera.position)
@@ -40,11 +48,21 @@ pub fn Frame.draw(edit self, tiles: Tiles, camera: Camera, style: Style = Style 
     every id in @fetch { not tiles.has(id) }
   }
 
+  claim if succeeds {
+    every shown in @pins {
+      Projection(camera, @width, @height).depth(pins[shown.index].position) > 0.0
+    }
+  }
+
   view = Projection(camera, @width, @height)
   style.check()
   covers = draw_rows(tiles, view, style, edit @pixels)
   @fetch = fetch_list(Set.of(covers.keys()), tiles, camera.position)
   @drawn = Set.of(covers.filter_map((_, cover) => cover))
+  @pins = markers.place(pins, view, F64(style.pin_height))
+  for shown in @pins {
+    markers.paint(shown, pins[shown.index].color, view, edit @pixels)
+  }
 }
 
 fn draw_rows(tiles: Tiles, view: Projection, style: Style, edit pixels: [u32]) -> Covers {

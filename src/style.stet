@@ -1,6 +1,6 @@
 // How a frame looks. Every color is 0xAARRGGBB.
 
-import ./camera { max_depth }
+import ./camera { max_depth, max_screen_size }
 import ./color { Share, mix, share }
 import ./problem { DrawProblem }
 
@@ -14,10 +14,13 @@ pub data Style {
   // No tiles are wanted beyond its end, which can be up to 100.
   haze_start: F64 = 1.5,
   haze_end: F64 = 12.0,
+  // In pixels, for a pin that's no farther off than the car.
+  pin_height: Int = 64,
 }
 
 internal fn Style.check(self) fails DrawProblem {
   if not (0.0 < @haze_start < @haze_end <= max_depth) { fail :bad_haze }
+  if not (1 <= @pin_height <= max_screen_size) { fail :bad_pin_height }
 }
 
 // How thick the haze is in a row. It thickens smoothly up the screen, so that it has no edge.
