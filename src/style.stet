@@ -12,8 +12,8 @@ pub data Style {
   blank: u32 = 0xffe4_e1da,
   // The depths at which the haze begins and at which it hides the ground, where the car is at 1.
   // No tiles are wanted beyond its end, which can be up to 100.
-  haze_start: F64 = 1.5,
-  haze_end: F64 = 12.0,
+  haze_start: F64 = 2.0,
+  haze_end: F64 = 24.0,
   // In pixels, for a pin that's no farther off than the car.
   pin_height: Int = 64,
 }

@@ -14,6 +14,6 @@ test "the sky fades into the haze at the horizon" {
 
 test "the haze has to start before it ends, and end within reach" {
   expect Style { haze_end: 100.0 }.check() succeeds
-  expect Style { haze_start: each(0.0, -1.0, 12.0, F64.nan()) }.check() fails :bad_haze
+  expect Style { haze_start: each(0.0, -1.0, 24.0, F64.nan()) }.check() fails :bad_haze
   expect Style { haze_end: each(1.0, 100.1, F64.nan()) }.check() fails :bad_haze
 }
