@@ -1,0 +1,13 @@
+import system { FakeDisk, FakeLog, FakeStdout }
+
+with Fs, Disk, FileInfo, FileControl = FakeDisk.new()
+
+test "the demo saves its three pictures, and has every tile by the second" {
+  set_time_limit(120s)
+  var stdout = FakeStdout.new()
+  with Console = edit stdout, Log = FakeLog.new() { _ = main() }
+  expect stdout.out.utf8_lossy().lines()[1] == "tmp/drive-55.bmp: 2 pins, 0 tiles to fetch"
+  for step in [4, 55, 85] {
+    expect Fs.files["tmp/drive-{step}.bmp"].size == 54 + 4 * 540 * 960
+  }
+}
