@@ -28,7 +28,9 @@ internal fn Style.haze_share(self, nearness: F64) -> Share {
   (clear, hidden) = (1.0 / @haze_start, 1.0 / @haze_end)
   if nearness <= hidden { return color.whole }
   if nearness >= clear { return 0 }
-  way = (clear - nearness) / (clear - hidden)
+
+  // This is measured from the far end, since `clear` is infinite if the haze starts near enough.
+  way = 1.0 - (nearness - hidden) / (clear - hidden)
   share(way * way * (3.0 - 2.0 * way))
 }
 

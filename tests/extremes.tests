@@ -1,0 +1,60 @@
+import ../tiltmap { Camera, Frame, Pin, Position, Style, TileId, Tiles, Zoom }
+
+fn whole_world(size: Int, zoom: Zoom) -> Tiles {
+  var tiles = Tiles(size, [zoom])
+  tiles.put(TileId { zoom: 0, x: 0, y: 0 }, List.filled(size * size, u32(5)))
+  tiles
+}
+
+type Side = Int where 1 <= it <= 12
+
+test "any numbers are drawn or refused" (
+  place: Position,
+  pins: List<Pin>,
+  numbers: [F64; 6],
+  choice: u8,
+  zoom: Zoom,
+  width: Side,
+  height: Side,
+) {
+  // One number at a time is wild, or nearly every frame would be refused.
+  var chosen = [37.0, 17.0, 60.0, 0.75, 2.0, 24.0]
+  chosen[choice % 6] = numbers[choice % 6]
+  [heading, camera_zoom, tilt, car_row, haze_start, haze_end] = chosen
+  camera = Camera { position: place, heading, zoom: camera_zoom, tilt, car_row }
+  makes_sense = heading.is_finite()
+    and 0.0 <= camera_zoom <= 24.0
+    and 0.0 <= tilt < 90.0
+    and 0.0 <= car_row <= 1.0
+    and 0.0 < haze_start < haze_end <= 100.0
+
+  var frame = Frame(width, height), was_drawn = true
+  frame.draw(whole_world(2, zoom), camera, pins, Style { haze_start, haze_end }) catch _ {
+    was_drawn = false
+  }
+
+  expect was_drawn == makes_sense
+}
+
+test "every limit can be reached at once" {
+  camera = Camera {
+    position: Position.on_map(each(0.0, 1.0 - 1e-16), 1.0 - 1e-16),
+    heading: each(90.0, 1e300),
+    zoom: each(0.0, 24.0),
+    tilt: each(0.0, 60.0, F64(90).nextafter(0.0)),
+    car_row: 0.5,
+  }
+
+  (width, height) = each((16_384, 1), (1, 16_384))
+  style = Style { haze_start: 99.0, haze_end: 100.0, pin_height: 16_384 }
+  pins = [Pin { position: camera.position }]
+  frame = tiltmap.render(whole_world(1, each(0, 24)), camera, width, height, pins, style)
+  expect frame.pins.size == 1
+}
+
+test "haze that starts at the lens hides everything" {
+  camera = Camera { position: Position(0.0, 0.0), heading: 0.0, tilt: 0.0 }
+  style = Style { haze_start: each(1e-9, 1e-320) }
+  frame = tiltmap.render(whole_world(1, 17), camera, 2, 2, style: style)
+  expect frame.pixels.all(pixel => pixel == style.haze) and frame.fetch.is_empty()
+}
