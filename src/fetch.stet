@@ -1,6 +1,6 @@
 // Which tiles to fetch, and in what order.
 
-import ./grid { Coordinate, Position, TileId, eastward, tile_bits }
+import ./grid { Coordinate, Position, TileId, Zoom, eastward, tile_bits }
 import ./tiles { Tiles }
 
 // The wanted tiles that aren't held, nearest to the car first. Of two that are as near, the coarser
@@ -31,10 +31,32 @@ pub spec fn is_nearest_first(ids: [TileId], car: Position) -> Bool {
 
 // To the tile's closest point, so it's 0 for a tile that the car is in.
 fn squared_distance(car: Position, id: TileId) -> i128 {
+  claim (result == 0) == (car.tile(id.zoom) == id)
+
   width = 1 << tile_bits(id.zoom)
   across = gap_east_or_west(car.x, id.x * width, id.x * width + width - 1)
   down = gap_north_or_south(car.y, id.y * width, id.y * width + width - 1)
   i128(across) * across + i128(down) * down
+}
+
+// No place is nearer to the car than its tile is said to be, so a near place never waits its turn
+// behind a tile that's farther off.
+pub proof fn a_tile_is_as_near_as_any_place_in_it(car: Position, place: Position, zoom: Zoom) {
+  spec east = eastward(car.x, place.x)
+  spec south = place.y - car.y
+  claim squared_distance(car, place.tile(zoom)) <= east * east + south * south
+
+  spec id = place.tile(zoom)
+  spec width = 1 << tile_bits(zoom)
+  prove id.x * width <= place.x <= id.x * width + width - 1 < 1 << 48 by { cases zoom }
+  prove id.y * width <= place.y <= id.y * width + width - 1 < 1 << 48 by { cases zoom }
+  squares_grow(gap_east_or_west(car.x, id.x * width, id.x * width + width - 1), east)
+  squares_grow(gap_north_or_south(car.y, id.y * width, id.y * width + width - 1), south)
+}
+
+proof fn squares_grow(small: Int, large: Int) {
+  require 0 <= small <= large.abs()
+  claim small * small <= large * large
 }
 
 // The shorter way around the world.

@@ -1,5 +1,3 @@
-import ./grid { Zoom }
-
 fn listed(wanted: [(Zoom, Int, Int)], tiles: Tiles, car: Position) -> Text {
   ids = wanted.map(((zoom, x, y)) => TileId { zoom, x, y })
   fetch_list(Set.of(ids), tiles, car).map(id => "{id}").join(" ")
