@@ -48,8 +48,6 @@ pub proof fn a_tile_is_as_near_as_any_place_in_it(car: Position, place: Position
 
   spec id = place.tile(zoom)
   spec width = 1 << tile_bits(zoom)
-  prove id.x * width <= place.x <= id.x * width + width - 1 < 1 << 48 by { cases zoom }
-  prove id.y * width <= place.y <= id.y * width + width - 1 < 1 << 48 by { cases zoom }
   squares_grow(gap_east_or_west(car.x, id.x * width, id.x * width + width - 1), east)
   squares_grow(gap_north_or_south(car.y, id.y * width, id.y * width + width - 1), south)
 }
