@@ -58,6 +58,26 @@ test "the ground fades into haze, and above the horizon there's sky" {
   expect column[..50].all(pixel => (pixel & 0xff00) != 0)
 }
 
+test "each row takes one level, and farther rows take coarser ones" {
+  // Each tile is painted with the number of its level, and the haze is out of the way.
+  var tiles = Tiles(256, [12, 13, 14, 15, 16, 17, 18]), frame = Frame(3, 200)
+  style = Style { haze_start: 99.0, haze_end: 100.0 }
+  camera = Camera { position: Position(48.85, 2.35), heading: 20.0, tilt: 2.0.atan().to_degrees() }
+  frame.draw(tiles, camera, style: style)
+  for id in frame.fetch { tiles.put(id, List.filled(256 * 256, u32(id.zoom))) }
+  frame.draw(tiles, camera, style: style)
+  expect frame.fetch.is_empty()
+
+  // The horizon is at 50 and the car at 150. Level z ends at 50 + 100 * 2^((z - 16.5) / 1.5).
+  // The middle of row 62 is exactly on such an end, so rounding decides its level.
+  bands = [(12, 51, 62), (13, 63, 70), (14, 70, 81), (15, 81, 100), (16, 100, 129), (17, 129, 176)]
+  for (zoom, top, bottom) in bands {
+    expect frame.pixels[3 * top..3 * bottom].all(pixel => pixel == zoom)
+  }
+
+  expect frame.pixels[3 * 176..].all(pixel => pixel == 18)
+}
+
 test "bad input is refused, and leaves the frame as it was" {
   expect Frame(each(-1, 0, 16_385), 1) fails :bad_screen_size
   expect Frame(1, each(0, 16_385)) fails :bad_screen_size

@@ -1,7 +1,8 @@
 const street = TileId { zoom: 4, x: 11, y: 6 }
 
 test "a tile's size is a power of two, and the map has a level" {
-  expect Tiles(each(1, 256, 4096), [3]) succeeds
+  size = each(1, 256, 4096)
+  expect Tiles(size, [3]).tile_size() == size
   expect Tiles(each(-4, 0, 384, 8192), [3]) fails :bad_size(_)
   expect Tiles(256, []) fails :no_zooms
 }
