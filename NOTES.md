@@ -16,3 +16,18 @@
 5. A pin behind the camera never appears on screen.
 6. A pin on screen stands upright, with its tip on its own place on the map.
 7. No position, heading or set of tiles crashes a frame. Bad input is refused, and changes nothing.
+
+## Other rules
+- A row takes the offered level nearest to `zoom - 1.5 * log2(depth)`, where the car's depth is 1. That's
+  for tiles of 256 pixels, and it's one level coarser for each doubling of their size.
+- A row that the haze hides completely wants no tiles.
+- A finer tile never stands in for a coarser one. A coarser one does even if its level isn't offered.
+- Of two tiles that are equally near, the coarser is fetched first.
+- The map wraps east to west. North and south of it the ground is blank, and no tiles are wanted.
+- A position beyond about 85.05 degrees north or south is refused. Any finite longitude or heading is fine.
+- A pixel takes the one texel under its middle, with no filtering.
+- The field of view is fixed: the camera is as far from the car as the screen is tall.
+- Pins shrink with distance, to no less than half their height, and never grow past it. Haze doesn't
+  hide them, so a far pickup shows on the horizon. Nearer pins cover farther ones.
+- A pin is shown once, the shorter way around the world, even if the map repeats on screen.
+- The car itself isn't drawn.

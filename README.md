@@ -1,3 +1,82 @@
 # tiltmap
+A Stet package that draws flat map tiles as a road view stretching to the horizon, with haze and
+upright pickup pins. It needs no GPU and does no input or output: you give it tiles, a position and a
+heading, and it gives back pixels and a list of tiles worth fetching.
 
-A Stet package that draws flat map tiles as a road view stretching to the horizon.
+Each screen row is a straight line across the map. It picks one zoom level, and goes from pixel to
+pixel by additions. Where a tile is missing, the finest coarser one that you've given it stands in.
+
+## Using it
+Add it to your project with `stet add PATH/TO/THIS/FOLDER local/tiltmap`.
+
+```stet
+import local/tiltmap { Camera, Frame, Pin, Position, TileId, Tiles }
+
+// Yours would download /zoom/x/y from a tile server, and decode it to 0xAARRGGBB pixels.
+fn download(_id: TileId) -> List<u32> { List.filled(256 * 256, u32(0xffec_e8df)) }
+
+fn main() {
+  // Tiles are 256 pixels wide, and these zoom levels can be fetched.
+  var tiles = Tiles(256, [10, 11, 12, 13, 14, 15, 16, 17, 18])
+  var frame = Frame(720, 1600)
+  pins = [Pin { position: Position(51.5090, -0.1262) }]
+
+  for heading in [30.0, 31.0, 32.0] {
+    frame.draw(tiles, Camera { position: Position(51.5074, -0.1278), heading }, pins)
+    // Show frame.pixels here.
+    Console.print("{frame.pins.size} pin, and {frame.fetch.size} tiles to fetch")
+
+    // Free some memory if need be, and then fetch the nearest few tiles.
+    if tiles.ids().size > 200 {
+      for id in tiles.ids() {
+        if not frame.drawn.has(id) { tiles.remove(id) }
+      }
+    }
+
+    for id in frame.fetch.first_items(4) { tiles.put(id, download(id)) }
+  }
+}
+```
+
+| Name | What it is |
+|-|-|
+| `Position(latitude, longitude)` | A place on the Web Mercator map. `Position.on_map(east, south)` takes fractions of any square map. |
+| `Tiles(size, zooms)` | The tiles that you hold, with `put`, `remove`, `has` and `ids`. The size is a power of two up to 4096, and levels are 0 to 24. |
+| `Camera` | `position` and `heading`, and optionally `zoom` (17), `tilt` (60 degrees) and `car_row` (0.75 of the way down the screen). |
+| `Style` | The optional last argument of `draw`: the colors of the sky, the haze and blank ground, where the haze starts and ends, and the pins' height. |
+| `Frame(width, height)` | Up to 16,384 pixels each way. After `draw` it has `pixels`, `fetch`, `drawn` (the tiles that it used) and `pins` (where each one was shown). |
+| `render(tiles, camera, width, height)` | Makes and draws a single frame. |
+
+A tile stays in `fetch` until you `put` it, so keep track of the downloads that you've started. Offer
+levels down to about 7 below the camera's zoom. Distant rows otherwise want thousands of small tiles.
+
+## Demo and speed
+`stet build demo/main.stet -o tmp/demo && tmp/demo` drives through a painted town while its tiles
+trickle in, and saves three frames as BMP files in tmp/.
+
+`stet build bench/main.stet -o tmp/bench && tmp/bench` times frames. Its last case needs 3 GB. These
+are from one core of a shared x86-64 server, and it hasn't been timed on a phone.
+
+| Frame | 720 × 1600 | 1080 × 2400 |
+|-|-|-|
+| Every tile held, at any heading | 2 to 3 ms | 3 to 7 ms |
+| The same with 1,000 pins on screen | 11 ms | 16 ms |
+| Zoomed out 14 levels past the coarsest, so that each pixel wants its own tile | 230 ms | 530 ms |
+
+## What's proved and what's tested
+Proved, for every call that returns:
+- The tile chosen to stand in is the finest held one that covers the missing tile, and one is chosen
+  whenever there is one. Drawing the right part of it is only tested.
+- The fetch list has each wanted tile that isn't held exactly once, and no others, nearest first.
+  Which tiles are wanted is only tested. A tile's distance is 0 just when the car is in it, and is
+  never more than that of a place in it. That it's no less than the closest one's is only tested.
+- Every pin in `frame.pins` has a depth above 0, which means in front of the camera. That depths are
+  worked out correctly, and that only those pins are painted, is only tested.
+- A frame or a tile that's refused changes nothing.
+
+Only tested:
+- Each pixel shows the right texel. Rows are compared exactly with a lookup for each pixel, and whole
+  frames and their fetch lists with a model that casts rays.
+- The haze, the sky, and the pins' shape and places, and that a pin in view is always shown.
+- No input crashes a frame. Indexes and sums that aren't proved are checked at run time. Building a
+  `TileId` or a `Zoom` that's outside the map is a caller's bug, and panics.

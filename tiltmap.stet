@@ -1,4 +1,7 @@
 // Draws flat map tiles as a road view that stretches to the horizon.
+//
+// Keep a Tiles and a Frame. For each picture, call the frame's `draw` with a Camera, show its
+// `pixels`, and start fetching the first few tiles in its `fetch`. `put` each one as it arrives.
 
 pub module
 
@@ -10,20 +13,22 @@ import ./src/problem
 import ./src/style
 import ./src/tiles
 
-pub type Coordinate = grid.Coordinate
-
 pub type Position = grid.Position
+pub type Coordinate = grid.Coordinate
 pub type OffMap = grid.OffMap
-pub type Zoom = grid.Zoom
-pub type TileId = grid.TileId
+
 pub type Tiles = tiles.Tiles
+pub type TileId = grid.TileId
+pub type Zoom = grid.Zoom
 pub type TileProblem = tiles.TileProblem
+
 pub type Camera = camera.Camera
 pub type Pin = markers.Pin
-pub type ShownPin = markers.ShownPin
 pub type Style = style.Style
+
 pub type Frame = frame.Frame
 pub type ScreenSize = camera.ScreenSize
+pub type ShownPin = markers.ShownPin
 pub type DrawProblem = problem.DrawProblem
 
 // Draws one frame. To draw many, keep a Frame and call its `draw`, which reuses the memory.
