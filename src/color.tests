@@ -5,10 +5,10 @@ test mix {
   0xffff_ffff, 0xffff_ffff, 77  => 0xffff_ffff
 }
 
-test "each channel is mixed by itself" (bases: List<u32>, other: u32, amount: Share) {
-  var mixed = copy bases
-  mix_into(edit mixed, other, amount)
+test "each channel is mixed by itself" (bases: [u32; lanes], other: u32, amount: Share) {
+  mixed = Haze(other, amount).over(bases)
   for i, base in bases {
+    expect mix(base, other, amount) == mixed[i]
     for channel in 0..4 {
       (from, to) = (Int(base.le_bytes()[channel]), Int(other.le_bytes()[channel]))
       expect Int(mixed[i].le_bytes()[channel]) == (from * (256 - amount) + to * amount) / 256

@@ -1,7 +1,7 @@
 // A whole frame: its picture, and what drawing it found out about the tiles.
 
 import ./camera { Camera, Projection, ScreenSize }
-import ./color
+import ./color { Haze }
 import ./fetch { fetch_list, has_no_repeats, is_nearest_first }
 import ./grid { TileId }
 import ./ground { Covers }
@@ -77,8 +77,16 @@ fn draw_rows(tiles: Tiles, view: Projection, style: Style, edit pixels: [u32]) -
     }
 
     zoom = tiles.nearest_zoom(view.map_bits(row))
-    ground.draw_row(tiles, view.line(row), zoom, style.blank, edit covers, edit out)
-    if haze > 0 { color.mix_into(edit out, style.haze, haze) }
+    blank = color.mix(style.blank, style.haze, haze)
+    ground.draw_row(
+      tiles,
+      view.line(row),
+      zoom,
+      Haze(style.haze, haze),
+      blank,
+      edit covers,
+      edit out,
+    )
   }
 
   covers

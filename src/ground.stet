@@ -1,5 +1,6 @@
 // Draws one row of the ground, a tile at a time.
 
+import ./color { Haze }
 import ./grid { TileId, Zoom, tile_at, tile_bits, world_size, wrap }
 import ./texture { Line }
 import ./tiles { Tiles }
@@ -8,10 +9,11 @@ import ./tiles { Tiles }
 pub type Covers = Map<TileId, TileId?>
 
 // Fills `out` with the map along a line, at one zoom level. Where there's no tile it's `blank`.
-pub fn draw_row(
+pub simd fn draw_row(
   tiles: Tiles,
   line: Line,
   zoom: Zoom,
+  haze: Haze,
   blank: u32,
   edit covers: Covers,
   edit out: [u32],
@@ -24,13 +26,11 @@ pub fn draw_row(
     rest = line.after(done)
     across = pixels_within(tile_width, rest.x & (tile_width - 1), rest.step_x, out.size - done)
     count = pixels_within(tile_width, rest.y & (tile_width - 1), rest.step_y, across)
-    edit span = out[done..done + count]
     if cover_at(tiles, rest, zoom, edit covers) is some(cover) {
       // The line is in the whole map's coordinates, so a stand-in only differs in its texels' size.
-      texture = tiles.texture(cover)
-      texture.sample(tile_bits(cover.zoom) - texture.bits, rest, edit span)
+      tiles.texture(cover).sample(tile_bits(cover.zoom), rest, haze, count, edit out[done..])
     } else {
-      span.fill(blank)
+      out[done..done + count].fill(blank)
     }
 
     done += count

@@ -1,24 +1,42 @@
 // One tile's picture, laid out so that a straight line across it is quick to read.
 //
-// Texels are kept in Z-order: an index has the bits of x in its even places and those of y in its
-// odd ones. Each cache line is then a 4 by 4 block, so a row costs about the same at any heading.
-// With texels kept row by row, driving east took twice as long as driving north.
+// Drawing is limited by how fast texels come from memory, so they're kept small and close together:
+// - If they all have the same alpha, as on most maps, each takes 3 bytes and not 4.
+// - The picture is cut into shelves 32 texels tall, and each shelf into strips 4 texels wide, which
+//   are kept row by row. A cache line is then about 4 texels by 5, and a page about 40 by 32, so a
+//   row costs about the same at any heading and the processor fetches the next rows' texels early.
 
-// A texture is `1 << bits` texels wide.
+import hint
+import cpu/simd
+import cpu/simd512
+import ./camera { ScreenSize }
+import ./color { Haze, lanes }
+
+// A picture is `1 << bits` pixels wide.
 pub type SizeBits = Int where 0 <= it <= 12
 
-// How many of a coordinate's low bits say where it is within one texel.
-pub type FractionBits = Int where 0 <= it <= 48
+// A texture is `1 << span_bits` units wide on the map.
+pub type SpanBits = Int where 24 <= it <= 48
 
-const lanes = 8
+const strip_width = 4
+const shelf_bits = 5
 
-pub type Texture { pub readonly bits: SizeBits, texels: List<u32> }
+// A picture that's narrower than a strip is enlarged to fill one.
+data Layout { bits: Int where 2 <= it <= 12, texel_size: Int where 3 <= it <= 4 }
+
+const usual_layout = Layout { bits: 8, texel_size: 3 }
+
+// A texel is read as 4 bytes even if it has 3, so the last one needs a byte after it.
+inline fn Layout.byte_count(self) -> Size { (@texel_size << (2 * @bits)) + 4 - @texel_size }
+
+// If its texels take 3 bytes, the top byte of `alpha` is their fourth.
+pub type Texture { layout: Layout, alpha: u32, bytes: List<u8> }
 
 // A straight line: where its first pixel is, and what's added to reach each next one.
 pub data Line { x: Int, y: Int, step_x: Int, step_y: Int }
 
 // The line that starts this many pixels further on.
-pub fn Line.after(self, pixels: Int) -> Line {
+pub inline fn Line.after(self, pixels: Int) -> Line {
   Line { ..self, x: @x + pixels * @step_x, y: @y + pixels * @step_y }
 }
 
@@ -26,78 +44,206 @@ pub fn Line.after(self, pixels: Int) -> Line {
 pub fn Texture.new(bits: SizeBits, pixels: [u32]) -> Texture {
   require pixels.size == 1 << (2 * bits)
 
-  size = 1 << bits
-  columns = List.filled_by(size, x => Int(spread(u64(x))))
-  var texels = List.filled(pixels.size, u32(0))
-  for y, row in columns {
-    for x, column in columns { texels[2 * row + column] = pixels[y * size + x] }
+  if bits < 2 {
+    shift = 2 - bits
+    return Texture(
+      2,
+      List.filled_by(16, i => pixels[((i / 4) >> shift << bits) + ((i % 4) >> shift)]),
+    )
   }
 
-  Texture { bits, texels }
+  layout = Layout { bits, texel_size: if has_one_alpha(pixels) { 3 } else { 4 } }
+  var bytes = List.filled(layout.byte_count(), u8(0))
+  (size, shelf_height) = (1 << bits, 1 << min(bits, shelf_bits))
+  var at: Size = 0
+  for top in 0..size by shelf_height {
+    for left in 0..size by strip_width {
+      for y in top..top + shelf_height {
+        for x in left..left + strip_width {
+          bytes.store_le32(at, pixels[y * size + x])
+          at += layout.texel_size
+        }
+      }
+    }
+  }
+
+  Texture { layout, alpha: pixels[0] & 0xff00_0000, bytes }
 }
 
-// Moves each of the low 16 bits to twice its place.
-fn spread(n: u64) -> u64 {
-  var bits = n & 0xffff
-  bits = (bits | (bits << 8)) & 0x00ff_00ff
-  bits = (bits | (bits << 4)) & 0x0f0f_0f0f
-  bits = (bits | (bits << 2)) & 0x3333_3333
-  (bits | (bits << 1)) & 0x5555_5555
+simd fn has_one_alpha(pixels: [u32]) -> Bool {
+  var in_any: u32 = 0, in_all: u32 = 0xffff_ffff
+  for pixel in pixels { (in_any, in_all) = (in_any | pixel, in_all & pixel) }
+  in_any >> 24 == in_all >> 24
 }
 
-// One axis of a walk over a texture. A coordinate keeps its fraction as it is, and above that has
-// its texel's bits in the places that they take in an index, which are those of `mask`.
-type Axis { fraction: FractionBits, place: Int, mask: u64 } where 0 <= place <= 1
+// Writes the texels along a line, under the haze, to the first `count` of `out`. It's quickest if
+// `out` goes on past them, and then spoils up to 15 more. The texture repeats in every direction,
+// so the line can be in the whole map's coordinates.
+pub inline fn Texture.sample(
+  self,
+  span_bits: SpanBits,
+  line: Line,
+  haze: Haze,
+  count: ScreenSize,
+  edit out: [u32],
+) {
+  require count <= out.size
 
-inline fn Axis.new(bits: SizeBits, fraction: FractionBits, place: Int) -> Axis {
-  require 0 <= place <= 1
-
-  texel_mask = spread((u64(1) << bits) - 1) << (fraction + place)
-  Axis { fraction, place, mask: texel_mask | ((u64(1) << fraction) - 1) }
+  padded = count.round_up(lanes)
+  if padded > out.size {
+    @sample_exactly(span_bits, line, haze, edit out[..count])
+  } else {
+    @sample_groups(span_bits, line, haze, edit out[..padded])
+  }
 }
 
-// The bits that say which tile the coordinate is in are meant to be lost.
-inline fn Axis.encode(self, coordinate: Int) -> u64 {
-  bits = u64.wrap(coordinate)
-  texel = spread(bits >> @fraction) <<% (@fraction + @place)
-  (texel | (bits & ((u64(1) << @fraction) - 1))) & @mask
+fn Texture.sample_exactly(self, span_bits: SpanBits, line: Line, haze: Haze, edit out: [u32]) {
+  hint.no_inline()
+  grouped = out.size - out.size % lanes
+  var last = [u32(0); lanes]
+  @sample_groups(span_bits, line, haze, edit out[..grouped])
+  @sample_groups(span_bits, line.after(grouped), haze, edit last)
+  out[grouped..].copy_from(last[..out.size - grouped])
 }
 
-// A step has ones in the other axis's places, so that an addition carries straight across them.
-inline fn Axis.encode_step(self, step: Int) -> u64 { @encode(step) | ~@mask }
+// Fills each whole group of `lanes` pixels in `out`. Most maps' tiles have the one layout that has
+// its own copy of the loops, with constant shifts and no guard.
+inline fn Texture.sample_groups(
+  self,
+  span_bits: SpanBits,
+  line: Line,
+  haze: Haze,
+  edit out: [u32],
+) {
+  (across, down) = (Axis(line.x, line.step_x, span_bits), Axis(line.y, line.step_y, span_bits))
+  if @layout == usual_layout {
+    @walk_usual(across, down, haze, edit out)
+  } else {
+    @walk_any(across, down, haze, edit out)
+  }
+}
 
-inline fn Axis.add(self, at: u64, step: u64) -> u64 { (at +% step) & @mask }
+simd fn Texture.walk_usual(self, across: Axis, down: Axis, haze: Haze, edit out: [u32]) {
+  walk(@bytes[..usual_layout.byte_count()], usual_layout, @alpha, across, down, haze, edit out)
+}
 
-// Fills `out` with the texels along a line, on which a texel is `1 << fraction` units wide. The
-// texture repeats in every direction, so the line can be in the whole map's coordinates.
-pub simd fn Texture.sample(self, fraction: FractionBits, line: Line, edit out: [u32]) {
-  require fraction + 2 * @bits <= 64
+simd fn Texture.walk_any(self, across: Axis, down: Axis, haze: Haze, edit out: [u32]) {
+  walk(@bytes, @layout, @alpha, across, down, haze, edit out)
+}
 
-  texels = @texels[..]
-  across = Axis(@bits, fraction, 0)
-  down = Axis(@bits, fraction, 1)
+// A distance in 2^48ths of a texture's width, split so that each part fits a narrow lane.
+data Split { high: u32, low: u32 where it < 1 << 16 }
 
-  // Each lane takes every eighth pixel, so they start one step apart.
-  var xs = [u64(0); lanes], ys = [u64(0); lanes]
-  var x = across.encode(line.x), y = down.encode(line.y)
-  step_x = across.encode_step(line.step_x)
-  step_y = down.encode_step(line.step_y)
+// The bits that say which tile a coordinate is in are meant to be lost.
+inline fn Split.new(distance: Int, span_bits: SpanBits) -> Split {
+  bits = u64.wrap(distance) <<% (64 - span_bits)
+  Split { high: u32(bits >> 32), low: u32((bits >> 16) & 0xffff) }
+}
+
+// One axis of a line.
+data Axis { start: Split, step: Split }
+
+inline fn Axis.new(start: Int, step: Int, span_bits: SpanBits) -> Axis {
+  Axis { start: Split(start, span_bits), step: Split(step, span_bits) }
+}
+
+// Where a group of pixels is along an axis, and what's added to reach the next group. `low` keeps
+// its own carries, which the widest screen can't overflow.
+data Places { high: [u32; lanes], low: [u32; lanes], stride: Split }
+
+inline fn Places.new(axis: Axis) -> Places {
+  var high = [u32(0); lanes], low = [u32(0); lanes]
+  for k in 0..lanes { high[k] = axis.start.high +% axis.step.high *% u32(k) }
+  for k in 0..lanes { low[k] = axis.start.low + axis.step.low * u32(k) }
+  low_stride = axis.step.low * lanes
+  stride = Split { high: axis.step.high *% lanes +% (low_stride >> 16), low: low_stride & 0xffff }
+  Places { high, low, stride }
+}
+
+inline fn Places.rounded_down(self) -> [u32; lanes] {
+  var places = [u32(0); lanes]
+  for k in 0..lanes { places[k] = @high[k] +% (@low[k] >> 16) }
+  places
+}
+
+inline fn add_to_each(edit row: [u32; lanes], amount: u32) {
+  for k in 0..lanes { row[k] = row[k] +% amount }
+}
+
+inline fn walk(
+  bytes: [u8],
+  layout: Layout,
+  alpha: u32,
+  across: Axis,
+  down: Axis,
+  haze: Haze,
+  edit out: [u32],
+) {
+  simd.enable_gathers()
+  simd512.enable()
+  var x = Places(across), y = Places(down), at: Size = 0
+  if (x.stride.low | y.stride.low) != 0 {
+    while at + lanes <= out.size {
+      texels = haze.over(gather(bytes, layout, alpha, x.rounded_down(), y.rounded_down()))
+      for k in 0..lanes { out[at + k] = texels[k] }
+      add_to_each(edit x.high, x.stride.high)
+      add_to_each(edit x.low, x.stride.low)
+      add_to_each(edit y.high, y.stride.high)
+      add_to_each(edit y.low, y.stride.low)
+      at += lanes
+    }
+
+    return
+  }
+
+  // From level 12 up, a stride has no low part, so 32 bits are exact.
+  var xs = x.rounded_down(), ys = y.rounded_down()
+  if haze.share > 0 {
+    while at + lanes <= out.size {
+      texels = haze.over(gather(bytes, layout, alpha, xs, ys))
+      for k in 0..lanes { out[at + k] = texels[k] }
+      add_to_each(edit xs, x.stride.high)
+      add_to_each(edit ys, y.stride.high)
+      at += lanes
+    }
+  } else {
+    while at + lanes <= out.size {
+      texels = gather(bytes, layout, alpha, xs, ys)
+      for k in 0..lanes { out[at + k] = texels[k] }
+      add_to_each(edit xs, x.stride.high)
+      add_to_each(edit ys, y.stride.high)
+      at += lanes
+    }
+  }
+}
+
+// The texels at these places, which are in 2^32nds of the texture's width. From its top bit down, a
+// texel's index has its shelf, its strip, its row in the shelf and its column in the strip.
+inline fn gather(
+  bytes: [u8],
+  layout: Layout,
+  alpha: u32,
+  xs: [u32; lanes],
+  ys: [u32; lanes],
+) -> [u32; lanes] {
+  (bits, height_bits) = (layout.bits, min(layout.bits, shelf_bits))
+  strip_mask = ((u32(1) << (bits - 2)) - 1) << (2 + height_bits)
+  shelf_mask = ~((u32(1) << (bits + height_bits)) - 1)
+  stored: u32 = if layout.texel_size == 3 { 0xff_ffff } else { 0xffff_ffff }
+  var starts = [i32(0); lanes], texels = [u32(0); lanes]
   for k in 0..lanes {
-    (xs[k], ys[k]) = (x, y)
-    (x, y) = (across.add(x, step_x), down.add(y, step_y))
+    in_strip = pick(strip_width - 1, xs[k] >> (32 - bits), ys[k] >> (30 - bits))
+    in_shelf = pick(strip_mask, xs[k] >> (32 - bits - height_bits), in_strip)
+    index = pick(shelf_mask, ys[k] >> (32 - 2 * bits), in_shelf)
+    starts[k] = i32(if layout.texel_size == 3 { index + index + index } else { index * 4 })
   }
 
-  stride_x = across.encode_step(line.step_x * lanes)
-  stride_y = down.encode_step(line.step_y * lanes)
-  var indexes = [u64(0); lanes], at: Size = 0
-  loop {
-    for k in 0..lanes { indexes[k] = (xs[k] | ys[k]) >> fraction }
-    if at + lanes > out.size { break }
-    for k in 0..lanes { out[at + k] = texels[Int.wrap(indexes[k])] }
-    for k in 0..lanes { xs[k] = across.add(xs[k], stride_x) }
-    for k in 0..lanes { ys[k] = down.add(ys[k], stride_y) }
-    at += lanes
+  for k in 0..lanes {
+    texels[k] = pick(stored, bytes.load_le32(Int(starts[k])), alpha)
   }
 
-  for k, edit pixel in out[at..] { pixel = texels[Int(indexes[k])] }
+  texels
 }
+
+// Takes the mask's bits from `inside`, and the rest from `outside`.
+inline fn pick(mask: u32, inside: u32, outside: u32) -> u32 { (inside & mask) | (outside & ~mask) }
