@@ -1,7 +1,8 @@
 // A whole frame: its picture, and what drawing it found out about the tiles.
 
+import parallel
+import ./band { Scene, rows_in_band }
 import ./camera { Camera, Projection, ScreenSize }
-import ./color { Haze }
 import ./fetch { fetch_list, has_no_repeats, is_nearest_first }
 import ./grid { TileId }
 import ./ground { Covers }
@@ -39,16 +40,16 @@ pub fn Frame.draw(
   pins: [Pin] = [],
   style: Style = Style {},
 ) fails DrawProblem {
-  claim if fails { identical(self, old self) }
-  claim if succeeds {
+  tested claim if fails { identical(self, old self) }
+  tested claim if succeeds {
     has_no_repeats(@fetch) and is_nearest_first(@fetch, camera.position)
   }
 
-  claim if succeeds {
+  tested claim if succeeds {
     every id in @fetch { not tiles.has(id) }
   }
 
-  claim if succeeds {
+  tested claim if succeeds {
     every shown in @pins {
       Projection(camera, @width, @height).depth(pins[shown.index].position) > 0.0
     }
@@ -56,37 +57,24 @@ pub fn Frame.draw(
 
   view = Projection(camera, @width, @height)
   style.check()
-  covers = draw_rows(tiles, view, style, edit @pixels)
+  shown = markers.place(pins, view, F64(style.pin_height))
+  covers = draw_bands(Scene { tiles, view, style, pins, shown }, edit @pixels)
   @fetch = fetch_list(Set.of(covers.keys()), tiles, camera.position)
   @drawn = Set.of(covers.filter_map((_, cover) => cover))
-  @pins = markers.place(pins, view, F64(style.pin_height))
-  for shown in @pins {
-    markers.paint(shown, pins[shown.index].color, view, edit @pixels)
-  }
+  @pins = shown
 }
 
-fn draw_rows(tiles: Tiles, view: Projection, style: Style, edit pixels: [u32]) -> Covers {
-  var covers: Covers = Map()
-  for row in 0..view.height {
-    edit out = pixels[row * view.width..(row + 1) * view.width]
-    nearness = view.nearness(row)
-    haze = style.haze_share(nearness)
-    if haze == color.whole {
-      out.fill(style.backdrop(nearness))
-      continue
-    }
+fn draw_bands(scene: Scene, edit pixels: [u32]) -> Covers {
+  rows = rows_in_band(scene.view.width)
+  size = rows * scene.view.width
+  var found: List<Covers> = List.filled(scene.view.height.ceil_div(rows), Map())
+  parallel.each_index(found.size, k => {
+    found[k] = scene.draw_band(k * rows, edit pixels.chunk_up_to(k, size))
+  })
 
-    zoom = tiles.nearest_zoom(view.map_bits(row))
-    blank = color.mix(style.blank, style.haze, haze)
-    ground.draw_row(
-      tiles,
-      view.line(row),
-      zoom,
-      Haze(style.haze, haze),
-      blank,
-      edit covers,
-      edit out,
-    )
+  var covers: Covers = Map()
+  for band in found {
+    for wanted, cover in band { covers[wanted] = cover }
   }
 
   covers

@@ -8,23 +8,25 @@ import ./tiles { Tiles }
 // Each tile that a frame's rows have wanted, and the one that was drawn for it, if any.
 pub type Covers = Map<TileId, TileId?>
 
-// Fills `out` with the map along a line, at one zoom level. Where there's no tile it's `blank`.
+// Fills the first `width` of `out` with the map along a line, at one zoom level, and may spoil up
+// to 15 more. Where there's no tile it's `blank`.
 pub simd fn draw_row(
   tiles: Tiles,
   line: Line,
   zoom: Zoom,
   haze: Haze,
   blank: u32,
+  width: Size,
   edit covers: Covers,
   edit out: [u32],
 ) {
   tile_width = 1 << tile_bits(zoom)
   var done: Size = 0
-  while done < out.size {
-    decreases out.size - done
+  while done < width {
+    decreases width - done
 
     rest = line.after(done)
-    across = pixels_within(tile_width, rest.x & (tile_width - 1), rest.step_x, out.size - done)
+    across = pixels_within(tile_width, rest.x & (tile_width - 1), rest.step_x, width - done)
     count = pixels_within(tile_width, rest.y & (tile_width - 1), rest.step_y, across)
     if cover_at(tiles, rest, zoom, edit covers) is some(cover) {
       // The line is in the whole map's coordinates, so a stand-in only differs in its texels' size.

@@ -66,11 +66,20 @@ fn ShownPin.box(self, view: Projection) -> PixelBox {
   }
 }
 
-pub fn paint(pin: ShownPin, color: u32, view: Projection, edit pixels: [u32]) {
+// Paints the part of the pin that's in `pixels`, which holds the rows from `top` up to `bottom`.
+pub fn paint(
+  pin: ShownPin,
+  color: u32,
+  view: Projection,
+  top: Int,
+  bottom: Int,
+  edit pixels: [u32],
+) {
+  if pin.y <= F64(top) or pin.y - pin.height >= F64(bottom) { return }
   box = pin.box(view)
   first_x = F32(F64(box.left) + 0.5 - pin.x)
-  for row in box.top..box.bottom {
-    start = row * view.width
+  for row in max(box.top, top)..min(box.bottom, bottom) {
+    start = (row - top) * view.width
     up = F32(pin.y - (F64(row) + 0.5))
     paint_row(F32(pin.height), color, first_x, up, edit pixels[start + box.left..start + box.right])
   }

@@ -94,6 +94,13 @@ test "any frames are exactly the plain version's" (seed: u32) {
   }
 }
 
+test "a tall pin is painted across the bands that the screen is drawn in" {
+  camera = Camera { position: Position(0.0, 0.0), heading: 0.0, car_row: each(0.4, 0.81) }
+  var frame = Frame(1030, 80)
+  Both(1, [0])
+    .compare(edit frame, camera, [Pin { position: camera.position }], Style { pin_height: 48 })
+}
+
 test "a phone's frames are exactly the plain version's" {
   set_time_limit(120s)
   var rng = random.new(1)
