@@ -2,7 +2,8 @@
 
 import ./camera { Projection, ScreenSize }
 import ./color { Haze }
-import ./ground { Covers }
+import ./covers { Cover, Covers }
+import ./ground
 import ./markers { Pin, ShownPin }
 import ./style { Style }
 import ./tiles { Tiles }
@@ -17,11 +18,11 @@ pub fn rows_in_band(width: ScreenSize) -> ScreenSize { max(least_rows, least_pix
 // All that a frame's pixels depend on.
 pub data Scene { tiles: read Tiles, view: Projection, style: Style, pins: [Pin], shown: [ShownPin] }
 
-// Fills `out`, which is whole rows from `top` down.
-pub fn Scene.draw_band(self, top: Int, edit out: [u32]) -> Covers {
+// Fills `out`, which is whole rows from `top` down, and returns the tiles that they wanted.
+pub fn Scene.draw_band(self, top: Int, edit out: [u32]) -> List<Cover> {
   (width, style) = (@view.width, @style)
   bottom = top + out.size / width
-  var covers: Covers = Map()
+  var covers = Covers()
   for row in top..bottom {
     edit rest = out[(row - top) * width..]
     nearness = @view.nearness(row)
@@ -40,5 +41,5 @@ pub fn Scene.draw_band(self, top: Int, edit out: [u32]) -> Covers {
     markers.paint(pin, @pins[pin.index].color, @view, top, bottom, edit out)
   }
 
-  covers
+  covers.into_found()
 }

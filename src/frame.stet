@@ -5,7 +5,7 @@ import ./band { Scene, rows_in_band }
 import ./camera { Camera, Projection, ScreenSize }
 import ./fetch { fetch_list, has_no_repeats, is_nearest_first }
 import ./grid { TileId }
-import ./ground { Covers }
+import ./covers { Cover, Covers }
 import ./markers { Pin, ShownPin }
 import ./problem { DrawProblem }
 import ./style { Style }
@@ -59,22 +59,28 @@ pub fn Frame.draw(
   style.check()
   shown = markers.place(pins, view, F64(style.pin_height))
   covers = draw_bands(Scene { tiles, view, style, pins, shown }, edit @pixels)
-  @fetch = fetch_list(Set.of(covers.keys()), tiles, camera.position)
-  @drawn = Set.of(covers.filter_map((_, cover) => cover))
+  @fetch = fetch_list(covers.missing(tiles), tiles, camera.position)
+  @drawn = covers.drawn(tiles)
   @pins = shown
 }
 
-fn draw_bands(scene: Scene, edit pixels: [u32]) -> Covers {
-  rows = rows_in_band(scene.view.width)
-  size = rows * scene.view.width
-  var found: List<Covers> = List.filled(scene.view.height.ceil_div(rows), Map())
-  parallel.each_index(found.size, k => {
-    found[k] = scene.draw_band(k * rows, edit pixels.chunk_up_to(k, size))
-  })
+// Bands may all list the same tiles, so a huge frame is drawn in rounds, with their lists merged
+// after each one.
+const pixels_in_round = 1 << 23
 
-  var covers: Covers = Map()
-  for band in found {
-    for wanted, cover in band { covers[wanted] = cover }
+fn draw_bands(scene: Scene, edit pixels: [u32]) -> Covers {
+  (width, height) = (scene.view.width, scene.view.height)
+  rows = rows_in_band(width)
+  (band_size, rows_in_round) = (rows * width, pixels_in_round / width)
+  var covers = Covers()
+  for top in 0..height by rows_in_round {
+    edit round = pixels[top * width..min(top + rows_in_round, height) * width]
+    var found = List.filled(round.size.ceil_div(band_size), List<Cover>())
+    parallel.each_index(found.size, k => {
+      found[k] = scene.draw_band(top + k * rows, edit round.chunk_up_to(k, band_size))
+    })
+
+    for band in found { covers.extend(band) }
   }
 
   covers

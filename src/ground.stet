@@ -1,12 +1,10 @@
 // Draws one row of the ground, a tile at a time.
 
 import ./color { Haze }
+import ./covers { Covers }
 import ./grid { TileId, Zoom, tile_at, tile_bits, world_size, wrap }
 import ./texture { Line }
-import ./tiles { Tiles }
-
-// Each tile that a frame's rows have wanted, and the one that was drawn for it, if any.
-pub type Covers = Map<TileId, TileId?>
+import ./tiles { Slot, Tiles }
 
 // Fills the first `width` of `out` with the map along a line, at one zoom level, and may spoil up
 // to 15 more. Where there's no tile it's `blank`.
@@ -28,9 +26,10 @@ pub simd fn draw_row(
     rest = line.after(done)
     across = pixels_within(tile_width, rest.x & (tile_width - 1), rest.step_x, width - done)
     count = pixels_within(tile_width, rest.y & (tile_width - 1), rest.step_y, across)
-    if cover_at(tiles, rest, zoom, edit covers) is some(cover) {
+    if cover_at(tiles, rest, zoom, edit covers) is some(slot) {
       // The line is in the whole map's coordinates, so a stand-in only differs in its texels' size.
-      tiles.texture(cover).sample(tile_bits(cover.zoom), rest, haze, count, edit out[done..])
+      span_bits = tile_bits(tiles.id_at(slot).zoom)
+      tiles.texture_at(slot).sample(span_bits, rest, haze, count, edit out[done..])
     } else {
       out[done..done + count].fill(blank)
     }
@@ -52,8 +51,7 @@ fn pixels_within(tile_width: Int, offset: Int, step: Int, at_most: Int) -> Int {
 }
 
 // The tile to draw at the start of a line. Past the map's edges there's none, and none is wanted.
-fn cover_at(tiles: Tiles, line: Line, zoom: Zoom, edit covers: Covers) -> TileId? {
+inline fn cover_at(tiles: Tiles, line: Line, zoom: Zoom, edit covers: Covers) -> Slot? {
   if not (0 <= line.y < world_size) { return none }
-  wanted = tile_at(zoom, wrap(line.x), line.y)
-  covers.get_or_insert_by(wanted, () => tiles.best_cover(wanted))
+  covers.want(tile_at(zoom, wrap(line.x), line.y), tiles)
 }

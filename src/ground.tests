@@ -1,4 +1,6 @@
 import random
+import ./covers { tile_key }
+import ./grid { TileId }
 
 const blank: u32 = 0xffff_ffff
 
@@ -43,7 +45,7 @@ test "a row is exactly what looking up each pixel gives" (seed: u32) {
     }
 
     zoom = rng.below(5)
-    var covers: Covers = Map(), out = List.filled(rng.below(60), u32(7)), wanted = Set<TileId>()
+    var covers = Covers(), out = List.filled(rng.below(60), u32(7)), wanted = Set<TileId>()
     draw_row(tiles, line, zoom, Haze(0, 0), blank, out.size, edit covers, edit out)
     for i, pixel in out {
       (x, y) = (line.x + i * line.step_x, line.y + i * line.step_y)
@@ -54,6 +56,6 @@ test "a row is exactly what looking up each pixel gives" (seed: u32) {
       }
     }
 
-    expect Set.of(covers.keys()) == wanted
+    expect covers.found.map(cover => cover.wanted) == wanted.keys().map(id => tile_key(id))
   }
 }

@@ -1,5 +1,6 @@
 // The tiles that have been fetched so far, and which one stands in for a tile that hasn't.
 
+import hint
 import ./grid { TileId, Zoom }
 import ./texture { SizeBits, Texture }
 
@@ -70,7 +71,18 @@ pub fn Tiles.best_cover(self, wanted: TileId) -> TileId? {
   none
 }
 
-internal fn Tiles.texture(self, id: TileId) -> read Texture { @held[id] }
+// Where a tile is held. It's good until the next `remove`.
+pub type Slot = Size
+
+internal fn Tiles.best_slot(self, wanted: TileId) -> Slot? {
+  hint.no_inline()
+  if @held.position(wanted) is some(slot) { return slot }
+  @held.position(try @best_cover(wanted))
+}
+
+internal fn Tiles.count(self) -> Size { @held.size }
+internal fn Tiles.id_at(self, slot: Slot) -> TileId { @held.key_at(slot) }
+internal fn Tiles.texture_at(self, slot: Slot) -> read Texture { @held.value_at(slot) }
 
 // The level whose texels are closest in size to a pixel, where the whole map would be
 // `2.pow(map_bits)` pixels wide. A tie goes to the coarser level.
