@@ -33,7 +33,7 @@ pub fn Scene.draw_band(self, top: Int, edit out: [u32]) -> List<Cover> {
     }
 
     zoom = @tiles.nearest_zoom(@view.map_bits(row))
-    (haze, blank) = (Haze(style.haze, share), color.mix(style.blank, style.haze, share))
+    (haze, blank) = (Haze { color: style.haze, share }, color.mix(style.blank, style.haze, share))
     ground.draw_row(@tiles, @view.line(row), zoom, haze, blank, width, edit covers, edit rest)
   }
 

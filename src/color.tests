@@ -6,7 +6,7 @@ test mix {
 }
 
 test "each channel is mixed by itself" (bases: [u32; lanes], other: u32, amount: Share) {
-  mixed = Haze(other, amount).over(bases)
+  mixed = Haze { color: other, share: amount }.over(bases)
   for i, base in bases {
     expect mix(base, other, amount) == mixed[i]
     for channel in 0..4 {

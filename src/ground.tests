@@ -46,7 +46,7 @@ test "a row is exactly what looking up each pixel gives" (seed: u32) {
 
     zoom = rng.below(5)
     var covers = Covers(), out = List.filled(rng.below(60), u32(7)), wanted = Set<TileId>()
-    draw_row(tiles, line, zoom, Haze(0, 0), blank, out.size, edit covers, edit out)
+    draw_row(tiles, line, zoom, Haze { color: 0, share: 0 }, blank, out.size, edit covers, edit out)
     for i, pixel in out {
       (x, y) = (line.x + i * line.step_x, line.y + i * line.step_y)
       expect pixel == plain_pixel(held, size, zoom, x, y)

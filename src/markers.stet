@@ -1,7 +1,8 @@
 // Pickup pins: which are on screen, where, and how they're painted.
 
+import cpu/simd512
 import ./camera { Projection }
-import ./color { Share, mix }
+import ./color { Share, lanes, mix_lanes }
 import ./grid { Position }
 
 pub data Pin { position: Position, color: u32 = 0xffe5_3935 }
@@ -76,21 +77,57 @@ pub fn paint(
   edit pixels: [u32],
 ) {
   if pin.y <= F64(top) or pin.y - pin.height >= F64(bottom) { return }
-  box = pin.box(view)
+  whole = pin.box(view)
+  box = PixelBox { ..whole, top: max(whole.top, top), bottom: min(whole.bottom, bottom) }
+  if box.is_empty() { return }
+  paint_box(pin, color, box, view.width, edit pixels[(box.top - top) * view.width..])
+}
+
+// `pixels` starts with the box's top row. It goes down one group of columns at a time, so that what
+// depends only on the column is worked out once.
+simd fn paint_box(pin: ShownPin, color: u32, box: PixelBox, width: Size, edit pixels: [u32]) {
+  simd512.enable()
   first_x = F32(F64(box.left) + 0.5 - pin.x)
-  for row in max(box.top, top)..min(box.bottom, bottom) {
-    start = (row - top) * view.width
-    up = F32(pin.y - (F64(row) + 0.5))
-    paint_row(F32(pin.height), color, first_x, up, edit pixels[start + box.left..start + box.right])
+  for left in box.left..box.right by lanes {
+    (skipped, count) = (i32(left - box.left), min(box.right - left, lanes))
+    var xs = [F32(0); lanes], in_box = [u32(0); lanes]
+    for k in 0..lanes { xs[k] = (first_x + F32(skipped + i32(k))).abs() }
+    for k in 0..lanes {
+      in_box[k] = if i32(k) < i32(count) { 0xffff_ffff } else { 0 }
+    }
+
+    for row in box.top..box.bottom {
+      up = F32(pin.y - (F64(row) + 0.5))
+      edit out = pixels[(row - box.top) * width + left..]
+      var group = [u32(0); lanes]
+      if out.size >= lanes {
+        for k in 0..lanes { group[k] = out[k] }
+        group = pin_over(group, F32(pin.height), color, xs, up, in_box)
+        for k in 0..lanes { out[k] = group[k] }
+      } else {
+        var last = [u32(0); lanes]
+        last[..count].copy_from(out[..count])
+        last = pin_over(last, F32(pin.height), color, xs, up, in_box)
+        out[..count].copy_from(last[..count])
+      }
+    }
   }
 }
 
-// The first pixel is `first_x` to the right of the pin's tip, and they're all `up` above it. Edges
-// are smoothed by each pixel's distance from them, so a pin glides and doesn't jump between pixels.
-simd fn paint_row(height: F32, color: u32, first_x: F32, up: F32, edit out: [u32]) {
+// The pixels are `xs` to one side of the pin's tip, and `up` above it. Edges are smoothed by each
+// pixel's distance from them, so a pin glides and doesn't jump between pixels.
+inline fn pin_over(
+  under: [u32; lanes],
+  height: F32,
+  color: u32,
+  xs: [F32; lanes],
+  up: F32,
+  in_box: [u32; lanes],
+) -> [u32; lanes] {
   above_center = up - height * F32(head_center)
-  for i, edit pixel in out {
-    x = (first_x + F32(i32.wrap(i))).abs()
+  var colored = [u32(0); lanes], covered = [u32(0); lanes]
+  for k in 0..lanes {
+    x = xs[k]
     from_center = (x * x + above_center * above_center).sqrt()
     is_in_head = x * F32(cone_sin) + above_center * F32(cone_cos) > 0.0
     inside = if is_in_head {
@@ -99,10 +136,13 @@ simd fn paint_row(height: F32, color: u32, first_x: F32, up: F32, edit out: [u32
       up * F32(cone_sin) - x * F32(cone_cos)
     }
 
-    inside_rim = coverage(inside - height * F32(rim_width))
-    outside_dot = coverage(from_center - height * F32(dot_radius))
-    pixel = mix(pixel, mix(white, color, min(inside_rim, outside_dot)), coverage(inside))
+    inside_rim = inside - height * F32(rim_width)
+    outside_dot = from_center - height * F32(dot_radius)
+    colored[k] = coverage(if inside_rim < outside_dot { inside_rim } else { outside_dot })
+    covered[k] = coverage(inside) & in_box[k]
   }
+
+  mix_lanes(under, mix_lanes([white; lanes], [color; lanes], colored), covered)
 }
 
 // How much of a pixel is covered by a shape, if its middle is this far inside the edge.

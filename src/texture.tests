@@ -14,7 +14,7 @@ fn sampled(
   spare: Size = 0,
 ) -> List<u32> {
   var out = List.filled(count + spare, u32(0xdead))
-  texture.sample(span_bits, line, Haze(0, 0), count, edit out)
+  texture.sample(span_bits, line, Haze { color: 0, share: 0 }, count, edit out)
   expect out[min(count + 15, out.size)..].all(pixel => pixel == 0xdead)
   out.truncate(count)
   out
