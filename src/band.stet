@@ -3,6 +3,7 @@
 import ./camera { Projection, ScreenSize }
 import ./color { Haze }
 import ./covers { Cover, Covers }
+import ./grid { Zoom }
 import ./ground
 import ./markers { Pin, ShownPin }
 import ./style { Style }
@@ -22,7 +23,7 @@ pub data Scene { tiles: read Tiles, view: Projection, style: Style, pins: [Pin],
 pub fn Scene.draw_band(self, top: Int, edit out: [u32]) -> List<Cover> {
   (width, style) = (@view.width, @style)
   bottom = top + out.size / width
-  var covers = Covers()
+  var covers = Covers(), zoom: Zoom = 0, last_zoom: Zoom? = none
   for row in top..bottom {
     edit rest = out[(row - top) * width..]
     nearness = @view.nearness(row)
@@ -32,7 +33,9 @@ pub fn Scene.draw_band(self, top: Int, edit out: [u32]) -> List<Cover> {
       continue
     }
 
-    zoom = @tiles.nearest_zoom(@view.map_bits(row))
+    // Levels only get finer down the screen, so once a row has the last one's, the rest do too.
+    if last_zoom != zoom { zoom = @zoom_in(row) }
+    if last_zoom is none { last_zoom = @zoom_in(bottom - 1) }
     (haze, blank) = (Haze { color: style.haze, share }, color.mix(style.blank, style.haze, share))
     ground.draw_row(@tiles, @view.line(row), zoom, haze, blank, width, edit covers, edit rest)
   }
@@ -43,3 +46,5 @@ pub fn Scene.draw_band(self, top: Int, edit out: [u32]) -> List<Cover> {
 
   covers.into_found()
 }
+
+fn Scene.zoom_in(self, row: Int) -> Zoom { @tiles.nearest_zoom(@view.map_bits(row)) }

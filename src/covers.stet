@@ -1,5 +1,6 @@
 // The tiles that some rows have wanted, and which held tile was drawn for each.
 
+import hint
 import ./grid { TileId, Zoom, max_zoom }
 import ./tiles { Slot, Tiles }
 
@@ -23,46 +24,58 @@ const side = 8
 
 pub type Covers {
   // Each wanted tile once, in the order that they were first wanted.
-  pub readonly found: List<Cover> = [],
+  pub readonly found: List<Cover>,
   // These hold positions in `found`. In `recent`, 0 is an empty place and the rest are one too
   // high.
   recent: [u32; side * side] = [0; side * side],
   displaced: Map<TileKey, u32> = Map(),
 }
 
-pub fn Covers.new() -> Covers { Covers {} }
+pub inline fn Covers.new() -> Covers {
+  var found = List<Cover>()
+  found.reserve(2 * side)
+  Covers { found }
+}
 
 pub inline fn Covers.into_found(take self) -> List<Cover> { take @found }
 
 inline fn place_of(key: TileKey) -> Int { (key >> max_zoom) % side * side + key % side }
 
-// Notes that a tile is wanted, and returns its cover. It only calls `find` the first time.
-inline fn Covers.get_or_add(edit self, wanted: TileKey, find: fn() -> Slot?) -> Slot? {
-  edit latest = @recent[place_of(wanted)]
-  if latest != 0 {
-    cover = @found[Int(latest) - 1]
-    if cover.wanted == wanted { return cover.slot }
-    @displaced[cover.wanted] = latest
-    if @displaced.get(wanted) is some(known) {
-      latest = known
-      return @found[Int(latest) - 1].slot
-    }
-  }
-
-  slot = find()
-  @found.push(Cover { wanted, slot })
-  latest = u32(@found.size)
-  slot
+// Notes that a tile is wanted, and returns the one to draw for it, if any.
+pub inline fn Covers.want(edit self, wanted: TileKey, tiles: Tiles) -> Slot? {
+  if @recent_cover(wanted) is some(cover) { cover.slot } else { @look_up(wanted, tiles) }
 }
 
-// Notes that a tile is wanted, and returns the one to draw for it, if any.
-pub inline fn Covers.want(edit self, id: TileId, tiles: Tiles) -> Slot? {
-  @get_or_add(tile_key(id), () => tiles.best_slot(id))
+inline fn Covers.recent_cover(self, wanted: TileKey) -> Cover? {
+  cover = try @found.get(Int(@recent[place_of(wanted)]) - 1)
+  if cover.wanted == wanted { cover } else { none }
+}
+
+fn Covers.look_up(edit self, wanted: TileKey, tiles: Tiles) -> Slot? {
+  hint.no_inline()
+  at = @make_recent(wanted)
+  if at == @found.size {
+    @found.push(Cover { wanted, slot: tiles.best_slot(tile_id(wanted)) })
+  }
+
+  @found[at].slot
+}
+
+// Gives a tile its place in the table, and returns its position in `found`. For a new tile that's
+// the end, and the caller has to add it.
+fn Covers.make_recent(edit self, wanted: TileKey) -> Size {
+  edit latest = @recent[place_of(wanted)]
+  if latest != 0 { @displaced[@found[Int(latest) - 1].wanted] = latest }
+  latest = @displaced.get(wanted) else u32(@found.size + 1)
+  Int(latest) - 1
 }
 
 // Adds what later rows found.
 pub fn Covers.extend(edit self, later: [Cover]) {
-  for cover in later { _ = @get_or_add(cover.wanted, () => cover.slot) }
+  for cover in later {
+    if @recent_cover(cover.wanted) is not none { continue }
+    if @make_recent(cover.wanted) == @found.size { @found.push(cover) }
+  }
 }
 
 // The wanted tiles that weren't held.

@@ -20,7 +20,7 @@ test "each tile is found once and in order, however they crowd the table" (seed:
   for part in ids.chunks(rng.between(1, 200)) {
     var covers = Covers()
     for id in part {
-      expect covers.want(id, tiles).map(slot => tiles.id_at(slot)) == tiles.best_cover(id)
+      expect covers.want(tile_key(id), tiles).map(slot => tiles.id_at(slot)) == tiles.best_cover(id)
     }
 
     all.extend(covers.found)

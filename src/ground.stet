@@ -1,7 +1,7 @@
 // Draws one row of the ground, a tile at a time.
 
 import ./color { Haze }
-import ./covers { Covers }
+import ./covers { Covers, tile_key }
 import ./grid { TileId, Zoom, tile_at, tile_bits, world_size, wrap }
 import ./texture { Line }
 import ./tiles { Slot, Tiles }
@@ -53,5 +53,5 @@ fn pixels_within(tile_width: Int, offset: Int, step: Int, at_most: Int) -> Int {
 // The tile to draw at the start of a line. Past the map's edges there's none, and none is wanted.
 inline fn cover_at(tiles: Tiles, line: Line, zoom: Zoom, edit covers: Covers) -> Slot? {
   if not (0 <= line.y < world_size) { return none }
-  covers.want(tile_at(zoom, wrap(line.x), line.y), tiles)
+  covers.want(tile_key(tile_at(zoom, wrap(line.x), line.y)), tiles)
 }

@@ -1,5 +1,4 @@
 import random
-import ./covers { tile_key }
 import ./grid { TileId }
 
 const blank: u32 = 0xffff_ffff

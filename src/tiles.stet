@@ -1,6 +1,5 @@
 // The tiles that have been fetched so far, and which one stands in for a tile that hasn't.
 
-import hint
 import ./grid { TileId, Zoom }
 import ./texture { SizeBits, Texture }
 
@@ -75,7 +74,6 @@ pub fn Tiles.best_cover(self, wanted: TileId) -> TileId? {
 pub type Slot = Size
 
 internal fn Tiles.best_slot(self, wanted: TileId) -> Slot? {
-  hint.no_inline()
   if @held.position(wanted) is some(slot) { return slot }
   @held.position(try @best_cover(wanted))
 }
