@@ -7,6 +7,7 @@
 //   row costs about the same at any heading and the processor fetches the next rows' texels early.
 
 import hint
+import parallel
 import cpu/simd
 import cpu/simd512
 import ./camera { ScreenSize }
@@ -21,16 +22,22 @@ pub type SpanBits = Int where 24 <= it <= 48
 const strip_width = 4
 const shelf_bits = 5
 
-// A picture that's narrower than a strip is enlarged to fill one.
-data Layout { bits: Int where 2 <= it <= 12, texel_size: Int where 3 <= it <= 4 }
+pub type TexelSize = Int where 3 <= it <= 4
 
-const usual_layout = Layout { bits: 8, texel_size: 3 }
+pub type Layout { bits: Int where 2 <= it <= 12, texel_size: TexelSize }
+
+// A picture that's narrower than a strip is enlarged to fill one.
+pub fn Layout.new(bits: SizeBits, texel_size: TexelSize) -> Layout {
+  Layout { bits: max(bits, 2), texel_size }
+}
+
+const usual_layout = Layout(8, 3)
 
 // A texel is read as 4 bytes even if it has 3, so the last one needs a byte after it.
-inline fn Layout.byte_count(self) -> Size { (@texel_size << (2 * @bits)) + 4 - @texel_size }
+pub inline fn Layout.byte_count(self) -> Size { (@texel_size << (2 * @bits)) + 4 - @texel_size }
 
 // If its texels take 3 bytes, the top byte of `alpha` is their fourth.
-pub type Texture { layout: Layout, alpha: u32, bytes: List<u8> }
+pub data Texture { layout: Layout, alpha: u32, bytes: [u8] }
 
 // A straight line: where its first pixel is, and what's added to reach each next one.
 pub data Line { x: Int, y: Int, step_x: Int, step_y: Int }
@@ -40,40 +47,64 @@ pub inline fn Line.after(self, pixels: Int) -> Line {
   Line { ..self, x: @x + pixels * @step_x, y: @y + pixels * @step_y }
 }
 
-// Takes the pixels row by row, from the north-west corner.
-pub fn Texture.new(bits: SizeBits, pixels: [u32]) -> Texture {
-  require pixels.size == 1 << (2 * bits)
+// Lays out pixels that are given row by row, from the north-west corner. It returns false if their
+// alpha varies and the texels have no room for it.
+pub fn Layout.pack(self, pixels: [u32], edit bytes: [u8]) -> Bool {
+  require bytes.size == @byte_count(), pixels.size == 1 << (2 * @bits) or pixels.size is 1 | 4
 
-  if bits < 2 {
-    shift = 2 - bits
-    return Texture(
-      2,
-      List.filled_by(16, i => pixels[((i / 4) >> shift << bits) + ((i % 4) >> shift)]),
-    )
+  if pixels.size < 16 {
+    doubled = if pixels.size == 1 {
+      [pixels[0]; 4]
+    } else {
+      [pixels[0], pixels[1], pixels[2], pixels[3]]
+    }
+
+    return @pack(List.filled_by(16, i => doubled[i / 8 * 2 + i % 4 / 2]), edit bytes)
   }
 
-  layout = Layout { bits, texel_size: if has_one_alpha(pixels) { 3 } else { 4 } }
-  var bytes = List.filled(layout.byte_count(), u8(0))
-  (size, shelf_height) = (1 << bits, 1 << min(bits, shelf_bits))
-  var at: Size = 0
-  for top in 0..size by shelf_height {
-    for left in 0..size by strip_width {
-      for y in top..top + shelf_height {
-        for x in left..left + strip_width {
-          bytes.store_le32(at, pixels[y * size + x])
-          at += layout.texel_size
+  shelf = 1 << (@bits + min(@bits, shelf_bits))
+  var differences = List.filled(pixels.size / shelf, u32(0))
+  parallel.each_index(differences.size, k => {
+    differences[k] =
+      @pack_shelf(pixels.chunk(k, shelf), pixels[0], edit bytes.chunk(k, shelf * @texel_size))
+  })
+
+  @texel_size == 4 or differences.all(bits => bits >> 24 == 0)
+}
+
+// Returns the bits in which any pixel differs from `first`. It moves a block of 4 by 4 at a time.
+simd fn Layout.pack_shelf(self, pixels: [u32], first: u32, edit bytes: [u8]) -> u32 {
+  simd512.enable()
+  (size, height) = (1 << @bits, pixels.size >> @bits)
+  var differences = [u32(0); 16]
+  for left in 0..size by strip_width {
+    for top in 0..height by 4 {
+      var block = [u32(0); 16]
+      for y in 0..4 {
+        row = pixels[(top + y) * size + left..][..strip_width]
+        for x in 0..strip_width { block[strip_width * y + x] = row[x] }
+      }
+
+      for k in 0..16 { differences[k] |= block[k] ^ first }
+      at = (left * height + top * strip_width) * @texel_size
+      if @texel_size == 3 {
+        var wide = [u8(0); 64], narrow = [u8(0); 64]
+        for k in 0..16 {
+          for byte in 0..4 { wide[4 * k + byte] = u8.wrap(block[k] >> (8 * byte)) }
         }
+
+        for k in 0..48 { narrow[k] = wide[k + k / 3] }
+        bytes[at..][..48].copy_from(narrow[..48])
+      } else {
+        edit out = bytes[at..][..64]
+        for k in 0..16 { out.store_le32(4 * k, block[k]) }
       }
     }
   }
 
-  Texture { layout, alpha: pixels[0] & 0xff00_0000, bytes }
-}
-
-simd fn has_one_alpha(pixels: [u32]) -> Bool {
-  var in_any: u32 = 0, in_all: u32 = 0xffff_ffff
-  for pixel in pixels { (in_any, in_all) = (in_any | pixel, in_all & pixel) }
-  in_any >> 24 == in_all >> 24
+  var all: u32 = 0
+  for k in 0..16 { all |= differences[k] }
+  all
 }
 
 // Writes the texels along a line, under the haze, to the first `count` of `out`. It's quickest if

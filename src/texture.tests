@@ -1,19 +1,25 @@
 import random
 
+data Packed { layout: Layout, bytes: List<u8> }
+
 // Each texel's color is its position in the picture that was given, times `spacing`. A wide spacing
 // reaches the alpha, so that it varies.
-fn numbered(bits: SizeBits, spacing: u32 = 1) -> Texture {
-  Texture(bits, List.filled_by(1 << (2 * bits), i => u32(i) *% spacing))
+fn numbered(bits: SizeBits, spacing: u32 = 1) -> Packed {
+  layout = Layout(bits, if spacing == 1 { 3 } else { 4 })
+  var bytes = List.filled(layout.byte_count(), u8(0xaa))
+  expect layout.pack(List.filled_by(1 << (2 * bits), i => u32(i) *% spacing), edit bytes)
+  Packed { layout, bytes }
 }
 
 fn sampled(
-  texture: Texture,
+  packed: Packed,
   span_bits: SpanBits,
   line: Line,
   count: ScreenSize,
   spare: Size = 0,
 ) -> List<u32> {
   var out = List.filled(count + spare, u32(0xdead))
+  texture = Texture { layout: packed.layout, alpha: 0, bytes: packed.bytes }
   texture.sample(span_bits, line, Haze { color: 0, share: 0 }, count, edit out)
   expect out[min(count + 15, out.size)..].all(pixel => pixel == 0xdead)
   out.truncate(count)
@@ -68,11 +74,6 @@ test "a pixel that's on a texel's edge, or one unit short of it, gets the right 
       expect sampled(texture, span_bits, line, pixel + 1)[pixel] == 8 * 256 + 9
     }
   }
-}
-
-test "a texel takes 3 bytes unless the alpha varies" {
-  expect Texture(2, [u32(0xff12_3456); 16]).bytes.size == 49
-  expect numbered(2, 0x100_0000).bytes.size == 64
 }
 
 test "the largest texture can cover the whole map" {

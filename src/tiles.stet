@@ -1,9 +1,10 @@
 // The tiles that have been fetched so far, and which one stands in for a tile that hasn't.
 
 import ./grid { TileId, Zoom }
+import ./store { Store, Stored }
 import ./texture { SizeBits, Texture }
 
-pub type Tiles { size_bits: SizeBits, zooms: List<Zoom>, held: Map<TileId, Texture> }
+pub type Tiles { size_bits: SizeBits, zooms: List<Zoom>, held: Map<TileId, Stored>, store: Store }
   where not zooms.is_empty()
 
 pub type TileProblem = bad_size(Int) | no_zooms | wrong_pixel_count(Int)
@@ -23,7 +24,8 @@ pub TileProblem is Shown {
 pub fn Tiles.new(size: Int, zooms: [Zoom]) -> Tiles fails TileProblem {
   if not (1 <= size <= 4096 and size.is_power_of_two()) { fail :bad_size(size) }
   if zooms.is_empty() { fail :no_zooms }
-  Tiles { size_bits: size.trailing_zeros(), zooms: copy zooms, held: Map() }
+  size_bits = size.trailing_zeros()
+  Tiles { size_bits, zooms: copy zooms, held: Map(), store: Store(size_bits) }
 }
 
 // A tile's width and height, in pixels.
@@ -41,14 +43,20 @@ pub fn Tiles.put(edit self, id: TileId, pixels: [u32]) fails TileProblem {
   claim every other: TileId { other == id or @has(other) == (old self).has(other) }
 
   if pixels.size != 1 << (2 * @size_bits) { fail :wrong_pixel_count(pixels.size) }
-  @held[id] = Texture(@size_bits, pixels)
+  if @held.get(id) is some(replaced) { @store.remove(replaced) }
+  @held[id] = @store.add(pixels)
 }
 
-// Frees a tile's memory, if it's held.
+// Frees a tile's memory for the next `put`, if it's held. The rest of the program gets that memory
+// back once three quarters of it is free.
 pub fn Tiles.remove(edit self, id: TileId) {
   claim every other: TileId { @has(other) == (other != id and (old self).has(other)) }
 
-  _ = @held.swap_remove(id)
+  @store.remove(@held.swap_remove(id) else return)
+  if @store.is_sparse() {
+    sparse = replace(edit @store, Store(@size_bits))
+    for _, edit stored in @held { stored = @store.add_copy(sparse, stored) }
+  }
 }
 
 // The tile that's drawn where this one is wanted: itself if it's held, and otherwise the finest
@@ -80,7 +88,10 @@ internal fn Tiles.best_slot(self, wanted: TileId) -> Slot? {
 
 internal fn Tiles.count(self) -> Size { @held.size }
 internal fn Tiles.id_at(self, slot: Slot) -> TileId { @held.key_at(slot) }
-internal fn Tiles.texture_at(self, slot: Slot) -> read Texture { @held.value_at(slot) }
+
+internal inline fn Tiles.texture_at(self, slot: Slot) -> Texture {
+  @store.texture(@held.value_at(slot))
+}
 
 // The level whose texels are closest in size to a pixel, where the whole map would be
 // `2.pow(map_bits)` pixels wide. A tie goes to the coarser level.

@@ -37,3 +37,22 @@ test "the nearest level that can be fetched is chosen" {
   expect [0.0, 18.9, 19.0, 19.1, 21.5, 40.0].map(bits => tiles.nearest_zoom(bits))
     == [10, 10, 10, 12, 14, 14]
 }
+
+test "removing most of the tiles gives their memory back, and leaves the rest as they were" {
+  var tiles = Tiles(2, [8])
+  ids = List.filled_by(200, x => TileId { zoom: 8, x, y: 0 })
+  for id in ids { tiles.put(id, [1, 2, 3, u32(id.x) << 20]) }
+  before = tiles
+  for id in ids {
+    if id.x % 10 != 0 { tiles.remove(id) }
+  }
+
+  expect tiles.store.pools.all(pool => pool.slabs.size == 1)
+  for id in tiles.ids() {
+    (now, then) = (tiles.store.texture(tiles.held[id]), before.store.texture(before.held[id]))
+    expect now.bytes == then.bytes and now.alpha == then.alpha
+  }
+
+  for id in ids { tiles.remove(id) }
+  expect tiles.store.pools.all(pool => pool.slabs.is_empty())
+}
