@@ -40,16 +40,16 @@ pub fn Frame.draw(
   pins: [Pin] = [],
   style: Style = Style {},
 ) fails DrawProblem {
-  tested claim if fails { identical(self, old self) }
-  tested claim if succeeds {
+  claim if fails { identical(self, old self) }
+  claim if succeeds {
     has_no_repeats(@fetch) and is_nearest_first(@fetch, camera.position)
   }
 
-  tested claim if succeeds {
+  claim if succeeds {
     every id in @fetch { not tiles.has(id) }
   }
 
-  tested claim if succeeds {
+  claim if succeeds {
     every shown in @pins {
       Projection(camera, @width, @height).depth(pins[shown.index].position) > 0.0
     }

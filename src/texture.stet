@@ -52,16 +52,13 @@ pub inline fn Line.after(self, pixels: Int) -> Line {
 pub fn Layout.pack(self, pixels: [u32], edit bytes: [u8]) -> Bool {
   require bytes.size == @byte_count(), pixels.size == 1 << (2 * @bits) or pixels.size is 1 | 4
 
-  if pixels.size < 16 {
-    doubled = if pixels.size == 1 {
-      [pixels[0]; 4]
-    } else {
-      [pixels[0], pixels[1], pixels[2], pixels[3]]
-    }
+  if pixels.size >= 16 { return @pack_shelves(pixels, edit bytes) }
+  enlarged =
+    List.filled_by(16, i => pixels[if pixels.size == 1 { 0 } else { i / 8 * 2 + i % 4 / 2 }])
+  @pack_shelves(enlarged, edit bytes)
+}
 
-    return @pack(List.filled_by(16, i => doubled[i / 8 * 2 + i % 4 / 2]), edit bytes)
-  }
-
+fn Layout.pack_shelves(self, pixels: [u32], edit bytes: [u8]) -> Bool {
   shelf = 1 << (@bits + min(@bits, shelf_bits))
   var differences = List.filled(pixels.size / shelf, u32(0))
   parallel.each_index(differences.size, k => {

@@ -81,7 +81,11 @@ pub fn Tiles.best_cover(self, wanted: TileId) -> TileId? {
 // Where a tile is held. It's good until the next `remove`.
 pub type Slot = Size
 
+// Where the best cover is. It hashes just once if that's the wanted tile, as it usually is.
 internal fn Tiles.best_slot(self, wanted: TileId) -> Slot? {
+  claim (result is none) == (@best_cover(wanted) is none)
+  claim if result is some(slot) { slot < @count() and @best_cover(wanted) == @id_at(slot) }
+
   if @held.position(wanted) is some(slot) { return slot }
   @held.position(try @best_cover(wanted))
 }
