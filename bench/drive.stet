@@ -47,7 +47,7 @@ fn download(noise: [u32], id: TileId) -> [u32] {
   noise[start..start + tile_pixels]
 }
 
-fn hash_of(frame: Frame, so_far: u64) -> u64 {
+pub fn hash_of(frame: Frame, so_far: u64) -> u64 {
   var hash = so_far
   for pixel in frame.pixels { hash = (hash ^ pixel) *% 0x100_0000_01b3 }
   for byte in "{frame.fetch} {frame.drawn} {frame.pins}".bytes {

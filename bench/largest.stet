@@ -1,0 +1,26 @@
+// Prints a hash of the largest frame, drawn from opaque tiles, translucent ones and stand-ins.
+
+import tiltmap { Camera, Frame, Pin, Position, TileId, Tiles }
+import ./drive { hash_of }
+
+fn picture(id: TileId) -> List<u32> {
+  alpha: u32 = if id.x % 3 == 0 { 0 } else { 0xff00_0000 }
+  List.filled_by(256 * 256, i => (u32.wrap(i + 7 * id.x + 11 * id.y) *% 0x9e37_79b1) | alpha)
+}
+
+fn main() {
+  camera = Camera { position: Position(51.5074, -0.1278), heading: 37.0 }
+  pins = List.filled_by(1000, i => Pin {
+    position: Position(51.49 + F64(i / 25) * 2e-3, -0.15 + F64(i % 25) * 3e-3),
+  })
+
+  var tiles = Tiles(256, [10, 11, 12, 13, 14, 15, 16, 17, 18]), frame = Frame(16_384, 16_384)
+  frame.draw(tiles, camera)
+  for i, id in frame.fetch {
+    if i % 40 > 0 { continue }
+    for held in [id, id.ancestor(id.zoom - 5)] { tiles.put(held, picture(held)) }
+  }
+
+  frame.draw(tiles, camera, pins)
+  Console.print("{frame.drawn.size} tiles, {frame.pins.size} pins, hash {hash_of(frame, 0)}")
+}

@@ -1,0 +1,16 @@
+#!/bin/sh
+# Tests run on one core and a lane at a time, so this tries the real threads and vector code. The
+# answer is the one that the package gave before it was tuned. It needs 1.2 GB.
+set -eu
+expected='221 tiles, 1000 pins, hash 7516785602782988722'
+mkdir -p tmp
+for flag in '' --no-avx512; do
+  stet build $flag bench/largest.stet -o tmp/largest
+  for cores in 1 4; do
+    found=$(STET_CORES=$cores tmp/largest)
+    if [ "$found" != "$expected" ]; then
+      echo "with $cores cores and flags '$flag': $found, and not $expected"
+      exit 1
+    fi
+  done
+done
