@@ -1,6 +1,5 @@
 // The tiles that some rows have wanted, and which held tile was drawn for each.
 
-import hint
 import ./grid { TileId, Zoom, max_zoom }
 import ./tiles { Slot, Tiles }
 
@@ -52,7 +51,6 @@ inline fn Covers.recent_cover(self, wanted: TileKey) -> Cover? {
 }
 
 fn Covers.look_up(edit self, wanted: TileKey, tiles: Tiles) -> Slot? {
-  hint.no_inline()
   at = @make_recent(wanted)
   if at == @found.size {
     @found.push(Cover { wanted, slot: tiles.best_slot(tile_id(wanted)) })

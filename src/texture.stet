@@ -6,7 +6,6 @@
 //   are kept row by row. A cache line is then about 4 texels by 5, and a page about 40 by 32, so a
 //   row costs about the same at any heading and the processor fetches the next rows' texels early.
 
-import hint
 import parallel
 import cpu/simd
 import cpu/simd512
@@ -126,7 +125,6 @@ pub inline fn Texture.sample(
 }
 
 fn Texture.sample_exactly(self, span_bits: SpanBits, line: Line, haze: Haze, edit out: [u32]) {
-  hint.no_inline()
   grouped = out.size - out.size % lanes
   var last = [u32(0); lanes]
   @sample_groups(span_bits, line, haze, edit out[..grouped])
