@@ -22,7 +22,8 @@
   for tiles of 256 pixels, and it's one level coarser for each doubling of their size.
 - A row that the haze hides completely wants no tiles.
 - A finer tile never stands in for a coarser one. A coarser one does even if its level isn't offered.
-- Of two tiles that are equally near, the coarser is fetched first.
+- Of two tiles that are equally near, the coarser is fetched first. At the same level, it's the one that
+  comes first on the screen, in reading order.
 - The map wraps east to west. North and south of it the ground is blank, and no tiles are wanted.
 - A position beyond about 85.05 degrees north or south is refused. Any finite longitude or heading is fine.
 - A pixel takes the one texel under its middle, with no filtering.
@@ -31,3 +32,5 @@
   hide them, so a far pickup shows on the horizon. Nearer pins cover farther ones.
 - A pin is shown once, the shorter way around the world, even if the map repeats on screen.
 - The car itself isn't drawn.
+- A removed tile's memory is kept for the next `put`. It's given back once three quarters of the
+  tiles' memory is free.

@@ -5,6 +5,7 @@ heading, and it gives back pixels and a list of tiles worth fetching.
 
 Each screen row is a straight line across the map. It picks one zoom level, and goes from pixel to
 pixel by additions. Where a tile is missing, the finest coarser one that you've given it stands in.
+`draw` and `put` share their work among the idle cores, and give the same answers on any number.
 
 ## Using it
 Add it to your project with `stet add PATH/TO/THIS/FOLDER local/tiltmap`.
@@ -54,29 +55,42 @@ levels down to about 7 below the camera's zoom. Distant rows otherwise want thou
 `stet build demo/main.stet -o tmp/demo && tmp/demo` drives through a painted town while its tiles
 trickle in, and saves three frames as BMP files in tmp/.
 
-`stet build bench/main.stet -o tmp/bench && tmp/bench` times frames. Its last case needs 3 GB. These
-are from one core of a shared x86-64 server, and it hasn't been timed on a phone.
+`stet build bench/drive.stet -o tmp/drive && tmp/drive` times a two-minute drive through a city, with
+200 pins and tiles coming and going. bench/main.stet times single frames, and its last case needs
+3 GB. These are from a shared x86-64 server with AVX-512, whose speed drifts by a third. Without
+AVX-512 the drive takes about a quarter longer. It hasn't been timed on a phone.
 
-| Frame | 720 × 1600 | 1080 × 2400 |
+| | 720 × 1600 | 1080 × 2400 |
 |-|-|-|
-| Every tile held, at any heading | 2 to 3 ms | 3 to 7 ms |
-| The same with 1,000 pins on screen | 11 ms | 16 ms |
-| Zoomed out 14 levels past the coarsest, so that each pixel wants its own tile | 230 ms | 530 ms |
+| The drive's 3,600 frames, on four cores | 1.2 s | 2.4 s |
+| The same on one core | 3.8 s | 7.7 s |
+| A frame with every tile held, at any heading, on four cores | 0.3 ms | 0.6 ms |
+| The same with 1,000 pins on screen | 1.4 ms | 1.6 ms |
+| Zoomed out 14 levels past the coarsest, so that each pixel wants its own tile | 150 ms | 390 ms |
+
+At 30 frames a second, cores sleep and caches cool between frames, and each takes about twice as long.
+
+The drive peaks at 54 MB. A frame takes 4 bytes a pixel. A tile takes 3 if all its pixels have the
+same alpha, and otherwise 4.
 
 ## What's proved and what's tested
 Proved, for every call that returns:
 - The tile chosen to stand in is the finest held one that covers the missing tile, and one is chosen
-  whenever there is one. Drawing the right part of it is only tested.
+  whenever there is one. Remembering that choice from row to row, and drawing the right part of the
+  tile, are only tested.
 - The fetch list has each wanted tile that isn't held exactly once, and no others, nearest first.
-  Which tiles are wanted is only tested. A tile's distance is 0 just when the car is in it, and is
-  never more than that of a place in it. That it's no less than the closest one's is only tested.
+  Which tiles are wanted, and that none is lost while they're collected from the rows, is only
+  tested. A tile's distance is 0 just when the car is in it, and is never more than that of a place
+  in it. That it's no less than the closest one's is only tested.
 - Every pin in `frame.pins` has a depth above 0, which means in front of the camera. That depths are
   worked out correctly, and that only those pins are painted, is only tested.
 - A frame or a tile that's refused changes nothing.
 
 Only tested:
-- Each pixel shows the right texel. Rows are compared exactly with a lookup for each pixel, and whole
-  frames and their fetch lists with a model that casts rays.
+- Each pixel shows the right texel. Frames are compared exactly with a plain version that looks up
+  each pixel, and also with a model that casts rays. test/largest.sh and slow/drive.sh check a build's
+  threads and vector code against known answers.
+- A tile keeps its pixels while others are put and removed.
 - The haze, the sky, and the pins' shape and places, and that a pin in view is always shown.
 - No input crashes a frame. Indexes and sums that aren't proved are checked at run time. Building a
   `TileId` or a `Zoom` that's outside the map is a caller's bug, and panics.
