@@ -58,7 +58,8 @@ pub fn Frame.draw(
   view = Projection(camera, @width, @height)
   style.check()
   shown = markers.place(pins, view, F64(style.pin_height))
-  covers = draw_bands(Scene { tiles, view, style, pins, shown }, edit @pixels)
+  scene = Scene { tiles, view, style, pins, shown }
+  covers = draw_bands(scene, rows_in_band(@width), pixels_in_round / @width, edit @pixels)
   @fetch = fetch_list(covers.missing(tiles), tiles, camera.position)
   @drawn = covers.drawn(tiles)
   @pins = shown
@@ -68,10 +69,17 @@ pub fn Frame.draw(
 // after each one.
 const pixels_in_round = 1 << 23
 
-fn draw_bands(scene: Scene, edit pixels: [u32]) -> Covers {
+type RoundRows = Int where 1 <= it <= pixels_in_round
+
+// Each band has this many `rows`, except the last one in a round.
+fn draw_bands(
+  scene: Scene,
+  rows: ScreenSize,
+  rows_in_round: RoundRows,
+  edit pixels: [u32],
+) -> Covers {
   (width, height) = (scene.view.width, scene.view.height)
-  rows = rows_in_band(width)
-  (band_size, rows_in_round) = (rows * width, pixels_in_round / width)
+  band_size = rows * width
   var covers = Covers()
   for top in 0..height by rows_in_round {
     edit round = pixels[top * width..min(top + rows_in_round, height) * width]

@@ -2,36 +2,11 @@
 // version.
 
 import random
-import ../tiltmap { Camera, Frame, Pin, Position, Style, TileId, Tiles, Zoom }
-import ./model { Eye, any_camera }
-import ./plain { Atlas }
-
-// The same tiles, held both ways.
-data Both { tiles: Tiles, atlas: Atlas }
-
-fn Both.new(size: Int, zooms: [Zoom]) -> Both {
-  Both { tiles: Tiles(size, zooms), atlas: Atlas { size, zooms: copy zooms } }
-}
-
-// Most pictures are opaque, or have some other one alpha. In the rest one pixel differs, or all do.
-fn Both.put(edit self, id: TileId, edit rng: random.Rng) {
-  alpha = u32(rng.choice([0xff, 0xff, 0, 0x80]) else 0) << 24
-  colors: u32 = if rng.chance(0.15) { 0xffff_ffff } else { 0xff_ffff }
-  salt = u32(rng.below(1 << 32))
-  var picture = List.filled_by(
-    @atlas.size * @atlas.size,
-    i => alpha ^ (((u32(i) +% salt) *% 0x9e37_79b1) & colors),
-  )
-
-  if rng.chance(0.15) { picture[rng.below(picture.size)] ^= 0x0100_0000 }
-  @tiles.put(id, picture)
-  @atlas.pictures[id] = picture
-}
-
-fn Both.remove(edit self, id: TileId) {
-  @tiles.remove(id)
-  _ = @atlas.pictures.swap_remove(id)
-}
+import ../tiltmap { Camera, Frame, Pin, Position, Style }
+import ../src/band { rows_in_band }
+import ./model { any_camera }
+import ./plain
+import ./scenes { Both, any_levels, any_style, pins_in_view }
 
 fn Both.compare(self, edit frame: Frame, camera: Camera, pins: [Pin], style: Style) {
   frame.draw(@tiles, camera, pins, style)
@@ -42,56 +17,37 @@ fn Both.compare(self, edit frame: Frame, camera: Camera, pins: [Pin], style: Sty
   expect frame.pixels.common_prefix(expected.pixels).size == expected.pixels.size
 }
 
-fn pins_in_view(camera: Camera, frame: Frame, count: Int, edit rng: random.Rng) -> List<Pin> {
-  eye = Eye(camera, frame.width, frame.height)
-  var pins = List<Pin>()
-  for _ in 0..count {
-    (x, y) = (rng.float() * F64(frame.width), rng.float() * F64(frame.height))
-    hit = eye.ground(x, y) else continue
-    if not (0.0 <= hit.y < 1.0) { continue }
-    pins.push(Pin { position: Position.on_map(hit.x, hit.y), color: u32(rng.below(1 << 32)) })
-  }
-
-  pins
-}
-
-fn any_style(edit rng: random.Rng) -> Style {
-  haze_start = 0.3 + rng.float() * 3.0
-  Style {
-    sky: u32(rng.below(1 << 32)),
-    haze: u32(rng.below(1 << 32)),
-    blank: u32(rng.below(1 << 32)),
-    haze_start,
-    haze_end: haze_start + 0.01 + rng.float().powi(2) * 90.0,
-    pin_height: rng.between(1, 40),
-  }
-}
-
 test "any frames are exactly the plain version's" (seed: u32) {
   set_time_limit(120s)
   var rng = random.new(seed)
   var camera = any_camera(edit rng, rng.float() * 24.0), style = any_style(edit rng)
-  size_bits = rng.below(7)
-  near = camera.zoom.to_int_clamped(0, 24) + 8 - size_bits
-  zooms = List.filled_by(rng.between(1, 6), _ => Zoom((near + rng.between(-8, 1)).clamp(0, 24)))
-  var both = Both(1 << size_bits, zooms), frame = Frame(rng.between(1, 70), rng.between(1, 50))
+  var both = any_levels(camera, rng.below(7), edit rng)
+  var frame = Frame(rng.between(1, 70), rng.between(1, 50))
   for _ in 0..4 {
     both.compare(edit frame, camera, pins_in_view(camera, frame, rng.below(4), edit rng), style)
     for id in both.tiles.ids() {
       if rng.chance(0.2) { both.remove(id) } else if rng.chance(0.1) { both.put(id, edit rng) }
     }
 
-    for wanted in frame.fetch.first_items(12) {
-      levels_up = if rng.chance(0.6) { 0 } else { rng.below(wanted.zoom + 1) }
-      both.put(wanted.ancestor(wanted.zoom - levels_up), edit rng)
-    }
-
+    both.put_covers(frame.fetch.first_items(12), edit rng)
     match rng.below(4) {
       0 => style = any_style(edit rng)
       1 => camera = Camera { ..any_camera(edit rng, camera.zoom), position: camera.position }
       else => camera.heading += rng.normal()
     }
   }
+}
+
+test "a frame of several bands is exactly the plain version's" (seed: u32) {
+  set_time_limit(120s)
+  var rng = random.new(seed)
+  (camera, style) = (any_camera(edit rng, rng.float() * 24.0), any_style(edit rng))
+  width = (2 << rng.below(10)) + rng.below(16)
+  var frame = Frame(width, rows_in_band(width) + rng.between(1, 20))
+  var both = any_levels(camera, rng.between(3, 6), edit rng)
+  frame.draw(both.tiles, camera, style: style)
+  both.put_covers(frame.fetch.first_items(12), edit rng)
+  both.compare(edit frame, camera, pins_in_view(camera, frame, 6, edit rng), style)
 }
 
 test "a tall pin is painted across the bands that the screen is drawn in" {

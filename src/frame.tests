@@ -1,0 +1,23 @@
+import random
+import ../tests/model { any_camera }
+import ../tests/plain
+import ../tests/scenes { any_levels, any_style, pins_in_view }
+
+test "a frame is the plain version's, however it's cut into bands and rounds" (seed: u32) {
+  set_time_limit(120s)
+  var rng = random.new(seed)
+  (camera, style) = (any_camera(edit rng, rng.float() * 24.0), any_style(edit rng))
+  var frame = Frame(rng.between(1, 40), rng.between(1, 50))
+  var both = any_levels(camera, rng.below(7), edit rng)
+  frame.draw(both.tiles, camera, style: style)
+  both.put_covers(frame.fetch.first_items(12), edit rng)
+
+  pins = pins_in_view(camera, frame, rng.below(4), edit rng)
+  expected = plain.draw(both.atlas, camera, frame.width, frame.height, pins, style)
+  view = Projection(camera, frame.width, frame.height)
+  scene = Scene { tiles: both.tiles, view, style, pins, shown: expected.pins }
+  covers = draw_bands(scene, rng.between(1, 9), rng.between(1, 25), edit frame.pixels)
+  expect frame.pixels == expected.pixels
+  expect fetch_list(covers.missing(both.tiles), both.tiles, camera.position) == expected.fetch
+  expect covers.drawn(both.tiles).keys() == expected.drawn
+}
