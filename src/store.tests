@@ -8,7 +8,7 @@ fn picture(bits: SizeBits, edit rng: random.Rng) -> List<u32> {
 }
 
 // Reads a texture back, row by row.
-fn pixels_of(store: Store, stored: Stored) -> List<u32> {
+pub fn pixels_of(store: Store, stored: Stored) -> List<u32> {
   (size, step) = (1 << store.bits, 1 << (24 - store.bits))
   var pixels = List.filled(size * size, u32(0))
   for y in 0..size {

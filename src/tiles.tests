@@ -1,3 +1,5 @@
+import ./store { pixels_of }
+
 const street = TileId { zoom: 4, x: 11, y: 6 }
 
 test "a tile's size is a power of two, and the map has a level" {
@@ -55,4 +57,45 @@ test "removing most of the tiles gives their memory back, and leaves the rest as
 
   for id in ids { tiles.remove(id) }
   expect tiles.store.pools.all(pool => pool.slabs.is_empty())
+}
+
+type Column = Int where 0 <= it <= 5
+type Change = put_opaque(Column) | put_translucent(Column) | remove(Column)
+
+fn Tiles.bytes_used(self) -> Int { @store.pools.sum(pool => pool.slabs.sum(slab => slab.size)) }
+
+test "replacing a tile again and again takes no more memory" {
+  var tiles = Tiles(4, [4])
+  (opaque, translucent) = (List.filled(16, u32(7)), List.filled_by(16, i => u32(i) << 24))
+  for pixels in [opaque, translucent] { tiles.put(street, pixels) }
+  before = tiles.bytes_used()
+  for i in 0..200 {
+    tiles.put(street, if i % 3 == 0 { translucent } else { opaque })
+  }
+
+  expect tiles.bytes_used() == before
+}
+
+test "tiles keep their pixels and waste no places, through any changes" (changes: List<Change>) {
+  var tiles = Tiles(4, [3]), model = Map<TileId, List<u32>>(), most_held = 0
+  for step, change in changes {
+    match change {
+      :put_opaque(x) | :put_translucent(x) => {
+        shift = if change is :put_opaque(_) { 0 } else { 24 }
+        pixels = List.filled_by(16, i => u32.wrap(16 * step + i) <<% shift)
+        tiles.put(TileId { zoom: 3, x, y: 0 }, pixels)
+        model[TileId { zoom: 3, x, y: 0 }] = pixels
+      }
+      :remove(x) => {
+        tiles.remove(TileId { zoom: 3, x, y: 0 })
+        _ = model.swap_remove(TileId { zoom: 3, x, y: 0 })
+      }
+    }
+
+    most_held = max(most_held, model.size)
+    expect Set.of(tiles.ids()) == Set.of(model.keys())
+    expect tiles.store.pools.sum(pool => pool.made - pool.free.size) == model.size
+    expect tiles.store.pools.all(pool => pool.made <= most_held)
+    for id, pixels in model { expect pixels_of(tiles.store, tiles.held[id]) == pixels }
+  }
 }

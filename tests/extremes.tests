@@ -58,3 +58,10 @@ test "haze that starts at the lens hides everything" {
   frame = tiltmap.render(whole_world(1, 17), camera, 2, 2, style: style)
   expect frame.pixels.all(pixel => pixel == style.haze) and frame.fetch.is_empty()
 }
+
+test "a tile of any size can be put and drawn" {
+  set_time_limit(120s)
+  size = 1 << each(0..=12)
+  camera = Camera { position: Position(0.0, 0.0), heading: 0.0, zoom: 0.0, tilt: 0.0 }
+  expect tiltmap.render(whole_world(size, 0), camera, 2, 2).pixels == [5, 5, 5, 5]
+}
