@@ -1,5 +1,7 @@
 // Mixing 0xAARRGGBB colors. All four channels are treated alike.
 
+part proofs/color
+
 // How much of another color is mixed in, in 256ths.
 pub type Share = u32 where it <= 256
 
@@ -8,12 +10,36 @@ pub const whole: Share = 256
 // A fraction outside 0 to 1 counts as the nearer end.
 pub fn share(fraction: F64) -> Share { u32((fraction * 256.0 + 0.5).to_int_clamped(0, 256)) }
 
+// What mixing means: each channel is a weighted mean of the two colors', rounded down.
+pub spec fn mixed(base: u32, other: u32, share: Share) -> u32 {
+  opaque
+  u32(
+    weighted(base % 256, other % 256, share) / 256
+      + weighted((base >> 8) % 256, (other >> 8) % 256, share) / 256 * 0x100
+      + weighted((base >> 16) % 256, (other >> 16) % 256, share) / 256 * 0x1_0000
+      + weighted(base >> 24, other >> 24, share) / 256 * 0x100_0000
+  )
+}
+
+spec fn weighted(base: Int, other: Int, share: Int) -> Int {
+  require 0 <= base < 256, 0 <= other < 256, 0 <= share <= 256
+  claim 0 <= result <= 255 * 256
+
+  base * (256 - share) + other * share
+}
+
 // Works on two channels at a time, each in 16 bits, which 255 * 256 can't overflow.
 pub inline fn mix(base: u32, other: u32, share: Share) -> u32 {
+  claim result == mixed(base, other, share)
+
   channels: u32 = 0x00ff_00ff
   kept = whole - share
   low = (base & channels) *% kept +% (other & channels) *% share
   high = ((base >> 8) & channels) *% kept +% ((other >> 8) & channels) *% share
+  proof two_channels_at_once(base, other, share)
+  proof two_channels_at_once(base >> 8, other >> 8, share)
+  proof high_bytes_interleave(low, high)
+  proof unfold mixed(base, other, share)
   ((low >> 8) & channels) | (high & ~channels)
 }
 
@@ -26,29 +52,48 @@ pub inline fn mix_lanes(
   others: [u32; lanes],
   shares: [u32; lanes],
 ) -> [u32; lanes] {
-  var twice = [u32(0); lanes], mixed = [u32(0); lanes]
+  proved require every k in 0..lanes { shares[k] <= whole }
+  claim every k in 0..lanes { result[k] == mixed(bases[k], others[k], shares[k]) }
+
+  var twice = [u32(0); lanes], words = [u32(0); lanes]
   for k in 0..lanes { twice[k] = shares[k] | (shares[k] <<% 16) }
   (base, other, share) = (halves(bases), halves(others), halves(twice))
-  var pairs = [u16(0); 2 * lanes]
-  for k in 0..2 * lanes {
-    kept = u16(whole) -% share[k]
-    low = (base[k] & 255) *% kept +% (other[k] & 255) *% share[k]
-    high = (base[k] >> 8) *% kept +% (other[k] >> 8) *% share[k]
-    pairs[k] = (low >> 8) | (high & 0xff00)
+  prove every k in 0..lanes { share[2 * k] == shares[k] and share[2 * k + 1] == shares[k] } by {
+    in_both_halves(shares[k])
   }
 
-  for k in 0..lanes { mixed[k] = u32(pairs[2 * k]) | u32(pairs[2 * k + 1]) << 16 }
-  mixed
+  var pairs = [u16(0); 2 * lanes]
+  for k in 0..2 * lanes { pairs[k] = mix_half(base[k], other[k], share[k]) }
+
+  for k in 0..lanes { words[k] = u32(pairs[2 * k]) | u32(pairs[2 * k + 1]) << 16 }
+  prove every k in 0..lanes { words[k] == mixed(bases[k], others[k], shares[k]) } by {
+    halves_mix_apart(bases[k], others[k], shares[k])
+  }
+
+  words
+}
+
+inline fn mix_half(base: u16, other: u16, share: u16) -> u16 {
+  kept = u16(whole) -% share
+  low = (base & 255) *% kept +% (other & 255) *% share
+  high = (base >> 8) *% kept +% (other >> 8) *% share
+  (low >> 8) | (high & 0xff00)
 }
 
 // One color that's mixed into a whole row.
 pub data Haze { color: u32, share: Share }
 
 pub inline fn Haze.over(self, pixels: [u32; lanes]) -> [u32; lanes] {
+  claim every k in 0..lanes { result[k] == mixed(pixels[k], @color, @share) }
+
   mix_lanes(pixels, [@color; lanes], [u32(@share); lanes])
 }
 
 inline fn halves(words: [u32; lanes]) -> [u16; 2 * lanes] {
+  claim every k in 0..lanes {
+    result[2 * k] == u16.wrap(words[k]) and result[2 * k + 1] == words[k] >> 16
+  }
+
   var parts = [u16(0); 2 * lanes]
   for k in 0..lanes {
     parts[2 * k] = u16.wrap(words[k])

@@ -5,13 +5,13 @@ test mix {
   0xffff_ffff, 0xffff_ffff, 77  => 0xffff_ffff
 }
 
-test "each channel is mixed by itself" (bases: [u32; lanes], other: u32, amount: Share) {
-  mixed = Haze { color: other, share: amount }.over(bases)
+test "each channel is hazy by itself" (bases: [u32; lanes], other: u32, amount: Share) {
+  hazy = Haze { color: other, share: amount }.over(bases)
   for i, base in bases {
-    expect mix(base, other, amount) == mixed[i]
+    expect mix(base, other, amount) == hazy[i]
     for channel in 0..4 {
       (from, to) = (Int(base.le_bytes()[channel]), Int(other.le_bytes()[channel]))
-      expect Int(mixed[i].le_bytes()[channel]) == (from * (256 - amount) + to * amount) / 256
+      expect Int(hazy[i].le_bytes()[channel]) == (from * (256 - amount) + to * amount) / 256
     }
   }
 }
