@@ -14,6 +14,7 @@ pub const max_depth = 100.0
 
 // At zoom 0 the whole map is 256 pixels wide, whatever the size of its tiles.
 const map_bits_at_zoom_0 = 8.0
+const largest_pixel = F64(1 << 40)
 
 pub type ScreenSize = Int where 1 <= it <= max_screen_size
 
@@ -28,6 +29,10 @@ pub data Camera {
   tilt: F64 = 60.0,
   // How far down the screen the car is, from 0 to 1. It's always halfway across.
   car_row: F64 = 0.75,
+}
+
+internal spec fn Camera.makes_sense(self) -> Bool {
+  @heading.is_finite() and 0.0 <= @zoom <= 24.0 and 0.0 <= @tilt < 90.0 and 0.0 <= @car_row <= 1.0
 }
 
 // A camera that has been checked, and fitted to a screen.
@@ -46,8 +51,17 @@ pub type Projection {
   // The depth that's gained by going one pixel_size ahead.
   depth_gain: F64,
 }
+  // These keep a row's ends within an Int.
+  claim 0.0 <= @car_x <= 8192.0 and 0.0 <= @car_y <= 16_384.0
+  claim 1.0 <= @pixel_size <= largest_pixel
+  claim -1.0 <= @sin_heading <= 1.0 and -1.0 <= @cos_heading <= 1.0
+  claim 1e-17 <= @cos_tilt <= 1.0 and 0.0 <= @depth_gain <= 1.0
+  claim @cos_tilt >= 0.7 or @depth_gain >= 4e-5
 
 pub fn Projection.new(camera: Camera, width: ScreenSize, height: ScreenSize) -> Projection {
+  claim succeeds == camera.makes_sense()
+  claim if succeeds { result.width == width and result.height == height }
+
   if not camera.heading.is_finite() { fail DrawProblem.bad_heading }
   if not (0.0 <= camera.zoom <= F64(max_zoom)) { fail DrawProblem.bad_zoom }
   if not (0.0 <= camera.tilt < 90.0) { fail DrawProblem.bad_tilt }
@@ -55,6 +69,8 @@ pub fn Projection.new(camera: Camera, width: ScreenSize, height: ScreenSize) -> 
 
   heading = camera.heading.floor_mod(360.0).to_radians()
   tilt = camera.tilt.to_radians()
+  cos_tilt = checked(tilt.cos(), 1e-17, 1.0)
+  least_gain = if cos_tilt >= 0.7 { 0.0 } else { 4e-5 }
   Projection {
     width,
     height,
@@ -62,12 +78,23 @@ pub fn Projection.new(camera: Camera, width: ScreenSize, height: ScreenSize) -> 
     car_x: F64(width) / 2.0,
     car_y: F64(height) * camera.car_row,
     zoom: camera.zoom,
-    pixel_size: (F64(world_bits) - map_bits_at_zoom_0 - camera.zoom).exp2(),
-    sin_heading: heading.sin(),
-    cos_heading: heading.cos(),
-    cos_tilt: tilt.cos(),
-    depth_gain: tilt.sin() / F64(height),
+    pixel_size: checked(
+      (F64(world_bits) - map_bits_at_zoom_0 - camera.zoom).exp2(),
+      1.0,
+      largest_pixel,
+    ),
+    sin_heading: checked(heading.sin(), -1.0, 1.0),
+    cos_heading: checked(heading.cos(), -1.0, 1.0),
+    cos_tilt,
+    depth_gain: checked(tilt.sin() / F64(height), least_gain, 1.0),
   }
+}
+
+// The prover doesn't know the ranges of sin, cos and exp2, so they're checked once in each frame.
+internal fn checked(value: F64, low: F64, high: F64) -> F64 {
+  claim low <= result <= high
+
+  if low <= value <= high { value } else { panic("sin, cos or exp2 is out of its range") }
 }
 
 // How far ahead of the car a row's middle would be, in pixels, if nothing shrank with distance.
@@ -79,10 +106,23 @@ pub fn Projection.nearness(self, row: Int) -> F64 { 1.0 - @flat_ahead(row) * @de
 // The line of the map that passes through the middles of a row's pixels.
 pub fn Projection.line(self, row: Int) -> Line {
   require 0 <= row < @height, @nearness(row) >= 1.0 / max_depth
+  claim result.starts_within(1 << 62)
+  claim never panics
 
   step = @pixel_size / @nearness(row)
   ahead = @flat_ahead(row) * step
   right = (0.5 - @car_x) * step
+  prove 0.0 <= step <= 1.1e14
+  prove @flat_ahead(row).abs() <= 2e21
+  prove if @cos_tilt >= 0.7 { @flat_ahead(row).abs() <= 25_001.0 }
+  prove if @depth_gain >= 4e-5 { @flat_ahead(row) <= 25_001.0 }
+  prove if @flat_ahead(row).abs() <= 25_001.0 { ahead.abs() <= 3e18 }
+  prove if @depth_gain >= 4e-5 and @flat_ahead(row) < 0.0 {
+    -@flat_ahead(row) <= 25_001.0 * @nearness(row)
+  }
+
+  prove if @depth_gain >= 4e-5 and @flat_ahead(row) < 0.0 { ahead.abs() <= 3e18 }
+  prove ahead.abs() <= 3e18 and right.abs() <= 1e18
   Line {
     x: @car.x + units(right * @cos_heading + ahead * @sin_heading),
     y: @car.y + units(right * @sin_heading - ahead * @cos_heading),
@@ -92,7 +132,11 @@ pub fn Projection.line(self, row: Int) -> Line {
 }
 
 fn units(distance: F64) -> Int {
-  distance.round().to_int() else panic("the limits on size and depth keep a row within an Int")
+  proved require distance.abs() <= 4.1e18
+  claim result.abs() <= 4_200_000_000_000_000_000
+  claim if distance.abs() <= 1.2e14 { result.abs() < 1 << 47 }
+
+  distance.round().to_int() else never
 }
 
 // The detail that suits a row, as log2 of the map's width in texels.

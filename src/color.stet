@@ -13,6 +13,9 @@ pub fn share(fraction: F64) -> Share { u32((fraction * 256.0 + 0.5).to_int_clamp
 // What mixing means: each channel is a weighted mean of the two colors', rounded down.
 pub spec fn mixed(base: u32, other: u32, share: Share) -> u32 {
   opaque
+
+  claim if share == 0 { result == base }
+
   u32(
     weighted(base % 256, other % 256, share) / 256
       + weighted((base >> 8) % 256, (other >> 8) % 256, share) / 256 * 0x100

@@ -1,9 +1,10 @@
 // Draws one row of the ground, a tile at a time.
 
+import ./camera { max_screen_size }
 import ./color { Haze }
 import ./covers { Covers, tile_key }
 import ./grid { TileId, Zoom, tile_at, tile_bits, world_size, wrap }
-import ./texture { Line }
+import ./texture { Line, steps_fit }
 import ./tiles { Slot, Tiles }
 
 // Fills the first `width` of `out` with the map along a line, at one zoom level, and may spoil up
@@ -18,11 +19,14 @@ pub simd fn draw_row(
   edit covers: Covers,
   edit out: [u32],
 ) {
+  proved require width <= max_screen_size, line.starts_within(1 << 62)
+
   tile_width = 1 << tile_bits(zoom)
   var done: Size = 0
   while done < width {
     decreases width - done
 
+    proof steps_fit(line, done)
     rest = line.after(done)
     across = pixels_within(tile_width, rest.x & (tile_width - 1), rest.step_x, width - done)
     count = pixels_within(tile_width, rest.y & (tile_width - 1), rest.step_y, across)

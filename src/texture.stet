@@ -9,8 +9,10 @@
 import parallel
 import cpu/simd
 import cpu/simd512
-import ./camera { ScreenSize }
-import ./color { Haze, lanes }
+import ./camera { ScreenSize, max_screen_size }
+import ./color { Haze, lanes, mixed }
+
+part proofs/sampling
 
 // A picture is `1 << bits` pixels wide.
 pub type SizeBits = Int where 0 <= it <= 12
@@ -35,11 +37,56 @@ const usual_layout = Layout(8, 3)
 // A texel is read as 4 bytes even if it has 3, so the last one needs a byte after it.
 pub inline fn Layout.byte_count(self) -> Size { (@texel_size << (2 * @bits)) + 4 - @texel_size }
 
+// How many texels come before this one.
+spec fn Layout.index(self, column: Int, row: Int) -> Int {
+  opaque
+
+  require 0 <= column < 1 << @bits, 0 <= row < 1 << @bits
+  claim 0 <= result and result * @texel_size + 4 <= @byte_count() by { cases @bits, @texel_size }
+
+  height = 1 << min(@bits, shelf_bits)
+  in_strip = row % height * strip_width + column % strip_width
+  row / height * height * (1 << @bits) + column / strip_width * strip_width * height + in_strip
+}
+
 // If its texels take 3 bytes, the top byte of `alpha` is their fourth.
-pub data Texture { layout: Layout, alpha: u32, bytes: [u8] }
+pub data Texture { layout: Layout, alpha: u32, bytes: [u8] } where bytes.size == layout.byte_count()
+
+spec fn Texture.texel(self, column: Int, row: Int) -> u32 {
+  opaque
+
+  require 0 <= column < 1 << @layout.bits, 0 <= row < 1 << @layout.bits
+
+  at = @layout.index(column, row) * @layout.texel_size
+  alpha: Int = if @layout.texel_size == 3 { @alpha >> 24 } else { @bytes[at + 3] }
+  u32(@bytes[at] + @bytes[at + 1] * 0x100 + @bytes[at + 2] * 0x1_0000 + alpha * 0x100_0000)
+}
+
+// Which column or row of a picture a coordinate is in, if the picture repeats all over the map.
+pub spec fn cell(coordinate: Int, span_bits: SpanBits, bits: SizeBits) -> Int {
+  opaque
+
+  claim 0 <= result < 1 << bits by { cases span_bits, bits }
+
+  coordinate.floor_mod(1 << span_bits) / (1 << (span_bits - bits))
+}
+
+// The texture's color at a place on the map.
+pub spec fn Texture.color_at(self, span_bits: SpanBits, x: Int, y: Int) -> u32 {
+  @texel(cell(x, span_bits, @layout.bits), cell(y, span_bits, @layout.bits))
+}
 
 // A straight line: where its first pixel is, and what's added to reach each next one.
 pub data Line { x: Int, y: Int, step_x: Int, step_y: Int }
+
+// Where a pixel is, by multiplying.
+pub spec fn Line.x_at(self, pixel: Int) -> Int { @x + pixel * @step_x }
+pub spec fn Line.y_at(self, pixel: Int) -> Int { @y + pixel * @step_y }
+
+// Whether it starts within this many units of 0, and takes steps that a row can add up in an Int.
+pub spec fn Line.starts_within(self, reach: Int) -> Bool {
+  @x.abs() <= reach and @y.abs() <= reach and @step_x.abs() < 1 << 47 and @step_y.abs() < 1 << 47
+}
 
 // The line that starts this many pixels further on.
 pub inline fn Line.after(self, pixels: Int) -> Line {
@@ -103,6 +150,12 @@ simd fn Layout.pack_shelf(self, pixels: [u32], first: u32, edit bytes: [u8]) -> 
   all
 }
 
+// What a pixel of a line should be.
+pub spec fn Texture.seen(self, span_bits: SpanBits, line: Line, haze: Haze, pixel: Int) -> u32 {
+  opaque
+  mixed(@color_at(span_bits, line.x_at(pixel), line.y_at(pixel)), haze.color, haze.share)
+}
+
 // Writes the texels along a line, under the haze, to the first `count` of `out`. It's quickest if
 // `out` goes on past them, and then spoils up to 15 more. The texture repeats in every direction,
 // so the line can be in the whole map's coordinates.
@@ -115,6 +168,8 @@ pub inline fn Texture.sample(
   edit out: [u32],
 ) {
   require count <= out.size
+  proved require line.starts_within(3 << 61)
+  claim every i in 0..count { out[i] == @seen(span_bits, line, haze, i) }
 
   padded = count.round_up(lanes)
   if padded > out.size {
@@ -125,11 +180,19 @@ pub inline fn Texture.sample(
 }
 
 fn Texture.sample_exactly(self, span_bits: SpanBits, line: Line, haze: Haze, edit out: [u32]) {
+  proved require out.size <= max_screen_size, line.starts_within(3 << 61)
+  claim every i in 0..out.size { out[i] == @seen(span_bits, line, haze, i) }
+
   grouped = out.size - out.size % lanes
+  proof steps_fit(line, grouped)
   var last = [u32(0); lanes]
   @sample_groups(span_bits, line, haze, edit out[..grouped])
   @sample_groups(span_bits, line.after(grouped), haze, edit last)
   out[grouped..].copy_from(last[..out.size - grouped])
+  prove every i in grouped..out.size { out[i] == @seen(span_bits, line, haze, i) } by {
+    prove out[i] == last[i - grouped]
+    later_line_sees_the_same(self, span_bits, line, haze, grouped, i - grouped)
+  }
 }
 
 // Fills each whole group of `lanes` pixels in `out`. Most maps' tiles have the one layout that has
@@ -141,19 +204,33 @@ inline fn Texture.sample_groups(
   haze: Haze,
   edit out: [u32],
 ) {
+  proved require out.size <= max_screen_size, out.size % lanes == 0
+  claim every i in 0..out.size { out[i] == @seen(span_bits, line, haze, i) }
+
   (across, down) = (Axis(line.x, line.step_x, span_bits), Axis(line.y, line.step_y, span_bits))
   if @layout == usual_layout {
     @walk_usual(across, down, haze, edit out)
   } else {
     @walk_any(across, down, haze, edit out)
   }
+
+  prove every i in 0..out.size { out[i] == @seen(span_bits, line, haze, i) } by {
+    axes_follow_the_line(self, span_bits, line, haze, i)
+  }
 }
 
 simd fn Texture.walk_usual(self, across: Axis, down: Axis, haze: Haze, edit out: [u32]) {
+  proved require out.size <= max_screen_size, out.size % lanes == 0, @layout == usual_layout
+  claim every i in 0..out.size { out[i] == @walked(across, down, haze, i) }
+
+  prove @bytes[..usual_layout.byte_count()] == @bytes
   walk(@bytes[..usual_layout.byte_count()], usual_layout, @alpha, across, down, haze, edit out)
 }
 
 simd fn Texture.walk_any(self, across: Axis, down: Axis, haze: Haze, edit out: [u32]) {
+  proved require out.size <= max_screen_size, out.size % lanes == 0
+  claim every i in 0..out.size { out[i] == @walked(across, down, haze, i) }
+
   walk(@bytes, @layout, @alpha, across, down, haze, edit out)
 }
 
@@ -162,6 +239,8 @@ data Split { high: u32, low: u32 where it < 1 << 16 }
 
 // The bits that say which tile a coordinate is in are meant to be lost.
 inline fn Split.new(distance: Int, span_bits: SpanBits) -> Split {
+  claim result.value() == in_48ths(distance, span_bits) by { cases span_bits }
+
   bits = u64.wrap(distance) <<% (64 - span_bits)
   Split { high: u32(bits >> 32), low: u32((bits >> 16) & 0xffff) }
 }
@@ -178,21 +257,29 @@ inline fn Axis.new(start: Int, step: Int, span_bits: SpanBits) -> Axis {
 data Places { high: [u32; lanes], low: [u32; lanes], stride: Split }
 
 inline fn Places.new(axis: Axis) -> Places {
+  claim result.is_at(axis, 0)
+
   var high = [u32(0); lanes], low = [u32(0); lanes]
   for k in 0..lanes { high[k] = axis.start.high +% axis.step.high *% u32(k) }
   for k in 0..lanes { low[k] = axis.start.low + axis.step.low * u32(k) }
   low_stride = axis.step.low * lanes
   stride = Split { high: axis.step.high *% lanes +% (low_stride >> 16), low: low_stride & 0xffff }
+  prove every k in 0..lanes { is_place(axis, k, high[k], low[k]) } by { first_places(axis, k) }
+  proof stride_is_a_group_of_steps(axis.step)
   Places { high, low, stride }
 }
 
 inline fn Places.rounded_down(self) -> [u32; lanes] {
+  claim every k in 0..lanes { result[k] == @high[k] +% (@low[k] >> 16) }
+
   var places = [u32(0); lanes]
   for k in 0..lanes { places[k] = @high[k] +% (@low[k] >> 16) }
   places
 }
 
 inline fn add_to_each(edit row: [u32; lanes], amount: u32) {
+  claim every k in 0..lanes { row[k] == (old row)[k] +% amount }
+
   for k in 0..lanes { row[k] = row[k] +% amount }
 }
 
@@ -205,17 +292,32 @@ inline fn walk(
   haze: Haze,
   edit out: [u32],
 ) {
+  spec texture = Texture { layout, alpha, bytes }
+  proved require bytes.size == layout.byte_count()
+  proved require out.size <= max_screen_size, out.size % lanes == 0
+  claim every i in 0..out.size { out[i] == texture.walked(across, down, haze, i) }
+
   simd.enable_gathers()
   simd512.enable()
   var x = Places(across), y = Places(down), at: Size = 0
   if (x.stride.low | y.stride.low) != 0 {
     while at + lanes <= out.size {
+      invariant at <= out.size and at % lanes == 0
+      invariant x.is_at(across, at) and y.is_at(down, at)
+      invariant every i in 0..at { out[i] == texture.walked(across, down, haze, i) }
+
       texels = haze.over(gather(bytes, layout, alpha, x.rounded_down(), y.rounded_down()))
+      proof places_round_down(x, across, at)
+      proof places_round_down(y, down, at)
+      proof group_is_walked(texture, across, down, haze, at, x.rounded_down(), y.rounded_down())
+      spec (last_x, last_y) = (x, y)
       for k in 0..lanes { out[at + k] = texels[k] }
       add_to_each(edit x.high, x.stride.high)
       add_to_each(edit x.low, x.stride.low)
       add_to_each(edit y.high, y.stride.high)
       add_to_each(edit y.low, y.stride.low)
+      proof places_advance(last_x, x, across, at)
+      proof places_advance(last_y, y, down, at)
       at += lanes
     }
 
@@ -224,9 +326,18 @@ inline fn walk(
 
   // From level 12 up, a stride has no low part, so 32 bits are exact.
   var xs = x.rounded_down(), ys = y.rounded_down()
+  proof places_round_down(x, across, 0)
+  proof places_round_down(y, down, 0)
   if haze.share > 0 {
     while at + lanes <= out.size {
+      invariant at <= out.size and at % lanes == 0
+      invariant across.has_group(at, xs) and down.has_group(at, ys)
+      invariant every i in 0..at { out[i] == texture.walked(across, down, haze, i) }
+
       texels = haze.over(gather(bytes, layout, alpha, xs, ys))
+      proof group_is_walked(texture, across, down, haze, at, xs, ys)
+      proof group_advances(across, at, xs, x.stride)
+      proof group_advances(down, at, ys, y.stride)
       for k in 0..lanes { out[at + k] = texels[k] }
       add_to_each(edit xs, x.stride.high)
       add_to_each(edit ys, y.stride.high)
@@ -234,7 +345,14 @@ inline fn walk(
     }
   } else {
     while at + lanes <= out.size {
+      invariant at <= out.size and at % lanes == 0
+      invariant across.has_group(at, xs) and down.has_group(at, ys)
+      invariant every i in 0..at { out[i] == texture.walked(across, down, haze, i) }
+
       texels = gather(bytes, layout, alpha, xs, ys)
+      proof group_is_walked(texture, across, down, haze, at, xs, ys)
+      proof group_advances(across, at, xs, x.stride)
+      proof group_advances(down, at, ys, y.stride)
       for k in 0..lanes { out[at + k] = texels[k] }
       add_to_each(edit xs, x.stride.high)
       add_to_each(edit ys, y.stride.high)
@@ -243,8 +361,7 @@ inline fn walk(
   }
 }
 
-// The texels at these places, which are in 2^32nds of the texture's width. From its top bit down, a
-// texel's index has its shelf, its strip, its row in the shelf and its column in the strip.
+// The texels at these places, which are in 2^32nds of the texture's width.
 inline fn gather(
   bytes: [u8],
   layout: Layout,
@@ -252,23 +369,47 @@ inline fn gather(
   xs: [u32; lanes],
   ys: [u32; lanes],
 ) -> [u32; lanes] {
-  (bits, height_bits) = (layout.bits, min(layout.bits, shelf_bits))
-  strip_mask = ((u32(1) << (bits - 2)) - 1) << (2 + height_bits)
-  shelf_mask = ~((u32(1) << (bits + height_bits)) - 1)
+  proved require bytes.size == layout.byte_count()
+  claim every k in 0..lanes {
+    result[k] == Texture { layout, alpha, bytes }.under(xs[k], ys[k])
+  }
+
   stored: u32 = if layout.texel_size == 3 { 0xff_ffff } else { 0xffff_ffff }
   var starts = [i32(0); lanes], texels = [u32(0); lanes]
   for k in 0..lanes {
-    in_strip = pick(strip_width - 1, xs[k] >> (32 - bits), ys[k] >> (30 - bits))
-    in_shelf = pick(strip_mask, xs[k] >> (32 - bits - height_bits), in_strip)
-    index = pick(shelf_mask, ys[k] >> (32 - 2 * bits), in_shelf)
-    starts[k] = i32(if layout.texel_size == 3 { index + index + index } else { index * 4 })
+    invariant every j in 0..k { starts[j] == layout.start_under(xs[j], ys[j]) }
+
+    starts[k] = layout.texel_start(xs[k], ys[k])
   }
 
   for k in 0..lanes {
+    invariant every j in 0..k {
+      texels[j] == Texture { layout, alpha, bytes }.under(xs[j], ys[j])
+    }
+
+    proof load_gives_texel(Texture { layout, alpha, bytes }, xs[k], ys[k])
     texels[k] = pick(stored, bytes.load_le32(Int(starts[k])), alpha)
   }
 
   texels
+}
+
+// From its top bit down, a texel's index has its shelf, its strip, its row in the shelf and its
+// column in the strip.
+inline fn Layout.texel_start(self, x: u32, y: u32) -> i32 {
+  claim result == @start_under(x, y) by {
+    unfold @start_under(x, y)
+    unfold @index(x >> (32 - @bits), y >> (32 - @bits))
+    cases @bits, @texel_size
+  }
+
+  height_bits = min(@bits, shelf_bits)
+  strip_mask = ((u32(1) << (@bits - 2)) - 1) << (2 + height_bits)
+  shelf_mask = ~((u32(1) << (@bits + height_bits)) - 1)
+  in_strip = pick(strip_width - 1, x >> (32 - @bits), y >> (30 - @bits))
+  in_shelf = pick(strip_mask, x >> (32 - @bits - height_bits), in_strip)
+  index = pick(shelf_mask, y >> (32 - 2 * @bits), in_shelf)
+  i32(if @texel_size == 3 { index + index + index } else { index * 4 })
 }
 
 // Takes the mask's bits from `inside`, and the rest from `outside`.
