@@ -60,10 +60,11 @@ pub fn Store.add(edit self, pixels: [u32]) -> Stored {
 }
 
 fn Store.add_as(edit self, texel_size: TexelSize, pixels: [u32]) -> Stored? {
+  bits = @bits
   edit pool = @pool(texel_size)
   (layout, spot) = (pool.layout, pool.take_spot())
-  if layout.pack(pixels, edit pool.bytes(spot)) {
-    return Stored { texel_size, spot, alpha: pixels[0] & 0xff00_0000 }
+  if layout.pack(pixels, bits, edit pool.bytes(spot)) {
+    return Stored { texel_size, spot, alpha: pixels[0] }
   }
 
   pool.free.push(spot)

@@ -12,7 +12,7 @@ import cpu/simd512
 import ./camera { ScreenSize, max_screen_size }
 import ./color { Haze, lanes, mixed }
 
-part proofs/sampling
+part proofs/packing, proofs/sampling
 
 // A picture is `1 << bits` pixels wide.
 pub type SizeBits = Int where 0 <= it <= 12
@@ -93,61 +93,181 @@ pub inline fn Line.after(self, pixels: Int) -> Line {
   Line { ..self, x: @x + pixels * @step_x, y: @y + pixels * @step_y }
 }
 
+// The pixel of a picture that's at a place on the map, if the picture is `1 << bits` pixels wide.
+pub spec fn pixel_at(pixels: [u32], bits: SizeBits, span_bits: SpanBits, x: Int, y: Int) -> u32? {
+  pixels.get(cell(y, span_bits, bits) * (1 << bits) + cell(x, span_bits, bits))
+}
+
+// Whether the texture is this picture. `shows_everywhere` says what that means for its colors.
+pub spec fn Texture.shows(self, pixels: [u32], bits: SizeBits) -> Bool {
+  opaque
+  scale = @layout.bits - bits
+  scale >= 0 and every row in 0..1 << @layout.bits {
+    every column in 0..1 << @layout.bits {
+      pixels.get((row >> scale) * (1 << bits) + (column >> scale)) == @texel(column, row)
+    }
+  }
+}
+
 // Lays out pixels that are given row by row, from the north-west corner. It returns false if their
 // alpha varies and the texels have no room for it.
-pub fn Layout.pack(self, pixels: [u32], edit bytes: [u8]) -> Bool {
-  require bytes.size == @byte_count(), pixels.size == 1 << (2 * @bits) or pixels.size is 1 | 4
+pub fn Layout.pack(self, pixels: [u32], bits: SizeBits, edit bytes: [u8]) -> Bool {
+  require bytes.size == @byte_count(),
+    pixels.size == 1 << (2 * bits),
+    self == Layout(bits, @texel_size)
+  claim result or @texel_size == 3
+  claim if result {
+    Texture { layout: self, alpha: pixels[0], bytes }.shows(pixels, bits)
+  }
 
-  if pixels.size >= 16 { return @pack_shelves(pixels, edit bytes) }
-  enlarged =
-    List.filled_by(16, i => pixels[if pixels.size == 1 { 0 } else { i / 8 * 2 + i % 4 / 2 }])
-  @pack_shelves(enlarged, edit bytes)
+  if bits >= 2 { return @pack_shelves(pixels, edit bytes) }
+  enlarged = List.filled_by(16, i => pixels[if bits == 0 { 0 } else { i / 8 * 2 + i % 4 / 2 }])
+  fits = @pack_shelves(enlarged, edit bytes)
+  proof if fits {
+    enlarging_keeps_the_picture(
+      Texture { layout: self, alpha: pixels[0], bytes },
+      pixels,
+      bits,
+      enlarged,
+    )
+  }
+
+  fits
 }
 
 fn Layout.pack_shelves(self, pixels: [u32], edit bytes: [u8]) -> Bool {
-  shelf = 1 << (@bits + min(@bits, shelf_bits))
+  proved require bytes.size == @byte_count(), pixels.size == 1 << (2 * @bits)
+  claim result or @texel_size == 3
+  claim if result {
+    Texture { layout: self, alpha: pixels[0], bytes }.shows(pixels, @bits)
+  }
+
+  shelf = @shelf_size()
   var differences = List.filled(pixels.size / shelf, u32(0))
+  proof shelves_fill_the_texture(self, differences.size)
   parallel.each_index(differences.size, k => {
+    invariant @is_packed(pixels, bytes, k * shelf)
+    invariant if (every j in 0..k { differences[j] >> 24 == 0 }) {
+      @keeps_alpha(pixels, pixels[0], k * shelf)
+    }
+
+    proof shelf_is_inside(self, k, differences.size)
+    spec before = bytes
     differences[k] =
       @pack_shelf(pixels.chunk(k, shelf), pixels[0], edit bytes.chunk(k, shelf * @texel_size))
+    proof shelf_adds_to_the_texture(self, pixels, k, before, bytes)
   })
 
-  @texel_size == 4 or differences.all(bits => bits >> 24 == 0)
+  fits = @texel_size == 4 or differences.all(bits => bits >> 24 == 0)
+  proof if fits {
+    packed_picture_shows(Texture { layout: self, alpha: pixels[0], bytes }, pixels)
+  }
+
+  fits
 }
+
+inline fn Layout.shelf_size(self) -> Size { 1 << (@bits + min(@bits, shelf_bits)) }
 
 // Returns the bits in which any pixel differs from `first`. It moves a block of 4 by 4 at a time.
 simd fn Layout.pack_shelf(self, pixels: [u32], first: u32, edit bytes: [u8]) -> u32 {
+  proved require pixels.size == @shelf_size(), bytes.size == @shelf_size() * @texel_size
+  claim @is_packed(pixels, bytes, pixels.size)
+  claim if result >> 24 == 0 { @keeps_alpha(pixels, first, pixels.size) }
+
   simd512.enable()
   (size, height) = (1 << @bits, pixels.size >> @bits)
+  prove height == @shelf_height() and size * height == pixels.size by { cases @bits }
   var differences = [u32(0); 16]
-  for left in 0..size by strip_width {
-    for top in 0..height by 4 {
-      var block = [u32(0); 16]
-      for y in 0..4 {
-        row = pixels[(top + y) * size + left..][..strip_width]
-        for x in 0..strip_width { block[strip_width * y + x] = row[x] }
+  for strip in 0..size / strip_width {
+    invariant @is_packed(pixels, bytes, strip * strip_width * height)
+    invariant if has_no_alpha(differences) {
+      @keeps_alpha(pixels, first, strip * strip_width * height)
+    }
+
+    left = strip * strip_width
+    for down in 0..height / 4 {
+      invariant @is_packed(pixels, bytes, left * height + down * 16)
+      invariant if has_no_alpha(differences) {
+        @keeps_alpha(pixels, first, left * height + down * 16)
       }
 
-      for k in 0..16 { differences[k] |= block[k] ^ first }
-      at = (left * height + top * strip_width) * @texel_size
-      if @texel_size == 3 {
-        var wide = [u8(0); 64], narrow = [u8(0); 64]
-        for k in 0..16 {
-          for byte in 0..4 { wide[4 * k + byte] = u8.wrap(block[k] >> (8 * byte)) }
-        }
-
-        for k in 0..48 { narrow[k] = wide[k + k / 3] }
-        bytes[at..][..48].copy_from(narrow[..48])
-      } else {
-        edit out = bytes[at..][..64]
-        for k in 0..16 { out.store_le32(4 * k, block[k]) }
-      }
+      (top, done) = (down * 4, left * height + down * 16)
+      proof block_is_next(self, pixels, left, top)
+      block = read_block(pixels[top * size + left..], size)
+      prove every k in 0..16 { block[k] == @pixel_for(pixels, done + k) }
+      note_differences(edit differences, block, first)
+      spec before = bytes
+      @write_block(block, edit bytes[done * @texel_size..])
+      proof block_adds_to_the_shelf(self, pixels, done, block, before, bytes)
     }
   }
 
   var all: u32 = 0
-  for k in 0..16 { all |= differences[k] }
+  for k in 0..16 {
+    invariant if all >> 24 == 0 {
+      every j in 0..k { differences[j] >> 24 == 0 }
+    }
+
+    all |= differences[k]
+  }
+
   all
+}
+
+// The 4 by 4 pixels at the start of `pixels`, whose rows have this size.
+inline fn read_block(pixels: [u32], size: Size) -> [u32; 16] {
+  proved require 3 * size + 4 <= pixels.size
+  claim every k in 0..16 { result[k] == pixels[k / 4 * size + k % 4] } by { cases k }
+
+  var block = [u32(0); 16]
+  for y in 0..4 {
+    row = pixels[y * size..][..strip_width]
+    for x in 0..strip_width { block[strip_width * y + x] = row[x] }
+  }
+
+  block
+}
+
+inline fn note_differences(edit differences: [u32; 16], block: [u32; 16], first: u32) {
+  claim if has_no_alpha(differences) {
+    has_no_alpha(old differences) and every k in 0..16 { block[k] >> 24 == first >> 24 }
+  }
+
+  spec before = differences
+  for k in 0..16 { differences[k] |= block[k] ^ first }
+  prove every k in 0..16 {
+    if differences[k] >> 24 == 0 { before[k] >> 24 == 0 and block[k] >> 24 == first >> 24 }
+  } by {
+    alpha_differs(before[k], block[k], first)
+  }
+}
+
+inline fn Layout.write_block(self, block: [u32; 16], edit bytes: [u8]) {
+  proved require 16 * @texel_size <= bytes.size
+  claim every b in 0..16 * @texel_size {
+    bytes[b] == byte_of(block[b / @texel_size], b % @texel_size)
+  } by {
+    cases @texel_size
+  }
+
+  if @texel_size == 3 {
+    var wide = [u8(0); 64], narrow = [u8(0); 64]
+    for k in 0..16 {
+      invariant every b in 0..4 * k { wide[b] == byte_of(block[b / 4], b % 4) }
+
+      for byte in 0..4 { wide[4 * k + byte] = u8.wrap(block[k] >> (8 * byte)) }
+    }
+
+    for k in 0..48 { narrow[k] = wide[k + k / 3] }
+    bytes[..48].copy_from(narrow[..48])
+  } else {
+    edit out = bytes[..64]
+    for k in 0..16 {
+      invariant every b in 0..4 * k { out[b] == byte_of(block[b / 4], b % 4) }
+
+      out.store_le32(4 * k, block[k])
+    }
+  }
 }
 
 // What a pixel of a line should be.
