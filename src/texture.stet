@@ -25,7 +25,7 @@ const shelf_bits = 5
 
 pub type TexelSize = Int where 3 <= it <= 4
 
-pub type Layout { bits: Int where 2 <= it <= 12, texel_size: TexelSize }
+pub type Layout { bits: Int where 2 <= it <= 12, pub readonly texel_size: TexelSize }
 
 // A picture that's narrower than a strip is enlarged to fill one.
 pub fn Layout.new(bits: SizeBits, texel_size: TexelSize) -> Layout {

@@ -1,11 +1,22 @@
 // The tiles that have been fetched so far, and which one stands in for a tile that hasn't.
 
-import ./grid { TileId, Zoom }
+import ./grid { TileId, Zoom, tile_bits }
 import ./store { Store, Stored }
-import ./texture { SizeBits, Texture }
+import ./texture { SizeBits, TexelSize, Texture, pixel_at, shows_everywhere }
 
 pub type Tiles { size_bits: SizeBits, zooms: List<Zoom>, held: Map<TileId, Stored>, store: Store }
   where not zooms.is_empty()
+  claim @store.bits == @size_bits and are_stored(@held, @store)
+  // No place stays in use after its tile has gone.
+  claim @store.count() == @held.size
+
+// Each tile has a place in the store, and no two have the same one.
+spec fn are_stored(held: Map<TileId, Stored>, store: Store) -> Bool {
+  every id, stored in held {
+    store.holds(stored)
+      and every other, its in held { other == id or not its.has_the_place_of(stored) }
+  }
+}
 
 pub type TileProblem = bad_size(Int) | no_zooms | wrong_pixel_count(Int)
 
@@ -36,27 +47,92 @@ pub fn Tiles.has(self, id: TileId) -> Bool { @held.has(id) }
 // The tiles that are held, in no particular order.
 pub fn Tiles.ids(self) -> List<TileId> { @held.keys() }
 
+// A tile's picture, if it's held.
+internal spec fn Tiles.texture(self, id: TileId) -> Texture? {
+  if @held.get(id) is some(stored) { @store.texture(stored) } else { none }
+}
+
+// The color that a held tile has at a place in it.
+internal spec fn Tiles.color_at(self, id: TileId, x: Int, y: Int) -> u32? {
+  (try @texture(id)).color_at(tile_bits(id.zoom), x, y)
+}
+
 // Adds a tile or replaces it. Its pixels are 0xAARRGGBB, row by row from the north-west corner.
 pub fn Tiles.put(edit self, id: TileId, pixels: [u32]) fails TileProblem {
   claim fails == (pixels.size != 1 << (2 * @size_bits))
   claim if succeeds { @has(id) } else { identical(self, old self) }
   claim every other: TileId { other == id or @has(other) == (old self).has(other) }
 
+  // The tile has the pixels that were given, each in its right place, and the others keep theirs.
+  claim if succeeds {
+    every x: Int {
+      every y: Int {
+        @color_at(id, x, y) == pixel_at(pixels, @size_bits, tile_bits(id.zoom), x, y)
+      }
+    }
+  }
+
+  claim every other: TileId { other == id or @texture(other) == (old self).texture(other) }
+
+  // It never makes more places for one size of texel than there are tiles.
+  claim every size: TexelSize {
+    @store.places(size) <= max((old @store).places(size), @count())
+  }
+
   if pixels.size != 1 << (2 * @size_bits) { fail :wrong_pixel_count(pixels.size) }
   if @held.get(id) is some(replaced) { @store.remove(replaced) }
-  @held[id] = @store.add(pixels)
+  stored = @store.add(pixels)
+  @held[id] = stored
+  prove every x: Int {
+    every y: Int {
+      pixel_at(pixels, @size_bits, tile_bits(id.zoom), x, y)
+        == @store.texture(stored).color_at(tile_bits(id.zoom), x, y)
+    }
+  } by {
+    shows_everywhere(@store.texture(stored), pixels, @size_bits, tile_bits(id.zoom), x, y)
+  }
 }
 
 // Frees a tile's memory for the next `put`, if it's held. The rest of the program gets that memory
 // back once three quarters of it is free.
 pub fn Tiles.remove(edit self, id: TileId) {
   claim every other: TileId { @has(other) == (other != id and (old self).has(other)) }
+  claim every other: TileId { other == id or @texture(other) == (old self).texture(other) }
+  claim if (old self).has(id) { @store.places(3) + @store.places(4) <= 4 * @count() }
 
   @store.remove(@held.swap_remove(id) else return)
-  if @store.is_sparse() {
-    sparse = replace(edit @store, Store(@size_bits))
-    for _, edit stored in @held { stored = @store.add_copy(sparse, stored) }
+  if @store.is_sparse() { @store = compacted(@store, edit @held) }
+}
+
+// Copies the tiles to a store that has no free places.
+fn compacted(sparse: Store, edit held: Map<TileId, Stored>) -> Store {
+  spec before = old held
+  proved require are_stored(before, sparse)
+  claim held.size == before.size and are_stored(held, result)
+  claim result.bits == sparse.bits and result.count() == held.size
+  claim result.places(3) + result.places(4) <= held.size
+  claim every id: TileId { held.has(id) == before.has(id) }
+  claim every id, stored in held { result.texture(stored) == sparse.texture(before[id]) }
+
+  var store = Store(sparse.bits)
+  for slot in 0..held.size {
+    invariant held.size == before.size and store.bits == sparse.bits
+    invariant store.count() == slot and store.places(3) + store.places(4) <= slot
+    invariant every i in 0..held.size { held.key_at(i) == before.key_at(i) }
+    invariant every i in slot..held.size { held.value_at(i) == before.value_at(i) }
+    invariant every i in 0..slot {
+      store.holds(held.value_at(i))
+        and store.texture(held.value_at(i)) == sparse.texture(before.value_at(i))
+    }
+
+    invariant every j in 0..slot {
+      every i in 0..j { not held.value_at(i).has_the_place_of(held.value_at(j)) }
+    }
+
+    held.value_at(slot) = store.add_copy(sparse, held.value_at(slot))
   }
+
+  store
 }
 
 // The tile that's drawn where this one is wanted: itself if it's held, and otherwise the finest
@@ -91,9 +167,17 @@ internal fn Tiles.best_slot(self, wanted: TileId) -> Slot? {
 }
 
 internal fn Tiles.count(self) -> Size { @held.size }
-internal fn Tiles.id_at(self, slot: Slot) -> TileId { @held.key_at(slot) }
+
+internal fn Tiles.id_at(self, slot: Slot) -> TileId {
+  require slot < @count()
+
+  @held.key_at(slot)
+}
 
 internal inline fn Tiles.texture_at(self, slot: Slot) -> Texture {
+  require slot < @count()
+  claim @texture(@id_at(slot)) == result
+
   @store.texture(@held.value_at(slot))
 }
 
