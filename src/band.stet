@@ -1,10 +1,10 @@
 // Draws a band of the screen's rows. Bands share nothing that changes, so each can have a core.
 
-import ./camera { Projection, ScreenSize }
+import ./camera { Projection, ScreenSize, max_depth }
 import ./color { Haze }
-import ./covers { Cover, Covers }
-import ./grid { Zoom }
-import ./ground
+import ./covers { Cover, Covers, are_best, names }
+import ./grid { TileId, Zoom }
+import ./ground { crosses }
 import ./markers { Pin, ShownPin }
 import ./style { Style }
 import ./tiles { Tiles }
@@ -19,25 +19,81 @@ pub fn rows_in_band(width: ScreenSize) -> ScreenSize { max(least_rows, least_pix
 // All that a frame's pixels depend on.
 pub data Scene { tiles: read Tiles, view: Projection, style: Style, pins: [Pin], shown: [ShownPin] }
 
+// Whether some ground can be seen through the haze.
+pub spec fn Scene.is_ground(self, row: Int) -> Bool {
+  0 <= row < @view.height
+    and @view.nearness(row) >= 1.0 / max_depth
+    and @style.haze_share(@view.nearness(row)) != color.whole
+}
+
+// Whether a pixel in this row is in the tile, at the row's own zoom level.
+pub spec fn Scene.row_wants(self, row: Int, id: TileId) -> Bool {
+  opaque
+  @is_ground(row) and crosses(@view.line(row), @zoom_in(row), @view.width, id)
+}
+
+pub spec fn Scene.wants(self, id: TileId, top: Int, bottom: Int) -> Bool {
+  any row in top..bottom { @row_wants(row, id) }
+}
+
+// A band relies on this to stop working out its rows' levels. It's true if a larger number never
+// has a smaller `log2`, which the prover doesn't know, so claims have it as a condition.
+pub spec fn Scene.levels_only_get_finer(self) -> Bool {
+  every lower in 0..@view.height {
+    every upper in 0..lower {
+      if @is_ground(upper) { @zoom_in(upper) <= @zoom_in(lower) }
+    }
+  }
+}
+
+// Whether `found` names the tiles that these rows want, and no others.
+pub spec fn Scene.is_listed(self, found: [Cover], top: Int, bottom: Int) -> Bool {
+  if @levels_only_get_finer() {
+    every id: TileId { names(found, id) == @wants(id, top, bottom) }
+  }
+}
+
 // Fills `out`, which is whole rows from `top` down, and returns the tiles that they wanted.
 pub fn Scene.draw_band(self, top: Int, edit out: [u32]) -> List<Cover> {
+  spec end = top + (old out).size / @view.width
+  proved require 0 <= top and end <= @view.height
+  claim are_best(result, @tiles) and @is_listed(result, top, end)
+
   (width, style) = (@view.width, @style)
   bottom = top + out.size / width
   var covers = Covers(), zoom: Zoom = 0, last_zoom: Zoom? = none
   for row in top..bottom {
+    invariant are_best(covers.found, @tiles) and @is_listed(covers.found, top, row)
+    invariant if last_zoom is some(last) {
+      last == @zoom_in(bottom - 1)
+        and (zoom != last
+          or any above in top..row { @is_ground(above) and @zoom_in(above) == zoom })
+    }
+
+    proof row_is_inside(row - top, width, out.size)
     edit rest = out[(row - top) * width..]
     nearness = @view.nearness(row)
     share = style.haze_share(nearness)
     if share == color.whole {
       rest[..width].fill(style.backdrop(nearness))
+      prove every id: TileId { not @row_wants(row, id) } by { unfold @row_wants(row, id) }
       continue
     }
 
     // Levels only get finer down the screen, so once a row has the last one's, the rest do too.
     if last_zoom != zoom { zoom = @zoom_in(row) }
     if last_zoom is none { last_zoom = @zoom_in(bottom - 1) }
+    line = @view.line(row)
+    prove @is_ground(row)
+    prove if @levels_only_get_finer() { zoom == @zoom_in(row) }
+    prove every id: TileId {
+      @row_wants(row, id) == crosses(line, @zoom_in(row), width, id)
+    } by {
+      unfold @row_wants(row, id)
+    }
+
     (haze, blank) = (Haze { color: style.haze, share }, color.mix(style.blank, style.haze, share))
-    ground.draw_row(@tiles, @view.line(row), zoom, haze, blank, width, edit covers, edit rest)
+    ground.draw_row(@tiles, line, zoom, haze, blank, width, edit covers, edit rest)
   }
 
   for pin in @shown {
@@ -48,3 +104,10 @@ pub fn Scene.draw_band(self, top: Int, edit out: [u32]) -> List<Cover> {
 }
 
 fn Scene.zoom_in(self, row: Int) -> Zoom { @tiles.nearest_zoom(@view.map_bits(row)) }
+
+proof fn row_is_inside(row: Int, width: Int, size: Int) {
+  require 1 <= width, 0 <= size, 0 <= row < size / width
+  claim 0 <= row * width and row * width + width <= size
+
+  mul_monotonic(row + 1, size / width, width)
+}

@@ -5,7 +5,7 @@ import ./band { Scene, rows_in_band }
 import ./camera { Camera, Projection, ScreenSize }
 import ./fetch { fetch_list, has_no_repeats, is_nearest_first }
 import ./grid { TileId }
-import ./covers { Cover, Covers }
+import ./covers { Cover, Covers, are_best, names }
 import ./markers { Pin, ShownPin }
 import ./problem { DrawProblem }
 import ./style { Style }
@@ -32,6 +32,16 @@ pub fn Frame.new(width: Int, height: Int) -> Frame fails DrawProblem {
   Frame { width: columns, height: rows, pixels: List.filled(columns * rows, u32(0)) }
 }
 
+// `fetch` has just the wanted tiles that are missing, and `drawn` has just the wanted ones' covers.
+spec fn Frame.lists_the_tiles_of(self, scene: Scene) -> Bool {
+  every id: TileId {
+    @fetch.has(id) == (scene.wants(id, 0, @height) and not scene.tiles.has(id))
+      and @drawn.has(id) == any wanted: TileId {
+        scene.wants(wanted, 0, @height) and scene.tiles.best_cover(wanted) == id
+      }
+  }
+}
+
 // Replaces everything in the frame with the view from this camera.
 pub fn Frame.draw(
   edit self,
@@ -47,6 +57,11 @@ pub fn Frame.draw(
 
   claim if succeeds {
     every id in @fetch { not tiles.has(id) }
+  }
+
+  claim if succeeds {
+    seen = Scene { tiles, view: Projection(camera, @width, @height), style, pins, shown: @pins }
+    if seen.levels_only_get_finer() { @lists_the_tiles_of(seen) }
   }
 
   claim if succeeds {
@@ -78,18 +93,105 @@ fn draw_bands(
   rows_in_round: RoundRows,
   edit pixels: [u32],
 ) -> Covers {
-  (width, height) = (scene.view.width, scene.view.height)
-  band_size = rows * width
-  var covers = Covers()
-  for top in 0..height by rows_in_round {
-    edit round = pixels[top * width..min(top + rows_in_round, height) * width]
-    var found = List.filled(round.size.ceil_div(band_size), List<Cover>())
-    parallel.each_index(found.size, k => {
-      found[k] = scene.draw_band(top + k * rows, edit round.chunk_up_to(k, band_size))
-    })
+  proved require pixels.size == scene.view.width * scene.view.height
+  claim are_best(result.found, scene.tiles) and scene.is_listed(result.found, 0, scene.view.height)
 
-    for band in found { covers.extend(band) }
+  (width, height) = (scene.view.width, scene.view.height)
+  var covers = Covers(), top = 0
+  while top < height {
+    invariant 0 <= top <= height
+    invariant are_best(covers.found, scene.tiles) and scene.is_listed(covers.found, 0, top)
+
+    bottom = min(top + rows_in_round, height)
+    proof mul_monotonic(top, bottom, width)
+    proof mul_monotonic(bottom, height, width)
+    bands = draw_round(scene, top, bottom, rows, edit pixels[top * width..bottom * width])
+    for k, band in bands {
+      invariant are_best(covers.found, scene.tiles)
+      invariant scene.is_listed(covers.found, 0, band_top(top, bottom, rows, k))
+
+      spec before = covers.found
+      covers.extend(band)
+      proof lists_join(
+        scene,
+        before,
+        band,
+        covers.found,
+        band_top(top, bottom, rows, k),
+        band_top(top, bottom, rows, k + 1),
+      )
+    }
+
+    top = bottom
   }
 
   covers
+}
+
+spec fn band_top(top: Int, bottom: Int, rows: Int, k: Int) -> Int { min(top + k * rows, bottom) }
+
+// Draws the rows from `top` up to `bottom` on all the cores, and returns what each band wanted.
+fn draw_round(
+  scene: Scene,
+  top: Int,
+  bottom: Int,
+  rows: ScreenSize,
+  edit round: [u32],
+) -> List<List<Cover>> {
+  proved require 0 <= top < bottom <= scene.view.height,
+    round.size == (bottom - top) * scene.view.width
+  claim band_top(top, bottom, rows, result.size) == bottom
+  claim every k, band in result {
+    are_best(band, scene.tiles)
+      and scene.is_listed(band, band_top(top, bottom, rows, k), band_top(top, bottom, rows, k + 1))
+  }
+
+  band_size = rows * scene.view.width
+  var found = List.filled((bottom - top).ceil_div(rows), List<Cover>())
+  parallel.each_index(found.size, k => {
+    invariant every j in 0..k {
+      are_best(found[j], scene.tiles)
+        and scene.is_listed(
+          found[j],
+          band_top(top, bottom, rows, j),
+          band_top(top, bottom, rows, j + 1),
+        )
+    }
+
+    proof band_is_whole_rows(bottom - top, scene.view.width, rows, k)
+    found[k] = scene.draw_band(top + k * rows, edit round.chunk_up_to(k, band_size))
+  })
+
+  found
+}
+
+proof fn band_is_whole_rows(height: Int, width: ScreenSize, rows: ScreenSize, k: Int) {
+  spec size = min(rows * width, height * width - k * (rows * width))
+
+  require 0 < height, 0 <= k < height.ceil_div(rows)
+
+  claim 0 <= k * rows < height and 0 <= k * (rows * width) < height * width
+  claim size == min(rows, height - k * rows) * width
+    and size / width == min(rows, height - k * rows)
+    and size % width == 0
+
+  prove 0 <= k * rows < height
+  scaling_keeps_order(k * rows, height, width)
+  scaling_keeps_order(k * rows + rows, height, width)
+  index_splits(min(rows, height - k * rows), 0, width)
+}
+
+proof fn lists_join(
+  scene: Scene,
+  upper: [Cover],
+  lower: [Cover],
+  both: [Cover],
+  middle: Int,
+  bottom: Int,
+) {
+  require 0 <= middle <= bottom,
+    scene.is_listed(upper, 0, middle),
+    scene.is_listed(lower, middle, bottom)
+  require every id: TileId { names(both, id) == (names(upper, id) or names(lower, id)) }
+  claim scene.is_listed(both, 0, bottom)
 }

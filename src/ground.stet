@@ -2,10 +2,21 @@
 
 import ./camera { max_screen_size }
 import ./color { Haze }
-import ./covers { Covers, tile_key }
+import ./covers { Covers, are_best, names, tile_key }
 import ./grid { TileId, Zoom, tile_at, tile_bits, world_size, wrap }
 import ./texture { Line, steps_fit }
 import ./tiles { Slot, Tiles }
+
+// The tile that one of a line's pixels is in. North and south of the map there's none.
+pub spec fn tile_under(line: Line, zoom: Zoom, pixel: Int) -> TileId? {
+  opaque
+  (x, y) = (line.x_at(pixel), line.y_at(pixel))
+  if 0 <= y < world_size { tile_at(zoom, x.floor_mod(world_size), y) } else { none }
+}
+
+pub spec fn crosses(line: Line, zoom: Zoom, pixels: Int, id: TileId) -> Bool {
+  any pixel in 0..pixels { tile_under(line, zoom, pixel) == id }
+}
 
 // Fills the first `width` of `out` with the map along a line, at one zoom level, and may spoil up
 // to 15 more. Where there's no tile it's `blank`.
@@ -19,17 +30,33 @@ pub simd fn draw_row(
   edit covers: Covers,
   edit out: [u32],
 ) {
-  proved require width <= max_screen_size, line.starts_within(1 << 62)
+  proved require width <= max_screen_size, width <= out.size, line.starts_within(1 << 62)
+  proved require are_best(covers.found, tiles)
+  claim are_best(covers.found, tiles)
+  claim every id: TileId {
+    names(covers.found, id) == (names(old covers.found, id) or crosses(line, zoom, width, id))
+  }
 
   tile_width = 1 << tile_bits(zoom)
   var done: Size = 0
   while done < width {
     decreases width - done
+    invariant done <= width and are_best(covers.found, tiles)
+    invariant every id: TileId {
+      names(covers.found, id) == (names(old covers.found, id) or crosses(line, zoom, done, id))
+    }
 
     proof steps_fit(line, done)
     rest = line.after(done)
     across = pixels_within(tile_width, rest.x & (tile_width - 1), rest.step_x, width - done)
     count = pixels_within(tile_width, rest.y & (tile_width - 1), rest.step_y, across)
+    prove every i in done..done + count {
+      tile_under(line, zoom, i) == tile_under(rest, zoom, 0)
+    } by {
+      stays_in_the_tile(line, zoom, done, i - done)
+    }
+
+    prove tile_under(line, zoom, done) == tile_under(rest, zoom, 0)
     if cover_at(tiles, rest, zoom, edit covers) is some(slot) {
       // The line is in the whole map's coordinates, so a stand-in only differs in its texels' size.
       span_bits = tile_bits(tiles.id_at(slot).zoom)
@@ -56,6 +83,45 @@ fn pixels_within(tile_width: Int, offset: Int, step: Int, at_most: Int) -> Int {
 
 // The tile to draw at the start of a line. Past the map's edges there's none, and none is wanted.
 inline fn cover_at(tiles: Tiles, line: Line, zoom: Zoom, edit covers: Covers) -> Slot? {
+  spec under = tile_under(line, zoom, 0)
+  proved require are_best(covers.found, tiles)
+  claim result == if under is some(id) { tiles.best_slot(id) } else { none }
+  claim are_best(covers.found, tiles)
+  claim every id: TileId {
+    names(covers.found, id) == (names(old covers.found, id) or under == id)
+  }
+
+  proof unfold tile_under(line, zoom, 0)
   if not (0 <= line.y < world_size) { return none }
   covers.want(tile_key(tile_at(zoom, wrap(line.x), line.y)), tiles)
+}
+
+proof fn stays_in_the_tile(line: Line, zoom: Zoom, done: Int, more: Int) {
+  spec width = 1 << tile_bits(zoom)
+  spec rest = line.after(done)
+
+  require line.starts_within(1 << 62), 0 <= done <= max_screen_size
+  require 0 <= (rest.x & (width - 1)) + more * line.step_x < width
+  require 0 <= (rest.y & (width - 1)) + more * line.step_y < width
+
+  claim tile_under(line, zoom, done + more) == tile_under(rest, zoom, 0)
+
+  steps_fit(line, done)
+  prove line.x_at(done + more) == rest.x + more * line.step_x
+  prove line.y_at(done + more) == rest.y + more * line.step_y
+  stays_along_an_axis(zoom, rest.x, more * line.step_x)
+  stays_along_an_axis(zoom, rest.y, more * line.step_y)
+  unfold tile_under(line, zoom, done + more)
+  unfold tile_under(rest, zoom, 0)
+}
+
+proof fn stays_along_an_axis(zoom: Zoom, start: Int, moved: Int) {
+  spec bits = tile_bits(zoom)
+
+  require 0 <= (start & ((1 << bits) - 1)) + moved < 1 << bits
+
+  claim (0 <= start + moved < world_size) == (0 <= start < world_size) by { cases zoom }
+  claim (start + moved).floor_mod(world_size) >> bits == start.floor_mod(world_size) >> bits by {
+    cases zoom
+  }
 }

@@ -18,7 +18,13 @@ pub data Style {
   pin_height: Int = 64,
 }
 
+internal spec fn Style.makes_sense(self) -> Bool {
+  0.0 < @haze_start < @haze_end <= 100.0 and 1 <= @pin_height <= 16_384
+}
+
 internal fn Style.check(self) fails DrawProblem {
+  claim succeeds == @makes_sense()
+
   if not (0.0 < @haze_start < @haze_end <= max_depth) { fail :bad_haze }
   if not (1 <= @pin_height <= max_screen_size) { fail :bad_pin_height }
 }
