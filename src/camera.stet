@@ -169,6 +169,7 @@ pub data ScreenPoint { x: F64, y: F64, depth: F64 }
 // put it in the sky.
 pub fn Projection.project(self, place: Position) -> ScreenPoint? {
   claim (result is not none) == (@depth(place) > 0.0)
+  claim if result is some(point) { identical(point.depth, @depth(place)) }
 
   depth = @depth(place)
   if not (depth > 0.0) { return none }

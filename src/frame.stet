@@ -6,7 +6,7 @@ import ./camera { Camera, Projection, ScreenSize }
 import ./fetch { fetch_list, has_no_repeats, is_nearest_first }
 import ./grid { TileId }
 import ./covers { Cover, Covers, are_best, names }
-import ./markers { Pin, ShownPin }
+import ./markers { Pin, ShownPin, are_placed }
 import ./problem { DrawProblem }
 import ./style { Style }
 import ./tiles { Tiles }
@@ -70,9 +70,13 @@ pub fn Frame.draw(
     }
   }
 
+  claim if succeeds {
+    are_placed(@pins, pins, Projection(camera, @width, @height), ScreenSize(style.pin_height))
+  }
+
   view = Projection(camera, @width, @height)
   style.check()
-  shown = markers.place(pins, view, F64(style.pin_height))
+  shown = markers.place(pins, view, ScreenSize(style.pin_height))
   scene = Scene { tiles, view, style, pins, shown }
   covers = draw_bands(scene, rows_in_band(@width), pixels_in_round / @width, edit @pixels)
   @fetch = fetch_list(covers.missing(tiles), tiles, camera.position)

@@ -1,8 +1,8 @@
 // Pickup pins: which are on screen, where, and how they're painted.
 
 import cpu/simd512
-import ./camera { Projection }
-import ./color { Share, lanes, mix_lanes }
+import ./camera { Projection, ScreenSize, max_screen_size }
+import ./color { Share, lanes, mix_lanes, mixed }
 import ./grid { Position }
 
 pub data Pin { position: Position, color: u32 = 0xffe5_3935 }
@@ -34,21 +34,73 @@ const cone_sin = head_radius / head_center
 const cone_cos = (1.0 - cone_sin * cone_sin).sqrt()
 
 // The pins that are at least partly on screen, farthest first, which is the order to paint them in.
-pub fn place(pins: [Pin], view: Projection, full_height: F64) -> List<ShownPin> {
-  claim every shown in result {
-    shown.index < pins.size and view.depth(pins[shown.index].position) > 0.0
-  }
+pub fn place(pins: [Pin], view: Projection, full_height: ScreenSize) -> List<ShownPin> {
+  claim are_placed(result, pins, view, full_height)
 
   var on_screen = List<ShownPin>()
   for index, pin in pins {
+    invariant every shown in on_screen {
+      shown.index < index and shown.stands_for(pins, view, full_height)
+    }
+
+    invariant every j in 0..on_screen.size {
+      every i in 0..j { on_screen[i].index < on_screen[j].index }
+    }
+
+    invariant every i in 0..index {
+      if is_in_view(pins[i], view) {
+        any shown in on_screen { shown.index == i }
+      }
+    }
+
     tip = view.project(pin.position) else continue
-    height = full_height * (1.0 / tip.depth).clamp(smallest_scale, 1.0)
+    height = F64(full_height) * (1.0 / tip.depth).clamp(smallest_scale, 1.0)
+    prove 0.5 <= (1.0 / tip.depth).clamp(smallest_scale, 1.0) <= 1.0
+    prove 0.4 <= height <= 2e4
     shown = ShownPin { index, x: tip.x, y: tip.y, height, depth: tip.depth }
     if not shown.box(view).is_empty() { on_screen.push(shown) }
   }
 
   on_screen.sort_by(shown => -shown.depth)
   on_screen
+}
+
+// Whether the list has each pin that's in view, and has each just once, farthest first.
+pub spec fn are_placed(
+  shown: [ShownPin],
+  pins: [Pin],
+  view: Projection,
+  full_height: ScreenSize,
+) -> Bool {
+  (every each in shown { each.stands_for(pins, view, full_height) })
+    and (every index, pin in pins {
+      if is_in_view(pin, view) {
+        any each in shown { each.index == index }
+      }
+    })
+    and every j in 0..shown.size {
+      every i in 0..j {
+        shown[i].index != shown[j].index and shown[i].depth >= shown[j].depth
+      }
+    }
+}
+
+// Whether its pin is in front of the camera, and its tip is where that pin's place is seen.
+spec fn ShownPin.stands_for(self, pins: [Pin], view: Projection, full_height: ScreenSize) -> Bool {
+  @index < pins.size
+    and view.depth(pins[@index].position) > 0.0
+    and view.project(pins[@index].position) is some(tip)
+    and identical((@x, @y, @depth), (tip.x, tip.y, tip.depth))
+    and identical(@height, F64(full_height) * (1.0 / @depth).clamp(0.5, 1.0))
+}
+
+// Whether a pin is in front of the camera, with its tip on the screen.
+spec fn is_in_view(pin: Pin, view: Projection) -> Bool {
+  view.project(pin.position) is some(tip) and is_on(tip.x, tip.y, view)
+}
+
+spec fn is_on(x: F64, y: F64, view: Projection) -> Bool {
+  0.0 <= x <= F64(view.width) and 0.0 < y <= F64(view.height)
 }
 
 // Whole pixels. `right` and `bottom` are just outside it.
@@ -58,13 +110,37 @@ fn PixelBox.is_empty(self) -> Bool { @left >= @right or @top >= @bottom }
 
 // The part of the screen that the pin may touch.
 fn ShownPin.box(self, view: Projection) -> PixelBox {
+  claim 0 <= result.left <= view.width and 0 <= result.right <= view.width
+  claim 0 <= result.top <= view.height and 0 <= result.bottom <= view.height
+  claim if is_on(@x, @y, view) and 0.4 <= @height <= 2e4 { not result.is_empty() }
+
   radius = @height * head_radius
+  proof if is_on(@x, @y, view) and 0.4 <= @height <= 2e4 {
+    prove 0.1 <= radius <= 1e4
+    some_pixel_is_between(@x - radius, @x + radius, view.width)
+    some_pixel_is_between(@y - @height, @y, view.height)
+  }
+
   PixelBox {
     left: (@x - radius).floor().to_int_clamped(0, view.width),
     right: (@x + radius).ceil().to_int_clamped(0, view.width),
     top: (@y - @height).floor().to_int_clamped(0, view.height),
     bottom: @y.ceil().to_int_clamped(0, view.height),
   }
+}
+
+proof fn some_pixel_is_between(low: F64, high: F64, size: ScreenSize) {
+  spec (first, end) = (low.floor().to_int_clamped(0, size), high.ceil().to_int_clamped(0, size))
+
+  require -1e6 <= low < high <= 1e6, low < F64(size), 0.0 < high
+
+  claim first < end
+
+  prove F64(first) <= low or first == 0
+  prove F64(end) >= high or end == size
+  prove first < size
+  prove end > 0
+  prove if first > 0 and end < size { F64(first) < F64(end) }
 }
 
 // Paints the part of the pin that's in `pixels`, which holds the rows from `top` up to `bottom`.

@@ -107,7 +107,7 @@ pub fn draw(
     }
   }
 
-  shown = markers.place(pins, view, F64(style.pin_height))
+  shown = markers.place(pins, view, style.pin_height)
   for pin in shown {
     paint(pin, pins[pin.index].color, width, height, edit pixels)
   }
