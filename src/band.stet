@@ -56,7 +56,7 @@ pub spec fn Scene.is_listed(self, found: [Cover], top: Int, bottom: Int) -> Bool
 // Fills `out`, which is whole rows from `top` down, and returns the tiles that they wanted.
 pub fn Scene.draw_band(self, top: Int, edit out: [u32]) -> List<Cover> {
   spec end = top + (old out).size / @view.width
-  proved require 0 <= top and end <= @view.height
+  proved require 0 <= top and end <= @view.height and out.size % @view.width == 0
   claim are_best(result, @tiles) and @is_listed(result, top, end)
 
   (width, style) = (@view.width, @style)

@@ -1,9 +1,11 @@
 // Pickup pins: which are on screen, where, and how they're painted.
 
 import cpu/simd512
-import ./camera { Projection, ScreenSize, max_screen_size }
+import ./camera { Projection, ScreenSize }
 import ./color { Share, lanes, mix_lanes, mixed }
 import ./grid { Position }
+
+part proofs/painting
 
 pub data Pin { position: Position, color: u32 = 0xffe5_3935 }
 
@@ -129,18 +131,14 @@ fn ShownPin.box(self, view: Projection) -> PixelBox {
   }
 }
 
-proof fn some_pixel_is_between(low: F64, high: F64, size: ScreenSize) {
-  spec (first, end) = (low.floor().to_int_clamped(0, size), high.ceil().to_int_clamped(0, size))
-
-  require -1e6 <= low < high <= 1e6, low < F64(size), 0.0 < high
-
-  claim first < end
-
-  prove F64(first) <= low or first == 0
-  prove F64(end) >= high or end == size
-  prove first < size
-  prove end > 0
-  prove if first > 0 and end < size { F64(first) < F64(end) }
+// What one of the screen's pixels becomes when the pin is painted over it. Outside its box, that's
+// what it was. `at` counts pixels row by row from the top left.
+internal spec fn ShownPin.over(self, color: u32, view: Projection, at: Int, under: u32) -> u32 {
+  opaque
+  (box, row, column) = (@box(view), at / view.width, at % view.width)
+  if not (box.top <= row < box.bottom and box.left <= column < box.right) { return under }
+  shares = pin_shares(F32(@height), @aside(box.left, i32(column - box.left)), @up(row))
+  shares.over(color, under)
 }
 
 // Paints the part of the pin that's in `pixels`, which holds the rows from `top` up to `bottom`.
@@ -152,46 +150,118 @@ pub fn paint(
   bottom: Int,
   edit pixels: [u32],
 ) {
-  if pin.y <= F64(top) or pin.y - pin.height >= F64(bottom) { return }
+  spec first = top * view.width
+  proved require 0 <= top <= bottom <= view.height, pixels.size == (bottom - top) * view.width
+  claim every i in 0..pixels.size {
+    pixels[i] == pin.over(color, view, first + i, (old pixels)[i])
+  }
+
+  proof pin_misses_other_rows(pin, color, view, top, bottom, pixels)
+  if pin.is_far_from(top, bottom) { return }
   whole = pin.box(view)
   box = PixelBox { ..whole, top: max(whole.top, top), bottom: min(whole.bottom, bottom) }
   if box.is_empty() { return }
-  paint_box(pin, color, box, view.width, edit pixels[(box.top - top) * view.width..])
+  paint_box(pin, color, box, view.width, top, edit pixels)
+  proof box_is_the_whole_pin(pin, color, view, box, top, bottom, old pixels, pixels)
 }
 
-// `pixels` starts with the box's top row. It goes down one group of columns at a time, so that what
-// depends only on the column is worked out once.
-simd fn paint_box(pin: ShownPin, color: u32, box: PixelBox, width: Size, edit pixels: [u32]) {
+// A quick test that rules out most pins. It leaves a row to spare, so rounding doesn't matter.
+inline fn ShownPin.is_far_from(self, top: Int, bottom: Int) -> Bool {
+  @y <= F64(top - 1) or @y - @height >= F64(bottom + 1)
+}
+
+// `pixels` starts with row `top`. It goes down one group of columns at a time, so that what depends
+// only on the column is worked out once.
+simd fn paint_box(
+  pin: ShownPin,
+  color: u32,
+  box: PixelBox,
+  width: ScreenSize,
+  top: Int,
+  edit pixels: [u32],
+) {
+  spec job = Painting { pin, color, box, width, top, before: old pixels }
+  proved require job.fits()
+  claim job.has_reached(box.right, box.top, pixels)
+
   simd512.enable()
-  first_x = F32(F64(box.left) + 0.5 - pin.x)
-  for left in box.left..box.right by lanes {
+  var left = box.left
+  proof painting_starts(job)
+  while left < box.right {
+    invariant box.left <= left <= box.right and job.has_reached(left, box.top, pixels)
+
     (skipped, count) = (i32(left - box.left), min(box.right - left, lanes))
     var xs = [F32(0); lanes], in_box = [u32(0); lanes]
-    for k in 0..lanes { xs[k] = (first_x + F32(skipped + i32(k))).abs() }
+    for k in 0..lanes { xs[k] = pin.aside(box.left, skipped + i32(k)) }
     for k in 0..lanes {
       in_box[k] = if i32(k) < i32(count) { 0xffff_ffff } else { 0 }
     }
 
     for row in box.top..box.bottom {
-      up = F32(pin.y - (F64(row) + 0.5))
-      edit out = pixels[(row - box.top) * width + left..]
-      var group = [u32(0); lanes]
-      if out.size >= lanes {
-        for k in 0..lanes { group[k] = out[k] }
-        group = pin_over(group, F32(pin.height), color, xs, up, in_box)
-        for k in 0..lanes { out[k] = group[k] }
-      } else {
-        var last = [u32(0); lanes]
-        last[..count].copy_from(out[..count])
-        last = pin_over(last, F32(pin.height), color, xs, up, in_box)
-        out[..count].copy_from(last[..count])
-      }
+      invariant job.has_reached(left, row, pixels)
+
+      proof group_is_inside(job, row)
+      spec last = pixels
+      paint_group(
+        F32(pin.height),
+        color,
+        xs,
+        pin.up(row),
+        in_box,
+        count,
+        edit pixels[(row - top) * width + left..],
+      )
+      proof painting_moves_down(job, left, row, xs, last, pixels)
     }
+
+    proof painting_moves_right(job, left, pixels)
+    left += count
   }
 }
 
-// The pixels are `xs` to one side of the pin's tip, and `up` above it. Edges are smoothed by each
-// pixel's distance from them, so a pin glides and doesn't jump between pixels.
+// How far a pixel's middle is to one side of the pin's tip, if it's this many `columns` from
+// `left`.
+inline fn ShownPin.aside(self, left: Int, columns: i32) -> F32 {
+  (F32(F64(left) + 0.5 - @x) + F32(columns)).abs()
+}
+
+// How far a row's middle is above the pin's tip.
+inline fn ShownPin.up(self, row: Int) -> F32 { F32(@y - (F64(row) + 0.5)) }
+
+// Paints the first `count` of `out`, which are the lanes that are `in_box`.
+inline fn paint_group(
+  height: F32,
+  color: u32,
+  xs: [F32; lanes],
+  up: F32,
+  in_box: [u32; lanes],
+  count: Int,
+  edit out: [u32],
+) {
+  proved require 0 <= count <= min(lanes, out.size)
+  proved require every k in 0..lanes {
+    in_box[k] == if k < count { 0xffff_ffff } else { 0 }
+  }
+
+  claim every k in 0..count {
+    out[k] == pin_shares(height, xs[k], up).over(color, (old out)[k])
+  }
+
+  claim every k in count..out.size { out[k] == (old out)[k] }
+
+  if out.size >= lanes {
+    var group = [u32(0); lanes]
+    for k in 0..lanes { group[k] = out[k] }
+    group = pin_over(group, height, color, xs, up, in_box)
+    for k in 0..lanes { out[k] = group[k] }
+  } else {
+    var last = [u32(0); lanes]
+    last[..count].copy_from(out[..count])
+    last = pin_over(last, height, color, xs, up, in_box)
+    out[..count].copy_from(last[..count])
+  }
+}
+
 inline fn pin_over(
   under: [u32; lanes],
   height: F32,
@@ -200,25 +270,52 @@ inline fn pin_over(
   up: F32,
   in_box: [u32; lanes],
 ) -> [u32; lanes] {
-  above_center = up - height * F32(head_center)
+  proved require every k in 0..lanes { in_box[k] == 0 or in_box[k] == 0xffff_ffff }
+  claim every k in 0..lanes {
+    result[k]
+      == if in_box[k] == 0 { under[k] } else { pin_shares(height, xs[k], up).over(color, under[k]) }
+  }
+
   var colored = [u32(0); lanes], covered = [u32(0); lanes]
   for k in 0..lanes {
-    x = xs[k]
-    from_center = (x * x + above_center * above_center).sqrt()
-    is_in_head = x * F32(cone_sin) + above_center * F32(cone_cos) > 0.0
-    inside = if is_in_head {
-      height * F32(head_radius) - from_center
-    } else {
-      up * F32(cone_sin) - x * F32(cone_cos)
+    invariant every j in 0..k {
+      its = pin_shares(height, xs[j], up)
+      colored[j] == its.colored and covered[j] == if in_box[j] == 0 { 0 } else { its.covered }
     }
 
-    inside_rim = inside - height * F32(rim_width)
-    outside_dot = from_center - height * F32(dot_radius)
-    colored[k] = coverage(if inside_rim < outside_dot { inside_rim } else { outside_dot })
-    covered[k] = coverage(inside) & in_box[k]
+    shares = pin_shares(height, xs[k], up)
+    colored[k] = shares.colored
+    covered[k] = shares.covered & in_box[k]
   }
 
   mix_lanes(under, mix_lanes([white; lanes], [color; lanes], colored), covered)
+}
+
+// How much of a pixel the pin covers, and how much of that is its color and not white.
+data PinShares { covered: Share, colored: Share }
+
+spec fn PinShares.over(self, color: u32, under: u32) -> u32 {
+  mixed(under, mixed(white, color, @colored), @covered)
+}
+
+// The pixel is `x` to one side of the pin's tip, and `up` above it. Edges are smoothed by each
+// pixel's distance from them, so a pin glides and doesn't jump between pixels.
+inline fn pin_shares(height: F32, x: F32, up: F32) -> PinShares {
+  above_center = up - height * F32(head_center)
+  from_center = (x * x + above_center * above_center).sqrt()
+  is_in_head = x * F32(cone_sin) + above_center * F32(cone_cos) > 0.0
+  inside = if is_in_head {
+    height * F32(head_radius) - from_center
+  } else {
+    up * F32(cone_sin) - x * F32(cone_cos)
+  }
+
+  inside_rim = inside - height * F32(rim_width)
+  outside_dot = from_center - height * F32(dot_radius)
+  PinShares {
+    covered: coverage(inside),
+    colored: coverage(if inside_rim < outside_dot { inside_rim } else { outside_dot }),
+  }
 }
 
 // How much of a pixel is covered by a shape, if its middle is this far inside the edge.
