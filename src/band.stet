@@ -1,10 +1,10 @@
 // Draws a band of the screen's rows. Bands share nothing that changes, so each can have a core.
 
 import ./camera { Projection, ScreenSize, max_depth }
-import ./color { Haze }
+import ./color { Haze, mixed }
 import ./covers { Cover, Covers, are_best, names }
 import ./grid { TileId, Zoom }
-import ./ground { crosses }
+import ./ground { crosses, ground_color }
 import ./markers { Pin, ShownPin }
 import ./style { Style }
 import ./tiles { Tiles }
@@ -36,6 +36,28 @@ pub spec fn Scene.wants(self, id: TileId, top: Int, bottom: Int) -> Bool {
   any row in top..bottom { @row_wants(row, id) }
 }
 
+// What a pixel should be before any pins are painted. `at` counts row by row from the top left.
+spec fn Scene.background(self, at: Int) -> u32 {
+  opaque
+
+  require 0 <= at < 1 << 28
+
+  (row, column) = (at / @view.width, at % @view.width)
+  if not @is_ground(row) { return @style.backdrop(@view.nearness(row)) }
+  haze = Haze { color: @style.haze, share: @style.haze_share(@view.nearness(row)) }
+  blank = mixed(@style.blank, haze.color, haze.share)
+  ground_color(@tiles, @view.line(row), @zoom_in(row), haze, blank, column)
+}
+
+// What it should be once the first `count` of the shown pins are painted.
+pub spec fn Scene.pixel(self, at: Int, count: Int) -> u32 {
+  require 0 <= at < 1 << 28, 0 <= count <= @shown.size
+
+  if count == 0 { return @background(at) }
+  pin = @shown[count - 1]
+  pin.over(@pins.get(pin.index)?.color else 0, @view, at, @pixel(at, count - 1))
+}
+
 // A band relies on this to stop working out its rows' levels. It's true if a larger number never
 // has a smaller `log2`, which the prover doesn't know, so claims have it as a condition.
 pub spec fn Scene.levels_only_get_finer(self) -> Bool {
@@ -53,14 +75,31 @@ pub spec fn Scene.is_listed(self, found: [Cover], top: Int, bottom: Int) -> Bool
   }
 }
 
+// Whether the first `count` of `pixels` are finished, if they start with the screen's pixel
+// `first`.
+pub spec fn Scene.is_drawn(self, pixels: [u32], first: Int, count: Int) -> Bool {
+  0 <= first
+    and first + count <= 1 << 28
+    and count <= pixels.size
+    and if @levels_only_get_finer() {
+      every i in 0..count { pixels[i] == @pixel(first + i, @shown.size) }
+    }
+}
+
 // Fills `out`, which is whole rows from `top` down, and returns the tiles that they wanted.
 pub fn Scene.draw_band(self, top: Int, edit out: [u32]) -> List<Cover> {
   spec end = top + (old out).size / @view.width
   proved require 0 <= top and end <= @view.height and out.size % @view.width == 0
+  proved require every pin in @shown { pin.index < @pins.size }
+  claim @is_drawn(out, top * @view.width, out.size)
   claim are_best(result, @tiles) and @is_listed(result, top, end)
 
   (width, style) = (@view.width, @style)
   bottom = top + out.size / width
+  spec first = top * width
+  prove out.size == (bottom - top) * width
+  proof product_grows(bottom, width, 16_384, 16_384)
+  prove 0 <= first and first + out.size <= 1 << 28
   var covers = Covers(), zoom: Zoom = 0, last_zoom: Zoom? = none
   for row in top..bottom {
     invariant are_best(covers.found, @tiles) and @is_listed(covers.found, top, row)
@@ -70,12 +109,22 @@ pub fn Scene.draw_band(self, top: Int, edit out: [u32]) -> List<Cover> {
           or any above in top..row { @is_ground(above) and @zoom_in(above) == zoom })
     }
 
+    invariant (row - top) * width <= out.size
+    invariant if @levels_only_get_finer() {
+      every i in 0..(row - top) * width { out[i] == @background(first + i) }
+    }
+
     proof row_is_inside(row - top, width, out.size)
-    edit rest = out[(row - top) * width..]
+    start = (row - top) * width
     nearness = @view.nearness(row)
     share = style.haze_share(nearness)
     if share == color.whole {
-      rest[..width].fill(style.backdrop(nearness))
+      out[start..start + width].fill(style.backdrop(nearness))
+      prove every i in start..start + width { out[i] == @background(first + i) } by {
+        index_splits(row, i - start, width)
+        unfold @background(first + i)
+      }
+
       prove every id: TileId { not @row_wants(row, id) } by { unfold @row_wants(row, id) }
       continue
     }
@@ -93,10 +142,20 @@ pub fn Scene.draw_band(self, top: Int, edit out: [u32]) -> List<Cover> {
     }
 
     (haze, blank) = (Haze { color: style.haze, share }, color.mix(style.blank, style.haze, share))
-    ground.draw_row(@tiles, line, zoom, haze, blank, width, edit covers, edit rest)
+    ground.draw_row(@tiles, line, zoom, haze, blank, width, edit covers, edit out[start..])
+    prove every i in start..start + width {
+      if @levels_only_get_finer() { out[i] == @background(first + i) }
+    } by {
+      index_splits(row, i - start, width)
+      unfold @background(first + i)
+    }
   }
 
-  for pin in @shown {
+  for painted, pin in @shown {
+    invariant if @levels_only_get_finer() {
+      every i in 0..out.size { out[i] == @pixel(first + i, painted) }
+    }
+
     markers.paint(pin, @pins[pin.index].color, @view, top, bottom, edit out)
   }
 

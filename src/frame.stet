@@ -42,6 +42,11 @@ spec fn Frame.lists_the_tiles_of(self, scene: Scene) -> Bool {
   }
 }
 
+spec fn Frame.is_the_picture_of(self, scene: Scene) -> Bool {
+  @pixels.size <= 1 << 28
+    and every at, pixel in @pixels { pixel == scene.pixel(at, scene.shown.size) }
+}
+
 // Replaces everything in the frame with the view from this camera.
 pub fn Frame.draw(
   edit self,
@@ -61,7 +66,7 @@ pub fn Frame.draw(
 
   claim if succeeds {
     seen = Scene { tiles, view: Projection(camera, @width, @height), style, pins, shown: @pins }
-    if seen.levels_only_get_finer() { @lists_the_tiles_of(seen) }
+    if seen.levels_only_get_finer() { @lists_the_tiles_of(seen) and @is_the_picture_of(seen) }
   }
 
   claim if succeeds {
@@ -98,12 +103,14 @@ fn draw_bands(
   edit pixels: [u32],
 ) -> Covers {
   proved require pixels.size == scene.view.width * scene.view.height
+  proved require every pin in scene.shown { pin.index < scene.pins.size }
+  claim scene.is_drawn(pixels, 0, pixels.size)
   claim are_best(result.found, scene.tiles) and scene.is_listed(result.found, 0, scene.view.height)
 
   (width, height) = (scene.view.width, scene.view.height)
   var covers = Covers(), top = 0
   while top < height {
-    invariant 0 <= top <= height
+    invariant 0 <= top <= height and scene.is_drawn(pixels, 0, top * width)
     invariant are_best(covers.found, scene.tiles) and scene.is_listed(covers.found, 0, top)
 
     bottom = min(top + rows_in_round, height)
@@ -144,6 +151,8 @@ fn draw_round(
 ) -> List<List<Cover>> {
   proved require 0 <= top < bottom <= scene.view.height,
     round.size == (bottom - top) * scene.view.width
+  proved require every pin in scene.shown { pin.index < scene.pins.size }
+  claim scene.is_drawn(round, top * scene.view.width, round.size)
   claim band_top(top, bottom, rows, result.size) == bottom
   claim every k, band in result {
     are_best(band, scene.tiles)
@@ -151,8 +160,11 @@ fn draw_round(
   }
 
   band_size = rows * scene.view.width
+  proof product_grows(bottom, scene.view.width, 16_384, 16_384)
+  proof mul_monotonic(bottom - top, (bottom - top).ceil_div(rows) * rows, scene.view.width)
   var found = List.filled((bottom - top).ceil_div(rows), List<Cover>())
   parallel.each_index(found.size, k => {
+    invariant scene.is_drawn(round, top * scene.view.width, min(k * band_size, round.size))
     invariant every j in 0..k {
       are_best(found[j], scene.tiles)
         and scene.is_listed(

@@ -1,10 +1,10 @@
 // Draws one row of the ground, a tile at a time.
 
 import ./camera { max_screen_size }
-import ./color { Haze }
+import ./color { Haze, mixed }
 import ./covers { Covers, are_best, names, tile_key }
 import ./grid { TileId, Zoom, tile_at, tile_bits, world_size, wrap }
-import ./texture { Line, steps_fit }
+import ./texture { Line, later_line_sees_the_same, steps_fit }
 import ./tiles { Slot, Tiles }
 
 // The tile that one of a line's pixels is in. North and south of the map there's none.
@@ -16,6 +16,22 @@ pub spec fn tile_under(line: Line, zoom: Zoom, pixel: Int) -> TileId? {
 
 pub spec fn crosses(line: Line, zoom: Zoom, pixels: Int, id: TileId) -> Bool {
   any pixel in 0..pixels { tile_under(line, zoom, pixel) == id }
+}
+
+// What one of a line's pixels should be: the color that the best cover has at that very place.
+pub spec fn ground_color(
+  tiles: Tiles,
+  line: Line,
+  zoom: Zoom,
+  haze: Haze,
+  blank: u32,
+  pixel: Int,
+) -> u32 {
+  opaque
+  wanted = tile_under(line, zoom, pixel) else return blank
+  cover = tiles.best_cover(wanted) else return blank
+  color = tiles.color_at(cover, line.x_at(pixel), line.y_at(pixel)) else never
+  mixed(color, haze.color, haze.share)
 }
 
 // Fills the first `width` of `out` with the map along a line, at one zoom level, and may spoil up
@@ -32,6 +48,7 @@ pub simd fn draw_row(
 ) {
   proved require width <= max_screen_size, width <= out.size, line.starts_within(1 << 62)
   proved require are_best(covers.found, tiles)
+  claim every i in 0..width { out[i] == ground_color(tiles, line, zoom, haze, blank, i) }
   claim are_best(covers.found, tiles)
   claim every id: TileId {
     names(covers.found, id) == (names(old covers.found, id) or crosses(line, zoom, width, id))
@@ -42,6 +59,7 @@ pub simd fn draw_row(
   while done < width {
     decreases width - done
     invariant done <= width and are_best(covers.found, tiles)
+    invariant every i in 0..done { out[i] == ground_color(tiles, line, zoom, haze, blank, i) }
     invariant every id: TileId {
       names(covers.found, id) == (names(old covers.found, id) or crosses(line, zoom, done, id))
     }
@@ -61,8 +79,22 @@ pub simd fn draw_row(
       // The line is in the whole map's coordinates, so a stand-in only differs in its texels' size.
       span_bits = tile_bits(tiles.id_at(slot).zoom)
       tiles.texture_at(slot).sample(span_bits, rest, haze, count, edit out[done..])
+      prove every i in done..done + count {
+        out[i] == ground_color(tiles, line, zoom, haze, blank, i)
+      } by {
+        spec texture = tiles.texture_at(slot)
+        later_line_sees_the_same(texture, span_bits, line, haze, done, i - done)
+        prove out[i] == texture.seen(span_bits, line, haze, i)
+        unfold texture.seen(span_bits, line, haze, i)
+        unfold ground_color(tiles, line, zoom, haze, blank, i)
+      }
     } else {
       out[done..done + count].fill(blank)
+      prove every i in done..done + count {
+        out[i] == ground_color(tiles, line, zoom, haze, blank, i)
+      } by {
+        unfold ground_color(tiles, line, zoom, haze, blank, i)
+      }
     }
 
     done += count

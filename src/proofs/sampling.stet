@@ -209,7 +209,7 @@ pub proof fn steps_fit(line: Line, pixels: Int) {
   claim (pixels * line.step_x).abs() < 1 << 61 and (pixels * line.step_y).abs() < 1 << 61
 }
 
-proof fn later_line_sees_the_same(
+pub proof fn later_line_sees_the_same(
   texture: Texture,
   span_bits: SpanBits,
   line: Line,
