@@ -5,6 +5,8 @@
 
 pub module
 
+must only panic explicitly
+
 import ./src/camera
 import ./src/frame
 import ./src/grid

@@ -19,6 +19,10 @@ pub fn rows_in_band(width: ScreenSize) -> ScreenSize { max(least_rows, least_pix
 // All that a frame's pixels depend on.
 pub data Scene { tiles: read Tiles, view: Projection, style: Style, pins: [Pin], shown: [ShownPin] }
 
+pub spec fn Scene.makes_sense(self) -> Bool {
+  @style.makes_sense() and every pin in @shown { pin.index < @pins.size }
+}
+
 // Whether some ground can be seen through the haze.
 pub spec fn Scene.is_ground(self, row: Int) -> Bool {
   0 <= row < @view.height
@@ -90,7 +94,7 @@ pub spec fn Scene.is_drawn(self, pixels: [u32], first: Int, count: Int) -> Bool 
 pub fn Scene.draw_band(self, top: Int, edit out: [u32]) -> List<Cover> {
   spec end = top + (old out).size / @view.width
   proved require 0 <= top and end <= @view.height and out.size % @view.width == 0
-  proved require every pin in @shown { pin.index < @pins.size }
+  proved require @makes_sense()
   claim @is_drawn(out, top * @view.width, out.size)
   claim are_best(result, @tiles) and @is_listed(result, top, end)
 
@@ -132,6 +136,7 @@ pub fn Scene.draw_band(self, top: Int, edit out: [u32]) -> List<Cover> {
     // Levels only get finer down the screen, so once a row has the last one's, the rest do too.
     if last_zoom != zoom { zoom = @zoom_in(row) }
     if last_zoom is none { last_zoom = @zoom_in(bottom - 1) }
+    prove nearness >= 1.0 / max_depth
     line = @view.line(row)
     prove @is_ground(row)
     prove if @levels_only_get_finer() { zoom == @zoom_in(row) }

@@ -101,7 +101,11 @@ internal fn checked(value: F64, low: F64, high: F64) -> F64 {
 fn Projection.flat_ahead(self, row: Int) -> F64 { (@car_y - (F64(row) + 0.5)) / @cos_tilt }
 
 // The nearness of the ground in a row. It's negative in the sky.
-pub fn Projection.nearness(self, row: Int) -> F64 { 1.0 - @flat_ahead(row) * @depth_gain }
+pub fn Projection.nearness(self, row: Int) -> F64 {
+  claim if 0 <= row < @height { result.abs() <= 1e22 }
+
+  1.0 - @flat_ahead(row) * @depth_gain
+}
 
 // The line of the map that passes through the middles of a row's pixels.
 pub fn Projection.line(self, row: Int) -> Line {

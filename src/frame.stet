@@ -2,7 +2,7 @@
 
 import parallel
 import ./band { Scene, rows_in_band }
-import ./camera { Camera, Projection, ScreenSize }
+import ./camera { Camera, Projection, ScreenSize, checked }
 import ./fetch { fetch_list, has_no_repeats, is_nearest_first }
 import ./grid { TileId }
 import ./covers { Cover, Covers, are_best, names }
@@ -27,6 +27,10 @@ pub type Frame {
 
 // Makes an empty frame. Keep it and draw into it again and again, so that its memory is reused.
 pub fn Frame.new(width: Int, height: Int) -> Frame fails DrawProblem {
+  claim never panics
+  claim succeeds == (1 <= width <= 16_384 and 1 <= height <= 16_384)
+  claim if succeeds { result.width == width and result.height == height }
+
   columns = ScreenSize.of(width) else fail :bad_screen_size
   rows = ScreenSize.of(height) else fail :bad_screen_size
   Frame { width: columns, height: rows, pixels: List.filled(columns * rows, u32(0)) }
@@ -55,6 +59,10 @@ pub fn Frame.draw(
   pins: [Pin] = [],
   style: Style = Style {},
 ) fails DrawProblem {
+  claim never panics except [checked]
+  claim terminates
+  claim succeeds == (camera.makes_sense() and style.makes_sense())
+  claim @width == old @width and @height == old @height
   claim if fails { identical(self, old self) }
   claim if succeeds {
     has_no_repeats(@fetch) and is_nearest_first(@fetch, camera.position)
@@ -103,7 +111,7 @@ fn draw_bands(
   edit pixels: [u32],
 ) -> Covers {
   proved require pixels.size == scene.view.width * scene.view.height
-  proved require every pin in scene.shown { pin.index < scene.pins.size }
+  proved require scene.makes_sense()
   claim scene.is_drawn(pixels, 0, pixels.size)
   claim are_best(result.found, scene.tiles) and scene.is_listed(result.found, 0, scene.view.height)
 
@@ -151,7 +159,7 @@ fn draw_round(
 ) -> List<List<Cover>> {
   proved require 0 <= top < bottom <= scene.view.height,
     round.size == (bottom - top) * scene.view.width
-  proved require every pin in scene.shown { pin.index < scene.pins.size }
+  proved require scene.makes_sense()
   claim scene.is_drawn(round, top * scene.view.width, round.size)
   claim band_top(top, bottom, rows, result.size) == bottom
   claim every k, band in result {

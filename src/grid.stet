@@ -27,6 +27,8 @@ pub OffMap is Shown {
 
 // Takes degrees north and degrees east. The map ends at about 85.05 degrees north and south.
 pub fn Position.new(latitude: F64, longitude: F64) -> Position fails OffMap {
+  claim never panics
+
   if not (latitude.abs() < 90.0) { fail OffMap {} }
   Position.on_map(longitude / 360.0 + 0.5, 0.5 - latitude.to_radians().tan().asinh() / tau)
 }

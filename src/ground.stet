@@ -104,6 +104,7 @@ pub simd fn draw_row(
 // How many pixels stay within a tile along one axis, if the first is `offset` into it.
 fn pixels_within(tile_width: Int, offset: Int, step: Int, at_most: Int) -> Int {
   require 0 <= offset < tile_width, at_most >= 1
+  proved require step > Int.min_value()
   claim 1 <= result <= at_most
   claim every i in 0..result { 0 <= offset + i * step < tile_width }
   claim result == at_most or not (0 <= offset + result * step < tile_width)

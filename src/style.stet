@@ -31,7 +31,10 @@ internal fn Style.check(self) fails DrawProblem {
 
 // How thick the haze is in a row. It thickens smoothly up the screen, so that it has no edge.
 internal fn Style.haze_share(self, nearness: F64) -> Share {
+  claim if @makes_sense() and nearness < 1.0 / max_depth { result == color.whole }
+
   (clear, hidden) = (1.0 / @haze_start, 1.0 / @haze_end)
+  prove if 0.0 < @haze_end <= max_depth { hidden >= 1.0 / max_depth }
   if nearness <= hidden { return color.whole }
   if nearness >= clear { return 0 }
 

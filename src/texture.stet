@@ -90,6 +90,9 @@ pub spec fn Line.starts_within(self, reach: Int) -> Bool {
 
 // The line that starts this many pixels further on.
 pub inline fn Line.after(self, pixels: Int) -> Line {
+  proved require @starts_within(3 << 61), 0 <= pixels <= max_screen_size
+
+  proof steps_fit(self, pixels)
   Line { ..self, x: @x + pixels * @step_x, y: @y + pixels * @step_y }
 }
 
@@ -304,7 +307,6 @@ fn Texture.sample_exactly(self, span_bits: SpanBits, line: Line, haze: Haze, edi
   claim every i in 0..out.size { out[i] == @seen(span_bits, line, haze, i) }
 
   grouped = out.size - out.size % lanes
-  proof steps_fit(line, grouped)
   var last = [u32(0); lanes]
   @sample_groups(span_bits, line, haze, edit out[..grouped])
   @sample_groups(span_bits, line.after(grouped), haze, edit last)

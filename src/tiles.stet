@@ -33,6 +33,10 @@ pub TileProblem is Shown {
 // Starts with no tiles. `size` is each one's width in pixels, and `zooms` are the levels that can
 // be fetched, in any order.
 pub fn Tiles.new(size: Int, zooms: [Zoom]) -> Tiles fails TileProblem {
+  claim never panics
+  claim succeeds == (not zooms.is_empty() and any bits in 0..=12 { size == 1 << bits })
+  claim if succeeds { result.tile_size() == size and result.count() == 0 }
+
   if not (1 <= size <= 4096 and size.is_power_of_two()) { fail :bad_size(size) }
   if zooms.is_empty() { fail :no_zooms }
   size_bits = size.trailing_zeros()
@@ -59,6 +63,8 @@ internal spec fn Tiles.color_at(self, id: TileId, x: Int, y: Int) -> u32? {
 
 // Adds a tile or replaces it. Its pixels are 0xAARRGGBB, row by row from the north-west corner.
 pub fn Tiles.put(edit self, id: TileId, pixels: [u32]) fails TileProblem {
+  claim never panics
+  claim terminates
   claim fails == (pixels.size != 1 << (2 * @size_bits))
   claim if succeeds { @has(id) } else { identical(self, old self) }
   claim every other: TileId { other == id or @has(other) == (old self).has(other) }
@@ -96,6 +102,8 @@ pub fn Tiles.put(edit self, id: TileId, pixels: [u32]) fails TileProblem {
 // Frees a tile's memory for the next `put`, if it's held. The rest of the program gets that memory
 // back once three quarters of it is free.
 pub fn Tiles.remove(edit self, id: TileId) {
+  claim never panics
+  claim terminates
   claim every other: TileId { @has(other) == (other != id and (old self).has(other)) }
   claim every other: TileId { other == id or @texture(other) == (old self).texture(other) }
   claim if (old self).has(id) { @store.places(3) + @store.places(4) <= 4 * @count() }
@@ -185,5 +193,5 @@ internal inline fn Tiles.texture_at(self, slot: Slot) -> Texture {
 // `2.pow(map_bits)` pixels wide. A tie goes to the coarser level.
 internal fn Tiles.nearest_zoom(self, map_bits: F64) -> Zoom {
   ideal = map_bits - F64(@size_bits)
-  @zooms.min_by(zoom => ((F64(zoom) - ideal).abs(), zoom)) else panic("there's always a level")
+  @zooms.min_by(zoom => ((F64(zoom) - ideal).abs(), zoom)) else never
 }
