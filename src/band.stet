@@ -1,6 +1,6 @@
 // Draws a band of the screen's rows. Bands share nothing that changes, so each can have a core.
 
-import ./camera { Projection, ScreenSize, max_depth }
+import ./camera { Projection, ScreenSize, max_depth, max_screen_size }
 import ./color { Haze, mixed }
 import ./covers { Cover, Covers, are_best, names }
 import ./grid { TileId, Zoom }
@@ -9,12 +9,16 @@ import ./markers { Pin, ShownPin }
 import ./style { Style }
 import ./tiles { Tiles }
 
+part proofs/band
+
 // Shorter bands would read the texels along their edges twice, and taller ones would leave cores
 // idle at the end of a frame. A small frame is a single band, and so wakes no other core.
 const least_rows = 16
 const least_pixels = 16_384
 
 pub fn rows_in_band(width: ScreenSize) -> ScreenSize { max(least_rows, least_pixels / width) }
+
+pub const most_pixels = max_screen_size * max_screen_size
 
 // All that a frame's pixels depend on.
 pub data Scene { tiles: read Tiles, view: Projection, style: Style, pins: [Pin], shown: [ShownPin] }
@@ -44,7 +48,7 @@ pub spec fn Scene.wants(self, id: TileId, top: Int, bottom: Int) -> Bool {
 spec fn Scene.background(self, at: Int) -> u32 {
   opaque
 
-  require 0 <= at < 1 << 28
+  require 0 <= at < most_pixels
 
   (row, column) = (at / @view.width, at % @view.width)
   if not @is_ground(row) { return @style.backdrop(@view.nearness(row)) }
@@ -55,7 +59,7 @@ spec fn Scene.background(self, at: Int) -> u32 {
 
 // What it should be once the first `count` of the shown pins are painted.
 pub spec fn Scene.pixel(self, at: Int, count: Int) -> u32 {
-  require 0 <= at < 1 << 28, 0 <= count <= @shown.size
+  require 0 <= at < most_pixels, 0 <= count <= @shown.size
 
   if count == 0 { return @background(at) }
   pin = @shown[count - 1]
@@ -83,7 +87,7 @@ pub spec fn Scene.is_listed(self, found: [Cover], top: Int, bottom: Int) -> Bool
 // `first`.
 pub spec fn Scene.is_drawn(self, pixels: [u32], first: Int, count: Int) -> Bool {
   0 <= first
-    and first + count <= 1 << 28
+    and first + count <= most_pixels
     and count <= pixels.size
     and if @levels_only_get_finer() {
       every i in 0..count { pixels[i] == @pixel(first + i, @shown.size) }
@@ -102,8 +106,7 @@ pub fn Scene.draw_band(self, top: Int, edit out: [u32]) -> List<Cover> {
   bottom = top + out.size / width
   spec first = top * width
   prove out.size == (bottom - top) * width
-  proof product_grows(bottom, width, 16_384, 16_384)
-  prove 0 <= first and first + out.size <= 1 << 28
+  proof product_grows(bottom, width, max_screen_size, max_screen_size)
   var covers = Covers(), zoom: Zoom = 0, last_zoom: Zoom? = none
   for row in top..bottom {
     invariant are_best(covers.found, @tiles) and @is_listed(covers.found, top, row)
@@ -124,36 +127,28 @@ pub fn Scene.draw_band(self, top: Int, edit out: [u32]) -> List<Cover> {
     share = style.haze_share(nearness)
     if share == color.whole {
       out[start..start + width].fill(style.backdrop(nearness))
-      prove every i in start..start + width { out[i] == @background(first + i) } by {
-        index_splits(row, i - start, width)
-        unfold @background(first + i)
-      }
-
-      prove every id: TileId { not @row_wants(row, id) } by { unfold @row_wants(row, id) }
+      proof row_is_hidden(self, row)
       continue
     }
+
+    prove @is_ground(row)
 
     // Levels only get finer down the screen, so once a row has the last one's, the rest do too.
     if last_zoom != zoom { zoom = @zoom_in(row) }
     if last_zoom is none { last_zoom = @zoom_in(bottom - 1) }
-    prove nearness >= 1.0 / max_depth
-    line = @view.line(row)
-    prove @is_ground(row)
     prove if @levels_only_get_finer() { zoom == @zoom_in(row) }
-    prove every id: TileId {
-      @row_wants(row, id) == crosses(line, @zoom_in(row), width, id)
-    } by {
-      unfold @row_wants(row, id)
-    }
-
     (haze, blank) = (Haze { color: style.haze, share }, color.mix(style.blank, style.haze, share))
-    ground.draw_row(@tiles, line, zoom, haze, blank, width, edit covers, edit out[start..])
-    prove every i in start..start + width {
-      if @levels_only_get_finer() { out[i] == @background(first + i) }
-    } by {
-      index_splits(row, i - start, width)
-      unfold @background(first + i)
-    }
+    proof row_is_ground(self, row, haze, blank)
+    ground.draw_row(
+      @tiles,
+      @view.line(row),
+      zoom,
+      haze,
+      blank,
+      width,
+      edit covers,
+      edit out[start..],
+    )
   }
 
   for painted, pin in @shown {
@@ -168,10 +163,3 @@ pub fn Scene.draw_band(self, top: Int, edit out: [u32]) -> List<Cover> {
 }
 
 fn Scene.zoom_in(self, row: Int) -> Zoom { @tiles.nearest_zoom(@view.map_bits(row)) }
-
-proof fn row_is_inside(row: Int, width: Int, size: Int) {
-  require 1 <= width, 0 <= size, 0 <= row < size / width
-  claim 0 <= row * width and row * width + width <= size
-
-  mul_monotonic(row + 1, size / width, width)
-}

@@ -1,7 +1,7 @@
 // A whole frame: its picture, and what drawing it found out about the tiles.
 
 import parallel
-import ./band { Scene, rows_in_band }
+import ./band { Scene, most_pixels, rows_in_band }
 import ./camera { Camera, Projection, ScreenSize, checked }
 import ./fetch { fetch_list, has_no_repeats, is_nearest_first }
 import ./grid { TileId }
@@ -10,6 +10,8 @@ import ./markers { Pin, ShownPin, are_placed }
 import ./problem { DrawProblem }
 import ./style { Style }
 import ./tiles { Tiles }
+
+part proofs/frame
 
 pub type Frame {
   pub readonly width: ScreenSize,
@@ -47,7 +49,7 @@ spec fn Frame.lists_the_tiles_of(self, scene: Scene) -> Bool {
 }
 
 spec fn Frame.is_the_picture_of(self, scene: Scene) -> Bool {
-  @pixels.size <= 1 << 28
+  @pixels.size <= most_pixels
     and every at, pixel in @pixels { pixel == scene.pixel(at, scene.shown.size) }
 }
 
@@ -72,6 +74,7 @@ pub fn Frame.draw(
     every id in @fetch { not tiles.has(id) }
   }
 
+  // Each pixel is the map at its own place, under the shown pins and no others.
   claim if succeeds {
     seen = Scene { tiles, view: Projection(camera, @width, @height), style, pins, shown: @pins }
     if seen.levels_only_get_finer() { @lists_the_tiles_of(seen) and @is_the_picture_of(seen) }
@@ -187,35 +190,4 @@ fn draw_round(
   })
 
   found
-}
-
-proof fn band_is_whole_rows(height: Int, width: ScreenSize, rows: ScreenSize, k: Int) {
-  spec size = min(rows * width, height * width - k * (rows * width))
-
-  require 0 < height, 0 <= k < height.ceil_div(rows)
-
-  claim 0 <= k * rows < height and 0 <= k * (rows * width) < height * width
-  claim size == min(rows, height - k * rows) * width
-    and size / width == min(rows, height - k * rows)
-    and size % width == 0
-
-  prove 0 <= k * rows < height
-  scaling_keeps_order(k * rows, height, width)
-  scaling_keeps_order(k * rows + rows, height, width)
-  index_splits(min(rows, height - k * rows), 0, width)
-}
-
-proof fn lists_join(
-  scene: Scene,
-  upper: [Cover],
-  lower: [Cover],
-  both: [Cover],
-  middle: Int,
-  bottom: Int,
-) {
-  require 0 <= middle <= bottom,
-    scene.is_listed(upper, 0, middle),
-    scene.is_listed(lower, middle, bottom)
-  require every id: TileId { names(both, id) == (names(upper, id) or names(lower, id)) }
-  claim scene.is_listed(both, 0, bottom)
 }

@@ -7,6 +7,8 @@ import ./grid { TileId, Zoom, tile_at, tile_bits, world_size, wrap }
 import ./texture { Line, later_line_sees_the_same, steps_fit }
 import ./tiles { Slot, Tiles }
 
+part proofs/ground
+
 // The tile that one of a line's pixels is in. North and south of the map there's none.
 pub spec fn tile_under(line: Line, zoom: Zoom, pixel: Int) -> TileId? {
   opaque
@@ -68,37 +70,23 @@ pub simd fn draw_row(
     rest = line.after(done)
     across = pixels_within(tile_width, rest.x & (tile_width - 1), rest.step_x, width - done)
     count = pixels_within(tile_width, rest.y & (tile_width - 1), rest.step_y, across)
-    prove every i in done..done + count {
-      tile_under(line, zoom, i) == tile_under(rest, zoom, 0)
-    } by {
-      stays_in_the_tile(line, zoom, done, i - done)
-    }
-
-    prove tile_under(line, zoom, done) == tile_under(rest, zoom, 0)
+    proof run_is_in_one_tile(line, zoom, done, count)
     if cover_at(tiles, rest, zoom, edit covers) is some(slot) {
       // The line is in the whole map's coordinates, so a stand-in only differs in its texels' size.
       span_bits = tile_bits(tiles.id_at(slot).zoom)
       tiles.texture_at(slot).sample(span_bits, rest, haze, count, edit out[done..])
-      prove every i in done..done + count {
-        out[i] == ground_color(tiles, line, zoom, haze, blank, i)
-      } by {
-        spec texture = tiles.texture_at(slot)
-        later_line_sees_the_same(texture, span_bits, line, haze, done, i - done)
-        prove out[i] == texture.seen(span_bits, line, haze, i)
-        unfold texture.seen(span_bits, line, haze, i)
-        unfold ground_color(tiles, line, zoom, haze, blank, i)
-      }
+      proof run_shows_its_cover(tiles, line, zoom, haze, blank, done, count, slot)
     } else {
       out[done..done + count].fill(blank)
-      prove every i in done..done + count {
-        out[i] == ground_color(tiles, line, zoom, haze, blank, i)
-      } by {
-        unfold ground_color(tiles, line, zoom, haze, blank, i)
-      }
+      proof run_is_blank(tiles, line, zoom, haze, blank, done, count)
     }
 
     done += count
   }
+}
+
+spec fn stays_within(tile_width: Int, offset: Int, step: Int, pixels: Int) -> Bool {
+  every i in 0..pixels { 0 <= offset + i * step < tile_width }
 }
 
 // How many pixels stay within a tile along one axis, if the first is `offset` into it.
@@ -106,7 +94,7 @@ fn pixels_within(tile_width: Int, offset: Int, step: Int, at_most: Int) -> Int {
   require 0 <= offset < tile_width, at_most >= 1
   proved require step > Int.min_value()
   claim 1 <= result <= at_most
-  claim every i in 0..result { 0 <= offset + i * step < tile_width }
+  claim stays_within(tile_width, offset, step, result)
   claim result == at_most or not (0 <= offset + result * step < tile_width)
 
   if step == 0 { return at_most }
@@ -127,34 +115,4 @@ inline fn cover_at(tiles: Tiles, line: Line, zoom: Zoom, edit covers: Covers) ->
   proof unfold tile_under(line, zoom, 0)
   if not (0 <= line.y < world_size) { return none }
   covers.want(tile_key(tile_at(zoom, wrap(line.x), line.y)), tiles)
-}
-
-proof fn stays_in_the_tile(line: Line, zoom: Zoom, done: Int, more: Int) {
-  spec width = 1 << tile_bits(zoom)
-  spec rest = line.after(done)
-
-  require line.starts_within(1 << 62), 0 <= done <= max_screen_size
-  require 0 <= (rest.x & (width - 1)) + more * line.step_x < width
-  require 0 <= (rest.y & (width - 1)) + more * line.step_y < width
-
-  claim tile_under(line, zoom, done + more) == tile_under(rest, zoom, 0)
-
-  steps_fit(line, done)
-  prove line.x_at(done + more) == rest.x + more * line.step_x
-  prove line.y_at(done + more) == rest.y + more * line.step_y
-  stays_along_an_axis(zoom, rest.x, more * line.step_x)
-  stays_along_an_axis(zoom, rest.y, more * line.step_y)
-  unfold tile_under(line, zoom, done + more)
-  unfold tile_under(rest, zoom, 0)
-}
-
-proof fn stays_along_an_axis(zoom: Zoom, start: Int, moved: Int) {
-  spec bits = tile_bits(zoom)
-
-  require 0 <= (start & ((1 << bits) - 1)) + moved < 1 << bits
-
-  claim (0 <= start + moved < world_size) == (0 <= start < world_size) by { cases zoom }
-  claim (start + moved).floor_mod(world_size) >> bits == start.floor_mod(world_size) >> bits by {
-    cases zoom
-  }
 }

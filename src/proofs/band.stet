@@ -1,0 +1,45 @@
+// What a Scene's rules come to for one whole row.
+
+part of band
+
+proof fn row_is_inside(row: Int, width: Int, size: Int) {
+  require 1 <= width, 0 <= size, 0 <= row < size / width
+  claim 0 <= row * width and row * width + width <= size
+
+  mul_monotonic(row + 1, size / width, width)
+}
+
+proof fn row_is_hidden(scene: Scene, row: Int) {
+  spec (width, start) = (scene.view.width, row * scene.view.width)
+
+  require 0 <= row < scene.view.height, not scene.is_ground(row), 0 <= start <= most_pixels - width
+
+  claim every id: TileId { not scene.row_wants(row, id) } by { unfold scene.row_wants(row, id) }
+  claim every at in start..start + width {
+    scene.background(at) == scene.style.backdrop(scene.view.nearness(row))
+  } by {
+    index_splits(row, at - start, width)
+    unfold scene.background(at)
+  }
+}
+
+proof fn row_is_ground(scene: Scene, row: Int, haze: Haze, blank: u32) {
+  spec (width, start) = (scene.view.width, row * scene.view.width)
+  spec (line, zoom) = (scene.view.line(row), scene.zoom_in(row))
+
+  require scene.is_ground(row), 0 <= start <= most_pixels - width
+  require haze
+    == Haze { color: scene.style.haze, share: scene.style.haze_share(scene.view.nearness(row)) }
+  require blank == mixed(scene.style.blank, haze.color, haze.share)
+
+  claim every id: TileId { scene.row_wants(row, id) == crosses(line, zoom, width, id) } by {
+    unfold scene.row_wants(row, id)
+  }
+
+  claim every at in start..start + width {
+    scene.background(at) == ground_color(scene.tiles, line, zoom, haze, blank, at - start)
+  } by {
+    index_splits(row, at - start, width)
+    unfold scene.background(at)
+  }
+}
