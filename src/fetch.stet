@@ -52,6 +52,26 @@ pub proof fn a_tile_is_as_near_as_any_place_in_it(car: Position, place: Position
   squares_grow(gap_north_or_south(car.y, id.y * width, id.y * width + width - 1), south)
 }
 
+// And some place in it is just that near, so a far tile never jumps the queue.
+pub proof fn a_tile_is_no_nearer_than_its_closest_place(car: Position, id: TileId) {
+  spec width = 1 << tile_bits(id.zoom)
+  spec (west, north) = (id.x * width, id.y * width)
+  spec south = car.y.clamp(north, north + width - 1) - car.y
+  claim any x in west..=west + width - 1 {
+    squared_distance(car, id) == eastward(car.x, x) * eastward(car.x, x) + south * south
+  }
+
+  spec across = gap_east_or_west(car.x, west, west + width - 1)
+  spec down = gap_north_or_south(car.y, north, north + width - 1)
+  prove squared_distance(car, id) == across * across + down * down
+  prove down * down == south * south
+  prove every x in west..=west + width - 1 {
+    if across == eastward(car.x, x).abs() {
+      across * across == eastward(car.x, x) * eastward(car.x, x)
+    }
+  }
+}
+
 proof fn squares_grow(small: Int, large: Int) {
   require 0 <= small <= large.abs()
   claim small * small <= large * large

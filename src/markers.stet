@@ -1,7 +1,7 @@
 // Pickup pins: which are on screen, where, and how they're painted.
 
 import cpu/simd512
-import ./camera { Projection, ScreenSize }
+import ./camera { Projection, ScreenPoint, ScreenSize }
 import ./color { Share, lanes, mix_lanes, mixed }
 import ./grid { Position }
 
@@ -50,7 +50,7 @@ pub fn place(pins: [Pin], view: Projection, full_height: ScreenSize) -> List<Sho
     }
 
     invariant every i in 0..index {
-      if is_in_view(pins[i], view) {
+      if is_in_view(pins[i], i, view, full_height) {
         any shown in on_screen { shown.index == i }
       }
     }
@@ -76,7 +76,7 @@ pub spec fn are_placed(
 ) -> Bool {
   (every each in shown { each.stands_for(pins, view, full_height) })
     and (every index, pin in pins {
-      if is_in_view(pin, view) {
+      if is_in_view(pin, index, view, full_height) {
         any each in shown { each.index == index }
       }
     })
@@ -87,18 +87,24 @@ pub spec fn are_placed(
     }
 }
 
-// Whether its pin is in front of the camera, and its tip is where that pin's place is seen.
+// Whether its pin is in front of the camera, and it stands where that pin's place is seen.
 spec fn ShownPin.stands_for(self, pins: [Pin], view: Projection, full_height: ScreenSize) -> Bool {
   @index < pins.size
     and view.depth(pins[@index].position) > 0.0
     and view.project(pins[@index].position) is some(tip)
-    and identical((@x, @y, @depth), (tip.x, tip.y, tip.depth))
-    and identical(@height, F64(full_height) * (1.0 / @depth).clamp(0.5, 1.0))
+    and identical(self, standing_at(tip, @index, full_height))
+    and not @box(view).is_empty()
 }
 
-// Whether a pin is in front of the camera, with its tip on the screen.
-spec fn is_in_view(pin: Pin, view: Projection) -> Bool {
-  view.project(pin.position) is some(tip) and is_on(tip.x, tip.y, view)
+spec fn standing_at(tip: ScreenPoint, index: Size, full_height: ScreenSize) -> ShownPin {
+  height = F64(full_height) * (1.0 / tip.depth).clamp(0.5, 1.0)
+  ShownPin { index, x: tip.x, y: tip.y, height, depth: tip.depth }
+}
+
+// Whether a pin is in front of the camera, with its tip or any of its box on the screen.
+spec fn is_in_view(pin: Pin, index: Size, view: Projection, full_height: ScreenSize) -> Bool {
+  view.project(pin.position) is some(tip)
+    and (is_on(tip.x, tip.y, view) or not standing_at(tip, index, full_height).box(view).is_empty())
 }
 
 spec fn is_on(x: F64, y: F64, view: Projection) -> Bool {

@@ -1,14 +1,17 @@
 // The tiles that have been fetched so far, and which one stands in for a tile that hasn't.
 
-import ./grid { TileId, Zoom, tile_bits }
+import ./grid { Position, TileId, Zoom, ancestors_cover_the_same_place, tile_bits }
 import ./store { Store, Stored }
-import ./texture { SizeBits, TexelSize, Texture, pixel_at, shows_everywhere }
+import ./texture {
+  SizeBits, TexelSize, Texture, a_cell_has_its_coordinate, cell, pixel_at, shows_everywhere,
+}
 
 pub type Tiles { size_bits: SizeBits, zooms: List<Zoom>, held: Map<TileId, Stored>, store: Store }
   where not zooms.is_empty()
   claim @store.bits == @size_bits and are_stored(@held, @store)
   // No place stays in use after its tile has gone.
   claim @store.count() == @held.size
+  claim every method { @size_bits == old @size_bits and @zooms == old @zooms }
 
 // Each tile has a place in the store, and no two have the same one.
 spec fn are_stored(held: Map<TileId, Stored>, store: Store) -> Bool {
@@ -35,7 +38,9 @@ pub TileProblem is Shown {
 pub fn Tiles.new(size: Int, zooms: [Zoom]) -> Tiles fails TileProblem {
   claim never panics
   claim succeeds == (not zooms.is_empty() and any bits in 0..=12 { size == 1 << bits })
-  claim if succeeds { result.tile_size() == size and result.count() == 0 }
+  claim if succeeds {
+    result.tile_size() == size and result.zooms == zooms and result.count() == 0
+  }
 
   if not (1 <= size <= 4096 and size.is_power_of_two()) { fail :bad_size(size) }
   if zooms.is_empty() { fail :no_zooms }
@@ -162,6 +167,30 @@ pub fn Tiles.best_cover(self, wanted: TileId) -> TileId? {
   none
 }
 
+// A stand-in is never from somewhere else, and never shifted or stretched: the place is in it, and
+// in the very column and row of its picture that `put` says are drawn there.
+pub proof fn a_cover_is_at_the_correct_position(
+  tiles: Tiles,
+  place: Position,
+  zoom: Zoom,
+  cover: TileId,
+) {
+  spec (span_bits, bits) = (tile_bits(cover.zoom), tiles.size_bits)
+  spec (column, row) = (cell(place.x, span_bits, bits), cell(place.y, span_bits, bits))
+  spec texel_width = 1 << (span_bits - bits)
+  spec west = (cover.x << span_bits) + column * texel_width
+  spec north = (cover.y << span_bits) + row * texel_width
+
+  require tiles.best_cover(place.tile(zoom)) == cover
+
+  claim west <= place.x < west + texel_width and north <= place.y < north + texel_width
+
+  ancestors_cover_the_same_place(place, zoom, cover.zoom)
+  prove cover.x == place.x >> span_bits and cover.y == place.y >> span_bits
+  a_cell_has_its_coordinate(place.x, span_bits, bits)
+  a_cell_has_its_coordinate(place.y, span_bits, bits)
+}
+
 // Where a tile is held. It's good until the next `remove`.
 pub type Slot = Size
 
@@ -192,6 +221,8 @@ internal inline fn Tiles.texture_at(self, slot: Slot) -> Texture {
 // The level whose texels are closest in size to a pixel, where the whole map would be
 // `2.pow(map_bits)` pixels wide. A tie goes to the coarser level.
 internal fn Tiles.nearest_zoom(self, map_bits: F64) -> Zoom {
+  claim @zooms.has(result)
+
   ideal = map_bits - F64(@size_bits)
   @zooms.min_by(zoom => ((F64(zoom) - ideal).abs(), zoom)) else never
 }

@@ -303,6 +303,19 @@ proof fn cell_coarsens(coordinate: Int, span_bits: SpanBits, fine: SizeBits, coa
   }
 }
 
+pub proof fn a_cell_has_its_coordinate(coordinate: Int, span_bits: SpanBits, bits: SizeBits) {
+  spec texel_width = 1 << (span_bits - bits)
+  spec start =
+    ((coordinate >> span_bits) << span_bits) + cell(coordinate, span_bits, bits) * texel_width
+
+  require 0 <= coordinate < 1 << 48
+
+  claim start <= coordinate < start + texel_width by {
+    unfold cell(coordinate, span_bits, bits)
+    cases span_bits, bits
+  }
+}
+
 // A texture that shows a picture has the right pixel of it at every place, whatever it covers.
 pub proof fn shows_everywhere(
   texture: Texture,
