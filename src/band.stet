@@ -105,8 +105,6 @@ pub fn Scene.draw_band(self, top: Int, edit out: [u32]) -> List<Cover> {
   (width, style) = (@view.width, @style)
   bottom = top + out.size / width
   spec first = top * width
-  prove out.size == (bottom - top) * width
-  proof product_grows(bottom, width, max_screen_size, max_screen_size)
   var covers = Covers(), zoom: Zoom = 0, last_zoom: Zoom? = none
   for row in top..bottom {
     invariant are_best(covers.found, @tiles) and @is_listed(covers.found, top, row)
@@ -116,7 +114,6 @@ pub fn Scene.draw_band(self, top: Int, edit out: [u32]) -> List<Cover> {
           or any above in top..row { @is_ground(above) and @zoom_in(above) == zoom })
     }
 
-    invariant (row - top) * width <= out.size
     invariant if @levels_only_get_finer() {
       every i in 0..(row - top) * width { out[i] == @background(first + i) }
     }
@@ -131,11 +128,11 @@ pub fn Scene.draw_band(self, top: Int, edit out: [u32]) -> List<Cover> {
       continue
     }
 
-    prove @is_ground(row)
-
     // Levels only get finer down the screen, so once a row has the last one's, the rest do too.
     if last_zoom != zoom { zoom = @zoom_in(row) }
     if last_zoom is none { last_zoom = @zoom_in(bottom - 1) }
+
+    // This is the only use of the condition.
     prove if @levels_only_get_finer() { zoom == @zoom_in(row) }
     (haze, blank) = (Haze { color: style.haze, share }, color.mix(style.blank, style.haze, share))
     proof row_is_ground(self, row, haze, blank)

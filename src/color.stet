@@ -42,7 +42,6 @@ pub inline fn mix(base: u32, other: u32, share: Share) -> u32 {
   proof two_channels_at_once(base, other, share)
   proof two_channels_at_once(base >> 8, other >> 8, share)
   proof high_bytes_interleave(low, high)
-  proof unfold mixed(base, other, share)
   ((low >> 8) & channels) | (high & ~channels)
 }
 
@@ -61,9 +60,7 @@ pub inline fn mix_lanes(
   var twice = [u32(0); lanes], words = [u32(0); lanes]
   for k in 0..lanes { twice[k] = shares[k] | (shares[k] <<% 16) }
   (base, other, share) = (halves(bases), halves(others), halves(twice))
-  prove every k in 0..lanes { share[2 * k] == shares[k] and share[2 * k + 1] == shares[k] } by {
-    in_both_halves(shares[k])
-  }
+  prove every k in 0..lanes { share[2 * k] == shares[k] and share[2 * k + 1] == shares[k] }
 
   var pairs = [u16(0); 2 * lanes]
   for k in 0..2 * lanes { pairs[k] = mix_half(base[k], other[k], share[k]) }

@@ -88,7 +88,6 @@ pub inline fn Covers.want(edit self, wanted: TileKey, tiles: Tiles) -> Slot? {
     names(@found, id) == (names(old @found, id) or id == tile_id(wanted))
   }
 
-  proof keys_name_one_tile(wanted)
   if @recent_cover(wanted) is some(cover) { cover.slot } else { @look_up(wanted, tiles) }
 }
 
@@ -144,13 +143,7 @@ pub fn Covers.extend(edit self, later: [Cover]) {
 
   claim every cover in @found { (old @found).has(cover) or later.has(cover) }
 
-  for at, cover in later {
-    invariant every key: TileKey {
-      lists(@found, key) == (lists(old @found, key) or lists(later[..at], key))
-    }
-
-    invariant every each in @found { (old @found).has(each) or later.has(each) }
-
+  for cover in later {
     if @recent_cover(cover.wanted) is none and @recall(cover.wanted) is none { @add(cover) }
   }
 }

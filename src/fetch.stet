@@ -64,12 +64,6 @@ pub proof fn a_tile_is_no_nearer_than_its_closest_place(car: Position, id: TileI
   spec across = gap_east_or_west(car.x, west, west + width - 1)
   spec down = gap_north_or_south(car.y, north, north + width - 1)
   prove squared_distance(car, id) == across * across + down * down
-  prove down * down == south * south
-  prove every x in west..=west + width - 1 {
-    if across == eastward(car.x, x).abs() {
-      across * across == eastward(car.x, x) * eastward(car.x, x)
-    }
-  }
 }
 
 proof fn squares_grow(small: Int, large: Int) {

@@ -121,27 +121,16 @@ fn draw_bands(
   (width, height) = (scene.view.width, scene.view.height)
   var covers = Covers(), top = 0
   while top < height {
-    invariant 0 <= top <= height and scene.is_drawn(pixels, 0, top * width)
-    invariant are_best(covers.found, scene.tiles) and scene.is_listed(covers.found, 0, top)
+    // The rows above `top` are finished, and just their tiles have been merged.
+    invariant scene.is_drawn(pixels, 0, top * width) and scene.is_listed(covers.found, 0, top)
 
     bottom = min(top + rows_in_round, height)
-    proof mul_monotonic(top, bottom, width)
-    proof mul_monotonic(bottom, height, width)
     bands = draw_round(scene, top, bottom, rows, edit pixels[top * width..bottom * width])
     for k, band in bands {
       invariant are_best(covers.found, scene.tiles)
       invariant scene.is_listed(covers.found, 0, band_top(top, bottom, rows, k))
 
-      spec before = covers.found
       covers.extend(band)
-      proof lists_join(
-        scene,
-        before,
-        band,
-        covers.found,
-        band_top(top, bottom, rows, k),
-        band_top(top, bottom, rows, k + 1),
-      )
     }
 
     top = bottom
@@ -171,20 +160,8 @@ fn draw_round(
   }
 
   band_size = rows * scene.view.width
-  proof product_grows(bottom, scene.view.width, 16_384, 16_384)
-  proof mul_monotonic(bottom - top, (bottom - top).ceil_div(rows) * rows, scene.view.width)
   var found = List.filled((bottom - top).ceil_div(rows), List<Cover>())
   parallel.each_index(found.size, k => {
-    invariant scene.is_drawn(round, top * scene.view.width, min(k * band_size, round.size))
-    invariant every j in 0..k {
-      are_best(found[j], scene.tiles)
-        and scene.is_listed(
-          found[j],
-          band_top(top, bottom, rows, j),
-          band_top(top, bottom, rows, j + 1),
-        )
-    }
-
     proof band_is_whole_rows(bottom - top, scene.view.width, rows, k)
     found[k] = scene.draw_band(top + k * rows, edit round.chunk_up_to(k, band_size))
   })

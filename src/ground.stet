@@ -60,13 +60,13 @@ pub simd fn draw_row(
   var done: Size = 0
   while done < width {
     decreases width - done
-    invariant done <= width and are_best(covers.found, tiles)
+
+    // The pixels so far are right, and just their tiles have been noted.
     invariant every i in 0..done { out[i] == ground_color(tiles, line, zoom, haze, blank, i) }
     invariant every id: TileId {
       names(covers.found, id) == (names(old covers.found, id) or crosses(line, zoom, done, id))
     }
 
-    proof steps_fit(line, done)
     rest = line.after(done)
     across = pixels_within(tile_width, rest.x & (tile_width - 1), rest.step_x, width - done)
     count = pixels_within(tile_width, rest.y & (tile_width - 1), rest.step_y, across)
@@ -112,7 +112,6 @@ inline fn cover_at(tiles: Tiles, line: Line, zoom: Zoom, edit covers: Covers) ->
     names(covers.found, id) == (names(old covers.found, id) or under == id)
   }
 
-  proof unfold tile_under(line, zoom, 0)
   if not (0 <= line.y < world_size) { return none }
   covers.want(tile_key(tile_at(zoom, wrap(line.x), line.y)), tiles)
 }

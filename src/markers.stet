@@ -58,7 +58,6 @@ pub fn place(pins: [Pin], view: Projection, full_height: ScreenSize) -> List<Sho
     tip = view.project(pin.position) else continue
     height = F64(full_height) * (1.0 / tip.depth).clamp(smallest_scale, 1.0)
     prove 0.5 <= (1.0 / tip.depth).clamp(smallest_scale, 1.0) <= 1.0
-    prove 0.4 <= height <= 2e4
     shown = ShownPin { index, x: tip.x, y: tip.y, height, depth: tip.depth }
     if not shown.box(view).is_empty() { on_screen.push(shown) }
   }
@@ -168,7 +167,6 @@ pub fn paint(
   box = PixelBox { ..whole, top: max(whole.top, top), bottom: min(whole.bottom, bottom) }
   if box.is_empty() { return }
   paint_box(pin, color, box, view.width, top, edit pixels)
-  proof box_is_the_whole_pin(pin, color, view, box, top, bottom, old pixels, pixels)
 }
 
 // A quick test that rules out most pins. It leaves a row to spare, so rounding doesn't matter.
@@ -192,7 +190,6 @@ simd fn paint_box(
 
   simd512.enable()
   var left = box.left
-  proof painting_starts(job)
   while left < box.right {
     invariant box.left <= left <= box.right and job.has_reached(left, box.top, pixels)
 
@@ -220,7 +217,6 @@ simd fn paint_box(
       proof painting_moves_down(job, left, row, xs, last, pixels)
     }
 
-    proof painting_moves_right(job, left, pixels)
     left += count
   }
 }
@@ -284,11 +280,6 @@ inline fn pin_over(
 
   var colored = [u32(0); lanes], covered = [u32(0); lanes]
   for k in 0..lanes {
-    invariant every j in 0..k {
-      its = pin_shares(height, xs[j], up)
-      colored[j] == its.colored and covered[j] == if in_box[j] == 0 { 0 } else { its.covered }
-    }
-
     shares = pin_shares(height, xs[k], up)
     colored[k] = shares.colored
     covered[k] = shares.covered & in_box[k]

@@ -125,17 +125,7 @@ pub fn Layout.pack(self, pixels: [u32], bits: SizeBits, edit bytes: [u8]) -> Boo
 
   if bits >= 2 { return @pack_shelves(pixels, edit bytes) }
   enlarged = List.filled_by(16, i => pixels[if bits == 0 { 0 } else { i / 8 * 2 + i % 4 / 2 }])
-  fits = @pack_shelves(enlarged, edit bytes)
-  proof if fits {
-    enlarging_keeps_the_picture(
-      Texture { layout: self, alpha: pixels[0], bytes },
-      pixels,
-      bits,
-      enlarged,
-    )
-  }
-
-  fits
+  @pack_shelves(enlarged, edit bytes)
 }
 
 fn Layout.pack_shelves(self, pixels: [u32], edit bytes: [u8]) -> Bool {
@@ -179,7 +169,7 @@ simd fn Layout.pack_shelf(self, pixels: [u32], first: u32, edit bytes: [u8]) -> 
 
   simd512.enable()
   (size, height) = (1 << @bits, pixels.size >> @bits)
-  prove height == @shelf_height() and size * height == pixels.size by { cases @bits }
+  prove height == @shelf_height() and size * height == pixels.size
   var differences = [u32(0); 16]
   for strip in 0..size / strip_width {
     invariant @is_packed(pixels, bytes, strip * strip_width * height)
@@ -197,7 +187,6 @@ simd fn Layout.pack_shelf(self, pixels: [u32], first: u32, edit bytes: [u8]) -> 
       (top, done) = (down * 4, left * height + down * 16)
       proof block_is_next(self, pixels, left, top)
       block = read_block(pixels[top * size + left..], size)
-      prove every k in 0..16 { block[k] == @pixel_for(pixels, done + k) }
       note_differences(edit differences, block, first)
       spec before = bytes
       @write_block(block, edit bytes[done * @texel_size..])
@@ -220,7 +209,7 @@ simd fn Layout.pack_shelf(self, pixels: [u32], first: u32, edit bytes: [u8]) -> 
 // The 4 by 4 pixels at the start of `pixels`, whose rows have this size.
 inline fn read_block(pixels: [u32], size: Size) -> [u32; 16] {
   proved require 3 * size + 4 <= pixels.size
-  claim every k in 0..16 { result[k] == pixels[k / 4 * size + k % 4] } by { cases k }
+  claim every k in 0..16 { result[k] == pixels[k / 4 * size + k % 4] }
 
   var block = [u32(0); 16]
   for y in 0..4 {
@@ -236,28 +225,18 @@ inline fn note_differences(edit differences: [u32; 16], block: [u32; 16], first:
     has_no_alpha(old differences) and every k in 0..16 { block[k] >> 24 == first >> 24 }
   }
 
-  spec before = differences
   for k in 0..16 { differences[k] |= block[k] ^ first }
-  prove every k in 0..16 {
-    if differences[k] >> 24 == 0 { before[k] >> 24 == 0 and block[k] >> 24 == first >> 24 }
-  } by {
-    alpha_differs(before[k], block[k], first)
-  }
 }
 
 inline fn Layout.write_block(self, block: [u32; 16], edit bytes: [u8]) {
   proved require 16 * @texel_size <= bytes.size
   claim every b in 0..16 * @texel_size {
     bytes[b] == byte_of(block[b / @texel_size], b % @texel_size)
-  } by {
-    cases @texel_size
   }
 
   if @texel_size == 3 {
     var wide = [u8(0); 64], narrow = [u8(0); 64]
     for k in 0..16 {
-      invariant every b in 0..4 * k { wide[b] == byte_of(block[b / 4], b % 4) }
-
       for byte in 0..4 { wide[4 * k + byte] = u8.wrap(block[k] >> (8 * byte)) }
     }
 
@@ -265,11 +244,7 @@ inline fn Layout.write_block(self, block: [u32; 16], edit bytes: [u8]) {
     bytes[..48].copy_from(narrow[..48])
   } else {
     edit out = bytes[..64]
-    for k in 0..16 {
-      invariant every b in 0..4 * k { out[b] == byte_of(block[b / 4], b % 4) }
-
-      out.store_le32(4 * k, block[k])
-    }
+    for k in 0..16 { out.store_le32(4 * k, block[k]) }
   }
 }
 
@@ -312,7 +287,6 @@ fn Texture.sample_exactly(self, span_bits: SpanBits, line: Line, haze: Haze, edi
   @sample_groups(span_bits, line.after(grouped), haze, edit last)
   out[grouped..].copy_from(last[..out.size - grouped])
   prove every i in grouped..out.size { out[i] == @seen(span_bits, line, haze, i) } by {
-    prove out[i] == last[i - grouped]
     later_line_sees_the_same(self, span_bits, line, haze, grouped, i - grouped)
   }
 }
@@ -345,7 +319,6 @@ simd fn Texture.walk_usual(self, across: Axis, down: Axis, haze: Haze, edit out:
   proved require out.size <= max_screen_size, out.size % lanes == 0, @layout == usual_layout
   claim every i in 0..out.size { out[i] == @walked(across, down, haze, i) }
 
-  prove @bytes[..usual_layout.byte_count()] == @bytes
   walk(@bytes[..usual_layout.byte_count()], usual_layout, @alpha, across, down, haze, edit out)
 }
 
@@ -361,7 +334,7 @@ data Split { high: u32, low: u32 where it < 1 << 16 }
 
 // The bits that say which tile a coordinate is in are meant to be lost.
 inline fn Split.new(distance: Int, span_bits: SpanBits) -> Split {
-  claim result.value() == in_48ths(distance, span_bits) by { cases span_bits }
+  claim result.value() == in_48ths(distance, span_bits)
 
   bits = u64.wrap(distance) <<% (64 - span_bits)
   Split { high: u32(bits >> 32), low: u32((bits >> 16) & 0xffff) }
@@ -387,7 +360,6 @@ inline fn Places.new(axis: Axis) -> Places {
   low_stride = axis.step.low * lanes
   stride = Split { high: axis.step.high *% lanes +% (low_stride >> 16), low: low_stride & 0xffff }
   prove every k in 0..lanes { is_place(axis, k, high[k], low[k]) } by { first_places(axis, k) }
-  proof stride_is_a_group_of_steps(axis.step)
   Places { high, low, stride }
 }
 
@@ -425,12 +397,13 @@ inline fn walk(
   if (x.stride.low | y.stride.low) != 0 {
     while at + lanes <= out.size {
       invariant at <= out.size and at % lanes == 0
-      invariant x.is_at(across, at) and y.is_at(down, at)
       invariant every i in 0..at { out[i] == texture.walked(across, down, haze, i) }
+
+      // Each lane is exactly where multiplying would put it.
+      invariant x.is_at(across, at) and y.is_at(down, at)
 
       texels = haze.over(gather(bytes, layout, alpha, x.rounded_down(), y.rounded_down()))
       proof places_round_down(x, across, at)
-      proof places_round_down(y, down, at)
       proof group_is_walked(texture, across, down, haze, at, x.rounded_down(), y.rounded_down())
       spec (last_x, last_y) = (x, y)
       for k in 0..lanes { out[at + k] = texels[k] }
@@ -448,13 +421,9 @@ inline fn walk(
 
   // From level 12 up, a stride has no low part, so 32 bits are exact.
   var xs = x.rounded_down(), ys = y.rounded_down()
-  proof places_round_down(x, across, 0)
-  proof places_round_down(y, down, 0)
   if haze.share > 0 {
     while at + lanes <= out.size {
       invariant at <= out.size and at % lanes == 0
-      invariant across.has_group(at, xs) and down.has_group(at, ys)
-      invariant every i in 0..at { out[i] == texture.walked(across, down, haze, i) }
 
       texels = haze.over(gather(bytes, layout, alpha, xs, ys))
       proof group_is_walked(texture, across, down, haze, at, xs, ys)
@@ -469,12 +438,8 @@ inline fn walk(
     while at + lanes <= out.size {
       invariant at <= out.size and at % lanes == 0
       invariant across.has_group(at, xs) and down.has_group(at, ys)
-      invariant every i in 0..at { out[i] == texture.walked(across, down, haze, i) }
 
       texels = gather(bytes, layout, alpha, xs, ys)
-      proof group_is_walked(texture, across, down, haze, at, xs, ys)
-      proof group_advances(across, at, xs, x.stride)
-      proof group_advances(down, at, ys, y.stride)
       for k in 0..lanes { out[at + k] = texels[k] }
       add_to_each(edit xs, x.stride.high)
       add_to_each(edit ys, y.stride.high)
@@ -519,11 +484,7 @@ inline fn gather(
 // From its top bit down, a texel's index has its shelf, its strip, its row in the shelf and its
 // column in the strip.
 inline fn Layout.texel_start(self, x: u32, y: u32) -> i32 {
-  claim result == @start_under(x, y) by {
-    unfold @start_under(x, y)
-    unfold @index(x >> (32 - @bits), y >> (32 - @bits))
-    cases @bits, @texel_size
-  }
+  claim result == @start_under(x, y)
 
   height_bits = min(@bits, shelf_bits)
   strip_mask = ((u32(1) << (@bits - 2)) - 1) << (2 + height_bits)

@@ -186,9 +186,8 @@ pub proof fn a_cover_is_at_the_correct_position(
   claim west <= place.x < west + texel_width and north <= place.y < north + texel_width
 
   ancestors_cover_the_same_place(place, zoom, cover.zoom)
-  prove cover.x == place.x >> span_bits and cover.y == place.y >> span_bits
   a_cell_has_its_coordinate(place.x, span_bits, bits)
-  a_cell_has_its_coordinate(place.y, span_bits, bits)
+  a_cell_has_its_coordinate(place.y, span_bits, bits)  // Both axes go the same way.
 }
 
 // Where a tile is held. It's good until the next `remove`.

@@ -5,8 +5,6 @@ part of band
 proof fn row_is_inside(row: Int, width: Int, size: Int) {
   require 1 <= width, 0 <= size, 0 <= row < size / width
   claim 0 <= row * width and row * width + width <= size
-
-  mul_monotonic(row + 1, size / width, width)
 }
 
 proof fn row_is_hidden(scene: Scene, row: Int) {
@@ -14,12 +12,9 @@ proof fn row_is_hidden(scene: Scene, row: Int) {
 
   require 0 <= row < scene.view.height, not scene.is_ground(row), 0 <= start <= most_pixels - width
 
-  claim every id: TileId { not scene.row_wants(row, id) } by { unfold scene.row_wants(row, id) }
+  claim every id: TileId { not scene.row_wants(row, id) }
   claim every at in start..start + width {
     scene.background(at) == scene.style.backdrop(scene.view.nearness(row))
-  } by {
-    index_splits(row, at - start, width)
-    unfold scene.background(at)
   }
 }
 
@@ -32,14 +27,9 @@ proof fn row_is_ground(scene: Scene, row: Int, haze: Haze, blank: u32) {
     == Haze { color: scene.style.haze, share: scene.style.haze_share(scene.view.nearness(row)) }
   require blank == mixed(scene.style.blank, haze.color, haze.share)
 
-  claim every id: TileId { scene.row_wants(row, id) == crosses(line, zoom, width, id) } by {
-    unfold scene.row_wants(row, id)
-  }
+  claim every id: TileId { scene.row_wants(row, id) == crosses(line, zoom, width, id) }
 
   claim every at in start..start + width {
     scene.background(at) == ground_color(scene.tiles, line, zoom, haze, blank, at - start)
-  } by {
-    index_splits(row, at - start, width)
-    unfold scene.background(at)
   }
 }

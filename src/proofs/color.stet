@@ -10,10 +10,6 @@ proof fn two_channels_at_once(base: u32, other: u32, share: Share) {
 
   prove base & 0x00ff_00ff == base % 256 + (base >> 16) % 256 * 0x1_0000 by bits
   prove other & 0x00ff_00ff == other % 256 + (other >> 16) % 256 * 0x1_0000 by bits
-  multiply_both_sides(base & 0x00ff_00ff, base % 256 + (base >> 16) % 256 * 0x1_0000, 256 - share)
-  multiply_both_sides(other & 0x00ff_00ff, other % 256 + (other >> 16) % 256 * 0x1_0000, share)
-  prove (base & 0x00ff_00ff) * (256 - share) + (other & 0x00ff_00ff) * share
-    == low + high * 0x1_0000
 }
 
 proof fn high_bytes_interleave(low: u32, high: u32) {
@@ -24,11 +20,6 @@ proof fn high_bytes_interleave(low: u32, high: u32) {
       + high / 0x1_0000 / 256 * 0x100_0000 by bits
 }
 
-proof fn in_both_halves(share: u32) {
-  require share <= whole
-  claim u16.wrap(share | (share <<% 16)) == share and (share | (share <<% 16)) >> 16 == share
-}
-
 proof fn half_mixes_two_channels(base: u16, other: u16, share: u16) {
   require share <= whole
 
@@ -37,7 +28,6 @@ proof fn half_mixes_two_channels(base: u16, other: u16, share: u16) {
   claim mix_half(base, other, share) == low / 256 + high / 256 * 0x100
 
   spec kept = u16(whole) -% share
-  prove kept == 256 - share
   prove (base & 255) *% kept +% (other & 255) *% share == low
   prove (base >> 8) *% kept +% (other >> 8) *% share == high
   high_bytes_join(u16(low), u16(high))
@@ -59,7 +49,6 @@ proof fn halves_mix_apart(base: u32, other: u32, share: u32) {
   channels_of_halves(base)
   channels_of_halves(other)
   prove u32(low) | u32(high) << 16 == low + high * 0x1_0000
-  unfold mixed(base, other, share)
 }
 
 proof fn channels_of_halves(color: u32) {

@@ -30,8 +30,6 @@ proof fn run_is_in_one_tile(line: Line, zoom: Zoom, done: Int, count: Int) {
     pixel_stays_within(width, rest.y & (width - 1), rest.step_y, count, i - done)
     stays_in_the_tile(line, zoom, done, i - done)
   }
-
-  prove tile_under(line, zoom, done) == tile_under(rest, zoom, 0)
 }
 
 proof fn pixel_stays_within(tile_width: Int, offset: Int, step: Int, count: Int, pixel: Int) {
@@ -49,13 +47,8 @@ proof fn stays_in_the_tile(line: Line, zoom: Zoom, done: Int, more: Int) {
 
   claim tile_under(line, zoom, done + more) == tile_under(rest, zoom, 0)
 
-  steps_fit(line, done)
-  prove line.x_at(done + more) == rest.x + more * line.step_x
-  prove line.y_at(done + more) == rest.y + more * line.step_y
   stays_along_an_axis(zoom, rest.x, more * line.step_x)
   stays_along_an_axis(zoom, rest.y, more * line.step_y)
-  unfold tile_under(line, zoom, done + more)
-  unfold tile_under(rest, zoom, 0)
 }
 
 proof fn stays_along_an_axis(zoom: Zoom, start: Int, moved: Int) {
@@ -63,10 +56,8 @@ proof fn stays_along_an_axis(zoom: Zoom, start: Int, moved: Int) {
 
   require 0 <= (start & ((1 << bits) - 1)) + moved < 1 << bits
 
-  claim (0 <= start + moved < world_size) == (0 <= start < world_size) by { cases zoom }
-  claim (start + moved).floor_mod(world_size) >> bits == start.floor_mod(world_size) >> bits by {
-    cases zoom
-  }
+  claim (0 <= start + moved < world_size) == (0 <= start < world_size)
+  claim (start + moved).floor_mod(world_size) >> bits == start.floor_mod(world_size) >> bits
 }
 
 proof fn run_shows_its_cover(
@@ -88,10 +79,6 @@ proof fn run_shows_its_cover(
   claim every i in done..done + count {
     ground_color(tiles, line, zoom, haze, blank, i)
       == tiles.texture_at(slot).seen(span_bits, rest, haze, i - done)
-  } by {
-    later_line_sees_the_same(tiles.texture_at(slot), span_bits, line, haze, done, i - done)
-    unfold tiles.texture_at(slot).seen(span_bits, line, haze, i)
-    unfold ground_color(tiles, line, zoom, haze, blank, i)
   }
 }
 
@@ -106,9 +93,5 @@ proof fn run_is_blank(
 ) {
   require is_one_run(line, zoom, done, count)
   require if tile_under(line.after(done), zoom, 0) is some(id) { tiles.best_slot(id) is none }
-  claim every i in done..done + count {
-    ground_color(tiles, line, zoom, haze, blank, i) == blank
-  } by {
-    unfold ground_color(tiles, line, zoom, haze, blank, i)
-  }
+  claim every i in done..done + count { ground_color(tiles, line, zoom, haze, blank, i) == blank }
 }

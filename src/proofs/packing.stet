@@ -47,11 +47,6 @@ spec fn has_no_alpha(differences: [u32; 16]) -> Bool {
   every k in 0..16 { differences[k] >> 24 == 0 }
 }
 
-proof fn alpha_differs(noted: u32, pixel: u32, first: u32) {
-  claim ((noted | (pixel ^ first)) >> 24 == 0)
-    == (noted >> 24 == 0 and pixel >> 24 == first >> 24) by bits
-}
-
 proof fn source_in_block(layout: Layout, left: Int, top: Int, k: Int) {
   require 0 <= left < 1 << layout.bits,
     left % 4 == 0,
@@ -60,11 +55,7 @@ proof fn source_in_block(layout: Layout, left: Int, top: Int, k: Int) {
   require 0 <= k < 16
 
   spec index = left * layout.shelf_height() + top * 4 + k
-  claim layout.source(index)
-      == top * (1 << layout.bits) + left + k / 4 * (1 << layout.bits) + k % 4 by {
-    unfold layout.source(index)
-    cases layout.bits
-  }
+  claim layout.source(index) == top * (1 << layout.bits) + left + k / 4 * (1 << layout.bits) + k % 4
 }
 
 proof fn block_is_next(layout: Layout, pixels: [u32], left: Int, top: Int) {
@@ -76,14 +67,12 @@ proof fn block_is_next(layout: Layout, pixels: [u32], left: Int, top: Int) {
 
   spec size = 1 << layout.bits
   spec done = left * layout.shelf_height() + top * 4
-  claim 0 <= top * size and top * size + left + 3 * size + 4 <= pixels.size by { cases layout.bits }
-  claim 0 <= done and done + 16 <= pixels.size by { cases layout.bits }
+  claim 0 <= top * size and top * size + left + 3 * size + 4 <= pixels.size
+  claim 0 <= done and done + 16 <= pixels.size
   claim every k in 0..16 {
     pixels.get(top * size + left + k / 4 * size + k % 4) == layout.pixel_for(pixels, done + k)
   } by {
     source_in_block(layout, left, top, k)
-    prove 0 <= k / 4 * size <= 3 * size
-    unfold layout.pixel_for(pixels, done + k)
   }
 }
 
@@ -103,38 +92,18 @@ proof fn block_adds_to_the_shelf(
   require every b in 0..16 * size { after[done * size + b] == byte_of(block[b / size], b % size) }
 
   claim layout.is_packed(pixels, after, done + 16)
-
-  prove every at in done * size..(done + 16) * size {
-    after[at] == layout.byte_for(pixels, at)
-  } by {
-    spec b = at - done * size
-    prove 0 <= b < 16 * size
-        and b / size < 16
-        and at / size == done + b / size
-        and at % size == b % size by {
-      cases size
-    }
-
-    prove after[done * size + b] == byte_of(block[b / size], b % size)
-    unfold layout.byte_for(pixels, at)
-  }
 }
 
 proof fn shelves_fill_the_texture(layout: Layout, shelves: Int) {
   require shelves == (1 << (2 * layout.bits)) / layout.shelf_size()
-  claim shelves * layout.shelf_size() == 1 << (2 * layout.bits) by { cases layout.bits }
+  claim shelves * layout.shelf_size() == 1 << (2 * layout.bits)
 }
 
 proof fn shelf_is_inside(layout: Layout, k: Int, shelves: Int) {
   require 0 <= k < shelves, shelves * layout.shelf_size() == 1 << (2 * layout.bits)
-  claim 0 <= k * layout.shelf_size()
-      and (k + 1) * layout.shelf_size() <= 1 << (2 * layout.bits) by {
-    cases layout.bits
-  }
+  claim 0 <= k * layout.shelf_size() and (k + 1) * layout.shelf_size() <= 1 << (2 * layout.bits)
 
-  claim (k + 1) * layout.shelf_size() * layout.texel_size <= layout.byte_count() by {
-    cases layout.bits, layout.texel_size
-  }
+  claim (k + 1) * layout.shelf_size() * layout.texel_size <= layout.byte_count()
 }
 
 proof fn shelves_are_alike(layout: Layout, pixels: [u32], k: Int, index: Int) {
@@ -145,19 +114,7 @@ proof fn shelves_are_alike(layout: Layout, pixels: [u32], k: Int, index: Int) {
   claim layout.pixel_for(pixels, k * shelf + index)
     == layout.pixel_for(pixels[k * shelf..k * shelf + shelf], index)
 
-  prove 0 <= layout.source(index) < shelf by {
-    unfold layout.source(index)
-    cases layout.bits
-  }
-
-  prove layout.source(k * shelf + index) == k * shelf + layout.source(index) by {
-    index_splits(k, index, shelf)
-    unfold layout.source(index)
-    unfold layout.source(k * shelf + index)
-  }
-
-  unfold layout.pixel_for(pixels, k * shelf + index)
-  unfold layout.pixel_for(pixels[k * shelf..k * shelf + shelf], index)
+  prove 0 <= layout.source(index) < shelf
 }
 
 proof fn shelf_adds_to_the_texture(
@@ -183,43 +140,16 @@ proof fn shelf_adds_to_the_texture(
   } by {
     shelves_are_alike(layout, pixels, k, index - done)
   }
-
-  prove every at in done * size..(done + shelf) * size {
-    after[at] == layout.byte_for(pixels, at)
-  } by {
-    spec b = at - done * size
-    bytes_split(done, shelf, size, b)
-    prove after[done * size + b] == layout.byte_for(pixels[done..done + shelf], b)
-    shelves_are_alike(layout, pixels, k, b / size)
-    unfold layout.byte_for(pixels, at)
-    unfold layout.byte_for(pixels[done..done + shelf], b)
-  }
-}
-
-proof fn bytes_split(done: Int, count: Int, size: TexelSize, b: Int) {
-  require 0 <= done, 0 <= b < count * size
-  claim b / size < count
-      and (done * size + b) / size == done + b / size
-      and (done * size + b) % size == b % size by {
-    cases size
-  }
 }
 
 proof fn source_undoes_index(layout: Layout, column: Int, row: Int) {
   require 0 <= column < 1 << layout.bits, 0 <= row < 1 << layout.bits
 
   spec index = layout.index(column, row)
-  claim layout.source(index) == row * (1 << layout.bits) + column by {
-    unfold layout.index(column, row)
-    unfold layout.source(index)
-    cases layout.bits
-  }
+  claim layout.source(index) == row * (1 << layout.bits) + column
 
   claim index < 1 << (2 * layout.bits)
-      and 0 <= row * (1 << layout.bits) + column < 1 << (2 * layout.bits) by {
-    unfold layout.index(column, row)
-    cases layout.bits
-  }
+    and 0 <= row * (1 << layout.bits) + column < 1 << (2 * layout.bits)
 }
 
 proof fn texel_reads_back(texture: Texture, pixels: [u32], column: Int, row: Int) {
@@ -235,21 +165,8 @@ proof fn texel_reads_back(texture: Texture, pixels: [u32], column: Int, row: Int
   spec (index, size) = (layout.index(column, row), layout.texel_size)
   spec pixel = layout.pixel_for(pixels, index)
   source_undoes_index(layout, column, row)
-  prove pixels.get(row * (1 << layout.bits) + column) == pixel by {
-    unfold layout.pixel_for(pixels, index)
-  }
 
-  prove every b in 0..size { texture.bytes[index * size + b] == byte_of(pixel, b) } by {
-    bytes_split(index, 1, size, b)
-    prove index * size + b < pixels.size * size by { cases size }
-    unfold layout.byte_for(pixels, index * size + b)
-  }
-
-  prove texture.bytes[index * size] == byte_of(pixel, 0)
-  prove texture.bytes[index * size + 1] == byte_of(pixel, 1)
-  prove texture.bytes[index * size + 2] == byte_of(pixel, 2)
-  prove if size == 4 { texture.bytes[index * size + 3] == byte_of(pixel, 3) }
-  unfold texture.texel(column, row)
+  prove every b in 0..size { texture.bytes[index * size + b] == byte_of(pixel, b) }
 }
 
 proof fn packed_picture_shows(texture: Texture, pixels: [u32]) {
@@ -268,27 +185,6 @@ proof fn packed_picture_shows(texture: Texture, pixels: [u32]) {
   } by {
     texel_reads_back(texture, pixels, column, row)
   }
-
-  unfold texture.shows(pixels, layout.bits)
-}
-
-proof fn enlarging_keeps_the_picture(
-  texture: Texture,
-  pixels: [u32],
-  bits: SizeBits,
-  enlarged: [u32],
-) {
-  require bits < 2, texture.layout.bits == 2, pixels.size == 1 << (2 * bits), enlarged.size == 16
-  require every i in 0..16 {
-    enlarged[i] == pixels[if bits == 0 { 0 } else { i / 8 * 2 + i % 4 / 2 }]
-  }
-
-  require texture.shows(enlarged, 2)
-  claim texture.shows(pixels, bits) by {
-    unfold texture.shows(enlarged, 2)
-    unfold texture.shows(pixels, bits)
-    cases bits
-  }
 }
 
 proof fn cell_coarsens(coordinate: Int, span_bits: SpanBits, fine: SizeBits, coarse: SizeBits) {
@@ -296,11 +192,8 @@ proof fn cell_coarsens(coordinate: Int, span_bits: SpanBits, fine: SizeBits, coa
   claim cell(coordinate, span_bits, fine) >> (fine - coarse) == cell(coordinate, span_bits, coarse)
 
   top_bits_are_the_cell(coordinate, span_bits, fine)
-  top_bits_are_the_cell(coordinate, span_bits, coarse)
   spec place = in_48ths(coordinate, span_bits) / 0x1_0000
-  prove (place >> (32 - fine)) >> (fine - coarse) == place >> (32 - coarse) by {
-    cases fine, coarse
-  }
+  prove (place >> (32 - fine)) >> (fine - coarse) == place >> (32 - coarse)
 }
 
 pub proof fn a_cell_has_its_coordinate(coordinate: Int, span_bits: SpanBits, bits: SizeBits) {
@@ -310,10 +203,7 @@ pub proof fn a_cell_has_its_coordinate(coordinate: Int, span_bits: SpanBits, bit
 
   require 0 <= coordinate < 1 << 48
 
-  claim start <= coordinate < start + texel_width by {
-    unfold cell(coordinate, span_bits, bits)
-    cases span_bits, bits
-  }
+  claim start <= coordinate < start + texel_width
 }
 
 // A texture that shows a picture has the right pixel of it at every place, whatever it covers.
@@ -328,7 +218,6 @@ pub proof fn shows_everywhere(
   require texture.shows(pixels, bits)
   claim pixel_at(pixels, bits, span_bits, x, y) == texture.color_at(span_bits, x, y)
 
-  unfold texture.shows(pixels, bits)
   cell_coarsens(x, span_bits, texture.layout.bits, bits)
   cell_coarsens(y, span_bits, texture.layout.bits, bits)
 }

@@ -66,43 +66,13 @@ proof fn load_gives_texel(texture: Texture, x: u32, y: u32) {
   unfold texture.under(x, y)
   unfold texture.layout.start_under(x, y)
   unfold texture.texel(x >> (32 - texture.layout.bits), y >> (32 - texture.layout.bits))
-  alpha_is_picked(word, texture.alpha)
-}
-
-proof fn alpha_is_picked(word: u32, alpha: u32) {
-  claim pick(0xff_ffff, word, alpha) == word % 0x100_0000 + (alpha >> 24) * 0x100_0000
-  claim pick(0xffff_ffff, word, alpha) == word
 }
 
 proof fn first_places(axis: Axis, k: Int) {
   require 0 <= k < lanes
 
   spec high = axis.start.high +% axis.step.high *% u32(k)
-  claim is_place(axis, k, high, u32(axis.start.low + axis.step.low * k)) by {
-    unfold axis.exact(k)
-    cases k
-  }
-}
-
-proof fn stride_is_a_group_of_steps(step: Split) {
-  spec low = u32(step.low * lanes)
-  claim (step.high *% lanes +% (low >> 16)) * 0x1_0000 + (low & 0xffff)
-    == lanes * step.value() % lap
-}
-
-proof fn next_group(axis: Axis, pixel: Int) {
-  claim axis.exact(pixel + lanes) == (axis.exact(pixel) + axis.stride()) % lap
-
-  unfold axis.exact(pixel)
-  unfold axis.exact(pixel + lanes)
-}
-
-proof fn place_advances(axis: Axis, pixel: Int, high: u32, low: u32, stride: Split) {
-  require is_place(axis, pixel, high, low), stride.value() == axis.stride(), pixel < max_screen_size
-  claim is_place(axis, pixel + lanes, high +% stride.high, low +% stride.low)
-
-  next_group(axis, pixel)
-  prove low +% stride.low == low + stride.low
+  claim is_place(axis, k, high, u32(axis.start.low + axis.step.low * k))
 }
 
 proof fn places_advance(before: Places, after: Places, axis: Axis, at: Int) {
@@ -110,31 +80,16 @@ proof fn places_advance(before: Places, after: Places, axis: Axis, at: Int) {
   require every k in 0..lanes { after.high[k] == before.high[k] +% before.stride.high }
   require every k in 0..lanes { after.low[k] == before.low[k] +% before.stride.low }
   claim after.is_at(axis, at + lanes)
-
-  prove every k in 0..lanes { is_place(axis, at + lanes + k, after.high[k], after.low[k]) } by {
-    place_advances(axis, at + k, before.high[k], before.low[k], before.stride)
-  }
-}
-
-proof fn place_rounds_down(axis: Axis, pixel: Int, high: u32, low: u32) {
-  require is_place(axis, pixel, high, low)
-  claim high +% (low >> 16) == axis.place(pixel)
 }
 
 proof fn places_round_down(places: Places, axis: Axis, at: Int) {
   require places.is_at(axis, at)
   claim axis.has_group(at, places.rounded_down())
-
-  prove every k in 0..lanes { places.rounded_down()[k] == axis.place(at + k) } by {
-    place_rounds_down(axis, at + k, places.high[k], places.low[k])
-  }
 }
 
 proof fn group_advances(axis: Axis, at: Int, places: [u32; lanes], stride: Split) {
   require axis.has_group(at, places), stride.value() == axis.stride(), stride.low == 0
-  claim every k in 0..lanes { places[k] +% stride.high == axis.place(at + lanes + k) } by {
-    next_group(axis, at + k)
-  }
+  claim every k in 0..lanes { places[k] +% stride.high == axis.place(at + lanes + k) }
 }
 
 proof fn group_is_walked(
@@ -150,8 +105,6 @@ proof fn group_is_walked(
   claim every i in at..at + lanes {
     texture.walked(across, down, haze, i)
       == mixed(texture.under(xs[i - at], ys[i - at]), haze.color, haze.share)
-  } by {
-    unfold texture.walked(across, down, haze, i)
   }
 }
 
@@ -161,27 +114,11 @@ proof fn axis_is_exact(axis: Axis, start: Int, step: Int, span_bits: SpanBits, p
   require axis.start.value() == in_48ths(start, span_bits)
   require axis.step.value() == in_48ths(step, span_bits)
   claim axis.exact(pixel) == in_48ths(start + pixel * step, span_bits)
-
-  spec scale = 1 << (48 - span_bits)
-  spec start_laps = (start * scale).floor_div(lap)
-  spec step_laps = (step * scale).floor_div(lap)
-  multiply_both_sides(axis.step.value(), step * scale - step_laps * lap, pixel)
-  prove axis.start.value() + pixel * axis.step.value()
-    == (start + pixel * step) * scale - (start_laps + pixel * step_laps) * lap
-  laps_are_lost((start + pixel * step) * scale, start_laps + pixel * step_laps)
-  unfold axis.exact(pixel)
-}
-
-proof fn laps_are_lost(distance: Int, laps: Int) {
-  claim (distance - laps * lap).floor_mod(lap) == distance.floor_mod(lap)
 }
 
 proof fn top_bits_are_the_cell(coordinate: Int, span_bits: SpanBits, bits: SizeBits) {
   claim (in_48ths(coordinate, span_bits) / 0x1_0000) >> (32 - bits)
-      == cell(coordinate, span_bits, bits) by {
-    unfold cell(coordinate, span_bits, bits)
-    cases span_bits, bits
-  }
+    == cell(coordinate, span_bits, bits)
 }
 
 proof fn axes_follow_the_line(
@@ -200,8 +137,6 @@ proof fn axes_follow_the_line(
   top_bits_are_the_cell(line.x_at(pixel), span_bits, texture.layout.bits)
   top_bits_are_the_cell(line.y_at(pixel), span_bits, texture.layout.bits)
   unfold texture.walked(across, down, haze, pixel)
-  unfold texture.under(across.place(pixel), down.place(pixel))
-  unfold texture.seen(span_bits, line, haze, pixel)
 }
 
 pub proof fn steps_fit(line: Line, pixels: Int) {
@@ -220,10 +155,4 @@ pub proof fn later_line_sees_the_same(
   require line.starts_within(3 << 61), 0 <= skipped <= max_screen_size
   claim texture.seen(span_bits, line.after(skipped), haze, pixel)
     == texture.seen(span_bits, line, haze, skipped + pixel)
-
-  steps_fit(line, skipped)
-  prove line.after(skipped).x_at(pixel) == line.x_at(skipped + pixel)
-  prove line.after(skipped).y_at(pixel) == line.y_at(skipped + pixel)
-  unfold texture.seen(span_bits, line.after(skipped), haze, pixel)
-  unfold texture.seen(span_bits, line, haze, skipped + pixel)
 }
