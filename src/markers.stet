@@ -189,9 +189,10 @@ simd fn paint_box(
   claim job.has_reached(box.right, box.top, pixels)
 
   simd512.enable()
-  var left = box.left
-  while left < box.right {
-    invariant box.left <= left <= box.right and job.has_reached(left, box.top, pixels)
+
+  // With a `while` here, the compiler falls back on 32-byte vectors.
+  for left in box.left..box.right by lanes {
+    invariant job.has_reached(left, box.top, pixels)
 
     (skipped, count) = (i32(left - box.left), min(box.right - left, lanes))
     var xs = [F32(0); lanes], in_box = [u32(0); lanes]
@@ -216,8 +217,6 @@ simd fn paint_box(
       )
       proof painting_moves_down(job, left, row, xs, last, pixels)
     }
-
-    left += count
   }
 }
 
