@@ -159,4 +159,8 @@ pub fn Scene.draw_band(self, top: Int, edit out: [u32]) -> List<Cover> {
   covers.into_found()
 }
 
-fn Scene.zoom_in(self, row: Int) -> Zoom { @tiles.nearest_zoom(@view.map_bits(row)) }
+fn Scene.zoom_in(self, row: Int) -> Zoom {
+  claim @tiles.offers(result)
+
+  @tiles.nearest_zoom(@view.map_bits(row))
+}

@@ -73,3 +73,19 @@ test "the rows of the largest screen fit in an Int" {
   end = view.line(farthest).after(max_screen_size)
   expect end.x.abs() < 1 << 62 and end.y.abs() < 1 << 62
 }
+
+test "sin, cos and exp2 pass their checks at the ends of their ranges" {
+  nudge = each(-1e-7, -1e-14, 0.0, 1e-14, 1e-7)
+
+  // The check on the tilt is tightest where its cosine falls below 0.7.
+  for tilt in [-0.0, 1e-320, 0.7.acos().to_degrees(), 45.58, F64(90).nextafter(0.0)] {
+    for zoom in [-0.0, 1e-320, 1e-14, 24.0] {
+      for quarter in -4..=4 {
+        heading = F64(90 * quarter) + nudge
+        camera = Camera { position: middle(), heading, zoom, tilt }
+        expect Projection(camera, 1, 1) succeeds
+        expect Projection(camera, 1, max_screen_size) succeeds
+      }
+    }
+  }
+}

@@ -217,10 +217,12 @@ internal inline fn Tiles.texture_at(self, slot: Slot) -> Texture {
   @store.texture(@held.value_at(slot))
 }
 
+internal spec fn Tiles.offers(self, zoom: Zoom) -> Bool { @zooms.has(zoom) }
+
 // The level whose texels are closest in size to a pixel, where the whole map would be
 // `2.pow(map_bits)` pixels wide. A tie goes to the coarser level.
 internal fn Tiles.nearest_zoom(self, map_bits: F64) -> Zoom {
-  claim @zooms.has(result)
+  claim @offers(result)
 
   ideal = map_bits - F64(@size_bits)
   @zooms.min_by(zoom => ((F64(zoom) - ideal).abs(), zoom)) else never
