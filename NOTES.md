@@ -16,6 +16,8 @@
 5. A pin behind the camera never appears on screen.
 6. A pin on screen stands upright, with its tip on its own place on the map.
 7. No position, heading or set of tiles crashes a frame. Bad input is refused, and changes nothing.
+8. A tile keeps its pixels until it's replaced or removed, whatever happens to the others.
+9. A tile that's replaced or removed gives up its memory for the next one.
 
 ## Other rules
 - A row takes the offered level nearest to `zoom - 1.5 * log2(depth)`, where the car's depth is 1. That's

@@ -74,23 +74,53 @@ The drive peaks at 54 MB. A frame takes 4 bytes a pixel. A tile takes 3 if all i
 same alpha, and otherwise 4.
 
 ## What's proved and what's tested
-Proved, for every call that returns:
-- The tile chosen to stand in is the finest held one that covers the missing tile, and one is chosen
-  whenever there is one. Remembering that choice from row to row, and drawing the right part of the
-  tile, are only tested.
-- The fetch list has each wanted tile that isn't held exactly once, and no others, nearest first.
-  Which tiles are wanted, and that none is lost while they're collected from the rows, is only
-  tested. A tile's distance is 0 just when the car is in it, and is never more than that of a place
-  in it. That it's no less than the closest one's is only tested.
-- Every pin in `frame.pins` has a depth above 0, which means in front of the camera. That depths are
-  worked out correctly, and that only those pins are painted, is only tested.
-- A frame or a tile that's refused changes nothing.
+The claims are on `Frame.draw`, `Tiles` and its methods. They start from the camera's geometry, which
+says what line of the map a row shows, at which level, and where a place is on screen. That geometry
+is only tested.
+
+Proved for all input:
+- **Tiles keep their pixels.** After `put`, a tile has the pixels that were given, each in its right
+  place. Putting, replacing or removing another never changes them, and no two tiles share a byte.
+- **No tile's memory leaks.** Just as many places are in use as there are tiles. `put` never makes
+  more places for one size of texel than there are tiles, and once a tile is removed, there are at
+  most four places for each that's left.
+- **The stand-in** is the finest held tile that covers the missing one, and there is one whenever
+  any is held.
+- **The fetch list** has no repeats and nothing that's held, and is nearest first, by the distance
+  from the car to each tile's closest point.
+- **`frame.pins`** has each pin that's in front of the camera and whose tip, or any of the box around
+  it, is on screen. It has each once, farthest first, with its tip where the geometry puts its place.
+  It has none that's behind the camera.
+- **Good input is accepted, and bad input changes nothing.** The claims on `Frame`, `Tiles`, `draw` and
+  `put` say exactly what each refuses.
+- **Nothing crashes.** `draw`, `put` and `remove` always end, and every index, sum and division in
+  the package is safe, with the exceptions under "Checked at run time". Memory can still run out.
+
+Proved on one condition, which is that zoom levels only get finer down the screen. That's a matter of
+how floats round, and is only tested.
+- **Every pixel is right.** A pixel of ground is the texel at its own place on its row's line, from
+  its own tile or else from that tile's stand-in, mixed with the haze. With neither it's blank. That
+  covers the stepping by additions, the packed layout, the remembered stand-ins, and any number of
+  bands and rounds.
+- **Only the pins in `frame.pins` are painted,** in that order, each in its own color and only inside
+  its box. So a pin behind the camera changes no pixel.
+- **`fetch` has every wanted tile that's missing, and no other.** A tile is wanted if a pixel of ground
+  is in it, at its row's level. `drawn` has just the tiles that were chosen for the wanted ones.
+
+Checked at run time:
+- In each frame, that `sin`, `cos` and `exp2` gave answers in their usual ranges. If one didn't,
+  `draw` would panic. It's the package's only `panic`.
+- Building a `TileId`, a `Zoom` or a `Coordinate` that's outside the map is a caller's bug, and panics.
 
 Only tested:
-- Each pixel shows the right texel. Frames are compared exactly with a plain version that looks up
-  each pixel, and also with a model that casts rays. test/largest.sh and slow/drive.sh check a build's
-  threads and vector code against known answers.
-- A tile keeps its pixels while others are put and removed.
-- The haze, the sky, and the pins' shape and places, and that a pin in view is always shown.
-- No input crashes a frame. Indexes and sums that aren't proved are checked at run time. Building a
-  `TileId` or a `Zoom` that's outside the map is a caller's bug, and panics.
+- The geometry: latitude and longitude, each row's line, and a pin's depth and place on screen. So it's
+  only tested that a pin's tip meets its own place in the picture. Rows and pins are compared with a
+  model that casts rays.
+- That a row takes the nearest level. It's proved to be one that's offered.
+- How thick the haze is in each row, the sky's color, and a pin's shape and the box around it.
+- The order of two tiles that are equally near, and that a tile with one alpha takes 3 bytes a pixel.
+- The built code's threads and vector instructions. test/largest.sh and slow/drive.sh check them against
+  known answers, and test/large_tiles.stet draws back every pixel of tiles from 512 to 4096 wide.
+
+Generated frames, in bands and rounds of many sizes, are also compared exactly with a plain version
+that looks up each pixel.

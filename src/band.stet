@@ -66,8 +66,8 @@ pub spec fn Scene.pixel(self, at: Int, count: Int) -> u32 {
   pin.over(@pins.get(pin.index)?.color else 0, @view, at, @pixel(at, count - 1))
 }
 
-// A band relies on this to stop working out its rows' levels. It's true if a larger number never
-// has a smaller `log2`, which the prover doesn't know, so claims have it as a condition.
+// A band relies on this to stop working out its rows' levels. It depends on how `log2` rounds,
+// which the prover doesn't know, so claims have it as a condition, and band.tests tests it.
 pub spec fn Scene.levels_only_get_finer(self) -> Bool {
   every lower in 0..@view.height {
     every upper in 0..lower {
