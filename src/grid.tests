@@ -10,6 +10,11 @@ test "longitude wraps around" {
   expect Position.on_map(-1e-300, 0.5) == Position.on_map(0.0, 0.5)
 }
 
+test "it wraps to the same place after any number of laps" {
+  expect Position.new(10.0, each(1e9, 1e12, 1e17)) == Position.new(10.0, 280.0)
+  expect Position.new(10.0, 360.0.ldexp(53)) == Position.new(10.0, 0.0)
+}
+
 test "a place that isn't on the map is refused" {
   expect Position.new(each(85.05, -85.05), 0.0) succeeds
   expect Position.new(each(85.06, -85.06, 90.0, 180.0, F64.nan()), 0.0) fails OffMap {}
