@@ -30,7 +30,11 @@ pub fn Position.new(latitude: F64, longitude: F64) -> Position fails OffMap {
   claim never panics
 
   if not (latitude.abs() < 90.0) { fail OffMap {} }
-  Position.on_map(longitude / 360.0 + 0.5, 0.5 - latitude.to_radians().tan().asinh() / tau)
+
+  // A remainder is exact, but dividing first would round away where a large longitude is in its
+  // lap.
+  east = longitude % 360.0 / 360.0 + 0.5
+  Position.on_map(east, 0.5 - latitude.to_radians().tan().asinh() / tau)
 }
 
 // Takes fractions of the map's width and height, from its north-west corner.
