@@ -52,11 +52,12 @@ test "every limit can be reached at once" {
   expect frame.pins.size == 1
 }
 
-test "haze that starts at the lens hides everything" {
+test "haze that starts at the lens doesn't hide the road at the car" {
   camera = Camera { position: Position(0.0, 0.0), heading: 0.0, tilt: 0.0 }
-  style = Style { haze_start: each(1e-9, 1e-320) }
+  style = Style { haze_start: each(0.01, 1e-9, 1e-320) }
   frame = tiltmap.render(whole_world(1, 17), camera, 2, 2, style: style)
-  expect frame.pixels.all(pixel => pixel == style.haze) and frame.fetch.is_empty()
+  expect not frame.pixels.has(style.haze)
+  expect frame.fetch == tiltmap.render(whole_world(1, 17), camera, 2, 2).fetch
 }
 
 test "a tile of any size can be put and drawn" {
