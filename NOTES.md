@@ -22,7 +22,8 @@
 ## Other rules
 - A row takes the offered level nearest to `zoom - 1.5 * log2(depth)`, where the car's depth is 1. That's
   for tiles of 256 pixels, and it's one level coarser for each doubling of their size.
-- A row that the haze hides completely wants no tiles.
+- A row that the haze hides completely wants no tiles. Haze is rounded to 256ths, so that happens short
+  of `haze_end`: at depth 19 of the default 24, and never as near as a seventh of it.
 - A finer tile never stands in for a coarser one. A coarser one does even if its level isn't offered.
 - Of two tiles that are equally near, the coarser is fetched first. At the same level, it's the one that
   comes first on the screen, in reading order.

@@ -38,9 +38,14 @@ internal fn Style.haze_share(self, nearness: F64) -> Share {
   if nearness <= hidden { return color.whole }
   if nearness >= clear { return 0 }
 
-  // This is measured from the far end, since `clear` is infinite if the haze starts near enough.
-  way = 1.0 - (nearness - hidden) / (clear - hidden)
+  way = 1.0 - (leveled(nearness) - leveled(hidden)) / (leveled(clear) - leveled(hidden))
   share(way * way * (3.0 - 2.0 * way))
+}
+
+// Nearness is infinite at the lens, so haze that started there would do all its thickening below
+// the screen. This is the nearness as far as the car, and then levels off toward 2.
+fn leveled(nearness: F64) -> F64 {
+  if nearness <= 1.0 { nearness } else { 2.0 - 1.0 / nearness }
 }
 
 // The color of a row in which no ground can be seen.
