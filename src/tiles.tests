@@ -64,6 +64,12 @@ type Change = put_opaque(Column) | put_translucent(Column) | remove(Column)
 
 fn Tiles.bytes_used(self) -> Int { @store.pools.sum(pool => pool.slabs.sum(slab => slab.size)) }
 
+test "a tile whose alpha varies takes 4 bytes a pixel, and no more" {
+  var tiles = Tiles(16, [4])
+  tiles.put(street, List.filled_by(256, i => u32(i) << 24))
+  expect tiles.bytes_used() == 4 * 256
+}
+
 test "replacing a tile again and again takes no more memory" {
   var tiles = Tiles(4, [4])
   (opaque, translucent) = (List.filled(16, u32(7)), List.filled_by(16, i => u32(i) << 24))
