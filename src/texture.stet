@@ -34,6 +34,11 @@ pub fn Layout.new(bits: SizeBits, texel_size: TexelSize) -> Layout {
 
 const usual_layout = Layout(8, 3)
 
+// A picture needs a fourth byte in each texel only if its alpha varies.
+pub spec fn needed_texel_size(pixels: [u32]) -> TexelSize {
+  if (every pixel in pixels { pixel >> 24 == pixels[0] >> 24 }) { 3 } else { 4 }
+}
+
 // A texel is read as 4 bytes even if it has 3, so the last one needs a byte after it.
 pub inline fn Layout.byte_count(self) -> Size { (@texel_size << (2 * @bits)) + 4 - @texel_size }
 

@@ -3,7 +3,8 @@
 import ./grid { Position, TileId, Zoom, ancestors_cover_the_same_place, tile_bits }
 import ./store { Store, Stored }
 import ./texture {
-  SizeBits, TexelSize, Texture, a_cell_has_its_coordinate, cell, pixel_at, shows_everywhere,
+  SizeBits, TexelSize, Texture, a_cell_has_its_coordinate, cell, needed_texel_size, pixel_at,
+  shows_everywhere,
 }
 
 pub type Tiles { size_bits: SizeBits, zooms: List<Zoom>, held: Map<TileId, Stored>, store: Store }
@@ -84,6 +85,12 @@ pub fn Tiles.put(edit self, id: TileId, pixels: [u32]) fails TileProblem {
   }
 
   claim every other: TileId { other == id or @texture(other) == (old self).texture(other) }
+
+  // The tile's texels are as small as they can be, and it makes no place for any others.
+  claim if succeeds { @texture(id)?.layout.texel_size == needed_texel_size(pixels) }
+  claim every size: TexelSize {
+    size == needed_texel_size(pixels) or @store.places(size) == (old @store).places(size)
+  }
 
   // It never makes more places for one size of texel than there are tiles.
   claim every size: TexelSize {
