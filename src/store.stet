@@ -4,7 +4,7 @@
 // So textures share slabs that are large enough for the runtime to give them huge pages, and a new
 // texture takes over a removed one's place.
 
-import ./texture { Layout, SizeBits, TexelSize, Texture }
+import ./texture { Layout, SizeBits, TexelSize, Texture, needed_texel_size, texel_size_for }
 
 // A slab's memory isn't touched until it's used, so a large one costs a small map little.
 const most_slab_bytes = 13_000_000
@@ -103,24 +103,16 @@ inline fn Pool.bytes(self, spot: Spot) -> edit [u8] {
   @slabs[spot.slab][spot.start..spot.start + @layout.byte_count()]
 }
 
-// Returns none if the pixels don't fit this pool's texels.
-fn Pool.add(edit self, pixels: [u32], bits: SizeBits) -> Spot? {
-  proved require pixels.size == 1 << (2 * bits), @layout == Layout(bits, @layout.texel_size)
+fn Pool.add(edit self, pixels: [u32], bits: SizeBits) -> Spot {
+  proved require pixels.size == 1 << (2 * bits), @layout == Layout(bits, needed_texel_size(pixels))
+  claim @is_taken(result) and not (old self).is_taken(result)
+  claim Texture { layout: @layout, alpha: pixels[0], bytes: @bytes(result) }.shows(pixels, bits)
   claim @layout == old @layout and @keeps(old self)
-  claim @made == max(old @made, (old self).taken() + 1)
-  claim if result is some(spot) {
-    @is_taken(spot)
-      and not (old self).is_taken(spot)
-      and @taken() == (old self).taken() + 1
-      and Texture { layout: @layout, alpha: pixels[0], bytes: @bytes(spot) }.shows(pixels, bits)
-  } else {
-    @layout.texel_size == 3 and @taken() == (old self).taken()
-  }
+  claim @taken() == (old self).taken() + 1 and @made == max(old @made, @taken())
 
   (layout, spot) = (@layout, @take_spot())
-  if layout.pack(pixels, bits, edit @bytes(spot)) { return spot }
-  @give_back(spot)
-  none
+  layout.pack(pixels, bits, edit @bytes(spot))
+  spot
 }
 
 fn Pool.add_copy(edit self, bytes: [u8]) -> Spot {
@@ -184,11 +176,13 @@ pub fn Store.add(edit self, pixels: [u32]) -> Stored {
   require pixels.size == 1 << (2 * @bits)
   claim @has_added(old self, result) and @texture(result).shows(pixels, @bits)
   claim every size: TexelSize { @places(size) <= max((old self).places(size), @count()) }
+  claim result.texel_size == needed_texel_size(pixels)
+  claim every size: TexelSize {
+    size == result.texel_size or @places(size) == (old self).places(size)
+  }
 
-  // Nearly every picture fits the smaller texels, and trying is quicker than looking first.
-  alpha = pixels[0]
-  if @pool(3).add(pixels, @bits) is some(spot) { return Stored { texel_size: 3, spot, alpha } }
-  Stored { texel_size: 4, spot: @pool(4).add(pixels, @bits) else never, alpha }
+  texel_size = texel_size_for(pixels)
+  Stored { texel_size, spot: @pool(texel_size).add(pixels, @bits), alpha: pixels[0] }
 }
 
 pub fn Store.remove(edit self, stored: Stored) {

@@ -39,6 +39,20 @@ pub spec fn needed_texel_size(pixels: [u32]) -> TexelSize {
   if (every pixel in pixels { pixel >> 24 == pixels[0] >> 24 }) { 3 } else { 4 }
 }
 
+pub simd fn texel_size_for(pixels: [u32]) -> TexelSize {
+  require not pixels.is_empty()
+  claim result == needed_texel_size(pixels)
+
+  var differences: u32 = 0
+  for at, pixel in pixels {
+    invariant (differences == 0) == every i in 0..at { pixels[i] >> 24 == pixels[0] >> 24 }
+
+    differences |= (pixel >> 24) ^ (pixels[0] >> 24)
+  }
+
+  if differences == 0 { 3 } else { 4 }
+}
+
 // A texel is read as 4 bytes even if it has 3, so the last one needs a byte after it.
 pub inline fn Layout.byte_count(self) -> Size { (@texel_size << (2 * @bits)) + 4 - @texel_size }
 
@@ -117,98 +131,64 @@ pub spec fn Texture.shows(self, pixels: [u32], bits: SizeBits) -> Bool {
   }
 }
 
-// Lays out pixels that are given row by row, from the north-west corner. It returns false if their
-// alpha varies and the texels have no room for it.
-pub fn Layout.pack(self, pixels: [u32], bits: SizeBits, edit bytes: [u8]) -> Bool {
+// Lays out pixels that are given row by row, from the north-west corner.
+pub fn Layout.pack(self, pixels: [u32], bits: SizeBits, edit bytes: [u8]) {
   require bytes.size == @byte_count(),
     pixels.size == 1 << (2 * bits),
     self == Layout(bits, @texel_size)
-  claim result or @texel_size == 3
-  claim if result {
-    Texture { layout: self, alpha: pixels[0], bytes }.shows(pixels, bits)
-  }
+  proved require @texel_size >= needed_texel_size(pixels)
+  claim Texture { layout: self, alpha: pixels[0], bytes }.shows(pixels, bits)
 
   if bits >= 2 { return @pack_shelves(pixels, edit bytes) }
   enlarged = List.filled_by(16, i => pixels[if bits == 0 { 0 } else { i / 8 * 2 + i % 4 / 2 }])
   @pack_shelves(enlarged, edit bytes)
 }
 
-fn Layout.pack_shelves(self, pixels: [u32], edit bytes: [u8]) -> Bool {
+fn Layout.pack_shelves(self, pixels: [u32], edit bytes: [u8]) {
   proved require bytes.size == @byte_count(), pixels.size == 1 << (2 * @bits)
-  claim result or @texel_size == 3
-  claim if result {
-    Texture { layout: self, alpha: pixels[0], bytes }.shows(pixels, @bits)
-  }
+  proved require @texel_size >= needed_texel_size(pixels)
+  claim Texture { layout: self, alpha: pixels[0], bytes }.shows(pixels, @bits)
 
   shelf = @shelf_size()
-  var differences = List.filled(pixels.size / shelf, u32(0))
-  proof shelves_fill_the_texture(self, differences.size)
-  parallel.each_index(differences.size, k => {
+  shelves = pixels.size / shelf
+  proof shelves_fill_the_texture(self, shelves)
+  parallel.each_index(shelves, k => {
     invariant @is_packed(pixels, bytes, k * shelf)
-    invariant if (every j in 0..k { differences[j] >> 24 == 0 }) {
-      @keeps_alpha(pixels, pixels[0], k * shelf)
-    }
 
-    proof shelf_is_inside(self, k, differences.size)
+    proof shelf_is_inside(self, k, shelves)
     spec before = bytes
-    differences[k] =
-      @pack_shelf(pixels.chunk(k, shelf), pixels[0], edit bytes.chunk(k, shelf * @texel_size))
+    @pack_shelf(pixels.chunk(k, shelf), edit bytes.chunk(k, shelf * @texel_size))
     proof shelf_adds_to_the_texture(self, pixels, k, before, bytes)
   })
 
-  fits = @texel_size == 4 or differences.all(bits => bits >> 24 == 0)
-  proof if fits {
-    packed_picture_shows(Texture { layout: self, alpha: pixels[0], bytes }, pixels)
-  }
-
-  fits
+  proof packed_picture_shows(Texture { layout: self, alpha: pixels[0], bytes }, pixels)
 }
 
 inline fn Layout.shelf_size(self) -> Size { 1 << (@bits + min(@bits, shelf_bits)) }
 
-// Returns the bits in which any pixel differs from `first`. It moves a block of 4 by 4 at a time.
-simd fn Layout.pack_shelf(self, pixels: [u32], first: u32, edit bytes: [u8]) -> u32 {
+// Moves a block of 4 by 4 at a time.
+simd fn Layout.pack_shelf(self, pixels: [u32], edit bytes: [u8]) {
   proved require pixels.size == @shelf_size(), bytes.size == @shelf_size() * @texel_size
   claim @is_packed(pixels, bytes, pixels.size)
-  claim if result >> 24 == 0 { @keeps_alpha(pixels, first, pixels.size) }
 
   simd512.enable()
   (size, height) = (1 << @bits, pixels.size >> @bits)
   prove height == @shelf_height() and size * height == pixels.size
-  var differences = [u32(0); 16]
   for strip in 0..size / strip_width {
     invariant @is_packed(pixels, bytes, strip * strip_width * height)
-    invariant if has_no_alpha(differences) {
-      @keeps_alpha(pixels, first, strip * strip_width * height)
-    }
 
     left = strip * strip_width
     for down in 0..height / 4 {
       invariant @is_packed(pixels, bytes, left * height + down * 16)
-      invariant if has_no_alpha(differences) {
-        @keeps_alpha(pixels, first, left * height + down * 16)
-      }
 
       (top, done) = (down * 4, left * height + down * 16)
       proof block_is_next(self, pixels, left, top)
       block = read_block(pixels[top * size + left..], size)
-      note_differences(edit differences, block, first)
       spec before = bytes
       @write_block(block, edit bytes[done * @texel_size..])
       proof block_adds_to_the_shelf(self, pixels, done, block, before, bytes)
     }
   }
-
-  var all: u32 = 0
-  for k in 0..16 {
-    invariant if all >> 24 == 0 {
-      every j in 0..k { differences[j] >> 24 == 0 }
-    }
-
-    all |= differences[k]
-  }
-
-  all
 }
 
 // The 4 by 4 pixels at the start of `pixels`, whose rows have this size.
@@ -223,14 +203,6 @@ inline fn read_block(pixels: [u32], size: Size) -> [u32; 16] {
   }
 
   block
-}
-
-inline fn note_differences(edit differences: [u32; 16], block: [u32; 16], first: u32) {
-  claim if has_no_alpha(differences) {
-    has_no_alpha(old differences) and every k in 0..16 { block[k] >> 24 == first >> 24 }
-  }
-
-  for k in 0..16 { differences[k] |= block[k] ^ first }
 }
 
 inline fn Layout.write_block(self, block: [u32; 16], edit bytes: [u8]) {

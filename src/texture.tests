@@ -7,7 +7,7 @@ data Packed { layout: Layout, bytes: List<u8> }
 fn numbered(bits: SizeBits, spacing: u32 = 1) -> Packed {
   layout = Layout(bits, if spacing == 1 { 3 } else { 4 })
   var bytes = List.filled(layout.byte_count(), u8(0xaa))
-  expect layout.pack(List.filled_by(1 << (2 * bits), i => u32(i) *% spacing), bits, edit bytes)
+  layout.pack(List.filled_by(1 << (2 * bits), i => u32(i) *% spacing), bits, edit bytes)
   Packed { layout, bytes }
 }
 

@@ -39,14 +39,6 @@ spec fn Layout.is_packed(self, pixels: [u32], bytes: [u8], count: Int) -> Bool {
     and every at in 0..count * @texel_size { bytes[at] == @byte_for(pixels, at) }
 }
 
-spec fn Layout.keeps_alpha(self, pixels: [u32], first: u32, count: Int) -> Bool {
-  every index in 0..count { @pixel_for(pixels, index) >> 24 == first >> 24 }
-}
-
-spec fn has_no_alpha(differences: [u32; 16]) -> Bool {
-  every k in 0..16 { differences[k] >> 24 == 0 }
-}
-
 proof fn source_in_block(layout: Layout, left: Int, top: Int, k: Int) {
   require 0 <= left < 1 << layout.bits,
     left % 4 == 0,
@@ -135,7 +127,8 @@ proof fn shelf_adds_to_the_texture(
   }
 
   claim layout.is_packed(pixels, after, done + shelf)
-  claim every index in done..done + shelf {
+
+  prove every index in done..done + shelf {
     layout.pixel_for(pixels, index) == layout.pixel_for(pixels[done..done + shelf], index - done)
   } by {
     shelves_are_alike(layout, pixels, k, index - done)
@@ -157,7 +150,7 @@ proof fn texel_reads_back(texture: Texture, pixels: [u32], column: Int, row: Int
 
   require pixels.size == 1 << (2 * layout.bits),
     layout.is_packed(pixels, texture.bytes, pixels.size)
-  require layout.texel_size == 4 or layout.keeps_alpha(pixels, texture.alpha, pixels.size)
+  require layout.texel_size >= needed_texel_size(pixels), texture.alpha == pixels[0]
   require 0 <= column < 1 << layout.bits, 0 <= row < 1 << layout.bits
 
   claim pixels.get(row * (1 << layout.bits) + column) == texture.texel(column, row)
@@ -174,7 +167,7 @@ proof fn packed_picture_shows(texture: Texture, pixels: [u32]) {
 
   require pixels.size == 1 << (2 * layout.bits),
     layout.is_packed(pixels, texture.bytes, pixels.size)
-  require layout.texel_size == 4 or layout.keeps_alpha(pixels, texture.alpha, pixels.size)
+  require layout.texel_size >= needed_texel_size(pixels), texture.alpha == pixels[0]
 
   claim texture.shows(pixels, layout.bits)
 
