@@ -95,9 +95,6 @@ Proved for all input:
   `put` say exactly what each refuses.
 - **Nothing crashes.** `draw`, `put` and `remove` always end, and every index, sum and division in
   the package is safe, with the exceptions under "Checked at run time". Memory can still run out.
-
-Proved on one condition, which is that zoom levels only get finer down the screen. That's a matter of
-how floats round, and is only tested.
 - **Every pixel is right.** A pixel of ground is the texel at its own place on its row's line, from
   its own tile or else from that tile's stand-in, mixed with the haze. With neither it's blank. That
   covers the stepping by additions, the packed layout, the remembered stand-ins, and any number of

@@ -66,21 +66,9 @@ pub spec fn Scene.pixel(self, at: Int, count: Int) -> u32 {
   pin.over(@pins.get(pin.index)?.color else 0, @view, at, @pixel(at, count - 1))
 }
 
-// A band relies on this to stop working out its rows' levels. It depends on how `log2` rounds,
-// which the prover doesn't know, so claims have it as a condition, and band.tests tests it.
-pub spec fn Scene.levels_only_get_finer(self) -> Bool {
-  every lower in 0..@view.height {
-    every upper in 0..lower {
-      if @is_ground(upper) { @zoom_in(upper) <= @zoom_in(lower) }
-    }
-  }
-}
-
 // Whether `found` names the tiles that these rows want, and no others.
 pub spec fn Scene.is_listed(self, found: [Cover], top: Int, bottom: Int) -> Bool {
-  if @levels_only_get_finer() {
-    every id: TileId { names(found, id) == @wants(id, top, bottom) }
-  }
+  every id: TileId { names(found, id) == @wants(id, top, bottom) }
 }
 
 // Whether the first `count` of `pixels` are finished, if they start with the screen's pixel
@@ -89,9 +77,7 @@ pub spec fn Scene.is_drawn(self, pixels: [u32], first: Int, count: Int) -> Bool 
   0 <= first
     and first + count <= most_pixels
     and count <= pixels.size
-    and if @levels_only_get_finer() {
-      every i in 0..count { pixels[i] == @pixel(first + i, @shown.size) }
-    }
+    and every i in 0..count { pixels[i] == @pixel(first + i, @shown.size) }
 }
 
 // Fills `out`, which is whole rows from `top` down, and returns the tiles that they wanted.
@@ -105,18 +91,10 @@ pub fn Scene.draw_band(self, top: Int, edit out: [u32]) -> List<Cover> {
   (width, style) = (@view.width, @style)
   bottom = top + out.size / width
   spec first = top * width
-  var covers = Covers(), zoom: Zoom = 0, last_zoom: Zoom? = none
+  var covers = Covers()
   for row in top..bottom {
     invariant are_best(covers.found, @tiles) and @is_listed(covers.found, top, row)
-    invariant if last_zoom is some(last) {
-      last == @zoom_in(bottom - 1)
-        and (zoom != last
-          or any above in top..row { @is_ground(above) and @zoom_in(above) == zoom })
-    }
-
-    invariant if @levels_only_get_finer() {
-      every i in 0..(row - top) * width { out[i] == @background(first + i) }
-    }
+    invariant every i in 0..(row - top) * width { out[i] == @background(first + i) }
 
     proof row_is_inside(row - top, width, out.size)
     start = (row - top) * width
@@ -128,18 +106,12 @@ pub fn Scene.draw_band(self, top: Int, edit out: [u32]) -> List<Cover> {
       continue
     }
 
-    // Levels only get finer down the screen, so once a row has the last one's, the rest do too.
-    if last_zoom != zoom { zoom = @zoom_in(row) }
-    if last_zoom is none { last_zoom = @zoom_in(bottom - 1) }
-
-    // This is the only use of the condition.
-    prove if @levels_only_get_finer() { zoom == @zoom_in(row) }
     (haze, blank) = (Haze { color: style.haze, share }, color.mix(style.blank, style.haze, share))
     proof row_is_ground(self, row, haze, blank)
     ground.draw_row(
       @tiles,
       @view.line(row),
-      zoom,
+      @zoom_in(row),
       haze,
       blank,
       width,
@@ -149,9 +121,7 @@ pub fn Scene.draw_band(self, top: Int, edit out: [u32]) -> List<Cover> {
   }
 
   for painted, pin in @shown {
-    invariant if @levels_only_get_finer() {
-      every i in 0..out.size { out[i] == @pixel(first + i, painted) }
-    }
+    invariant every i in 0..out.size { out[i] == @pixel(first + i, painted) }
 
     markers.paint(pin, @pins[pin.index].color, @view, top, bottom, edit out)
   }

@@ -2,7 +2,6 @@ import random
 import ../tests/model { any_camera }
 import ./camera { Camera }
 
-// The claims about a frame's pixels and tiles have this as their condition.
 fn expect_levels_only_get_finer(camera: Camera, height: ScreenSize, tiles: Tiles) {
   view = Projection(camera, 1, height)
   scene = Scene { tiles, view, style: Style {}, pins: [], shown: [] }

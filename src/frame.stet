@@ -77,7 +77,7 @@ pub fn Frame.draw(
   // Each pixel is the map at its own place, under the shown pins and no others.
   claim if succeeds {
     seen = Scene { tiles, view: Projection(camera, @width, @height), style, pins, shown: @pins }
-    if seen.levels_only_get_finer() { @lists_the_tiles_of(seen) and @is_the_picture_of(seen) }
+    @lists_the_tiles_of(seen) and @is_the_picture_of(seen)
   }
 
   claim if succeeds {
