@@ -58,6 +58,29 @@ test "a row's line passes through the places that its pixels' rays hit" (seed: u
   }
 }
 
+test "the place that a pixel shows is projected onto that pixel, at any zoom and tilt" (seed: u32) {
+  var rng = random.new(seed)
+  var camera = any_camera(edit rng, rng.float() * 24.0)
+  if rng.chance(0.3) { camera.tilt = 85.0 + rng.float() * 4.99 }
+  view = Projection(camera, rng.between(1, max_screen_size), rng.between(1, max_screen_size))
+  for _ in 0..50 {
+    (column, row) = (rng.below(view.width), rng.below(view.height))
+    if view.nearness(row) < 1.0 / max_depth { continue }
+    at = view.line(row).after(column)
+
+    // A place has to be on the map, and is only projected the shorter way around it.
+    if not (0 <= at.y < 1 << 48 and (at.x - camera.position.x).abs() < 1 << 47) { continue }
+    shown = Position.on_map(F64(at.x).ldexp(-48), F64(at.y).ldexp(-48))
+    point = view.project(shown) else panic("a pixel shows a place that's behind the camera")
+
+    // The line's start and each of its steps are rounded to a whole unit.
+    pixels_in_unit = view.nearness(row) / view.pixel_size
+    error = (point.x - F64(column) - 0.5).hypot(point.y - F64(row) - 0.5)
+    expect error
+      <= 1e-6 + 2.0 * F64(column + 1) * pixels_in_unit * (1.0 + F64(view.width) / F64(view.height))
+  }
+}
+
 test "the rows of the largest screen fit in an Int" {
   camera = Camera {
     position: Position.on_map(0.999, 0.999),
