@@ -75,19 +75,21 @@ same alpha, and otherwise 4.
 
 ## What's proved and what's tested
 The claims are on `Frame.draw`, `Tiles` and its methods. They start from the camera's geometry, which
-says what line of the map a row shows, at which level, and where a place is on screen. That geometry
-is only tested.
+says what line of the map a row shows, how much detail suits it, and where a place is on screen. That
+geometry is only tested.
 
 Proved for all input:
 - **Tiles keep their pixels.** After `put`, a tile has the pixels that were given, each in its right
   place. Putting, replacing or removing another never changes them, and no two tiles share a byte.
 - **No tile's memory leaks.** Just as many places are in use as there are tiles. `put` never makes
   more places for one size of texel than there are tiles, and once a tile is removed, there are at
-  most four places for each that's left.
+  most four places for each that's left. A tile's texels take 4 bytes only if its alpha varies, and
+  `put` makes no place of the other size.
 - **The stand-in** is the finest held tile that covers the missing one, and there is one whenever
   any is held.
 - **The fetch list** has no repeats and nothing that's held, and is nearest first, by the distance
-  from the car to each tile's closest point.
+  from the car to each tile's closest point. Of two that are as near, the coarser is first.
+- **A row's level** is the offered one that's nearest to the detail that suits it.
 - **`frame.pins`** has each pin that's in front of the camera and whose tip, or any of the box around
   it, is on screen. It has each once, farthest first, with its tip where the geometry puts its place.
   It has none that's behind the camera.
@@ -111,11 +113,13 @@ Checked at run time:
 
 Only tested:
 - The geometry: latitude and longitude, each row's line, and a pin's depth and place on screen. So it's
-  only tested that a pin's tip meets its own place in the picture. Rows and pins are compared with a
-  model that casts rays.
-- That a row takes the nearest level. It's proved to be one that's offered.
-- How thick the haze is in each row, the sky's color, and a pin's shape and the box around it.
-- The order of two tiles that are equally near, and that a tile with one alpha takes 3 bytes a pixel.
+  only tested that the right places count as behind the camera, and that a pin's tip meets its own
+  place in the picture. Rows and pins are compared with each other, and with a model that casts rays.
+- How thick the haze is between its start and its end, and so which of those rows are hidden and want
+  no tiles. It's proved that there's none before its start, and that it hides all beyond its end.
+- The sky's color, and a pin's shape and the box around it.
+- The order of two tiles that are equally near and at the same level.
+- That `render` passes its arguments on to `Frame` and `draw`.
 - The built code's threads and vector instructions. test/largest.sh and slow/drive.sh check them against
   known answers, and test/large_tiles.stet draws back every pixel of tiles from 512 to 4096 wide.
 

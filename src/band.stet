@@ -130,7 +130,7 @@ pub fn Scene.draw_band(self, top: Int, edit out: [u32]) -> List<Cover> {
 }
 
 fn Scene.zoom_in(self, row: Int) -> Zoom {
-  claim @tiles.offers(result)
+  claim @tiles.offers(result) and @tiles.none_is_nearer(result, @view.map_bits(row))
 
   @tiles.nearest_zoom(@view.map_bits(row))
 }

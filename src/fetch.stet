@@ -24,7 +24,8 @@ pub spec fn has_no_repeats(ids: [TileId]) -> Bool {
 pub spec fn is_nearest_first(ids: [TileId], car: Position) -> Bool {
   every j in 0..ids.size {
     every i in 0..j {
-      squared_distance(car, ids[i]) <= squared_distance(car, ids[j])
+      (earlier, later) = (squared_distance(car, ids[i]), squared_distance(car, ids[j]))
+      earlier < later or (earlier == later and ids[i].zoom <= ids[j].zoom)
     }
   }
 }

@@ -32,6 +32,11 @@ internal fn Style.check(self) fails DrawProblem {
 // How thick the haze is in a row. It thickens smoothly up the screen, so that it has no edge.
 internal fn Style.haze_share(self, nearness: F64) -> Share {
   claim if @makes_sense() and nearness < 1.0 / max_depth { result == color.whole }
+  claim if nearness <= 1.0 / @haze_end {
+    result == color.whole
+  } else if nearness >= 1.0 / @haze_start {
+    result == 0
+  }
 
   (clear, hidden) = (1.0 / @haze_start, 1.0 / @haze_end)
   prove if 0.0 < @haze_end <= max_depth { hidden >= 1.0 / max_depth }

@@ -226,10 +226,15 @@ internal inline fn Tiles.texture_at(self, slot: Slot) -> Texture {
 
 internal spec fn Tiles.offers(self, zoom: Zoom) -> Bool { @zooms.has(zoom) }
 
+internal spec fn Tiles.none_is_nearer(self, zoom: Zoom, map_bits: F64) -> Bool {
+  ideal = map_bits - F64(@size_bits)
+  not any other in @zooms { (F64(other) - ideal).abs() < (F64(zoom) - ideal).abs() }
+}
+
 // The level whose texels are closest in size to a pixel, where the whole map would be
 // `2.pow(map_bits)` pixels wide. A tie goes to the coarser level.
 internal fn Tiles.nearest_zoom(self, map_bits: F64) -> Zoom {
-  claim @offers(result)
+  claim @offers(result) and @none_is_nearer(result, map_bits)
 
   ideal = map_bits - F64(@size_bits)
   @zooms.min_by(zoom => ((F64(zoom) - ideal).abs(), zoom)) else never
