@@ -7,6 +7,16 @@
   above, so a pin just behind the car is still in front of the camera, and is shown.
 - **Which tiles are wanted?** Exactly those that a pixel would be taken from, at its row's zoom level.
   Nothing is fetched ahead of a turn, and a coarser tile isn't fetched just to be a stand-in.
+- **Should the fetch list have a limit?** It has none, since the spec asks for each wanted tile. With
+  levels 10 to 18, a 1080 × 2400 frame at zoom 3 lists over 400,000 and takes about 90 MB. It could
+  keep just the nearest, or rows that are far coarser than any level could want nothing.
+- **Should a translucent pin or tile show what's under it?** It doesn't. Alpha is mixed like any other
+  channel and ends up in the frame, so a half-clear pin is a half-clear hole in the map.
+- **Is "only additions" meant from tile to tile too?** Pixels within a tile are reached by additions.
+  Each tile that a row enters costs two divisions and some multiplications.
+- **Should opaque and translucent tiles share memory?** They don't, so replacing 1,000 opaque tiles
+  with translucent ones takes 441 MB and not 253. To share it, `remove` would have to move a tile, or
+  every tile would take 4 bytes a pixel.
 
 ## Rules that must always hold
 1. The map is where it should be: each pixel of ground shows the place that the camera sees there.
@@ -17,7 +27,8 @@
 6. A pin on screen stands upright, with its tip on its own place on the map.
 7. No position, heading or set of tiles crashes a frame. Bad input is refused, and changes nothing.
 8. A tile keeps its pixels until it's replaced or removed, whatever happens to the others.
-9. A tile that's replaced or removed gives up its memory for the next one.
+9. A tile that's replaced or removed gives up its memory for the next one of its kind: with one alpha,
+   or with an alpha that varies.
 
 ## Other rules
 - A row takes the offered level nearest to `zoom - 1.5 * log2(depth)`, where the car's depth is 1. That's

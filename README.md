@@ -50,6 +50,7 @@ fn main() {
 
 A tile stays in `fetch` until you `put` it, so keep track of the downloads that you've started. Offer
 levels down to about 7 below the camera's zoom. Distant rows otherwise want thousands of small tiles.
+`fetch` has no limit, so keep the user from zooming out far past your coarsest level.
 
 ## Demo and speed
 `stet build demo/main.stet -o tmp/demo && tmp/demo` drives through a painted town while its tiles
@@ -71,7 +72,8 @@ AVX-512 the drive takes about a quarter longer. It hasn't been timed on a phone.
 At 30 frames a second, cores sleep and caches cool between frames, and each takes about twice as long.
 
 The drive peaks at 54 MB. A frame takes 4 bytes a pixel. A tile takes 3 if all its pixels have the
-same alpha, and otherwise 4.
+same alpha, and otherwise 4. A tile's memory is only reused for another of its own kind, so replacing
+every tile with the other kind takes 7 until enough are removed.
 
 ## What's proved and what's tested
 The claims are on `Frame.draw`, `Tiles` and its methods. They start from the camera's geometry, which
@@ -110,6 +112,7 @@ Checked at run time:
 - In each frame, that `sin`, `cos` and `exp2` gave answers in their usual ranges. If one didn't,
   `draw` would panic. It's the package's only `panic`.
 - Building a `TileId`, a `Zoom` or a `Coordinate` that's outside the map is a caller's bug, and panics.
+  So does asking a `TileId` for its `ancestor` at a finer level.
 
 Only tested:
 - The geometry: latitude and longitude, each row's line, and a pin's depth and place on screen. So it's
