@@ -96,7 +96,6 @@ pub fn Scene.draw_band(self, top: Int, edit out: [u32]) -> List<Cover> {
     invariant are_best(covers.found, @tiles) and @is_listed(covers.found, top, row)
     invariant every i in 0..(row - top) * width { out[i] == @background(first + i) }
 
-    proof row_is_inside(row - top, width, out.size)
     start = (row - top) * width
     nearness = @view.nearness(row)
     share = style.haze_share(nearness)

@@ -44,11 +44,7 @@ pub simd fn texel_size_for(pixels: [u32]) -> TexelSize {
   claim result == needed_texel_size(pixels)
 
   var differences: u32 = 0
-  for at, pixel in pixels {
-    invariant (differences == 0) == every i in 0..at { pixels[i] >> 24 == pixels[0] >> 24 }
-
-    differences |= (pixel >> 24) ^ (pixels[0] >> 24)
-  }
+  for pixel in pixels { differences |= (pixel >> 24) ^ (pixels[0] >> 24) }
 
   if differences == 0 { 3 } else { 4 }
 }

@@ -2,11 +2,6 @@
 
 part of band
 
-proof fn row_is_inside(row: Int, width: Int, size: Int) {
-  require 1 <= width, 0 <= size, 0 <= row < size / width
-  claim 0 <= row * width and row * width + width <= size
-}
-
 proof fn row_is_hidden(scene: Scene, row: Int) {
   spec (width, start) = (scene.view.width, row * scene.view.width)
 
