@@ -52,6 +52,9 @@ A tile stays in `fetch` until you `put` it, so keep track of the downloads that 
 levels down to about 7 below the camera's zoom. Distant rows otherwise want thousands of small tiles.
 `fetch` has no limit, so keep the user from zooming out far past your coarsest level.
 
+A tile's alpha, and that of the style's colors, ends up in the frame, so you can lay the frame over
+another picture.
+
 ## Demo and speed
 `stet build demo/main.stet -o tmp/demo && tmp/demo` drives through a painted town while its tiles
 trickle in, and saves three frames as BMP files in tmp/.

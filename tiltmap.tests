@@ -58,6 +58,21 @@ test "the ground fades into haze, and above the horizon there's sky" {
   expect column[..50].all(pixel => (pixel & 0xff00) != 0)
 }
 
+test "a tile's alpha ends up in the frame" {
+  var tiles = Tiles(2, [0])
+  tiles.put(world, [0x8011_2233; 4])
+  camera = Camera { position: Position(0.0, 0.0), heading: 0.0, tilt: 0.0 }
+  frame = render(tiles, camera, 201, 200, style: Style { blank: 0xff00_00ff })
+  expect frame.pixels.all(pixel => pixel == 0x8011_2233)
+}
+
+test "the alphas of the sky, the haze and blank ground end up in the frame" {
+  camera = Camera { position: Position(0.0, 0.0), heading: 0.0, tilt: 80.0 }
+  style = Style { sky: 0x2011_2233, haze: 0x4011_2233, blank: 0x8011_2233 }
+  column = render(Tiles(2, [0]), camera, 1, 200, style: style).pixels
+  expect (column[0], column[115], column[150]) == (style.sky, style.haze, style.blank)
+}
+
 test "each row takes one level, and farther rows take coarser ones" {
   // Each tile is painted with the number of its level, and the haze is out of the way.
   var tiles = Tiles(256, [12, 13, 14, 15, 16, 17, 18]), frame = Frame(3, 200)
