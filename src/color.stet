@@ -10,6 +10,17 @@ pub const whole: Share = 256
 // A fraction outside 0 to 1 counts as the nearer end.
 pub fn share(fraction: F64) -> Share { u32((fraction * 256.0 + 0.5).to_int_clamped(0, 256)) }
 
+pub inline fn alpha(color: u32) -> u32 { color >> 24 }
+
+pub inline fn solid(color: u32) -> u32 { color | 0xff00_0000 }
+
+// Blue is channel 0, and alpha is channel 3.
+pub spec fn channel(color: u32, k: Int) -> Int {
+  require 0 <= k < 4
+
+  (color >> (8 * k)) % 256
+}
+
 // What mixing means: each channel is a weighted mean of the two colors', rounded down.
 pub spec fn mixed(base: u32, other: u32, share: Share) -> u32 {
   opaque

@@ -2,7 +2,7 @@
 
 import cpu/simd512
 import ./camera { Projection, ScreenPoint, ScreenSize }
-import ./color { Share, lanes, mix_lanes, mixed }
+import ./color { Share, alpha, channel, lanes, mix_lanes, mixed, solid }
 import ./grid { Position }
 
 part proofs/painting
@@ -144,6 +144,29 @@ internal spec fn ShownPin.over(self, color: u32, view: Projection, at: Int, unde
   if not (box.top <= row < box.bottom and box.left <= column < box.right) { return under }
   shares = pin_shares(F32(@height), @aside(box.left, i32(column - box.left)), @up(row))
   shares.over(color, under)
+}
+
+// What a pin's alpha does to any pixel, whether that was ground, sky or another pin.
+pub proof fn alpha_fades_the_whole_pin(
+  pin: ShownPin,
+  color: u32,
+  view: Projection,
+  at: Int,
+  under: u32,
+) {
+  spec painted = pin.over(color, view, at, under)
+  spec if_solid = pin.over(solid(color), view, at, under)
+
+  // It never cuts a hole in the picture, and a clear pin leaves no trace.
+  claim if alpha(under) == 255 { alpha(painted) == 255 }
+  claim if alpha(color) == 0 { painted == under }
+
+  // Each channel goes alpha/255 of the way that a solid pin would take it, to within 2.
+  claim every k in 0..4 {
+    gone = channel(painted, k) - channel(under, k)
+    whole_way = channel(if_solid, k) - channel(under, k)
+    (255 * gone - alpha(color) * whole_way).abs() <= 2 * 255
+  }
 }
 
 // Paints the part of the pin that's in `pixels`, which holds the rows from `top` up to `bottom`.

@@ -1,6 +1,9 @@
 // How a pin's pixels blend with what's under them.
 
+import random
 import ../tiltmap { Camera, Frame, Pin, Position, Style, Tiles }
+import ./model { any_camera }
+import ./scenes { any_style, pins_in_view }
 
 const ground: u32 = 0xff00_00ff
 
@@ -53,4 +56,35 @@ test "a farther pin shows through a half-clear one" {
   frame = drawn(each([near, far], [far, near]), Camera { ..overhead(), tilt: 60.0 })
   expect gap(pixel_at(frame, 100, 125), 0xff80_7f00) <= 2
   expect frame.pixels.all(is_opaque)
+}
+
+test "any pin fades by its alpha, over ground, sky and farther pins" (seed: u32, alpha: u8) {
+  var rng = random.new(seed)
+  (camera, tiles) = (any_camera(edit rng, 6.0 + rng.float() * 18.0), Tiles(1, [0]))
+  var style = any_style(edit rng)
+  if rng.chance(0.5) {
+    style.sky |= 0xff00_0000
+    style.haze |= 0xff00_0000
+    style.blank |= 0xff00_0000
+  }
+
+  var under = Frame(rng.between(1, 40), rng.between(1, 30))
+  others = pins_in_view(camera, under, 4, edit rng)
+  under.draw(tiles, camera, others, style)
+  farther = under.pins.filter(shown => shown.depth > 1.0).map(shown => others[shown.index])
+  under.draw(tiles, camera, farther, style)
+
+  (position, rgb) = (camera.position, u32(rng.below(1 << 24)))
+  var solid = Frame(under.width, under.height), faded = Frame(under.width, under.height)
+  solid.draw(tiles, camera, farther + [Pin { position, color: 0xff00_0000 | rgb }], style)
+  faded.draw(tiles, camera, farther + [Pin { position, color: (u32(alpha) << 24) | rgb }], style)
+  expect faded.pins == solid.pins
+  if alpha == 0 { expect faded.pixels == under.pixels }
+  for i, pixel in faded.pixels {
+    if is_opaque(under.pixels[i]) { expect is_opaque(pixel) }
+    for k, found in pixel.le_bytes() {
+      (from, to) = (F64(under.pixels[i].le_bytes()[k]), F64(solid.pixels[i].le_bytes()[k]))
+      expect (F64(found) - (from + (to - from) * F64(alpha) / 255.0)).abs() <= 2.0
+    }
+  }
 }
