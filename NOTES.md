@@ -16,6 +16,8 @@ None.
 8. A tile keeps its pixels until it's replaced or removed, whatever happens to the others.
 9. A tile that's replaced or removed gives up its memory for the next one of its kind: with one alpha,
    or with an alpha that varies.
+10. A pin never makes an opaque pixel see-through, whatever its color.
+11. A pin with an alpha of 0 leaves the picture exactly as it would be without it.
 
 ## Other rules
 - A row goes from pixel to pixel by additions alone. It may divide on entering a tile.
@@ -34,6 +36,8 @@ None.
 - The field of view is fixed: the camera is as far from the car as the screen is tall.
 - Pins shrink with distance, to no less than half their height, and never grow past it. Haze doesn't
   hide them, so a far pickup shows on the horizon. Nearer pins cover farther ones.
+- A pin's alpha is how solid the whole pin is. Each of a pixel's four channels goes alpha/255 of the way
+  from what was under it to what the pin would give with an alpha of 255, to within 2.
 - A pin is shown once, the shorter way around the world, even if the map repeats on screen.
 - The car itself isn't drawn.
 - A removed tile's memory is kept for the next `put`. It's given back once three quarters of the

@@ -44,6 +44,7 @@ fn main() {
 | `Position(latitude, longitude)` | A place on the Web Mercator map. `Position.on_map(east, south)` takes fractions of any square map. |
 | `Tiles(size, zooms)` | The tiles that you hold, with `put`, `remove`, `has` and `ids`. The size is a power of two up to 4096, and levels are 0 to 24. |
 | `Camera` | `position` and `heading`, and optionally `zoom` (17), `tilt` (60 degrees) and `car_row` (0.75 of the way down the screen). |
+| `Pin` | A `position`, and optionally a `color`. |
 | `Style` | The optional last argument of `draw`: the colors of the sky, the haze and blank ground, where the haze starts and ends, and the pins' height. |
 | `Frame(width, height)` | Up to 16,384 pixels each way. After `draw` it has `pixels`, `fetch`, `drawn` (the tiles that it used) and `pins` (where each one was shown). |
 | `render(tiles, camera, width, height)` | Makes and draws a single frame. |
@@ -51,6 +52,10 @@ fn main() {
 A tile stays in `fetch` until you `put` it, so keep track of the downloads that you've started. Offer
 levels down to about 7 below the camera's zoom. Distant rows otherwise want thousands of small tiles.
 `fetch` has no limit, so keep the user from zooming out far past your coarsest level.
+
+The alpha of a pin's color is how solid the whole pin is, with its rim, its dot and its soft edge.
+Ground, sky and farther pins show through it. Its color has no bearing on `frame.pins`, so even a
+clear pin is listed.
 
 A tile's alpha, and that of the style's colors, ends up in the frame, so you can lay the frame over
 another picture.
@@ -108,6 +113,9 @@ Proved for all input:
   bands and rounds.
 - **Only the pins in `frame.pins` are painted,** in that order, each in its own color and only inside
   its box. So a pin behind the camera changes no pixel.
+- **A pin's alpha fades the whole pin.** Each of a pixel's four channels goes alpha/255 of the way from
+  what was under it to what a solid pin would give, to within 2. A pin never makes an opaque pixel
+  see-through, and one with an alpha of 0 changes no pixel.
 - **`fetch` has every wanted tile that's missing, and no other.** A tile is wanted if a pixel of ground
   is in it, at its row's level. `drawn` has just the tiles that were chosen for the wanted ones.
 

@@ -10,9 +10,19 @@ pub const whole: Share = 256
 // A fraction outside 0 to 1 counts as the nearer end.
 pub fn share(fraction: F64) -> Share { u32((fraction * 256.0 + 0.5).to_int_clamped(0, 256)) }
 
-pub inline fn alpha(color: u32) -> u32 { color >> 24 }
+// How solid a color is, in 255ths.
+pub type Alpha = u32 where it <= 255
+
+pub inline fn alpha(color: u32) -> Alpha { color >> 24 }
 
 pub inline fn solid(color: u32) -> u32 { color | 0xff00_0000 }
+
+// Takes `alpha` 255ths of a share, to the nearest. Multiplying by 257 / 65,536 saves a division.
+pub inline fn faded(share: Share, alpha: Alpha) -> Share {
+  claim -127 <= 255 * result - share * alpha <= 127
+
+  ((share * alpha + 128) * 257) >> 16
+}
 
 // Blue is channel 0, and alpha is channel 3.
 pub spec fn channel(color: u32, k: Int) -> Int {

@@ -2,11 +2,14 @@
 
 import cpu/simd512
 import ./camera { Projection, ScreenPoint, ScreenSize }
-import ./color { Share, alpha, channel, lanes, mix_lanes, mixed, solid }
+import ./color {
+  Share, alpha, channel, faded, faded_share_goes_part_way, lanes, mix_lanes, mixed, solid,
+}
 import ./grid { Position }
 
 part proofs/painting
 
+// The color's alpha is how solid the whole pin is, with its white rim and dot.
 pub data Pin { position: Position, color: u32 = 0xffe5_3935 }
 
 // A pin that's on screen, for labels and taps. Its tip is at x and y, in pixels from the top left.
@@ -166,6 +169,17 @@ pub proof fn alpha_fades_the_whole_pin(
     gone = channel(painted, k) - channel(under, k)
     whole_way = channel(if_solid, k) - channel(under, k)
     (255 * gone - alpha(color) * whole_way).abs() <= 2 * 255
+  } by {
+    spec (left, row, column) = (pin.box(view).left, at / view.width, at % view.width)
+    spec shares = pin_shares(F32(pin.height), pin.aside(left, i32(column - left)), pin.up(row))
+    prove solid(solid(color)) == solid(color) and alpha(solid(color)) == 255
+    faded_share_goes_part_way(
+      under,
+      mixed(white, solid(color), shares.colored),
+      shares.covered,
+      alpha(color),
+      k,
+    )
   }
 }
 
@@ -307,14 +321,19 @@ inline fn pin_over(
     covered[k] = shares.covered & in_box[k]
   }
 
-  mix_lanes(under, mix_lanes([white; lanes], [color; lanes], colored), covered)
+  // Most pins are solid, and can skip this.
+  if alpha(color) < 255 {
+    for k in 0..lanes { covered[k] = faded(covered[k], alpha(color)) }
+  }
+
+  mix_lanes(under, mix_lanes([white; lanes], [solid(color); lanes], colored), covered)
 }
 
 // How much of a pixel the pin covers, and how much of that is its color and not white.
 data PinShares { covered: Share, colored: Share }
 
 spec fn PinShares.over(self, color: u32, under: u32) -> u32 {
-  mixed(under, mixed(white, color, @colored), @covered)
+  mixed(under, mixed(white, solid(color), @colored), faded(@covered, alpha(color)))
 }
 
 // The pixel is `x` to one side of the pin's tip, and `up` above it. Edges are smoothed by each

@@ -146,7 +146,8 @@ fn pin_over(under: u32, color: u32, height: F32, x: F32, up: F32) -> u32 {
   }
 
   colored = min(coverage(inside - height * 0.045), coverage(from_center - height * 0.13))
-  mix(under, mix(0xffff_ffff, color, colored), coverage(inside))
+  covered = share(F64(coverage(inside)) / 256.0 * F64(color >> 24) / 255.0)
+  mix(under, mix(0xffff_ffff, color | 0xff00_0000, colored), covered)
 }
 
 fn coverage(inside: F32) -> Int { (inside * 256.0 + 128.0).to_int_clamped(0, 256) }

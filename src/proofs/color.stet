@@ -1,4 +1,5 @@
-// Why mixing several channels with one multiplication gives what mixing each by itself does.
+// Why mixing several channels with one multiplication gives what mixing each by itself does, and
+// why a faded share goes the right part of the way.
 
 part of color
 
@@ -54,4 +55,37 @@ proof fn halves_mix_apart(base: u32, other: u32, share: u32) {
 proof fn channels_of_halves(color: u32) {
   claim u16.wrap(color) % 256 == color % 256 and u16.wrap(color) >> 8 == (color >> 8) % 256
   claim (color >> 16) >> 8 == color >> 24
+}
+
+pub proof fn faded_share_goes_part_way(base: u32, other: u32, share: Share, alpha: Alpha, k: Int) {
+  require 0 <= k < 4
+
+  claim {
+    gone = channel(mixed(base, other, faded(share, alpha)), k) - channel(base, k)
+    whole_way = channel(mixed(base, other, share), k) - channel(base, k)
+    (255 * gone - alpha * whole_way).abs() <= 2 * 255
+  }
+
+  channels_mix_apart(base, other, share, k)
+  channels_mix_apart(base, other, faded(share, alpha), k)
+  roundings_add_up(channel(other, k) - channel(base, k), share, faded(share, alpha), alpha)
+}
+
+proof fn channels_mix_apart(base: u32, other: u32, share: Share, k: Int) {
+  require 0 <= k < 4
+
+  claim channel(mixed(base, other, share), k) - channel(base, k)
+    == ((channel(other, k) - channel(base, k)) * share).floor_div(256)
+
+  cases k
+}
+
+// Rounding the share costs up to half a step of the channel, and rounding the two mixes up to one.
+proof fn roundings_add_up(gap: Int, share: Int, part: Int, alpha: Int) {
+  require gap.abs() <= 255, 0 <= alpha <= 255, (255 * part - share * alpha).abs() <= 127
+
+  claim (255 * (gap * part).floor_div(256) - alpha * (gap * share).floor_div(256)).abs() <= 2 * 255
+
+  prove (gap * (255 * part - share * alpha)).abs() <= 255 * 127
+  prove 0 <= alpha * (gap * share - 256 * (gap * share).floor_div(256)) <= 255 * 255
 }
