@@ -1,4 +1,4 @@
-// How a pin's pixels blend with what's under them.
+// How a pin's pixels blend with what's under them, and change as it moves.
 
 import random
 import ../tiltmap { Camera, Frame, Pin, Position, Style, Tiles }
@@ -25,6 +25,15 @@ fn gap(a: u32, b: u32) -> Int {
   var most = 0
   for k in 0..4 {
     most = max(most, (Int(a.le_bytes()[k]) - Int(b.le_bytes()[k])).abs())
+  }
+
+  most
+}
+
+fn largest_jump(before: [u32], after: [u32]) -> Int {
+  var most = 0
+  for i, pixel in after {
+    if pixel != before[i] { most = max(most, gap(pixel, before[i])) }
   }
 
   most
@@ -86,5 +95,14 @@ test "any pin fades by its alpha, over ground, sky and farther pins" (seed: u32,
       (from, to) = (F64(under.pixels[i].le_bytes()[k]), F64(solid.pixels[i].le_bytes()[k]))
       expect (F64(found) - (from + (to - from) * F64(alpha) / 255.0)).abs() <= 2.0
     }
+  }
+}
+
+test "the pixel under a pin's tip doesn't pop on at a new row, or at the screen's top" {
+  (from, to) = each((0.75, 0.750005), (0.0, 0.000005))
+  frames = [from, to].map(car_row => drawn([at_car(0xffff_0000)], Camera { ..overhead(), car_row }))
+  expect largest_jump(frames[0].pixels, frames[1].pixels) <= 2
+  for frame in frames {
+    expect frame.pins.size == 1 or frame.pixels.all(pixel => pixel == ground)
   }
 }
