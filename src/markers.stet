@@ -139,6 +139,19 @@ fn ShownPin.box(self, view: Projection) -> PixelBox {
   }
 }
 
+// A pixel that the box cut off would pop on when the box reached it. This allows a 256th for
+// rounding.
+pub proof fn box_holds_the_whole_pin(pin: ShownPin, view: Projection, column: Int, row: Int) {
+  spec box = pin.box(view)
+  spec x = F32((F64(column) + 0.5 - pin.x).abs())
+
+  require 0.5 <= pin.height <= 16_384.0, pin.x.abs() <= 5e4, pin.y.abs() <= 5e4
+  require 0 <= column < view.width, 0 <= row < view.height
+  require not (box.top <= row < box.bottom and box.left <= column < box.right)
+
+  claim pin_shares(F32(pin.height), x, pin.up(row)).covered <= 1
+}
+
 // What one of the screen's pixels becomes when the pin is painted over it. Outside its box, that's
 // what it was. `at` counts pixels row by row from the top left.
 internal spec fn ShownPin.over(self, color: u32, view: Projection, at: Int, under: u32) -> u32 {

@@ -1,5 +1,6 @@
 // How a pin's pixels blend with what's under them, and change as it moves.
 
+import math { tau }
 import random
 import ../tiltmap { Camera, Frame, Pin, Position, Style, Tiles }
 import ./model { any_camera }
@@ -104,5 +105,54 @@ test "the pixel under a pin's tip doesn't pop on at a new row, or at the screen'
   expect largest_jump(frames[0].pixels, frames[1].pixels) <= 2
   for frame in frames {
     expect frame.pins.size == 1 or frame.pixels.all(pixel => pixel == ground)
+  }
+}
+
+// A point on one of a pin's edges, in pin heights to the right of its tip and below it.
+fn any_edge_point(edit rng: random.Rng) -> (F64, F64) {
+  (side, way) = (if rng.chance(0.5) { -1.0 } else { 1.0 }, rng.float())
+  (sin, cos) = ((way * tau).sin(), (way * tau).cos())
+  match rng.below(8) {
+    0 | 1 => (0.0, 0.0)                           // The tip.
+    2 => (0.0, -1.0)                              // The top.
+    3 => (side * 0.36, -0.64)                     // The widest part.
+    4 => (side * way * 0.297_647, way * -0.4375)  // The cone.
+    5 => (sin * 0.36, cos * 0.36 - 0.64)          // The head.
+    6 => (sin * 0.315, cos * 0.315 - 0.64)        // The inside of the rim.
+    else => (sin * 0.13, cos * 0.13 - 0.64)       // The dot.
+  }
+}
+
+test "no pixel jumps as any pin glides in any direction" (seed: u32) {
+  set_time_limit(120s)
+  var rng = random.new(seed)
+  height = min((rng.float() * 15.0).exp2().floor(), 16_384.0)
+
+  // Solid black on black has the sharpest edges, since the rim is white.
+  (color, blank) = if rng.chance(0.5) {
+    (u32(0xff00_0000), u32(0xff00_0000))
+  } else {
+    (u32(rng.below(1 << 32)), u32(rng.below(1 << 32)))
+  }
+
+  // The screen is tiny, so that the pin often crosses its edges. The map is 65,536 pixels wide.
+  var frame = Frame(rng.between(1, 4), rng.between(1, 4))
+  (tiles, camera) = (Tiles(1, [0]), Camera { ..overhead(), zoom: 8.0, car_row: 0.5 })
+  style = Style { blank, pin_height: height.to_int() else panic("not a height") }
+
+  // Halfway along, this point of the pin is somewhere on the screen.
+  (right, down) = any_edge_point(edit rng)
+  x = (rng.float() - 0.5) * F64(frame.width) - right * height
+  y = (rng.float() - 0.5) * F64(frame.height) - down * height
+  direction = rng.float() * tau
+  var before = List<u32>()
+  for step in -1000..=1000 {
+    moved = F64(step) / 1000.0
+    (east, south) = (x + moved * direction.cos(), y + moved * direction.sin())
+    position = Position.on_map(0.5 + east / 65_536.0, 0.5 + south / 65_536.0)
+    frame.draw(tiles, camera, [Pin { position, color }], style)
+    expect frame.pins.size == 1 or frame.pixels.all(pixel => pixel == blank)
+    if not before.is_empty() { expect largest_jump(before, frame.pixels) <= 2 }
+    before = frame.pixels
   }
 }

@@ -119,12 +119,16 @@ pub fn draw(
   Picture { pixels, fetch, drawn: drawn.keys(), pins: shown }
 }
 
+// It tries every pixel near the pin, so that only the shape says which are painted.
 fn paint(pin: ShownPin, color: u32, width: Int, height: Int, edit pixels: [u32]) {
+  // Distances are measured from this column, to round as the fast version's do.
   left = (pin.x - pin.height * 0.36).floor().to_int_clamped(0, width)
-  right = (pin.x + pin.height * 0.36).ceil().to_int_clamped(0, width)
-  top = (pin.y - pin.height).floor().to_int_clamped(0, height)
-  for row in top..pin.y.ceil().to_int_clamped(0, height) {
-    for column in left..right {
+  reach = pin.height + 3.0
+  for row in (pin.y - reach).to_int_clamped(0, height)..(pin.y + reach).to_int_clamped(0, height) {
+    for column in (pin.x - reach).to_int_clamped(0, width)..(pin.x + reach).to_int_clamped(
+      0,
+      width,
+    ) {
       x = (F32(F64(left) + 0.5 - pin.x) + F32(column - left)).abs()
       up = F32(pin.y - (F64(row) + 0.5))
       edit pixel = pixels[row * width + column]
