@@ -1,7 +1,10 @@
 # Notes
 
 ## Open questions
-None.
+- **Does a pin's growing count as moving?** It's taken to, so rule 12's limit is for a pin that keeps its
+  size. While a pin grows on its way to the car, its head moves 1 + pin_height × tan(tilt) / the
+  screen's height times as far as its tip. That's 1.07 by default on 1,600 rows, but 24 at a tilt of
+  89.9. To limit that, pins would have to change size more slowly.
 
 ## Rules that must always hold
 1. The map is where it should be: each pixel of ground shows the place that the camera sees there.
@@ -18,6 +21,9 @@ None.
    or with an alpha that varies.
 10. A pin never makes an opaque pixel see-through, whatever its color.
 11. A pin with an alpha of 0 leaves the picture exactly as it would be without it.
+12. A pin glides. Moving one over plain ground by a thousandth of a pixel, in any direction, changes no
+    channel of any pixel by more than 2, at any pin height and at the screen's edges too.
+13. A pin that changes any pixel is in `frame.pins`, even if its tip is just above the screen.
 
 ## Other rules
 - A row goes from pixel to pixel by additions alone. It may divide on entering a tile.

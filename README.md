@@ -113,6 +113,8 @@ Proved for all input:
   bands and rounds.
 - **Only the pins in `frame.pins` are painted,** in that order, each in its own color and only inside
   its box. So a pin behind the camera changes no pixel.
+- **A pin's box holds its soft edge,** under the tip too. The shape covers at most a 256th of any pixel
+  outside the box, if the tip is within 50,000 pixels of the screen's top left corner.
 - **A pin's alpha fades the whole pin.** Each of a pixel's four channels goes alpha/255 of the way from
   what was under it to what a solid pin would give, to within 2. A pin never makes an opaque pixel
   see-through, and one with an alpha of 0 changes no pixel.
@@ -131,7 +133,9 @@ Only tested:
   place in the picture. Rows and pins are compared with each other, and with a model that casts rays.
 - How thick the haze is between its start and its end, and so which of those rows are hidden and want
   no tiles. It's proved that there's none before its start, and that it hides all beyond its end.
-- The sky's color, and a pin's shape and the box around it.
+- The sky's color, and a pin's shape.
+- That a pin glides: moving it by a thousandth of a pixel, at the same size, changes no channel by
+  more than 2.
 - The order of two tiles that are equally near and at the same level.
 - That `render` passes its arguments on to `Frame` and `draw`.
 - The built code's threads and vector instructions. test/largest.sh and slow/drive.sh check them against

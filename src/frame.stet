@@ -23,7 +23,8 @@ pub type Frame {
   // The tiles that the picture was taken from, stand-ins included. The rest can be removed without
   // changing it.
   pub readonly drawn: Set<TileId> = Set(),
-  // The pins that can be seen, in the order that they were painted, which is farthest first.
+  // The pins that are on screen, even clear ones, in the order of painting, which is farthest
+  // first.
   pub readonly pins: List<ShownPin> = [],
 } where pixels.size == width * height
 

@@ -7,7 +7,7 @@ import ./color {
 }
 import ./grid { Position }
 
-part proofs/painting
+part proofs/outline, proofs/painting
 
 // The color's alpha is how solid the whole pin is, with its white rim and dot.
 pub data Pin { position: Position, color: u32 = 0xffe5_3935 }
@@ -37,6 +37,10 @@ const rim_width = 0.045
 // Of the angle between the cone's side and its axis.
 const cone_sin = head_radius / head_center
 const cone_cos = (1.0 - cone_sin * cone_sin).sqrt()
+
+// The soft edge is half a pixel wide, which rounding out to whole pixels allows for. But under the
+// tip, the edges of the cone's two sides meet this many pixels lower still.
+const tip_overhang = 0.5 / cone_sin - 0.5
 
 // The pins that are at least partly on screen, farthest first, which is the order to paint them in.
 pub fn place(pins: [Pin], view: Projection, full_height: ScreenSize) -> List<ShownPin> {
@@ -128,19 +132,18 @@ fn ShownPin.box(self, view: Projection) -> PixelBox {
   proof if is_on(@x, @y, view) and 0.4 <= @height <= 2e4 {
     prove 0.1 <= radius <= 1e4
     some_pixel_is_between(@x - radius, @x + radius, view.width)
-    some_pixel_is_between(@y - @height, @y, view.height)
+    some_pixel_is_between(@y - @height, @y + tip_overhang, view.height)
   }
 
   PixelBox {
     left: (@x - radius).floor().to_int_clamped(0, view.width),
     right: (@x + radius).ceil().to_int_clamped(0, view.width),
     top: (@y - @height).floor().to_int_clamped(0, view.height),
-    bottom: @y.ceil().to_int_clamped(0, view.height),
+    bottom: (@y + tip_overhang).ceil().to_int_clamped(0, view.height),
   }
 }
 
-// A pixel that the box cut off would pop on when the box reached it. This allows a 256th for
-// rounding.
+// A pixel that the box cut off would pop on when the box reached it. Rounding is allowed a 256th.
 pub proof fn box_holds_the_whole_pin(pin: ShownPin, view: Projection, column: Int, row: Int) {
   spec box = pin.box(view)
   spec x = F32((F64(column) + 0.5 - pin.x).abs())
@@ -150,6 +153,11 @@ pub proof fn box_holds_the_whole_pin(pin: ShownPin, view: Projection, column: In
   require not (box.top <= row < box.bottom and box.left <= column < box.right)
 
   claim pin_shares(F32(pin.height), x, pin.up(row)).covered <= 1
+
+  spec radius = pin.height * head_radius
+  middle_is_outside(pin.x, radius, radius, column, view.width)
+  middle_is_outside(pin.y, pin.height, tip_overhang, row, view.height)
+  soft_edge_ends(pin.height, (F64(column) + 0.5 - pin.x).abs(), pin.y - (F64(row) + 0.5))
 }
 
 // What one of the screen's pixels becomes when the pin is painted over it. Outside its box, that's
@@ -221,7 +229,7 @@ pub fn paint(
 
 // A quick test that rules out most pins. It leaves a row to spare, so rounding doesn't matter.
 inline fn ShownPin.is_far_from(self, top: Int, bottom: Int) -> Bool {
-  @y <= F64(top - 1) or @y - @height >= F64(bottom + 1)
+  @y + tip_overhang <= F64(top - 1) or @y - @height >= F64(bottom + 1)
 }
 
 // `pixels` starts with row `top`. It goes down one group of columns at a time, so that what depends

@@ -106,7 +106,7 @@ proof fn pin_misses_other_rows(
     }
   }
 
-  rounding_keeps_sides(pin.y, top, view.height)
+  rounding_keeps_sides(pin.y + tip_overhang, top, view.height)
   rounding_keeps_sides(pin.y - pin.height, bottom, view.height)
 }
 
