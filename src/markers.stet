@@ -193,7 +193,6 @@ pub proof fn alpha_fades_the_whole_pin(
   } by {
     spec (left, row, column) = (pin.box(view).left, at / view.width, at % view.width)
     spec shares = pin_shares(F32(pin.height), pin.aside(left, i32(column - left)), pin.up(row))
-    prove solid(solid(color)) == solid(color) and alpha(solid(color)) == 255
     faded_share_goes_part_way(
       under,
       mixed(white, solid(color), shares.colored),

@@ -80,12 +80,14 @@ proof fn channels_mix_apart(base: u32, other: u32, share: Share, k: Int) {
   cases k
 }
 
-// Rounding the share costs up to half a step of the channel, and rounding the two mixes up to one.
 proof fn roundings_add_up(gap: Int, share: Int, part: Int, alpha: Int) {
   require gap.abs() <= 255, 0 <= alpha <= 255, (255 * part - share * alpha).abs() <= 127
 
   claim (255 * (gap * part).floor_div(256) - alpha * (gap * share).floor_div(256)).abs() <= 2 * 255
 
+  // Rounding the share costs up to half a step of the channel.
   prove (gap * (255 * part - share * alpha)).abs() <= 255 * 127
+
+  // Both mixes round down by less than a step, so between them they cost at most one more.
   prove 0 <= alpha * (gap * share - 256 * (gap * share).floor_div(256)) <= 255 * 255
 }
