@@ -1,10 +1,9 @@
 # Notes
 
 ## Open questions
-- **Does a pin's growing count as moving?** It's taken to, so rule 12's limit is for a pin that keeps its
-  size. While a pin grows on its way to the car, its head moves 1 + pin_height × tan(tilt) / the
-  screen's height times as far as its tip. That's 1.07 by default on 1,600 rows, but 24 at a tilt of
-  89.9. To limit that, pins would have to change size more slowly.
+- **Should a bad `route_width` be refused when there's no route?** It's taken not to be. A new failure
+  from `draw` would break an app that matches on each `DrawProblem`, and existing apps keep their code.
+  So a route is given to `draw_with_route`, and only that checks the width.
 
 ## Rules that must always hold
 1. The map is where it should be: each pixel of ground shows the place that the camera sees there.
@@ -22,8 +21,16 @@
 10. A pin never makes an opaque pixel see-through, whatever its color.
 11. A pin with an alpha of 0 leaves the picture exactly as it would be without it.
 12. A pin glides. Moving one over plain ground by a thousandth of a pixel, in any direction, changes no
-    channel of any pixel by more than 2, at any pin height and at the screen's edges too.
+    channel of any pixel by more than 2, at any pin height and at the screen's edges too. That's for a
+    pin that keeps its size.
 13. A pin that changes any pixel is in `frame.pins`, even if its tip is just above the screen.
+14. A route's line is on its own places on the map and nowhere else: never in the sky, even where a leg
+    passes behind the camera. Smoothing reaches no pixel whose middle is over 1.5 pixels from an edge.
+15. Each tile that the route's stretch needs, and that's missing, is named exactly once across the fetch
+    list and the ahead list.
+16. Removing tiles outside the keep set changes neither that frame's picture nor its lists when it's
+    drawn again.
+17. A route never alters the fetch list, the drawn tiles or the pins shown.
 
 ## Other rules
 - A row goes from pixel to pixel by additions alone. It may divide on entering a tile.
@@ -31,7 +38,7 @@
   for tiles of 256 pixels, and it's one level coarser for each doubling of their size.
 - A row that the haze hides completely wants no tiles. Haze is rounded to 256ths, so that happens short
   of `haze_end`: at depth 19 of the default 24, and never as near as a seventh of it.
-- Nothing is fetched ahead of a turn, and a coarser tile isn't fetched just to be a stand-in.
+- Only a route fetches ahead of a turn. The fetch list has no coarser tile just to be a stand-in.
 - A finer tile never stands in for a coarser one. A coarser one does even if its level isn't offered.
 - Of two tiles that are equally near, the coarser is fetched first. At the same level, it's the one that
   comes first on the screen, in reading order.
@@ -45,6 +52,12 @@
 - A pin's alpha is how solid the whole pin is. Each of a pixel's four channels goes alpha/255 of the way
   from what was under it to what the pin would give with an alpha of 255, to within 2.
 - A pin is shown once, the shorter way around the world, even if the map repeats on screen.
+- A route's legs go the shorter way around the world, or west in a tie. Its line is shown once, on
+  ground within half a world east or west of the car, and that includes blank ground off the map.
+- The point that the progress names remains, so a finished route ends in a dot of the remaining color.
+- A place on a tile's western or northern edge is in that tile, and a stretch includes both its ends.
+  So going west or north, the next tile is needed just after the edge, and doesn't tie with one that's
+  needed on it.
 - The car itself isn't drawn.
 - A removed tile's memory is kept for the next `put`. It's given back once three quarters of the
   tiles' memory is free. Tiles of the two kinds in rule 9 needn't share memory.
