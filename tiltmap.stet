@@ -12,6 +12,7 @@ import ./src/frame
 import ./src/grid
 import ./src/markers
 import ./src/problem
+import ./src/route
 import ./src/style
 import ./src/tiles
 
@@ -27,6 +28,9 @@ pub type TileProblem = tiles.TileProblem
 pub type Camera = camera.Camera
 pub type Pin = markers.Pin
 pub type Style = style.Style
+
+pub type Route = route.Route
+pub type RouteProblem = problem.RouteProblem
 
 pub type Frame = frame.Frame
 pub type ScreenSize = camera.ScreenSize

@@ -21,3 +21,18 @@ pub DrawProblem is Shown {
     }
   }
 }
+
+// Why a route wasn't made or drawn. These aren't DrawProblems, so that an app with no route needn't
+// handle them.
+pub type RouteProblem = bad_position_count(Int) | bad_progress | bad_route_width | bad_look_ahead
+
+pub RouteProblem is Shown {
+  fn text(self) -> Text {
+    match self {
+      :bad_position_count(count) => "a route needs 2 to 100000 positions, and not {count}"
+      :bad_progress => "the progress must be from 0 to the number of legs"
+      :bad_route_width => "route_width must be from 1 to 256"
+      :bad_look_ahead => "the look-ahead must be from 0 to 1000"
+    }
+  }
+}
