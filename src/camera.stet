@@ -148,8 +148,10 @@ fn units(distance: F64) -> Int {
 // A pixel's width on the ground grows with the depth, and its length with the depth squared. Going
 // by the width makes distant roads flicker, and going by the length blurs them, so this is between.
 pub fn Projection.map_bits(self, row: Int) -> F64 {
-  @zoom + map_bits_at_zoom_0 + 1.5 * @nearness(row).log2()
+  @map_bits_at_car() + 1.5 * @nearness(row).log2()
 }
+
+pub fn Projection.map_bits_at_car(self) -> F64 { @zoom + map_bits_at_zoom_0 }
 
 // A place's depth. It's 0 or less if the place is behind the camera.
 pub fn Projection.depth(self, place: Position) -> F64 { 1.0 + @offset(place).ahead * @depth_gain }

@@ -1,13 +1,16 @@
 // A whole frame: its picture, and what drawing it found out about the tiles.
 
 import parallel
+import ./ahead { is_needed, needed_tiles }
 import ./band { Scene, most_pixels, rows_in_band }
 import ./camera { Camera, Projection, ScreenSize, checked }
 import ./fetch { fetch_list, has_no_repeats, is_nearest_first }
-import ./grid { TileId }
+import ./grid { Position, TileId }
 import ./covers { Cover, Covers, are_best, names }
 import ./markers { Pin, ShownPin, are_placed }
-import ./problem { DrawProblem }
+import ./problem { DrawProblem, RouteProblem }
+import ./route { Route }
+import ./stretch { max_look_ahead, tiles_along }
 import ./style { Style }
 import ./tiles { Tiles }
 
@@ -20,9 +23,14 @@ pub type Frame {
   pub readonly pixels: List<u32>,
   // Each tile that the picture wanted and didn't have, once, nearest to the car first.
   pub readonly fetch: List<TileId> = [],
+  // Each other missing tile that the route is about to need, once, soonest first.
+  pub readonly ahead: List<TileId> = [],
   // The tiles that the picture was taken from, stand-ins included. The rest can be removed without
   // changing it.
   pub readonly drawn: Set<TileId> = Set(),
+  // The drawn tiles, and the held ones that the route is about to need. The rest can be removed
+  // without changing the picture or the lists.
+  pub readonly keep: Set<TileId> = Set(),
   // The pins that are on screen, even clear ones, in the order of painting, which is farthest
   // first.
   pub readonly pins: List<ShownPin> = [],
@@ -91,14 +99,57 @@ pub fn Frame.draw(
     are_placed(@pins, pins, Projection(camera, @width, @height), ScreenSize(style.pin_height))
   }
 
+  claim if succeeds { @ahead.is_empty() and @keep == @drawn }
+
   view = Projection(camera, @width, @height)
   style.check()
   shown = markers.place(pins, view, ScreenSize(style.pin_height))
-  scene = Scene { tiles, view, style, pins, shown }
-  covers = draw_bands(scene, rows_in_band(@width), pixels_in_round / @width, edit @pixels)
-  @fetch = fetch_list(covers.missing(tiles), tiles, camera.position)
-  @drawn = covers.drawn(tiles)
+  @show(Scene { tiles, view, style, pins, shown }, camera.position, [])
   @pins = shown
+}
+
+// Does what `draw` does, and also shows a route and lists the tiles along it.
+//
+// `progress` counts the legs that have been driven, so 2.25 is a quarter along the third.
+// `look_ahead` is from 0 to 1,000 tiles' widths, at the level that a row at the car's depth takes.
+pub fn Frame.draw_with_route(
+  edit self,
+  tiles: Tiles,
+  camera: Camera,
+  route: Route,
+  progress: F64 = 0.0,
+  pins: [Pin] = [],
+  style: Style = Style {},
+  look_ahead: F64 = 8.0,
+) fails DrawProblem | RouteProblem {
+  claim never panics except [checked]
+  claim terminates
+  claim @width == old @width and @height == old @height
+  claim if fails { identical(self, old self) }
+
+  view = Projection(camera, @width, @height)
+  style.check()
+  reached = route.progress(progress)
+  if not (0.0 <= look_ahead <= max_look_ahead) { fail RouteProblem.bad_look_ahead }
+
+  stretch = tiles_along(route, reached, look_ahead, tiles.nearest_zoom(view.map_bits_at_car()))
+  shown = markers.place(pins, view, ScreenSize(style.pin_height))
+  @show(Scene { tiles, view, style, pins, shown }, camera.position, stretch)
+  @pins = shown
+}
+
+// Replaces the picture and all that's said about tiles.
+fn Frame.show(edit self, scene: Scene, car: Position, stretch: [TileId]) {
+  proved require scene.makes_sense(), scene.view.width == @width, scene.view.height == @height
+
+  tiles = scene.tiles
+  covers = draw_bands(scene, rows_in_band(@width), pixels_in_round / @width, edit @pixels)
+  (missing, needed) = (covers.missing(tiles), needed_tiles(stretch, tiles).into_list())
+  @fetch = fetch_list(missing, tiles, car)
+  @ahead = needed.filter(id => not tiles.has(id) and not missing.has(id))
+  @drawn = covers.drawn(tiles)
+  @keep = @drawn
+  @keep.extend(needed.filter(id => tiles.has(id)))
 }
 
 // Bands may all list the same tiles, so a huge frame is drawn in rounds, with their lists merged

@@ -3,6 +3,8 @@
 import ./grid { Coordinate, TileId, Zoom, tile_at, tile_bits, wrap }
 import ./route { Leg, Progress, Route }
 
+pub const max_look_ahead = 1000.0
+
 // The tiles that the stretch goes through, in the order that it first comes to them. It's
 // `look_ahead` of their widths long, unless the route ends sooner.
 pub fn tiles_along(route: Route, progress: Progress, look_ahead: F64, zoom: Zoom) -> List<TileId> {

@@ -224,7 +224,7 @@ internal inline fn Tiles.texture_at(self, slot: Slot) -> Texture {
   @store.texture(@held.value_at(slot))
 }
 
-internal spec fn Tiles.offers(self, zoom: Zoom) -> Bool { @zooms.has(zoom) }
+internal fn Tiles.offers(self, zoom: Zoom) -> Bool { @zooms.has(zoom) }
 
 internal spec fn Tiles.none_is_nearer(self, zoom: Zoom, map_bits: F64) -> Bool {
   ideal = map_bits - F64(@size_bits)
