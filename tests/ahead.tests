@@ -1,7 +1,11 @@
 // The ahead list and the keep set.
 
-import ../tiltmap { Camera, Frame, Position, Route, TileId, Tiles }
+import random
+import ../tiltmap { Camera, Frame, Position, Route, TileId, Tiles, Zoom }
+import ./model { any_camera }
+import ./plain_ahead
 import ./routes { no_tiles, through, tilted }
+import ./scenes { Both, any_style, pins_in_view }
 
 fn named(ids: [TileId]) -> List<Text> { ids.map(id => "{id}") }
 fn names(text: Str) -> List<Text> { text.words().map(word => "{word}") }
@@ -57,4 +61,56 @@ test "the look-ahead is 8 tiles unless it's given, and can be from 0 to 1,000" {
   count = each(0, 1000)
   frame.draw_with_route(tiles, tilted(0.0), route, look_ahead: F64(count))
   expect frame.fetch.size + frame.ahead.size == 3 * (count + 3)
+}
+
+// Half of these keep to a grid of half tiles, and so run along edges and through corners.
+fn wander(from: Position, zoom: Zoom, edit rng: random.Rng) -> List<Position> {
+  grain = if rng.chance(0.5) { 2 } else { 1 << 20 }
+  across = grain << zoom
+  var x = from.tile(zoom).x * grain, y = from.tile(zoom).y * grain, positions = List<Position>()
+  for _ in 0..rng.between(2, 7) {
+    if rng.chance(0.7) { x += rng.between(-3 * grain, 3 * grain) }
+    if rng.chance(0.7) {
+      y = (y + rng.between(-3 * grain, 3 * grain)).clamp(0, across - 1)
+    }
+
+    positions.push(Position.on_map(F64(x) / F64(across), F64(y) / F64(across)))
+  }
+
+  positions
+}
+
+test "any route's tiles are the plain version's, and only the kept ones matter" (seed: u32) {
+  var rng = random.new(seed)
+
+  // Tiles are 32 pixels wide, so the level that suits the car is 3 finer than its zoom.
+  (camera, style) = (any_camera(edit rng, rng.float().powi(2) * 24.0), any_style(edit rng))
+  near = camera.zoom.to_int_clamped(0, 24) + 3
+  zooms = List.filled_by(rng.between(1, 5), _ => Zoom((near + rng.between(-5, 2)).clamp(0, 24)))
+  level = zooms.sorted_by(zoom => (F64(zoom - 3) - camera.zoom).abs())[0]
+
+  positions = wander(camera.position, level, edit rng)
+  progress = F64(rng.between(0, 4 * (positions.size - 1))) / 4.0
+  look_ahead = F64(rng.below(40)) / 4.0
+  needed = plain_ahead.needed(positions, progress, look_ahead, zooms, level)
+
+  var both = Both(32, zooms), frame = Frame(rng.between(1, 30), rng.between(1, 30))
+  frame.draw(both.tiles, camera, style: style)
+  some_tiles = frame.fetch.first_items(4) + needed.filter(_ => rng.chance(0.05))
+  both.put_covers(some_tiles + [positions[0].tile(level)], edit rng)
+  (route, pins) = (Route(positions), pins_in_view(camera, frame, 2, edit rng))
+  frame.draw_with_route(both.tiles, camera, route, progress, pins, style, look_ahead)
+  expect frame.ahead == needed.filter(id => not both.tiles.has(id) and not frame.fetch.has(id))
+  expect frame.keep == frame.drawn.union(Set.of(needed.filter(id => both.tiles.has(id))))
+
+  bare = tiltmap.render(both.tiles, camera, frame.width, frame.height, pins, style)
+  expect (frame.fetch, frame.drawn, frame.pins) == (bare.fetch, bare.drawn, bare.pins)
+
+  before = frame
+  for id in both.tiles.ids() {
+    if not frame.keep.has(id) { both.remove(id) }
+  }
+
+  frame.draw_with_route(both.tiles, camera, route, progress, pins, style, look_ahead)
+  expect frame == before
 }
