@@ -154,18 +154,39 @@ pub fn Projection.map_bits(self, row: Int) -> F64 {
 pub fn Projection.map_bits_at_car(self) -> F64 { @zoom + map_bits_at_zoom_0 }
 
 // A place's depth. It's 0 or less if the place is behind the camera.
-pub fn Projection.depth(self, place: Position) -> F64 { 1.0 + @offset(place).ahead * @depth_gain }
+pub fn Projection.depth(self, place: Position) -> F64 { @depth_at(@offset(place).ahead) }
+
+pub fn Projection.depth_at(self, ahead: F64) -> F64 { 1.0 + ahead * @depth_gain }
 
 // Where a place is from the car, in multiples of pixel_size.
-data Offset { right: F64, ahead: F64 }
+pub data Offset { right: F64, ahead: F64 }
 
-fn Projection.offset(self, place: Position) -> Offset {
-  east = F64(eastward(@car.x, place.x)) / @pixel_size
-  south = F64(place.y - @car.y) / @pixel_size
+pub inline fn Offset.plus(self, other: Offset, times: F64) -> Offset {
+  Offset { right: @right + other.right * times, ahead: @ahead + other.ahead * times }
+}
+
+pub fn Projection.offset(self, place: Position) -> Offset {
+  @offset_by(eastward(@car.x, place.x), place.y - @car.y)
+}
+
+pub fn Projection.offset_by(self, units_east: Int, units_south: Int) -> Offset {
+  east = F64(units_east) / @pixel_size
+  south = F64(units_south) / @pixel_size
   Offset {
     right: east * @cos_heading + south * @sin_heading,
     ahead: east * @sin_heading - south * @cos_heading,
   }
+}
+
+// The line of ground that's seen at one height on the screen. It's `ahead` of the car, and a place
+// on it is seen `right * nearness` pixels from the middle of the screen.
+pub data Scan { ahead: F64, nearness: F64 }
+
+// `y` is in pixels from the screen's top. Above the horizon, `ahead` is far past any map's edge.
+pub inline fn Projection.scan(self, y: F64) -> Scan {
+  flat_ahead = (@car_y - y) * (1.0 / @cos_tilt)
+  nearness = 1.0 - flat_ahead * @depth_gain
+  Scan { ahead: if nearness > 0.0 { flat_ahead / nearness } else { 1e30 }, nearness }
 }
 
 // Pixels from the screen's top left corner. It may be far outside the screen.

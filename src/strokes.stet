@@ -1,0 +1,93 @@
+// Finds the parts of a route that some rows of the screen may show.
+//
+// A leg is never projected onto the screen. It stays on the ground, and the rows come to it, so one
+// that passes behind the camera needs no special care.
+
+import ./camera { Offset, Projection }
+import ./grid { world_size }
+import ./route { Leg, Progress, Route }
+
+// A straight part of the line, on the ground. `far` is at least as far ahead as `near`.
+pub data Stroke { near: Offset, far: Offset }
+
+fn Stroke.new(a: Offset, b: Offset) -> Stroke {
+  if a.ahead <= b.ahead { Stroke { near: a, far: b } } else { Stroke { near: b, far: a } }
+}
+
+pub data Strokes { remaining: List<Stroke>, driven: List<Stroke> }
+
+// The strokes that may come within `radius` of the ground in the rows from `top` up to `bottom`.
+pub fn Strokes.new(
+  route: Route,
+  progress: Progress,
+  view: Projection,
+  radius: F64,
+  top: Int,
+  bottom: Int,
+) -> Strokes {
+  proved require progress.leg < route.leg_count()
+
+  window = Window(view, radius, top, bottom)
+  var driven = window.strokes(route, 0, progress.leg)
+  var remaining = window.strokes(route, progress.leg + 1, route.leg_count())
+  window.add(window.stroke(route.leg(progress.leg), 0.0, progress.way), edit driven)
+  window.add(window.stroke(route.leg(progress.leg), progress.way, 1.0), edit remaining)
+  Strokes { remaining, driven }
+}
+
+// A rectangle of ground. It reaches `aside` to the left and the right of the car.
+data Window {
+  view: Projection,
+  near: F64,
+  far: F64,
+  aside: F64,
+  // Once around the world, eastward.
+  lap: Offset,
+}
+
+fn Window.new(view: Projection, radius: F64, top: Int, bottom: Int) -> Window {
+  (near, far) = (view.scan(F64(bottom)).ahead, view.scan(F64(top)).ahead)
+  Window {
+    view,
+    near: near - radius,
+    far: far + radius,
+    aside: F64(view.width) / 2.0 * view.depth_at(far) + radius,
+    lap: view.offset_by(world_size, 0),
+  }
+}
+
+// The part of a leg between two fractions of its way.
+inline fn Window.stroke(self, leg: Leg, from: F64, to: F64) -> Stroke {
+  (start, change) = (@view.offset(leg.start), @view.offset_by(leg.east(), leg.south()))
+  Stroke(start.plus(change, from), start.plus(change, to))
+}
+
+// A leg that crosses the far side of the world is both east and west of the car.
+const laps = [-1.0, 0.0, 1.0]
+
+inline fn Window.lapped(self, stroke: Stroke, times: F64) -> Stroke {
+  Stroke { near: stroke.near.plus(@lap, times), far: stroke.far.plus(@lap, times) }
+}
+
+inline fn Window.may_meet(self, stroke: Stroke) -> Bool {
+  (a, b) = (stroke.near, stroke.far)
+  a.ahead <= @far
+    and b.ahead >= @near
+    and (a.right <= @aside or b.right <= @aside)
+    and (a.right >= -@aside or b.right >= -@aside)
+}
+
+inline fn Window.add(self, stroke: Stroke, edit found: List<Stroke>) {
+  for times in laps {
+    if @may_meet(@lapped(stroke, times)) { found.push(@lapped(stroke, times)) }
+  }
+}
+
+// Those of the legs from `first` up to `end`.
+fn Window.strokes(self, route: Route, first: Size, end: Size) -> List<Stroke> {
+  proved require end <= route.leg_count()
+
+  var found = List<Stroke>()
+  for index in first..end { @add(@stroke(route.leg(index), 0.0, 1.0), edit found) }
+  found
+}
