@@ -1,0 +1,49 @@
+import math { pi }
+import ../tests/routes { tilted }
+import ./camera { Offset }
+
+fn stroke(left: F64, near: F64, right: F64, far: F64) -> Stroke {
+  Stroke { near: Offset { right: left, ahead: near }, far: Offset { right, ahead: far } }
+}
+
+// The car is at (100.5, 150).
+fn rows(strokes: Strokes, radius: F64, tilt: F64 = 0.0) -> List<List<Run>> {
+  view = Projection(tilted(tilt), 201, 200)
+  var samples = Samples(201)
+  List.filled_by(200, row => samples.runs(strokes, radius, view, row))
+}
+
+// In pixels.
+fn area(strokes: List<Stroke>, radius: F64, tilt: F64 = 0.0) -> F64 {
+  runs = rows(Strokes { remaining: strokes, driven: [] }, radius, tilt).flat_map(row => row)
+  F64(runs.sum(run => (run.right - run.left) * run.shares.remaining)) / 256.0
+}
+
+test "a row's runs have the share of each part, and what remains hides what's driven" {
+  (remaining, driven) = (stroke(0.0, -9.0, 0.0, 9.0), stroke(3.0, -9.0, 3.0, 9.0))
+  runs = rows(Strokes { remaining: [remaining], driven: [driven] }, 1.75)[150]
+  expect runs.map(run => (run.left, run.right, Int(run.shares.remaining), Int(run.shares.driven)))
+    == [
+      (98, 99, 64, 0),
+      (99, 102, 256, 0),
+      (102, 103, 64, 192),
+      (103, 105, 0, 256),
+      (105, 106, 0, 64),
+    ]
+}
+
+test "a stroke covers a rectangle and two half discs, however often it's repeated" {
+  (right, far) =
+    each((0.0, 0.0), (50.0, 0.0), (-50.0, 0.0), (0.0, 50.0), (-30.0, 40.0), (50.0, 0.1))
+  found = area(List.filled(each(1, 3), stroke(0.0, 0.0, right, far)), 7.0)
+  expect found.is_near(14.0 * right.hypot(far) + pi * 49.0, 0.1)
+}
+
+test "a leg that's far thinner than a row keeps its area, wherever it falls in the row" {
+  for step in 0..50 {
+    ahead = 2000.0 + F64(step) * 5.0
+    nearness = 1.0 / (1.0 + ahead * 0.75.sqrt() / 200.0)
+    expected = 201.0 * 14.0 * 0.5 * nearness * nearness
+    expect area([stroke(-1e6, ahead, 1e6, ahead)], 7.0, 60.0).is_near(expected, 201.0 / 256.0)
+  }
+}
