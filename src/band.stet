@@ -6,6 +6,8 @@ import ./covers { Cover, Covers, are_best, names }
 import ./grid { TileId, Zoom }
 import ./ground { crosses, ground_color }
 import ./markers { Pin, ShownPin }
+import ./route_line { RouteLine, line_over, paint_runs, rows_in_block }
+import ./samples { Run }
 import ./style { Style }
 import ./tiles { Tiles }
 
@@ -21,7 +23,14 @@ pub fn rows_in_band(width: ScreenSize) -> ScreenSize { max(least_rows, least_pix
 pub const most_pixels = max_screen_size * max_screen_size
 
 // All that a frame's pixels depend on.
-pub data Scene { tiles: read Tiles, view: Projection, style: Style, pins: [Pin], shown: [ShownPin] }
+pub data Scene {
+  tiles: read Tiles,
+  view: Projection,
+  style: Style,
+  pins: [Pin],
+  shown: [ShownPin],
+  line: RouteLine? = none,
+}
 
 pub spec fn Scene.makes_sense(self) -> Bool {
   @style.makes_sense() and every pin in @shown { pin.index < @pins.size }
@@ -54,7 +63,10 @@ spec fn Scene.background(self, at: Int) -> u32 {
   if not @is_ground(row) { return @style.backdrop(@view.nearness(row)) }
   haze = Haze { color: @style.haze, share: @style.haze_share(@view.nearness(row)) }
   blank = mixed(@style.blank, haze.color, haze.share)
-  ground_color(@tiles, @view.line(row), @zoom_in(row), haze, blank, column)
+  map = ground_color(@tiles, @view.line(row), @zoom_in(row), haze, blank, column)
+  line = @line else return map
+  runs = line.trace(@view, @style, row / rows_in_block)[row % rows_in_block]
+  line_over(runs, @style, haze, column, map)
 }
 
 // What it should be once the first `count` of the shown pins are painted.
@@ -91,7 +103,7 @@ pub fn Scene.draw_band(self, top: Int, edit out: [u32]) -> List<Cover> {
   (width, style) = (@view.width, @style)
   bottom = top + out.size / width
   spec first = top * width
-  var covers = Covers()
+  var covers = Covers(), block = -1, traced = List<List<Run>>()
   for row in top..bottom {
     invariant are_best(covers.found, @tiles) and @is_listed(covers.found, top, row)
     invariant every i in 0..(row - top) * width { out[i] == @background(first + i) }
@@ -117,6 +129,15 @@ pub fn Scene.draw_band(self, top: Int, edit out: [u32]) -> List<Cover> {
       edit covers,
       edit out[start..],
     )
+
+    if @line is some(line) {
+      if block != row / rows_in_block {
+        block = row / rows_in_block
+        traced = line.trace(@view, style, block)
+      }
+
+      paint_runs(traced[row % rows_in_block], style, haze, edit out[start..start + width])
+    }
   }
 
   for painted, pin in @shown {

@@ -10,6 +10,7 @@ import ./covers { Cover, Covers, are_best, names }
 import ./markers { Pin, ShownPin, are_placed }
 import ./problem { DrawProblem, RouteProblem }
 import ./route { Route }
+import ./route_line { RouteLine }
 import ./stretch { max_look_ahead, tiles_along }
 import ./style { Style }
 import ./tiles { Tiles }
@@ -129,12 +130,14 @@ pub fn Frame.draw_with_route(
 
   view = Projection(camera, @width, @height)
   style.check()
+  style.check_route()
   reached = route.progress(progress)
   if not (0.0 <= look_ahead <= max_look_ahead) { fail RouteProblem.bad_look_ahead }
 
   stretch = tiles_along(route, reached, look_ahead, tiles.nearest_zoom(view.map_bits_at_car()))
   shown = markers.place(pins, view, ScreenSize(style.pin_height))
-  @show(Scene { tiles, view, style, pins, shown }, camera.position, stretch)
+  line = RouteLine { route, progress: reached }
+  @show(Scene { tiles, view, style, pins, shown, line }, camera.position, stretch)
   @pins = shown
 }
 

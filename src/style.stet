@@ -2,7 +2,7 @@
 
 import ./camera { max_depth, max_screen_size }
 import ./color { Share, mix, share }
-import ./problem { DrawProblem }
+import ./problem { DrawProblem, RouteProblem }
 
 pub data Style {
   // High in the sky. Toward the horizon it fades into the haze.
@@ -16,6 +16,12 @@ pub data Style {
   haze_end: F64 = 24.0,
   // In pixels, for a pin that's no farther off than the car.
   pin_height: Int = 64,
+  // The part of a route that's still to be driven, and the part that has been. Each one's alpha is
+  // how solid it is.
+  route_remaining: u32 = 0xff1a_73e8,
+  route_driven: u32 = 0xff9a_a0a6,
+  // In pixels across the car's row, from 1 to 256.
+  route_width: F64 = 14.0,
 }
 
 internal spec fn Style.makes_sense(self) -> Bool {
@@ -27,6 +33,10 @@ internal fn Style.check(self) fails DrawProblem {
 
   if not (0.0 < @haze_start < @haze_end <= max_depth) { fail :bad_haze }
   if not (1 <= @pin_height <= max_screen_size) { fail :bad_pin_height }
+}
+
+internal fn Style.check_route(self) fails RouteProblem {
+  if not (1.0 <= @route_width <= 256.0) { fail :bad_route_width }
 }
 
 // How thick the haze is in a row. It thickens smoothly up the screen, so that it has no edge.

@@ -19,10 +19,12 @@ fn drawn(pins: [Pin], camera: Camera = overhead()) -> Frame {
   tiltmap.render(Tiles(256, [0]), camera, 201, 200, pins, Style { blank: ground })
 }
 
-fn pixel_at(frame: Frame, column: Int, row: Int) -> u32 { frame.pixels[row * frame.width + column] }
+pub fn pixel_at(frame: Frame, column: Int, row: Int) -> u32 {
+  frame.pixels[row * frame.width + column]
+}
 
 // The most that two colors differ by in any channel.
-fn gap(a: u32, b: u32) -> Int {
+pub fn gap(a: u32, b: u32) -> Int {
   var most = 0
   for k in 0..4 {
     most = max(most, (Int(a.le_bytes()[k]) - Int(b.le_bytes()[k])).abs())
@@ -40,7 +42,7 @@ fn largest_jump(before: [u32], after: [u32]) -> Int {
   most
 }
 
-fn is_opaque(color: u32) -> Bool { color >> 24 == 0xff }
+pub fn is_opaque(color: u32) -> Bool { color >> 24 == 0xff }
 
 test "the ground shows through a half-clear pin's body and its dot" {
   frame = drawn([at_car(0x80ff_0000)])
