@@ -30,7 +30,7 @@ fn share(fraction: F64) -> Int { (fraction * 256.0 + 0.5).to_int_clamped(0, 256)
 
 fn leveled(nearness: F64) -> F64 { min(nearness, 1.0) + max(1.0 - 1.0 / nearness, 0.0) }
 
-fn haze_share(style: Style, nearness: F64) -> Int {
+pub fn haze_share(style: Style, nearness: F64) -> Int {
   (clear, hidden) = (1.0 / style.haze_start, 1.0 / style.haze_end)
   if nearness <= hidden { return 256 }
   if nearness >= clear { return 0 }
