@@ -178,6 +178,14 @@ pub fn Projection.offset_by(self, units_east: Int, units_south: Int) -> Offset {
   }
 }
 
+pub fn Projection.in_pixels(self, map_units: F64) -> F64 { map_units / @pixel_size }
+
+// The most pixels that a place on screen moves for each pixel_size that it moves on the ground, if
+// it's at this depth or more.
+pub fn Projection.magnification(self, depth: F64) -> F64 {
+  (1.0 + @car_x * @depth_gain + @cos_tilt / depth) / depth
+}
+
 // The line of ground that's seen at one height on the screen. It's `ahead` of the car, and a place
 // on it is seen `right * nearness` pixels from the middle of the screen.
 pub data Scan { ahead: F64, nearness: F64 }

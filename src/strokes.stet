@@ -5,7 +5,7 @@
 
 import ./camera { Offset, Projection }
 import ./grid { world_size }
-import ./route { Leg, Progress, Route }
+import ./route { Leg, Progress, Route, Span, longest_span }
 
 // A straight part of the line, on the ground. `far` is at least as far ahead as `near`.
 pub data Stroke { near: Offset, far: Offset }
@@ -38,6 +38,7 @@ pub fn Strokes.new(
 // A rectangle of ground. It reaches `aside` to the left and the right of the car.
 data Window {
   view: Projection,
+  radius: F64,
   near: F64,
   far: F64,
   aside: F64,
@@ -49,6 +50,7 @@ fn Window.new(view: Projection, radius: F64, top: Int, bottom: Int) -> Window {
   (near, far) = (view.scan(F64(bottom)).ahead, view.scan(F64(top)).ahead)
   Window {
     view,
+    radius,
     near: near - radius,
     far: far + radius,
     aside: F64(view.width) / 2.0 * view.depth_at(far) + radius,
@@ -69,25 +71,58 @@ inline fn Window.lapped(self, stroke: Stroke, times: F64) -> Stroke {
   Stroke { near: stroke.near.plus(@lap, times), far: stroke.far.plus(@lap, times) }
 }
 
-inline fn Window.may_meet(self, stroke: Stroke) -> Bool {
-  (a, b) = (stroke.near, stroke.far)
-  a.ahead <= @far
-    and b.ahead >= @near
-    and (a.right <= @aside or b.right <= @aside)
-    and (a.right >= -@aside or b.right >= -@aside)
+// Whether it might, if it were moved by up to `slack`.
+inline fn Window.may_meet(self, stroke: Stroke, slack: F64) -> Bool {
+  (a, b, aside) = (stroke.near, stroke.far, @aside + slack)
+  (a.ahead <= @far + slack)
+    & (b.ahead >= @near - slack)
+    & ((a.right <= aside) | (b.right <= aside))
+    & ((a.right >= -aside) | (b.right >= -aside))
 }
 
 inline fn Window.add(self, stroke: Stroke, edit found: List<Stroke>) {
   for times in laps {
-    if @may_meet(@lapped(stroke, times)) { found.push(@lapped(stroke, times)) }
+    if @may_meet(@lapped(stroke, times), 0.0) { found.push(@lapped(stroke, times)) }
   }
 }
 
-// Those of the legs from `first` up to `end`.
+// Legs are drawn as one if that moves the line by no more than this much of a pixel, or of its
+// width.
+const unseen = 1.0 / 32.0
+
+inline fn Window.hides(self, stray: F64, chord: Stroke) -> Bool {
+  depth = @view.depth_at(chord.near.ahead - stray - @radius)
+  stray <= unseen * 2.0 * @radius and depth > 0.0 and stray * @view.magnification(depth) <= unseen
+}
+
+// Those of the legs from `first` up to `end`. A span is halved until it's out of sight or looks
+// straight.
 fn Window.strokes(self, route: Route, first: Size, end: Size) -> List<Stroke> {
   proved require end <= route.leg_count()
 
-  var found = List<Stroke>()
-  for index in first..end { @add(@stroke(route.leg(index), 0.0, 1.0), edit found) }
+  var found = List<Stroke>(), at = first, legs = longest_span(first)
+  while at < end {
+    invariant 1 <= legs <= 1 << 17
+    decreases (end - at, legs)
+
+    if at + legs <= end and @settle(route.span(at, legs), legs == 1, edit found) {
+      at += legs
+      legs = longest_span(at)
+    } else {
+      legs /= 2
+    }
+  }
+
   found
+}
+
+// Skips a span or adds its chord, or else returns false.
+inline fn Window.settle(self, span: Span, is_one_leg: Bool, edit found: List<Stroke>) -> Bool {
+  claim if is_one_leg { result }
+
+  (chord, stray) = (@stroke(span.chord, 0.0, 1.0), @view.in_pixels(span.stray))
+  if not laps.any(times => @may_meet(@lapped(chord, times), stray)) { return true }
+  if not (is_one_leg or @hides(stray, chord)) { return false }
+  @add(chord, edit found)
+  true
 }

@@ -1,6 +1,9 @@
+import random
+import ../tests/model { any_camera, on_ground }
 import ../tests/routes { through, tilted }
 import ./camera { Camera }
 import ./grid { Position }
+import ./samples { Run, Samples }
 
 fn ends(strokes: [Stroke]) -> List<(F64, F64, F64, F64)> {
   strokes.map(each => (each.near.right, each.near.ahead, each.far.right, each.far.ahead))
@@ -21,4 +24,56 @@ test "a leg across the far side of the world is on both sides of the car" {
   camera = Camera { ..tilted(0.0), position: Position.on_map(0.5, 0.5), zoom: 0.0 }
   found = Strokes(route, route.progress(0.0), Projection(camera, 256, 8), 1.0, 0, 8)
   expect ends(found.remaining) == [(-160.0, 0.0, -96.0, 0.0), (96.0, 0.0, 160.0, 0.0)]
+}
+
+// It starts at the car. Its legs are from a 64th of a pixel to 128 pixels, and bend by any amount.
+fn winding(camera: Camera, edit rng: random.Rng) -> Route {
+  step = (rng.float() * 13.0 - 6.0 - 8.0 - camera.zoom).exp2()
+  bend = (-10.0 * rng.float()).exp2()
+  var at = on_ground(camera.position), heading = rng.float() * 7.0
+  Route(List.filled_by(rng.between(2, 150), _ => {
+    heading += rng.normal() * if rng.chance(0.05) { 2.0 } else { bend }
+    at.x += step * heading.sin()
+    at.y = (at.y + step * heading.cos()).clamp(0.0, 1.0 - 1e-12)
+    Position.on_map(at.x, at.y)
+  }))
+}
+
+// How much of a pixel remains, and how much is covered at all.
+fn shares_at(runs: [Run], column: Int) -> (Int, Int) {
+  run = runs.first_where(each => each.left <= column < each.right) else return (0, 0)
+  (run.shares.remaining, run.shares.remaining + run.shares.driven)
+}
+
+test "skipping and joining spans gives the line that drawing every leg does" (seed: u32) {
+  set_time_limit(120s)
+  var rng = random.new(seed)
+  camera = any_camera(edit rng, rng.float().powi(2) * 24.0)
+  view = Projection(camera, rng.between(1, 40), rng.between(1, 30))
+  (route, radius) = (winding(camera, edit rng), (rng.float() * 5.0 - 1.0).exp2())
+  progress = route.progress(rng.float() * F64(route.leg_count()))
+
+  everywhere = Window { ..Window(view, radius, 0, 1), near: -1e20, far: 1e20, aside: 1e20 }
+  var all = Strokes { remaining: [], driven: [] }
+  for index in 0..route.leg_count() {
+    (leg, way) = (route.leg(index), (F64(progress.leg - index) + progress.way).clamp(0.0, 1.0))
+    if index <= progress.leg {
+      everywhere.add(everywhere.stroke(leg, 0.0, way), edit all.driven)
+    }
+
+    if index >= progress.leg {
+      everywhere.add(everywhere.stroke(leg, way, 1.0), edit all.remaining)
+    }
+  }
+
+  var samples = Samples(view.width)
+  for row in 0..view.height {
+    found = samples.runs(Strokes(route, progress, view, radius, row, row + 1), radius, view, row)
+    expected = samples.runs(all, radius, view, row)
+    for column in 0..view.width {
+      // Each of a line's two edges may move past one scan, which has up to 16 of a pixel's samples.
+      (a, b) = (shares_at(found, column), shares_at(expected, column))
+      expect (a.0 - b.0).abs() <= 32 and (a.1 - b.1).abs() <= 32
+    }
+  }
 }

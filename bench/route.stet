@@ -1,0 +1,65 @@
+// Times a phone's frames with and without some 5,000-point city routes, with the car all along
+// each.
+
+import math { pi }
+import random
+import tiltmap { Camera, Frame, Position, Route, Tiles }
+
+const points = 5000
+
+// It turns at every corner, and bends by up to `bend` radians at each point between them.
+fn city(leg_metres: F64, block_metres: F64, bend: F64) -> List<Camera> {
+  var rng = random.new(1), east = 0.0, north = 0.0, heading = 0.3
+  List.filled_by(points, _ => {
+    heading += (2.0 * rng.float() - 1.0) * bend
+    if rng.chance(leg_metres / block_metres) {
+      heading += if rng.chance(0.5) { pi / 2.0 } else { -pi / 2.0 }
+    }
+
+    position = Position(51.5074 + north / 111_320.0, -0.1278 + east / 69_290.0)
+    east += leg_metres * heading.sin()
+    north += leg_metres * heading.cos()
+    Camera { position, heading: heading.to_degrees() }
+  })
+}
+
+fn median(times: [Duration]) -> F64 { times.sorted()[times.size / 2].float_seconds() * 1000.0 }
+
+fn time(name: Str, cameras: [Camera], edit frame: Frame) {
+  route = Route(cameras.map(camera => camera.position))
+  picture = List.filled_by(256 * 256, i => 0xff00_0000 | u32(i))
+  var without = 0.0, with_route = 0.0, worst = 0.0
+  for at in 0..points by points / 50 {
+    var tiles = Tiles(256, [10, 11, 12, 13, 14, 15, 16, 17, 18])
+    frame.draw(tiles, cameras[at])
+    for id in frame.fetch { tiles.put(id, picture) }
+
+    var bare = List<Duration>(), routed = List<Duration>()
+    for _ in 0..21 {
+      start = Clock.monotonic()
+      frame.draw(tiles, cameras[at])
+      between = Clock.monotonic()
+      frame.draw_with_route(tiles, cameras[at], route, F64(at))
+      routed.push(Clock.monotonic() - between)
+      bare.push(between - start)
+    }
+
+    without += median(bare) / 50.0
+    with_route += median(routed) / 50.0
+    worst = max(worst, median(routed) / median(bare))
+  }
+
+  times = "{without.to_fixed(2)} ms, and {with_route.to_fixed(2)} with the route"
+  ratios = "{(with_route / without).to_fixed(2)} times, and {worst.to_fixed(2)} at worst"
+  Console.print("{frame.width}x{frame.height} {name.pad_end(24)} {times}: {ratios}")
+}
+
+fn main() {
+  for (width, height) in [(720, 1600), (1080, 2400)] {
+    var frame = Frame(width, height)
+    time("2.5 km, finely drawn", city(0.5, 280.0, 0.005), edit frame)
+    time("25 km of bending streets", city(5.0, 400.0, 0.05), edit frame)
+    time("50 km of a rough track", city(10.0, 400.0, 0.3), edit frame)
+    time("100 km around a grid", city(20.0, 250.0, 0.0), edit frame)
+  }
+}
