@@ -7,13 +7,15 @@ import tiltmap { Camera, Frame, Position, Route, Tiles }
 
 const points = 5000
 
-// It turns at every corner, and bends by up to `bend` radians at each point between them.
-fn city(leg_metres: F64, block_metres: F64, bend: F64) -> List<Camera> {
+// It bends by up to `bend` radians at each point. At a corner it turns either way, unless it's
+// direct.
+fn city(leg_metres: F64, block_metres: F64, bend: F64, is_direct: Bool = false) -> List<Camera> {
   var rng = random.new(1), east = 0.0, north = 0.0, heading = 0.3
   List.filled_by(points, _ => {
     heading += (2.0 * rng.float() - 1.0) * bend
     if rng.chance(leg_metres / block_metres) {
-      heading += if rng.chance(0.5) { pi / 2.0 } else { -pi / 2.0 }
+      goes_right = if is_direct { heading < 0.0 } else { rng.chance(0.5) }
+      heading += if goes_right { pi / 2.0 } else { -pi / 2.0 }
     }
 
     position = Position(51.5074 + north / 111_320.0, -0.1278 + east / 69_290.0)
@@ -60,6 +62,7 @@ fn main() {
     time("2.5 km, finely drawn", city(0.5, 280.0, 0.005), edit frame)
     time("25 km of bending streets", city(5.0, 400.0, 0.05), edit frame)
     time("50 km of a rough track", city(10.0, 400.0, 0.3), edit frame)
+    time("50 km across town", city(10.0, 400.0, 0.05, true), edit frame)
     time("100 km around a grid", city(20.0, 250.0, 0.0), edit frame)
   }
 }

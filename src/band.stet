@@ -6,7 +6,7 @@ import ./covers { Cover, Covers, are_best, names }
 import ./grid { TileId, Zoom }
 import ./ground { crosses, ground_color }
 import ./markers { Pin, ShownPin }
-import ./route_line { RouteLine, line_over, paint_runs, rows_in_block }
+import ./route_line { Paints, RouteLine, line_over, paint_runs, rows_in_block }
 import ./samples { Run }
 import ./style { Style }
 import ./tiles { Tiles }
@@ -66,7 +66,7 @@ spec fn Scene.background(self, at: Int) -> u32 {
   map = ground_color(@tiles, @view.line(row), @zoom_in(row), haze, blank, column)
   line = @line else return map
   runs = line.trace(@view, @style, row / rows_in_block)[row % rows_in_block]
-  line_over(runs, @style, haze, column, map)
+  line_over(runs, Paints(@style, haze), column, map)
 }
 
 // What it should be once the first `count` of the shown pins are painted.
@@ -136,7 +136,7 @@ pub fn Scene.draw_band(self, top: Int, edit out: [u32]) -> List<Cover> {
         traced = line.trace(@view, style, block)
       }
 
-      paint_runs(traced[row % rows_in_block], style, haze, edit out[start..start + width])
+      paint_runs(traced[row % rows_in_block], Paints(style, haze), edit out[start..start + width])
     }
   }
 

@@ -10,7 +10,7 @@ import ./covers { Cover, Covers, are_best, names }
 import ./markers { Pin, ShownPin, are_placed }
 import ./problem { DrawProblem, RouteProblem }
 import ./route { Route }
-import ./route_line { RouteLine }
+import ./route_line { RouteLine, rows_in_block }
 import ./stretch { max_look_ahead, tiles_along }
 import ./style { Style }
 import ./tiles { Tiles }
@@ -146,7 +146,13 @@ fn Frame.show(edit self, scene: Scene, car: Position, stretch: [TileId]) {
   proved require scene.makes_sense(), scene.view.width == @width, scene.view.height == @height
 
   tiles = scene.tiles
-  covers = draw_bands(scene, rows_in_band(@width), pixels_in_round / @width, edit @pixels)
+
+  // A route's line is traced a block of rows at a time, so bands that shared one would each trace
+  // it.
+  grain = if scene.line is none { 1 } else { rows_in_block }
+  (rows, rows_in_round) = (rows_in_band(@width), pixels_in_round / @width)
+  covers =
+    draw_bands(scene, rows - rows % grain, rows_in_round - rows_in_round % grain, edit @pixels)
   (missing, needed) = (covers.missing(tiles), needed_tiles(stretch, tiles).into_list())
   @fetch = fetch_list(missing, tiles, car)
   @ahead = needed.filter(id => not tiles.has(id) and not missing.has(id))

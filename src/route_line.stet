@@ -1,7 +1,7 @@
 // A route's line: which pixels of some rows it covers, and how it's painted over them.
 
 import ./camera { Projection, max_screen_size }
-import ./color { Haze, Share, alpha, faded, mix, mixed, solid }
+import ./color { Alpha, Haze, Share, alpha, faded, mix, mixed, solid }
 import ./route { Progress, Route }
 import ./samples { LineShares, Run, Samples, are_in_order }
 import ./strokes { Strokes }
@@ -25,48 +25,65 @@ pub fn RouteLine.trace(self, view: Projection, style: Style, block: Int) -> List
     hidden += 1
   }
 
+  if hidden == rows_in_block { return rows }
   strokes = Strokes(@route, @progress, view, radius, top + hidden, top + rows_in_block)
   if strokes.remaining.is_empty() and strokes.driven.is_empty() { return rows }
   var samples = Samples(view.width)
   for down in hidden..min(rows_in_block, view.height - top) {
-    rows[down] = samples.runs(strokes, radius, view, top + down)
+    haze = style.haze_share(view.nearness(top + down))
+    rows[down] = samples.runs(strokes, radius, view, top + down, haze)
   }
 
   rows
 }
 
 // What a pixel of a row's ground becomes when the line is painted over it.
-pub spec fn line_over(runs: [Run], style: Style, haze: Haze, column: Int, under: u32) -> u32 {
+pub spec fn line_over(runs: [Run], paints: Paints, column: Int, under: u32) -> u32 {
   opaque
   run = runs.first_where(each => each.left <= column < each.right) else return under
-  tint = Tint(run.shares, style, haze)
-  mixed(under, tint.color, tint.share)
+  paints.tint(run.shares).over(under)
 }
 
-// Paints the line over a row of ground.
-pub simd fn paint_runs(runs: [Run], style: Style, haze: Haze, edit out: [u32]) {
-  proved require are_in_order(runs, out.size)
-  claim every i in 0..out.size { out[i] == line_over(runs, style, haze, i, (old out)[i]) }
+pub simd fn paint_runs(runs: [Run], paints: Paints, edit row: [u32]) {
+  proved require are_in_order(runs, row.size)
+  claim every i in 0..row.size { row[i] == line_over(runs, paints, i, (old row)[i]) }
 
   for run in runs {
-    tint = Tint(run.shares, style, haze)
-    for edit pixel in out[run.left..run.right] { pixel = mix(pixel, tint.color, tint.share) }
+    tint = paints.tint(run.shares)
+
+    // Most runs are one pixel of an edge, which isn't worth starting a vector loop for.
+    if run.right - run.left == 1 {
+      row[run.left] = tint.over(row[run.left])
+    } else {
+      for edit pixel in row[run.left..run.right] { pixel = tint.over(pixel) }
+    }
   }
+}
+
+// What one part of the line is painted with, in one row.
+data Paint { if_solid: u32, alpha: Alpha }
+
+// The ground already has its haze, so giving the line the same puts it under the haze too.
+inline fn Paint.new(color: u32, haze: Haze) -> Paint {
+  Paint { if_solid: mix(solid(color), haze.color, haze.share), alpha: alpha(color) }
+}
+
+pub type Paints { remaining: Paint, driven: Paint }
+
+pub fn Paints.new(style: Style, haze: Haze) -> Paints {
+  Paints { remaining: Paint(style.route_remaining, haze), driven: Paint(style.route_driven, haze) }
 }
 
 // The one color that's mixed into a pixel for both parts of the line.
 data Tint { color: u32, share: Share }
 
-// The ground already has its haze, so giving the line the same puts it under the haze too.
-inline fn Tint.new(shares: LineShares, style: Style, haze: Haze) -> Tint {
-  remaining = faded(shares.remaining, alpha(style.route_remaining))
-  driven = faded(shares.driven, alpha(style.route_driven))
-  of_remaining = if driven == 0 {
-    color.whole
-  } else {
-    remaining * color.whole / (remaining + driven)
-  }
+inline fn Tint.over(self, under: u32) -> u32 { mix(under, @color, @share) }
 
-  both = mix(solid(style.route_driven), solid(style.route_remaining), of_remaining)
-  Tint { color: mix(both, haze.color, haze.share), share: remaining + driven }
+inline fn Paints.tint(self, shares: LineShares) -> Tint {
+  remaining = faded(shares.remaining, @remaining.alpha)
+  driven = faded(shares.driven, @driven.alpha)
+  if driven == 0 { return Tint { color: @remaining.if_solid, share: remaining } }
+  if remaining == 0 { return Tint { color: @driven.if_solid, share: driven } }
+  share = remaining + driven
+  Tint { color: mix(@driven.if_solid, @remaining.if_solid, remaining * color.whole / share), share }
 }

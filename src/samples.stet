@@ -8,7 +8,7 @@
 // on each scan. A far row has more slices with fewer, so that a thin leg can't slip between scans.
 
 import cpu/simd512
-import ./camera { Projection, ScreenSize }
+import ./camera { Projection, ScreenSize, max_screen_size }
 import ./color { Share, lanes }
 import ./grid { world_size }
 import ./strokes { Stroke, Strokes }
@@ -34,7 +34,8 @@ pub type Samples {
   // A bit for each pixel that a stroke has reached.
   touched: List<u64>,
   slices: List<Slice> = [],
-} where 1 <= pixels.size <= 16_384 and touched.size == pixels.size / 64 + 1
+  crossings: List<Crossing> = [],
+} where 1 <= pixels.size <= max_screen_size and touched.size == pixels.size / 64 + 1
   claim every method { @width() == (old self).width() }
 
 pub fn Samples.new(width: ScreenSize) -> Samples {
@@ -55,41 +56,49 @@ pub simd fn Samples.runs(
   radius: F64,
   view: Projection,
   row: Int,
+  haze: Share = 0,
 ) -> List<Run> {
   claim are_in_order(result, @width())
 
   simd512.enable()
   (near, far) = (view.scan(F64(row) + 1.0).ahead, view.scan(F64(row)).ahead)
-  bits = slice_bits((far - near) / (2.0 * radius))
+  bits = slice_bits((far - near) / (2.0 * radius), haze)
   @slices.clear()
   for index in 0..1 << bits { @slices.push(Slice(view, row, bits, index)) }
   for (half, part) in [(0, strokes.remaining[..]), (16, strokes.driven[..])] {
     for stroke in part {
       (nearest, farthest) = (stroke.near.ahead - radius, stroke.far.ahead + radius)
       if not ((nearest <= far) & (farthest >= near)) { continue }
-      outline = Outline(stroke, radius)
       for slice in @slices {
         if not ((nearest <= slice.ahead[0]) & (farthest >= slice.ahead[lanes - 1])) { continue }
-        stamp(outline, slice, half, edit @pixels, edit @touched)
+        @crossings.push(Crossing(stroke, radius, slice, half))
       }
+
+      if @crossings.size >= batch_size { @set_crossings(bits) }
     }
   }
 
+  @set_crossings(bits)
   @take_runs()
 }
+
+// A crossing is a long chain of arithmetic. The processor overlaps several if nothing branches on
+// their answers, so they're worked out in batches.
+const batch_size = 32
 
 // A row has `1 << bits` slices.
 type SliceBits = Int where 0 <= it <= 4
 
-// Enough that 16 scans cross the line, if a row's ground is this many of the line's widths long.
-inline fn slice_bits(widths: F64) -> SliceBits {
-  Int(widths > 1.0) + Int(widths > 2.0) + Int(widths > 4.0) + Int(widths > 8.0)
+// Enough that 16 scans cross the line, if a row's ground is this many of the line's widths long, or
+// else that one scan is worth at most a step of color through the haze.
+inline fn slice_bits(widths: F64, haze: Share) -> SliceBits {
+  slices = smaller(widths, F64(color.whole - haze) / F64(lanes))
+  Int(slices > 1.0) + Int(slices > 2.0) + Int(slices > 4.0) + Int(slices > 8.0)
 }
 
 // 16 scans, from the farthest. Places on them are counted in samples from the screen's left.
 data Slice {
-  // A scan has this many samples in each pixel, which are kept from this bit of its lane up.
-  per_pixel: i32 where 1 <= it <= 16,
+  // A pixel's samples on a scan are kept from this bit of each half of its lane.
   first_bit: Int where 0 <= it < 16,
   ahead: [F64; lanes],
   // Where the car's column is, and the samples in one pixel_size of ground.
@@ -128,15 +137,7 @@ inline fn Slice.new(view: Projection, row: Int, bits: SliceBits, index: Int) -> 
       smaller(middle[k] + F32((half_lap - scan.ahead * lap.ahead) * per_right) * scale[k], across)
   }
 
-  Slice {
-    per_pixel: i32(per_pixel),
-    first_bit: index * per_pixel,
-    ahead,
-    middle,
-    scale,
-    left,
-    right,
-  }
+  Slice { first_bit: index * per_pixel, ahead, middle, scale, left, right }
 }
 
 // These are quicker than `min` and `max`, which look for NaNs.
@@ -148,49 +149,31 @@ inline fn larger<T: Ordered + Plain>(a: T, b: T) -> T {
   if a > b { a } else { b }
 }
 
-// The edge of the shape that a disc makes as it slides along a stroke.
-data Outline {
-  stroke: Stroke,
-  radius: F64,
-  // The fraction of the stroke in each pixel_size ahead.
-  way_gain: F64,
-  // The disc touches the left edge this far ahead of its middle, and the right edge as far behind.
-  lead: F64,
-}
-
-inline fn Outline.new(stroke: Stroke, radius: F64) -> Outline {
-  right = stroke.far.right - stroke.near.right
-
-  // A stroke that's level with the scans, or has no length, is given the least slope.
-  ahead = larger(stroke.far.ahead - stroke.near.ahead, 1e-30)
-  length = (right * right + ahead * ahead).sqrt()
-  Outline { stroke, radius, way_gain: 1.0 / ahead, lead: radius * right / length }
-}
-
-// How far right of the car a scan meets the left `side`, which is -1, or the right, which is 1.
-// It's always a point of some disc, so rounding can't take it away from the stroke.
-inline fn Outline.edge(self, ahead: F64, side: F64) -> F32 {
-  (near, far) = (@stroke.near, @stroke.far)
-  way = smaller(larger((ahead - near.ahead + side * @lead) * @way_gain, 0.0), 1.0)
-  off = ahead - near.ahead - way * (far.ahead - near.ahead)
-  half_chord = larger(F32(@radius * @radius - off * off), 0.0).sqrt()
+// The line is what a disc covers as it slides along a stroke. This is how far right of the car a
+// scan meets its left `side`, which is -1, or its right, which is 1. It's always a point of one of
+// the discs, so rounding can't take it away from the stroke.
+inline fn edge(stroke: Stroke, radius: F64, ahead: F64, side: F64) -> F32 {
+  (near, far) = (stroke.near, stroke.far)
+  way = smaller(
+    larger((ahead - (near.ahead - side * radius * stroke.sine)) * stroke.way_gain, 0.0),
+    1.0,
+  )
+  off = F32(ahead - near.ahead - way * (far.ahead - near.ahead))
+  half_chord = larger(F32(radius * radius) - off * off, 0.0).sqrt()
   F32(near.right + way * (far.right - near.right)) + F32(side) * half_chord
 }
 
-// Sets a slice's samples that are inside an outline, in the half of each lane that starts at a bit.
-inline fn stamp(
-  outline: Outline,
-  slice: Slice,
-  half: Int,
-  edit pixels: [[u32; lanes]],
-  edit touched: [u64],
-) {
-  (nearest, farthest) =
-    (outline.stroke.near.ahead - outline.radius, outline.stroke.far.ahead + outline.radius)
+// The samples of each of a slice's scans that a stroke covers, and where they're kept in a lane.
+data Crossing { starts: [i32; lanes], ends: [i32; lanes], first_bit: Int where 0 <= it < 32 }
+
+inline fn Crossing.new(stroke: Stroke, radius: F64, slice: Slice, half: Int) -> Crossing {
+  proved require 0 <= half <= 16
+
+  (nearest, farthest) = (stroke.near.ahead - radius, stroke.far.ahead + radius)
   var starts = [i32(0); lanes], ends = [i32(0); lanes]
   for k in 0..lanes {
-    left = slice.middle[k] + outline.edge(slice.ahead[k], -1.0) * slice.scale[k]
-    right = slice.middle[k] + outline.edge(slice.ahead[k], 1.0) * slice.scale[k]
+    left = slice.middle[k] + edge(stroke, radius, slice.ahead[k], -1.0) * slice.scale[k]
+    right = slice.middle[k] + edge(stroke, radius, slice.ahead[k], 1.0) * slice.scale[k]
     start = i32(larger(left, slice.left[k]).to_int_clamped(0, most_samples))
     end = i32(smaller(right, slice.right[k]).to_int_clamped(0, most_samples))
     is_met = (nearest <= slice.ahead[k]) & (slice.ahead[k] <= farthest) & (start < end)
@@ -198,55 +181,112 @@ inline fn stamp(
     ends[k] = if is_met { end } else { 0 }
   }
 
-  var first: i32 = most_samples, last: i32 = 0
-  for k in 0..lanes { first = min(first, starts[k]) }
-  for k in 0..lanes { last = max(last, ends[k]) }
-  each = slice.per_pixel
-  for column in Int(first / each)..min(Int((last + each - 1) / each), pixels.size) {
-    before = i32(column) * each
-    var pixel = pixels[column]
+  Crossing { starts, ends, first_bit: half + slice.first_bit }
+}
+
+// Widens it to take in another, if that leaves no gap on any scan, as along a line that bends
+// gently.
+inline fn Crossing.absorb(edit self, other: Crossing) -> Bool {
+  var gaps: u32 = 0
+  for k in 0..lanes {
+    (start, end) = (max(@starts[k], other.starts[k]), min(@ends[k], other.ends[k]))
+    gaps |= if (0 < end) & (end < start) { u32(1) << k } else { 0 }
+  }
+
+  if gaps != 0 or @first_bit != other.first_bit { return false }
+  for k in 0..lanes { @starts[k] = min(@starts[k], other.starts[k]) }
+  for k in 0..lanes { @ends[k] = max(@ends[k], other.ends[k]) }
+  true
+}
+
+// Sets the samples of the batch of crossings, and empties it.
+inline fn Samples.set_crossings(edit self, bits: SliceBits) {
+  if @crossings.is_empty() { return }
+  var joined = copy @crossings[0]
+  for crossing in @crossings[1..] {
+    if joined.absorb(crossing) { continue }
+    joined.set(bits, edit @pixels, edit @touched)
+    joined = copy crossing
+  }
+
+  joined.set(bits, edit @pixels, edit @touched)
+  @crossings.clear()
+}
+
+inline fn Crossing.set(self, bits: SliceBits, edit pixels: [[u32; lanes]], edit touched: [u64]) {
+  proved require pixels.size <= max_screen_size, touched.size == pixels.size / 64 + 1
+
+  var first: i32 = most_samples, end: i32 = 0
+  for k in 0..lanes { first = min(first, @starts[k]) }
+  for k in 0..lanes { end = max(end, @ends[k]) }
+  per_pixel = i32(16 >> bits)
+  left = max(Int(first), 0) >> (4 - bits)
+  right = min((Int(end) + per_pixel - 1) >> (4 - bits), pixels.size)
+  if left >= right { return }
+
+  var starts = @starts, ends = @ends
+  for k in 0..lanes { starts[k] = starts[k] -% i32(left) *% per_pixel }
+  for k in 0..lanes { ends[k] = ends[k] -% i32(left) *% per_pixel }
+  ones = u32(0xffff_ffff) <<% @first_bit
+  for edit pixel in pixels[left..right] {
     for k in 0..lanes {
-      from = u32(0xffff) << (starts[k] - before).clamp(0, each)
-      past = u32(0xffff) << (ends[k] - before).clamp(0, each)
-      pixel[k] |= (from & ~past & 0xffff) <<% (half + slice.first_bit)
+      pixel[k] |= (ones <<% starts[k].clamp(0, per_pixel)) & ~(ones <<% ends[k].clamp(0, per_pixel))
     }
 
-    pixels[column] = pixel
-    touched[column / 64] |= u64(1) << (column % 64)
+    for k in 0..lanes { starts[k] = starts[k] -% per_pixel }
+    for k in 0..lanes { ends[k] = ends[k] -% per_pixel }
+  }
+
+  for word in left / 64..(right - 1) / 64 + 1 {
+    (before, after) = (max(left - 64 * word, 0), max(64 * word + 64 - right, 0))
+    touched[word] |= (u64.max_value() <<% before) & (u64.max_value() >> after)
   }
 }
 
-const most_samples = 16 * 16_384
+const most_samples = 16 * max_screen_size
 
 // Counts the samples that are set, and clears them.
 inline fn Samples.take_runs(edit self) -> List<Run> {
   claim are_in_order(result, @width())
 
-  var runs = List<Run>(), column = 0
-  while column < @pixels.size {
-    invariant are_in_order(runs, min(column, @width()))
-
-    later = @touched[column / 64] >> (column % 64)
-    if later & 1 == 0 {
-      column += if later == 0 { 64 - column % 64 } else { later.trailing_zeros() }
-      continue
+  var runs = List<Run>()
+  runs.reserve(32)
+  edit pixels = @pixels[..]
+  for word, edit marks in @touched {
+    var skipped = 0
+    while skipped < 64 and marks >> skipped != 0 {
+      start = skipped + (marks >> skipped).trailing_zeros()
+      skipped = start + (~(marks >> start)).trailing_zeros()
+      take_between(64 * word + start, min(64 * word + skipped, pixels.size), edit pixels, edit runs)
     }
 
-    shares = count(@pixels[column])
-    @pixels[column] = [u32(0); lanes]
-    if runs.size > 0
-        and runs[runs.size - 1].right == column
-        and runs[runs.size - 1].shares == shares {
-      runs[runs.size - 1].right += 1
-    } else {
-      runs.push(Run { left: column, right: column + 1, shares })
-    }
-
-    column += 1
+    marks = 0
   }
 
-  @touched.fill(0)
   runs
+}
+
+inline fn take_between(left: Size, right: Size, edit pixels: [[u32; lanes]], edit runs: List<Run>) {
+  var column = left
+  while column < right {
+    (start, pixel) = (column, pixels[column])
+    loop {
+      pixels[column] = [u32(0); lanes]
+      column += 1
+      if column >= right or differs(pixels[column], pixel) { break }
+    }
+
+    runs.push(Run { left: start, right: column, shares: count(pixel) })
+  }
+}
+
+inline fn differs(a: [u32; lanes], b: [u32; lanes]) -> Bool {
+  var found: u32 = 0
+  for k in 0..lanes {
+    found |= if a[k] != b[k] { u32(1) << k } else { 0 }
+  }
+
+  found != 0
 }
 
 inline fn count(pixel: [u32; lanes]) -> LineShares {

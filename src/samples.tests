@@ -3,7 +3,7 @@ import ../tests/routes { tilted }
 import ./camera { Offset }
 
 fn stroke(left: F64, near: F64, right: F64, far: F64) -> Stroke {
-  Stroke { near: Offset { right: left, ahead: near }, far: Offset { right, ahead: far } }
+  Stroke(Offset { right: left, ahead: near }, Offset { right, ahead: far })
 }
 
 // The car is at (100.5, 150).
@@ -22,14 +22,10 @@ fn area(strokes: List<Stroke>, radius: F64, tilt: F64 = 0.0) -> F64 {
 test "a row's runs have the share of each part, and what remains hides what's driven" {
   (remaining, driven) = (stroke(0.0, -9.0, 0.0, 9.0), stroke(3.0, -9.0, 3.0, 9.0))
   runs = rows(Strokes { remaining: [remaining], driven: [driven] }, 1.75)[150]
-  expect runs.map(run => (run.left, run.right, Int(run.shares.remaining), Int(run.shares.driven)))
-    == [
-      (98, 99, 64, 0),
-      (99, 102, 256, 0),
-      (102, 103, 64, 192),
-      (103, 105, 0, 256),
-      (105, 106, 0, 64),
-    ]
+  expect runs.first()?.left == 98 and runs.last()?.right == 106
+  pixels = runs.flat_map(run => List.filled(run.right - run.left, run.shares))
+  expect pixels.map(shares => Int(shares.remaining)) == [64, 256, 256, 256, 64, 0, 0, 0]
+  expect pixels.map(shares => Int(shares.driven)) == [0, 0, 0, 0, 192, 256, 256, 64]
 }
 
 test "a stroke covers a rectangle and two half discs, however often it's repeated" {
@@ -45,5 +41,21 @@ test "a leg that's far thinner than a row keeps its area, wherever it falls in t
     nearness = 1.0 / (1.0 + ahead * 0.75.sqrt() / 200.0)
     expected = 201.0 * 14.0 * 0.5 * nearness * nearness
     expect area([stroke(-1e6, ahead, 1e6, ahead)], 7.0, 60.0).is_near(expected, 201.0 / 256.0)
+  }
+}
+
+test "under haze, such a leg is still right to within a step of color" {
+  (view, haze) = (Projection(tilted(60.0), 1, 200), Share(each(100, 128, 200, 230, 250)))
+  var samples = Samples(1)
+  for step in 0..50 {
+    ahead = 2000.0 + F64(step) * 5.0
+    strokes = Strokes { remaining: [stroke(-1e6, ahead, 1e6, ahead)], driven: [] }
+    var error = 0
+    for row in 40..50 {
+      error += samples.runs(strokes, 7.0, view, row, haze).sum(run => Int(run.shares.remaining))
+      error -= samples.runs(strokes, 7.0, view, row).sum(run => Int(run.shares.remaining))
+    }
+
+    expect error.abs() * (256 - haze) <= 256
   }
 }

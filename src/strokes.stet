@@ -7,11 +7,27 @@ import ./camera { Offset, Projection }
 import ./grid { world_size }
 import ./route { Leg, Progress, Route, Span, longest_span }
 
-// A straight part of the line, on the ground. `far` is at least as far ahead as `near`.
-pub data Stroke { near: Offset, far: Offset }
+// A straight line on the ground. `far` is at least as far ahead as `near`.
+data Segment { near: Offset, far: Offset }
 
-fn Stroke.new(a: Offset, b: Offset) -> Stroke {
-  if a.ahead <= b.ahead { Stroke { near: a, far: b } } else { Stroke { near: b, far: a } }
+inline fn Segment.new(a: Offset, b: Offset) -> Segment {
+  if a.ahead <= b.ahead { Segment { near: a, far: b } } else { Segment { near: b, far: a } }
+}
+
+// A segment that's to be drawn, with what each row would otherwise work out for itself.
+pub data Stroke {
+  near: Offset,
+  far: Offset,
+  // Of its angle to the right of straight ahead.
+  sine: F64,
+  // The fraction of it that's passed by going one pixel_size ahead.
+  way_gain: F64,
+}
+
+pub inline fn Stroke.new(near: Offset, far: Offset) -> Stroke {
+  // One that's level with the rows, or has no length, is given the least slope.
+  (right, ahead) = (far.right - near.right, far.ahead - near.ahead + 1e-30)
+  Stroke { near, far, sine: right / (right * right + ahead * ahead).sqrt(), way_gain: 1.0 / ahead }
 }
 
 pub data Strokes { remaining: List<Stroke>, driven: List<Stroke> }
@@ -30,8 +46,8 @@ pub fn Strokes.new(
   window = Window(view, radius, top, bottom)
   var driven = window.strokes(route, 0, progress.leg)
   var remaining = window.strokes(route, progress.leg + 1, route.leg_count())
-  window.add(window.stroke(route.leg(progress.leg), 0.0, progress.way), edit driven)
-  window.add(window.stroke(route.leg(progress.leg), progress.way, 1.0), edit remaining)
+  window.add(window.segment(route.leg(progress.leg), 0.0, progress.way), edit driven)
+  window.add(window.segment(route.leg(progress.leg), progress.way, 1.0), edit remaining)
   Strokes { remaining, driven }
 }
 
@@ -59,30 +75,41 @@ fn Window.new(view: Projection, radius: F64, top: Int, bottom: Int) -> Window {
 }
 
 // The part of a leg between two fractions of its way.
-inline fn Window.stroke(self, leg: Leg, from: F64, to: F64) -> Stroke {
+inline fn Window.segment(self, leg: Leg, from: F64, to: F64) -> Segment {
   (start, change) = (@view.offset(leg.start), @view.offset_by(leg.east(), leg.south()))
-  Stroke(start.plus(change, from), start.plus(change, to))
+  Segment(start.plus(change, from), start.plus(change, to))
 }
 
-// A leg that crosses the far side of the world is both east and west of the car.
-const laps = [-1.0, 0.0, 1.0]
+// A leg that crosses the far side of the world is both east and west of the car, so it's tried this
+// many laps each way. That's none if it and the window are both too near the car for a lap to
+// matter.
+inline fn Window.laps(self, segment: Segment, slack: F64) -> Int {
+  claim 0 <= result <= 1
 
-inline fn Window.lapped(self, stroke: Stroke, times: F64) -> Stroke {
-  Stroke { near: stroke.near.plus(@lap, times), far: stroke.far.plus(@lap, times) }
+  (a, b) = (segment.near, segment.far)
+  reach = a.right.abs() + a.ahead.abs() + b.right.abs() + b.ahead.abs() + slack
+  own_reach = @aside.abs() + @near.abs() + @far.abs()
+  Int(reach + own_reach >= (@lap.right.abs() + @lap.ahead.abs()) / 2.0)
+}
+
+inline fn Window.lapped(self, segment: Segment, times: F64) -> Segment {
+  Segment { near: segment.near.plus(@lap, times), far: segment.far.plus(@lap, times) }
 }
 
 // Whether it might, if it were moved by up to `slack`.
-inline fn Window.may_meet(self, stroke: Stroke, slack: F64) -> Bool {
-  (a, b, aside) = (stroke.near, stroke.far, @aside + slack)
+inline fn Window.may_meet(self, segment: Segment, slack: F64) -> Bool {
+  (a, b, aside) = (segment.near, segment.far, @aside + slack)
   (a.ahead <= @far + slack)
     & (b.ahead >= @near - slack)
     & ((a.right <= aside) | (b.right <= aside))
     & ((a.right >= -aside) | (b.right >= -aside))
 }
 
-inline fn Window.add(self, stroke: Stroke, edit found: List<Stroke>) {
-  for times in laps {
-    if @may_meet(@lapped(stroke, times), 0.0) { found.push(@lapped(stroke, times)) }
+inline fn Window.add(self, segment: Segment, edit found: List<Stroke>) {
+  laps = @laps(segment, 0.0)
+  for times in -laps..laps + 1 {
+    lapped = @lapped(segment, F64(times))
+    if @may_meet(lapped, 0.0) { found.push(Stroke(lapped.near, lapped.far)) }
   }
 }
 
@@ -90,7 +117,7 @@ inline fn Window.add(self, stroke: Stroke, edit found: List<Stroke>) {
 // width.
 const unseen = 1.0 / 32.0
 
-inline fn Window.hides(self, stray: F64, chord: Stroke) -> Bool {
+inline fn Window.hides(self, stray: F64, chord: Segment) -> Bool {
   depth = @view.depth_at(chord.near.ahead - stray - @radius)
   stray <= unseen * 2.0 * @radius and depth > 0.0 and stray * @view.magnification(depth) <= unseen
 }
@@ -120,8 +147,11 @@ fn Window.strokes(self, route: Route, first: Size, end: Size) -> List<Stroke> {
 inline fn Window.settle(self, span: Span, is_one_leg: Bool, edit found: List<Stroke>) -> Bool {
   claim if is_one_leg { result }
 
-  (chord, stray) = (@stroke(span.chord, 0.0, 1.0), @view.in_pixels(span.stray))
-  if not laps.any(times => @may_meet(@lapped(chord, times), stray)) { return true }
+  (chord, stray) = (@segment(span.chord, 0.0, 1.0), @view.in_pixels(span.stray))
+  is_near = @may_meet(chord, stray)
+    or (@laps(chord, stray) > 0
+      and [-1.0, 1.0].any(times => @may_meet(@lapped(chord, times), stray)))
+  if not is_near { return true }
   if not (is_one_leg or @hides(stray, chord)) { return false }
   @add(chord, edit found)
   true
