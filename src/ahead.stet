@@ -26,14 +26,31 @@ pub fn needed_tiles(stretch: [TileId], tiles: Tiles) -> Set<TileId> {
   claim every id: TileId { result.has(id) == is_needed(id, stretch, tiles) }
 
   var needed = Set<TileId>(), middles = Set<TileId>()
-  for passed in stretch {
+  for at, passed in stretch {
+    invariant surrounds(needed, middles)
+    invariant every id: TileId { needed.has(id) == is_needed(id, stretch[..at], tiles) }
+
     for zoom in 0..passed.zoom + 1 {
+      invariant surrounds(needed, middles)
+      invariant every id: TileId {
+        needed.has(id)
+          == (is_needed(id, stretch[..at], tiles) or (id.zoom < zoom and needs(passed, id, tiles)))
+      }
+
       middle = passed.ancestor(zoom)
       if tiles.offers(zoom) and middles.add(middle) { needed.extend(around(middle)) }
     }
   }
 
   needed
+}
+
+spec fn surrounds(needed: Set<TileId>, middles: Set<TileId>) -> Bool {
+  every middle in middles {
+    every id: TileId {
+      if is_around(middle, id) { needed.has(id) }
+    }
+  }
 }
 
 // By y, and then by x. A map that's under three tiles wide repeats some.
@@ -51,6 +68,8 @@ fn around(middle: TileId) -> List<TileId> {
 
   var found = List<TileId>()
   for y in max(middle.y - 1, 0)..min(middle.y + 1, last) + 1 {
+    invariant every id: TileId { found.has(id) == (is_around(middle, id) and id.y < y) }
+
     for x in columns { found.push(TileId { zoom: middle.zoom, x, y }) }
   }
 

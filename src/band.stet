@@ -53,6 +53,14 @@ pub spec fn Scene.wants(self, id: TileId, top: Int, bottom: Int) -> Bool {
   any row in top..bottom { @row_wants(row, id) }
 }
 
+// Where the route's line is in a row, if there's a route.
+spec fn Scene.runs_in(self, row: Int) -> [Run] {
+  require 0 <= row < @view.height
+
+  line = @line else return []
+  line.trace(@view, @style, row / rows_in_block).get(row % rows_in_block) else []
+}
+
 // What a pixel should be before any pins are painted. `at` counts row by row from the top left.
 spec fn Scene.background(self, at: Int) -> u32 {
   opaque
@@ -64,9 +72,7 @@ spec fn Scene.background(self, at: Int) -> u32 {
   haze = Haze { color: @style.haze, share: @style.haze_share(@view.nearness(row)) }
   blank = mixed(@style.blank, haze.color, haze.share)
   map = ground_color(@tiles, @view.line(row), @zoom_in(row), haze, blank, column)
-  line = @line else return map
-  runs = line.trace(@view, @style, row / rows_in_block)[row % rows_in_block]
-  line_over(runs, Paints(@style, haze), column, map)
+  line_over(@runs_in(row), Paints(@style, haze), column, map)
 }
 
 // What it should be once the first `count` of the shown pins are painted.
@@ -106,6 +112,12 @@ pub fn Scene.draw_band(self, top: Int, edit out: [u32]) -> List<Cover> {
   var covers = Covers(), block = -1, traced = List<List<Run>>()
   for row in top..bottom {
     invariant are_best(covers.found, @tiles) and @is_listed(covers.found, top, row)
+    invariant if @line is some(line) and block != -1 {
+      0 <= block < max_screen_size
+        and traced.size == rows_in_block
+        and traced == line.trace(@view, style, block)
+    }
+
     invariant every i in 0..(row - top) * width { out[i] == @background(first + i) }
 
     start = (row - top) * width

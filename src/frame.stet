@@ -2,7 +2,7 @@
 
 import parallel
 import ./ahead { is_needed, needed_tiles }
-import ./band { Scene, most_pixels, rows_in_band }
+import ./band { Scene, line_wants_no_tiles, most_pixels, rows_in_band }
 import ./camera { Camera, Projection, ScreenSize, checked }
 import ./fetch { fetch_list, has_no_repeats, is_nearest_first }
 import ./grid { Position, TileId }
@@ -61,6 +61,15 @@ spec fn Frame.lists_the_tiles_of(self, scene: Scene) -> Bool {
 spec fn Frame.is_the_picture_of(self, scene: Scene) -> Bool {
   @pixels.size <= most_pixels
     and every at, pixel in @pixels { pixel == scene.pixel(at, scene.shown.size) }
+}
+
+// `ahead` has just the needed tiles that are missing and aren't in `fetch`, each once. `keep` has
+// just the drawn tiles and the needed ones that are held.
+spec fn Frame.lists_the_tiles_along(self, stretch: [TileId], tiles: Tiles) -> Bool {
+  has_no_repeats(@ahead) and every id: TileId {
+    @ahead.has(id) == (is_needed(id, stretch, tiles) and not tiles.has(id) and not @fetch.has(id))
+      and @keep.has(id) == (@drawn.has(id) or (is_needed(id, stretch, tiles) and tiles.has(id)))
+  }
 }
 
 // Replaces everything in the frame with the view from this camera.
@@ -125,8 +134,34 @@ pub fn Frame.draw_with_route(
 ) fails DrawProblem | RouteProblem {
   claim never panics except [checked]
   claim terminates
+  claim succeeds
+    == (camera.makes_sense()
+      and style.makes_sense()
+      and 1.0 <= style.route_width <= 256.0
+      and 0.0 <= progress <= F64(route.leg_count())
+      and 0.0 <= look_ahead <= 1000.0)
   claim @width == old @width and @height == old @height
   claim if fails { identical(self, old self) }
+
+  // These say nothing of the route, so it has no bearing on them.
+  claim if succeeds {
+    bare = Scene { tiles, view: Projection(camera, @width, @height), style, pins, shown: @pins }
+    @lists_the_tiles_of(bare)
+      and has_no_repeats(@fetch)
+      and is_nearest_first(@fetch, camera.position)
+      and are_placed(@pins, pins, bare.view, ScreenSize(style.pin_height))
+  }
+
+  claim if succeeds {
+    its_line = RouteLine { route, progress: route.progress(progress) }
+    its_view = Projection(camera, @width, @height)
+    @is_the_picture_of(Scene { tiles, view: its_view, style, pins, shown: @pins, line: its_line })
+  }
+
+  claim if succeeds {
+    level = tiles.nearest_zoom(Projection(camera, @width, @height).map_bits_at_car())
+    @lists_the_tiles_along(tiles_along(route, route.progress(progress), look_ahead, level), tiles)
+  }
 
   view = Projection(camera, @width, @height)
   style.check()
@@ -137,13 +172,19 @@ pub fn Frame.draw_with_route(
   stretch = tiles_along(route, reached, look_ahead, tiles.nearest_zoom(view.map_bits_at_car()))
   shown = markers.place(pins, view, ScreenSize(style.pin_height))
   line = RouteLine { route, progress: reached }
-  @show(Scene { tiles, view, style, pins, shown, line }, camera.position, stretch)
+  scene = Scene { tiles, view, style, pins, shown, line }
+  proof line_wants_no_tiles(scene)
+  @show(scene, camera.position, stretch)
   @pins = shown
 }
 
 // Replaces the picture and all that's said about tiles.
 fn Frame.show(edit self, scene: Scene, car: Position, stretch: [TileId]) {
   proved require scene.makes_sense(), scene.view.width == @width, scene.view.height == @height
+  claim @width == old @width and @height == old @height
+  claim has_no_repeats(@fetch) and is_nearest_first(@fetch, car)
+  claim @lists_the_tiles_of(scene) and @is_the_picture_of(scene)
+  claim @lists_the_tiles_along(stretch, scene.tiles)
 
   tiles = scene.tiles
 

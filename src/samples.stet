@@ -253,11 +253,16 @@ inline fn Samples.take_runs(edit self) -> List<Run> {
   runs.reserve(32)
   edit pixels = @pixels[..]
   for word, edit marks in @touched {
+    invariant are_in_order(runs, min(64 * word, pixels.size))
+
     var skipped = 0
     while skipped < 64 and marks >> skipped != 0 {
-      start = skipped + (marks >> skipped).trailing_zeros()
-      skipped = start + (~(marks >> start)).trailing_zeros()
-      take_between(64 * word + start, min(64 * word + skipped, pixels.size), edit pixels, edit runs)
+      invariant 0 <= skipped <= 64 and are_in_order(runs, min(64 * word + skipped, pixels.size))
+      decreases 64 - skipped
+
+      (start, end) = next_ones(marks, skipped)
+      take_between(64 * word + start, min(64 * word + end, pixels.size), edit pixels, edit runs)
+      skipped = end
     }
 
     marks = 0
@@ -266,9 +271,23 @@ inline fn Samples.take_runs(edit self) -> List<Run> {
   runs
 }
 
+// Where the next set bits start and end.
+inline fn next_ones(marks: u64, skipped: Int) -> (Int, Int) {
+  proved require 0 <= skipped < 64, marks >> skipped != 0
+  claim skipped <= result.0 < result.1 <= 64
+
+  start = skipped + (marks >> skipped).trailing_zeros()
+  (start, start + (~(marks >> start)).trailing_zeros())
+}
+
 inline fn take_between(left: Size, right: Size, edit pixels: [[u32; lanes]], edit runs: List<Run>) {
+  proved require right <= pixels.size, are_in_order(runs, min(left, right))
+  claim are_in_order(runs, right)
+
   var column = left
   while column < right {
+    invariant are_in_order(runs, min(column, right))
+
     (start, pixel) = (column, pixels[column])
     loop {
       pixels[column] = [u32(0); lanes]
@@ -289,12 +308,22 @@ inline fn differs(a: [u32; lanes], b: [u32; lanes]) -> Bool {
   found != 0
 }
 
+// The two counts are added up in the halves of one number.
 inline fn count(pixel: [u32; lanes]) -> LineShares {
   var both: u32 = 0
   for k in 0..lanes {
-    (remaining, driven) = (pixel[k] & 0xffff, (pixel[k] >> 16) & ~pixel[k])
-    both += u32(remaining.count_ones()) + u32(driven.count_ones()) * 0x1_0000
+    invariant both % 0x1_0000 + both / 0x1_0000 <= 16 * k
+
+    both += count_lane(pixel[k])
   }
 
-  LineShares { remaining: both & 0xffff, driven: both >> 16 }
+  LineShares { remaining: both % 0x1_0000, driven: both / 0x1_0000 }
+}
+
+inline fn count_lane(lane: u32) -> u32 {
+  claim result % 0x1_0000 + result / 0x1_0000 <= 16
+
+  (remaining, driven) = (lane & 0xffff, (lane >> 16) & ~lane)
+  prove remaining.count_ones() + driven.count_ones() <= 16 by bits
+  u32(remaining.count_ones()) + u32(driven.count_ones()) * 0x1_0000
 }

@@ -9,6 +9,8 @@ pub const max_look_ahead = 1000.0
 // `look_ahead` of their widths long, unless the route ends sooner.
 pub fn tiles_along(route: Route, progress: Progress, look_ahead: F64, zoom: Zoom) -> List<TileId> {
   proved require progress.leg < route.leg_count()
+  claim never panics
+  claim terminates
 
   first = route.leg(progress.leg)
   var passed = Set.of([tile_of(first, place_on(first, progress.way, 0.0), zoom)])

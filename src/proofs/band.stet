@@ -25,6 +25,17 @@ proof fn row_is_ground(scene: Scene, row: Int, haze: Haze, blank: u32) {
   claim every id: TileId { scene.row_wants(row, id) == crosses(line, zoom, width, id) }
 
   claim every at in start..start + width {
-    scene.background(at) == ground_color(scene.tiles, line, zoom, haze, blank, at - start)
+    map = ground_color(scene.tiles, line, zoom, haze, blank, at - start)
+    scene.background(at)
+      == line_over(scene.runs_in(row), Paints(scene.style, haze), at - start, map)
+  }
+}
+
+pub proof fn line_wants_no_tiles(scene: Scene) {
+  spec (bare, height) = (Scene { ..scene, line: none }, scene.view.height)
+  claim every id: TileId { scene.wants(id, 0, height) == bare.wants(id, 0, height) }
+
+  prove every row in 0..height {
+    every id: TileId { scene.row_wants(row, id) == bare.row_wants(row, id) }
   }
 }
