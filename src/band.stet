@@ -4,7 +4,7 @@ import ./camera { Projection, ScreenSize, max_depth, max_screen_size }
 import ./color { Haze, mixed }
 import ./covers { Cover, Covers, are_best, names }
 import ./grid { TileId, Zoom }
-import ./ground { crosses, ground_color }
+import ./ground { crosses, ground_color, tile_under }
 import ./markers { Pin, ShownPin }
 import ./route_line { Paints, RouteLine, line_over, paint_runs, rows_in_block }
 import ./samples { Run }
@@ -82,6 +82,15 @@ pub spec fn Scene.pixel(self, at: Int, count: Int) -> u32 {
   if count == 0 { return @background(at) }
   pin = @shown[count - 1]
   pin.over(@pins.get(pin.index)?.color else 0, @view, at, @pixel(at, count - 1))
+}
+
+// A route changes no pixel of the sky, or of ground that the haze hides, wherever its legs go.
+pub proof fn the_line_is_only_on_the_ground(scene: Scene, at: Int, count: Int) {
+  require 0 <= at < most_pixels, 0 <= count <= scene.shown.size
+  require not scene.is_ground(at / scene.view.width)
+  claim scene.pixel(at, count) == Scene { ..scene, line: none }.pixel(at, count)
+
+  if count > 0 { the_line_is_only_on_the_ground(scene, at, count - 1) }
 }
 
 // Whether `found` names the tiles that these rows want, and no others.

@@ -2,7 +2,7 @@
 
 import parallel
 import ./ahead { is_needed, needed_tiles }
-import ./band { Scene, line_wants_no_tiles, most_pixels, rows_in_band }
+import ./band { Scene, line_wants_no_tiles, most_pixels, only_covers_matter, rows_in_band }
 import ./camera { Camera, Projection, ScreenSize, checked }
 import ./fetch { fetch_list, has_no_repeats, is_nearest_first }
 import ./grid { Position, TileId }
@@ -70,6 +70,26 @@ spec fn Frame.lists_the_tiles_along(self, stretch: [TileId], tiles: Tiles) -> Bo
     @ahead.has(id) == (is_needed(id, stretch, tiles) and not tiles.has(id) and not @fetch.has(id))
       and @keep.has(id) == (@drawn.has(id) or (is_needed(id, stretch, tiles) and tiles.has(id)))
   }
+}
+
+// Once tiles outside `keep` are removed, the same picture and the same tiles in each list are still
+// the right ones, so drawing it again gives them.
+pub proof fn only_the_keep_set_matters(
+  frame: Frame,
+  scene: Scene,
+  stretch: [TileId],
+  fewer: Tiles,
+) {
+  spec again = Scene { ..scene, tiles: fewer }
+
+  require frame.height == scene.view.height, frame.is_the_picture_of(scene)
+  require frame.lists_the_tiles_of(scene), frame.lists_the_tiles_along(stretch, scene.tiles)
+  require fewer.is_part_of(scene.tiles), every id in frame.keep { fewer.has(id) }
+
+  claim frame.is_the_picture_of(again)
+  claim frame.lists_the_tiles_of(again) and frame.lists_the_tiles_along(stretch, fewer)
+
+  only_covers_matter(scene, fewer)
 }
 
 // Replaces everything in the frame with the view from this camera.

@@ -1,7 +1,9 @@
 // A route's line: which pixels of some rows it covers, and how it's painted over them.
 
 import ./camera { Projection, max_screen_size }
-import ./color { Alpha, Haze, Share, alpha, faded, mix, mixed, solid }
+import ./color {
+  Alpha, Haze, Share, alpha, channel, faded, faded_share_goes_part_way, mix, mixed, solid,
+}
 import ./route { Progress, Route }
 import ./samples { LineShares, Run, Samples, are_in_order }
 import ./strokes { Strokes }
@@ -42,6 +44,34 @@ pub spec fn line_over(runs: [Run], paints: Paints, column: Int, under: u32) -> u
   opaque
   run = runs.first_where(each => each.left <= column < each.right) else return under
   paints.tint(run.shares).over(under)
+}
+
+// What the line's alphas do to a pixel that has these shares of it.
+pub proof fn alpha_fades_the_line(style: Style, haze: Haze, shares: LineShares, under: u32) {
+  spec painted = Paints(style, haze).tint(shares).over(under)
+  spec (remaining, driven) = (style.route_remaining, style.route_driven)
+
+  // It never cuts a hole in the picture, and a clear line leaves no trace.
+  claim if alpha(under) == 255 and (haze.share == 0 or alpha(haze.color) == 255) {
+    alpha(painted) == 255
+  }
+
+  claim if alpha(remaining) == 0 and alpha(driven) == 0 { painted == under }
+
+  // Where there's just one part, each channel goes alpha/255 of the way that a solid line would
+  // take it, to within 2.
+  spec own = if shares.driven == 0 { remaining } else { driven }
+  spec hazed = mixed(solid(own), haze.color, haze.share)
+  spec share = Share(shares.remaining + shares.driven)
+  claim every k in 0..4 {
+    gone = channel(painted, k) - channel(under, k)
+    whole_way = channel(mixed(under, hazed, share), k) - channel(under, k)
+    if shares.remaining == 0 or shares.driven == 0 {
+      (255 * gone - alpha(own) * whole_way).abs() <= 2 * 255
+    }
+  } by {
+    faded_share_goes_part_way(under, hazed, share, alpha(own), k)
+  }
 }
 
 pub simd fn paint_runs(runs: [Run], paints: Paints, edit row: [u32]) {

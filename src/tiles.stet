@@ -67,6 +67,13 @@ internal spec fn Tiles.color_at(self, id: TileId, x: Int, y: Int) -> u32? {
   (try @texture(id)).color_at(tile_bits(id.zoom), x, y)
 }
 
+// Whether it's what `all` would be with some tiles removed.
+internal spec fn Tiles.is_part_of(self, all: Tiles) -> Bool {
+  @size_bits == all.size_bits and @zooms == all.zooms and every id: TileId {
+    if @has(id) { all.has(id) and @texture(id) == all.texture(id) }
+  }
+}
+
 // Adds a tile or replaces it. Its pixels are 0xAARRGGBB, row by row from the north-west corner.
 pub fn Tiles.put(edit self, id: TileId, pixels: [u32]) fails TileProblem {
   claim never panics
@@ -118,6 +125,7 @@ pub fn Tiles.remove(edit self, id: TileId) {
   claim terminates
   claim every other: TileId { @has(other) == (other != id and (old self).has(other)) }
   claim every other: TileId { other == id or @texture(other) == (old self).texture(other) }
+  claim @is_part_of(old self)
   claim if (old self).has(id) { @store.places(3) + @store.places(4) <= 4 * @count() }
 
   @store.remove(@held.swap_remove(id) else return)

@@ -1,4 +1,4 @@
-// What a Scene's rules come to for one whole row.
+// What a Scene's rules come to for one whole row, and what they don't depend on.
 
 part of band
 
@@ -37,5 +37,68 @@ pub proof fn line_wants_no_tiles(scene: Scene) {
 
   prove every row in 0..height {
     every id: TileId { scene.row_wants(row, id) == bare.row_wants(row, id) }
+  }
+}
+
+// Whether `fewer` still has each tile that the scene is drawn from.
+pub spec fn keeps_the_covers(scene: Scene, fewer: Tiles) -> Bool {
+  fewer.is_part_of(scene.tiles) and every id: TileId {
+    if scene.wants(id, 0, scene.view.height) and scene.tiles.best_cover(id) is some(cover) {
+      fewer.has(cover)
+    }
+  }
+}
+
+pub proof fn only_covers_matter(scene: Scene, fewer: Tiles) {
+  spec (again, height) = (Scene { ..scene, tiles: fewer }, scene.view.height)
+
+  require keeps_the_covers(scene, fewer)
+
+  claim every id: TileId { again.wants(id, 0, height) == scene.wants(id, 0, height) }
+  claim every id: TileId {
+    if scene.wants(id, 0, height) {
+      fewer.best_cover(id) == scene.tiles.best_cover(id) and fewer.has(id) == scene.tiles.has(id)
+    }
+  } by {
+    cover_stays_best(scene.tiles, fewer, id)
+  }
+
+  claim every at in 0..most_pixels {
+    again.pixel(at, scene.shown.size) == scene.pixel(at, scene.shown.size)
+  } by {
+    pixel_needs_only_its_cover(scene, fewer, at, scene.shown.size)
+  }
+
+  prove every row in 0..height {
+    every id: TileId { again.row_wants(row, id) == scene.row_wants(row, id) }
+  }
+}
+
+proof fn cover_stays_best(all: Tiles, fewer: Tiles, id: TileId) {
+  require fewer.is_part_of(all)
+  claim if (if all.best_cover(id) is some(cover) { fewer.has(cover) }) {
+    fewer.best_cover(id) == all.best_cover(id) and fewer.has(id) == all.has(id)
+  }
+
+  prove id.ancestor(id.zoom) == id
+}
+
+proof fn pixel_needs_only_its_cover(scene: Scene, fewer: Tiles, at: Int, count: Int) {
+  spec again = Scene { ..scene, tiles: fewer }
+
+  require keeps_the_covers(scene, fewer), 0 <= at < most_pixels, 0 <= count <= scene.shown.size
+
+  claim again.pixel(at, count) == scene.pixel(at, count)
+
+  spec (row, column) = (at / scene.view.width, at % scene.view.width)
+  if count > 0 {
+    pixel_needs_only_its_cover(scene, fewer, at, count - 1)
+  } else if scene.is_ground(row) {
+    prove again.zoom_in(row) == scene.zoom_in(row)
+    if tile_under(scene.view.line(row), scene.zoom_in(row), column) is some(id) {
+      prove scene.row_wants(row, id)
+      cover_stays_best(scene.tiles, fewer, id)
+      prove fewer.best_cover(id) == scene.tiles.best_cover(id)
+    }
   }
 }
