@@ -113,13 +113,15 @@ inline fn Window.add(self, segment: Segment, edit found: List<Stroke>) {
   }
 }
 
-// Legs are drawn as one if that moves the line by no more than this much of a pixel, or of its
-// width.
-const unseen = 1.0 / 32.0
+// Legs are drawn as one if that moves the line by no more than this, on screen and on the ground.
+const unseen_pixels = 1.0 / 8.0
+const unseen_widths = 1.0 / 32.0
 
 inline fn Window.hides(self, stray: F64, chord: Segment) -> Bool {
   depth = @view.depth_at(chord.near.ahead - stray - @radius)
-  stray <= unseen * 2.0 * @radius and depth > 0.0 and stray * @view.magnification(depth) <= unseen
+  stray <= unseen_widths * 2.0 * @radius
+    and depth > 0.0
+    and stray * @view.magnification(depth) <= unseen_pixels
 }
 
 // Those of the legs from `first` up to `end`. A span is halved until it's out of sight or looks

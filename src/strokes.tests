@@ -71,7 +71,7 @@ test "skipping and joining spans gives the line that drawing every leg does" (se
     found = samples.runs(Strokes(route, progress, view, radius, row, row + 1), radius, view, row)
     expected = samples.runs(all, radius, view, row)
     for column in 0..view.width {
-      // Each of a line's two edges may move past one scan, which has up to 16 of a pixel's samples.
+      // Joining may change an eighth of a pixel.
       (a, b) = (shares_at(found, column), shares_at(expected, column))
       expect (a.0 - b.0).abs() <= 32 and (a.1 - b.1).abs() <= 32
     }
