@@ -1,6 +1,7 @@
-// Prints a hash of the largest frame, drawn from opaque tiles, translucent ones and stand-ins.
+// Prints a hash of the largest frame, drawn from opaque tiles, translucent ones and stand-ins, and
+// another with the longest route and look-ahead.
 
-import tiltmap { Camera, Frame, Pin, Position, TileId, Tiles }
+import tiltmap { Camera, Frame, Pin, Position, Route, Style, TileId, Tiles }
 import ./drive { hash_of }
 
 fn picture(id: TileId) -> List<u32> {
@@ -23,4 +24,13 @@ fn main() {
 
   frame.draw(tiles, camera, pins)
   Console.print("{frame.drawn.size} tiles, {frame.pins.size} pins, hash {hash_of(frame, 0)}")
+
+  spiral = Route(List.filled_by(100_000, i => {
+    (angle, reach) = (F64(i) / 1000.0, F64(i) * 2e-6)
+    Position(51.5074 + reach * angle.cos(), -0.1278 + 1.6 * reach * angle.sin())
+  }))
+
+  style = Style { route_width: 256.0, route_remaining: 0xc01a_73e8 }
+  frame.draw_with_route(tiles, camera, spiral, 20_000.5, pins, style, 1000.0)
+  Console.print("{frame.ahead.size} ahead, {frame.keep.size} to keep, hash {hash_of(frame, 0)}")
 }

@@ -1,6 +1,7 @@
 import random
 import ../tests/model { any_camera }
 import ../tests/plain
+import ../tests/routes { no_tiles, through, tilted }
 import ../tests/scenes { any_levels, any_style, pins_in_view }
 
 test "a frame is the plain version's, however it's cut into bands and rounds" (seed: u32) {
@@ -20,4 +21,24 @@ test "a frame is the plain version's, however it's cut into bands and rounds" (s
   expect frame.pixels == expected.pixels
   expect fetch_list(covers.missing(both.tiles), both.tiles, camera.position) == expected.fetch
   expect covers.drawn(both.tiles).keys() == expected.drawn
+}
+
+test "a route's line is the same, however the frame is cut into bands and rounds" {
+  (tiles, camera) = (no_tiles(), tilted(60.0))
+  route = through([(0, -90), (0, 20), (-15, 25), (30, 80), (-40, 900)])
+  var frame = Frame(40, 70), pixels = List.filled(40 * 70, u32(0))
+  frame.draw_with_route(tiles, camera, route, 1.5)
+
+  line = RouteLine { route, progress: route.progress(1.5) }
+  scene = Scene {
+    tiles,
+    view: Projection(camera, 40, 70),
+    style: Style {},
+    pins: [],
+    shown: [],
+    line,
+  }
+
+  _ = draw_bands(scene, each(1, 7, 16, 22), each(5, 32, 70), edit pixels)
+  expect pixels == frame.pixels
 }

@@ -2,7 +2,8 @@
 # Tests run on one core and a lane at a time, so this tries the real threads and vector code. The
 # answer is a recorded one, which tuning mustn't change. It needs 1.2 GB.
 set -eu
-expected='221 tiles, 1000 pins, hash 1669748835005969352'
+expected='221 tiles, 1000 pins, hash 1669748835005969352
+5397 ahead, 221 to keep, hash 18248220630716826102'
 mkdir -p tmp
 for flag in '' --no-avx512; do
   stet build $flag bench/largest.stet -o tmp/largest

@@ -1,4 +1,4 @@
-import ../tiltmap { Camera, Frame, Pin, Position, Style, TileId, Tiles, Zoom }
+import ../tiltmap { Camera, Frame, Pin, Position, Route, Style, TileId, Tiles, Zoom }
 
 fn whole_world(size: Int, zoom: Zoom) -> Tiles {
   var tiles = Tiles(size, [zoom])
@@ -65,4 +65,35 @@ test "a tile of any size can be put and drawn" {
   size = 1 << each(0..=12)
   camera = Camera { position: Position(0.0, 0.0), heading: 0.0, zoom: 0.0, tilt: 0.0 }
   expect tiltmap.render(whole_world(size, 0), camera, 2, 2).pixels == [5, 5, 5, 5]
+}
+
+test "a route can be drawn at every limit at once" {
+  set_time_limit(120s)
+  corner = Position.on_map(0.0, 0.0)
+  tilt = each(0.0, 60.0, F64(90).nextafter(0.0))
+  camera = Camera { position: corner, heading: 90.0, zoom: each(0.0, 24.0), tilt, car_row: 0.0 }
+  route = Route([corner, corner, Position.on_map(0.5, 1.0 - 1e-16), corner])
+  style = Style { haze_start: 99.0, haze_end: 100.0, route_width: 256.0 }
+  var frame = Frame(1, 20)
+  frame.draw_with_route(
+    whole_world(1, each(0, 24)),
+    camera,
+    route,
+    each(0.0, 3.0),
+    [],
+    style,
+    1000.0,
+  )
+  expect frame.pixels.all(pixel => pixel == style.route_remaining)
+}
+
+test "the longest route can go around the world again and again" {
+  set_time_limit(120s)
+
+  // Each leg is a tie, so this goes west 50,000 times, which is more units than an Int can count.
+  route = Route(List.filled_by(100_000, i => Position.on_map(F64(i % 2) / 2.0, 0.5)))
+  camera = Camera { position: Position(0.0, 77.0), heading: 0.0, tilt: 0.0 }
+  var frame = Frame(1, 1)
+  frame.draw_with_route(Tiles(1, [2]), camera, route, 99_000.5, look_ahead: 1000.0)
+  expect frame.pixels == [0xff1a_73e8] and frame.fetch.size + frame.ahead.size == 4 * 3
 }
