@@ -1,12 +1,25 @@
-// Drives around a corner on a slow network, and saves three of the frames in tmp/.
+// Follows a route around a corner on a slow network, and saves three of the frames in tmp/.
 
 import io
-import tiltmap { Camera, Frame, Pin, Tiles }
+import tiltmap { Camera, Frame, Pin, Route, TileId, Tiles }
 import ./town
 
 const frames = 90
-const tiles_per_frame = 2
-const max_tiles_held = 80
+const tiles_per_frame = 4
+const max_tiles_held = 160
+
+// The route's corners, east and south of the town's middle.
+const corners = [
+  (0.0, 360.0),
+  (0.0, 0.0),
+  (480.0, 0.0),
+  (480.0, -600.0),
+  (-600.0, -600.0),
+  (-600.0, -2400.0),
+]
+
+// The first leg takes 60 steps.
+fn progress_at(step: Int) -> F64 { F64(min(step, 60)) / 60.0 }
 
 // Goes north up an avenue, and then turns right onto another.
 fn camera_at(step: Int) -> Camera {
@@ -22,6 +35,7 @@ fn main() {
     Pin { position: town.place(0.0, 3000.0) },  // This one is behind the camera all the way.
   ]
 
+  route = Route(corners.map(((east, south)) => town.place(east, south)))
   var tiles = Tiles(town.tile_size, [10, 11, 12, 13, 14, 15, 16, 17, 18])
   var frame = Frame(540, 960)
 
@@ -33,7 +47,7 @@ fn main() {
 
   io.make_folders("tmp")
   for step in 0..frames {
-    frame.draw(tiles, camera_at(step), pins)
+    frame.draw_with_route(tiles, camera_at(step), route, progress_at(step), pins)
     if step is 4 | 55 | 85 {
       io.save("tmp/drive-{step}.bmp", bitmap_file(frame))
       Console.print(
@@ -43,12 +57,24 @@ fn main() {
 
     if tiles.ids().size > max_tiles_held {
       for id in tiles.ids() {
-        if not frame.drawn.has(id) { tiles.remove(id) }
+        if not frame.keep.has(id) { tiles.remove(id) }
       }
     }
 
-    for id in frame.fetch.first_items(tiles_per_frame) { tiles.put(id, town.tile(id)) }
+    for id in by_turns(frame, tiles_per_frame) { tiles.put(id, town.tile(id)) }
   }
+}
+
+// The first `count` tiles, taking from the two lists by turns.
+fn by_turns(frame: Frame, count: Size) -> List<TileId> {
+  var ids = List<TileId>()
+  for turn in 0..count {
+    if frame.fetch.get(turn) is some(id) { ids.push(id) }
+    if frame.ahead.get(turn) is some(id) { ids.push(id) }
+  }
+
+  ids.truncate(count)
+  ids
 }
 
 fn bitmap_file(frame: Frame) -> List<u8> {

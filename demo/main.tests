@@ -9,5 +9,8 @@ test "the demo saves its three pictures, and has every tile by the second" {
   expect stdout.out.utf8_lossy().lines()[1] == "tmp/drive-55.bmp: 2 pins, 0 tiles to fetch"
   for step in [4, 55, 85] {
     expect Fs.files["tmp/drive-{step}.bmp"].size == 54 + 4 * 540 * 960
+
+    // The car is on what remains of the route.
+    expect Fs.files["tmp/drive-{step}.bmp"].le32(54 + 4 * (720 * 540 + 270)) == 0xff1a_73e8
   }
 }
