@@ -1,7 +1,7 @@
 # tiltmap
-A Stet package that draws flat map tiles as a road view stretching to the horizon, with haze and
-upright pickup pins. It needs no GPU and does no input or output: you give it tiles, a position and a
-heading, and it gives back pixels and a list of tiles worth fetching.
+A Stet package that draws flat map tiles as a road view stretching to the horizon, with haze, a route
+and upright pickup pins. It needs no GPU and does no input or output: you give it tiles, a position and
+a heading, and it gives back pixels and the tiles worth fetching, both on screen and along the route.
 
 Each screen row is a straight line across the map. It picks one zoom level, and goes from pixel to
 pixel by additions. Where a tile is missing, the finest coarser one that you've given it stands in.
@@ -11,30 +11,46 @@ pixel by additions. Where a tile is missing, the finest coarser one that you've 
 Add it to your project with `stet add PATH/TO/THIS/FOLDER local/tiltmap`.
 
 ```stet
-import local/tiltmap { Camera, Frame, Pin, Position, TileId, Tiles }
+import local/tiltmap { Camera, Frame, Pin, Position, Route, TileId, Tiles }
 
 // Yours would download /zoom/x/y from a tile server, and decode it to 0xAARRGGBB pixels.
 fn download(_id: TileId) -> List<u32> { List.filled(256 * 256, u32(0xffec_e8df)) }
+
+// The first `count` tiles, taking from the two lists by turns.
+fn by_turns(frame: Frame, count: Size) -> List<TileId> {
+  var ids = List<TileId>()
+  for turn in 0..count {
+    if frame.fetch.get(turn) is some(id) { ids.push(id) }
+    if frame.ahead.get(turn) is some(id) { ids.push(id) }
+  }
+
+  ids.truncate(count)
+  ids
+}
 
 fn main() {
   // Tiles are 256 pixels wide, and these zoom levels can be fetched.
   var tiles = Tiles(256, [10, 11, 12, 13, 14, 15, 16, 17, 18])
   var frame = Frame(720, 1600)
   pins = [Pin { position: Position(51.5090, -0.1262) }]
+  route = Route([Position(51.5070, -0.1282), Position(51.5086, -0.1266), pins[0].position])
 
   for heading in [30.0, 31.0, 32.0] {
-    frame.draw(tiles, Camera { position: Position(51.5074, -0.1278), heading }, pins)
-    // Show frame.pixels here.
-    Console.print("{frame.pins.size} pin, and {frame.fetch.size} tiles to fetch")
+    // The car is a quarter along the first leg. With no route, call frame.draw(tiles, camera, pins).
+    camera = Camera { position: Position(51.5074, -0.1278), heading }
+    frame.draw_with_route(tiles, camera, route, 0.25, pins)
 
-    // Free some memory if need be, and then fetch the nearest few tiles.
+    // Show frame.pixels here.
+    Console.print("{frame.pins.size} pin, {frame.fetch.size} tiles to fetch, {frame.ahead.size} ahead")
+
+    // Free some memory if need be, and then download the next few tiles.
     if tiles.ids().size > 200 {
       for id in tiles.ids() {
-        if not frame.drawn.has(id) { tiles.remove(id) }
+        if not frame.keep.has(id) { tiles.remove(id) }
       }
     }
 
-    for id in frame.fetch.first_items(4) { tiles.put(id, download(id)) }
+    for id in by_turns(frame, 4) { tiles.put(id, download(id)) }
   }
 }
 ```
@@ -45,9 +61,11 @@ fn main() {
 | `Tiles(size, zooms)` | The tiles that you hold, with `put`, `remove`, `has` and `ids`. The size is a power of two up to 4096, and levels are 0 to 24. |
 | `Camera` | `position` and `heading`, and optionally `zoom` (17), `tilt` (60 degrees) and `car_row` (0.75 of the way down the screen). |
 | `Pin` | A `position`, and optionally a `color`. |
-| `Style` | The optional last argument of `draw`: the colors of the sky, the haze and blank ground, where the haze starts and ends, and the pins' height. |
-| `Frame(width, height)` | Up to 16,384 pixels each way. After `draw` it has `pixels`, `fetch`, `drawn` (the tiles that it used) and `pins` (where each one was shown). |
-| `render(tiles, camera, width, height)` | Makes and draws a single frame. |
+| `Route(positions)` | From 2 to 100,000 positions, which may repeat. Make it once, and give it to any frame. |
+| `Style` | The optional last argument of `draw`: the colors of the sky, the haze and blank ground, where the haze starts and ends, and the pins' height. For a route it has `route_width` (14 pixels across the car's row, from 1 to 256) and the colors `route_remaining` and `route_driven`. |
+| `Frame(width, height)` | Up to 16,384 pixels each way. After `draw` it has `pixels`, `fetch`, `ahead`, `drawn` (the tiles that it used), `keep` (the tiles not to remove) and `pins` (where each one was shown). |
+| `frame.draw_with_route(tiles, camera, route)` | `draw` with a route, and optionally `progress` (0), `pins`, `style` and `look_ahead` (8). It can also fail with a `RouteProblem`. |
+| `render(tiles, camera, width, height)` | Makes and draws a single frame, with no route. |
 
 A tile stays in `fetch` until you `put` it, so keep track of the downloads that you've started. Offer
 levels down to about 7 below the camera's zoom. Distant rows otherwise want thousands of small tiles.
@@ -60,9 +78,24 @@ clear pin is listed.
 A tile's alpha, and that of the style's colors, ends up in the frame, so you can lay the frame over
 another picture.
 
+### A route
+Legs are straight on the map, the shorter way around the world. The progress goes from 0 to
+`route.leg_count()`, so 2.25 is a quarter along the third leg. What's before that point is driven, and
+the rest remains. The car needn't be on the route.
+
+The line lies flat on the ground, with round ends and corners and smooth edges. It's over the map, and
+under haze and pins. Where both parts cover a place, only the remaining one counts. Its colors' alpha
+works as a pin's does, and is applied once however many legs overlap.
+
+The stretch is the start of what remains. It's `look_ahead` tiles long, from 0 to 1,000, at the level
+that a row at the car's depth takes. At that level and each coarser one that's offered, a place on the
+stretch needs its own tile and the eight around it. `ahead` has the needed tiles that are neither held
+nor in `fetch`, by how soon they're needed. Ties go to the coarser, then the smaller y, then the smaller
+x. `keep` has the drawn tiles and the needed ones that are held. With no route, `ahead` is empty.
+
 ## Demo and speed
-`stet build demo/main.stet -o tmp/demo && tmp/demo` drives through a painted town while its tiles
-trickle in, and saves three frames as BMP files in tmp/.
+`stet build demo/main.stet -o tmp/demo && tmp/demo` follows a route through a painted town while its
+tiles trickle in, and saves three frames as BMP files in tmp/.
 
 `stet build bench/drive.stet -o tmp/drive && tmp/drive` times a two-minute drive through a city, with
 200 pins and tiles coming and going. bench/main.stet times single frames, and its last case needs
@@ -79,14 +112,21 @@ AVX-512 the drive takes about a quarter longer. It hasn't been timed on a phone.
 
 At 30 frames a second, cores sleep and caches cool between frames, and each takes about twice as long.
 
+bench/route.stet times five city routes of 5,000 points. Along each, a route makes the average frame
+take 1.4 to 1.8 times as long at 720 × 1600, and 1.2 to 1.4 times at 1080 × 2400. The cost goes by how
+much line is on screen and how much it bends. So the worst frames of routes that loop across the screen
+take about 2.5 times, as does the roughest route when it's zoomed out, or 3 at worst. 100,000 legs
+scribbled across the screen take 0.3 s, or 0.7 s at the greatest width.
+
 The drive peaks at 54 MB. A frame takes 4 bytes a pixel. A tile takes 3 if all its pixels have the
 same alpha, and otherwise 4. A tile's memory is only reused for another of its own kind, so replacing
 every tile with the other kind takes 7 until enough are removed.
 
 ## What's proved and what's tested
-The claims are on `Frame.draw`, `Tiles` and its methods. They start from the camera's geometry, which
-says what line of the map a row shows, how much detail suits it, and where a place is on screen. That
-geometry is only tested.
+The claims are on `Frame.draw`, `Frame.draw_with_route`, `Tiles` and its methods. They start from the
+geometry, which says what line of the map a row shows, how much detail suits it, where a place is on
+screen, how much of a pixel a route covers, and which tiles its stretch goes through. That geometry is
+only tested.
 
 Proved for all input:
 - **Tiles keep their pixels.** After `put`, a tile has the pixels that were given, each in its right
@@ -103,10 +143,11 @@ Proved for all input:
 - **`frame.pins`** has each pin that's in front of the camera and whose tip, or any of the box around
   it, is on screen. It has each once, farthest first, with its tip where the geometry puts its place.
   It has none that's behind the camera.
-- **Good input is accepted, and bad input changes nothing.** The claims on `Frame`, `Tiles`, `draw` and
-  `put` say exactly what each refuses.
-- **Nothing crashes.** `draw`, `put` and `remove` always end, and every index, sum and division in
-  the package is safe, with the exceptions under "Checked at run time". Memory can still run out.
+- **Good input is accepted, and bad input changes nothing.** The claims on `Frame`, `Tiles`, `Route`,
+  `draw`, `draw_with_route` and `put` say exactly what each refuses.
+- **Nothing crashes.** `draw`, `draw_with_route`, `put` and `remove` always end, and every index, sum
+  and division in the package is safe, with the exceptions under "Checked at run time". Memory can still
+  run out.
 - **Every pixel is right.** A pixel of ground is the texel at its own place on its row's line, from
   its own tile or else from that tile's stand-in, mixed with the haze. With neither it's blank. That
   covers the stepping by additions, the packed layout, the remembered stand-ins, and any number of
@@ -120,6 +161,17 @@ Proved for all input:
   see-through, and one with an alpha of 0 changes no pixel.
 - **`fetch` has every wanted tile that's missing, and no other.** A tile is wanted if a pixel of ground
   is in it, at its row's level. `drawn` has just the tiles that were chosen for the wanted ones.
+- **A route's line is never in the sky,** or on ground that the haze hides. It's mixed into a pixel at
+  most once, over the map and under the pins.
+- **The line's alpha fades it.** In a pixel that has just one of its parts, each channel goes alpha/255
+  of a solid line's way, to within 2. A clear line changes no pixel, and none makes an opaque pixel
+  see-through unless the haze is.
+- **Each needed tile that's missing is named exactly once** across `fetch` and `ahead`, and `ahead` has
+  no other. `keep` has just the drawn tiles and the needed ones that are held.
+- **Only the tiles in `keep` matter.** With any others removed, the frame has the same pixels, and the
+  same tiles in each list.
+- **A route changes nothing that's said above of `fetch`, `drawn` and `frame.pins`.** With no route,
+  `ahead` is empty and `keep` is `drawn`.
 
 Checked at run time:
 - In each frame, that `sin`, `cos` and `exp2` gave answers in their usual ranges. If one didn't,
@@ -133,6 +185,13 @@ Only tested:
   place in the picture. Rows and pins are compared with each other, and with a model that casts rays.
 - How thick the haze is between its start and its end, and so which of those rows are hidden and want
   no tiles. It's proved that there's none before its start, and that it hides all beyond its end.
+- That a route's line is on its own places on the ground, and how much of a pixel each part covers.
+  It's compared with the model that casts rays. Legs that are straight to within an eighth of a pixel
+  are drawn as one, and that's compared with drawing each.
+- That a far leg doesn't blink: it keeps its strength to within a 16th, or a few steps of color.
+- Which tiles the stretch goes through, and the order of `ahead`. Both are compared exactly with a plain
+  version. It's also only tested that the lists keep their order when a route is given or tiles outside
+  `keep` are removed.
 - The sky's color, and a pin's shape.
 - That a pin glides: moving it by a thousandth of a pixel, at the same size, changes no channel by
   more than 2.
