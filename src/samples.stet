@@ -224,6 +224,8 @@ inline fn Crossing.set(self, bits: SliceBits, edit pixels: [[u32; lanes]], edit 
   right = min((Int(end) + per_pixel - 1) >> (4 - bits), pixels.size)
   if left >= right { return }
 
+  // These count from each pixel's left in turn. They're far too small to wrap, and plain arithmetic
+  // would keep a guard on every vector.
   var starts = @starts, ends = @ends
   for k in 0..lanes { starts[k] = starts[k] -% i32(left) *% per_pixel }
   for k in 0..lanes { ends[k] = ends[k] -% i32(left) *% per_pixel }

@@ -74,6 +74,7 @@ fn moved(start: Coordinate, direction: Int, gone: Coordinate) -> Int {
 // Adds each tile that the leg enters between two places on it.
 fn walk(leg: Leg, start: Gone, end: Gone, zoom: Zoom, edit passed: Set<TileId>) {
   proved require is_on(leg, start), is_on(leg, end)
+  claim terminates
 
   var at = start
   loop {
