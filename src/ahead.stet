@@ -27,6 +27,7 @@ pub fn needed_tiles(stretch: [TileId], tiles: Tiles) -> Set<TileId> {
 
   var needed = Set<TileId>(), middles = Set<TileId>()
   for at, passed in stretch {
+    // A middle that has been seen has nothing to add, so skipping it loses no tile.
     invariant surrounds(needed, middles)
     invariant every id: TileId { needed.has(id) == is_needed(id, stretch[..at], tiles) }
 

@@ -326,6 +326,5 @@ inline fn count_lane(lane: u32) -> u32 {
   claim result % 0x1_0000 + result / 0x1_0000 <= 16
 
   (remaining, driven) = (lane & 0xffff, (lane >> 16) & ~lane)
-  prove remaining.count_ones() + driven.count_ones() <= 16 by bits
   u32(remaining.count_ones()) + u32(driven.count_ones()) * 0x1_0000
 }

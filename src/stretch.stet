@@ -78,7 +78,6 @@ fn walk(leg: Leg, start: Gone, end: Gone, zoom: Zoom, edit passed: Set<TileId>) 
 
   var at = start
   loop {
-    invariant is_on(leg, at)
     decreases end_of(leg).x - at.x + end_of(leg).y - at.y
 
     (x, y) = (

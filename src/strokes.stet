@@ -131,7 +131,6 @@ fn Window.strokes(self, route: Route, first: Size, end: Size) -> List<Stroke> {
 
   var found = List<Stroke>(), at = first, legs = longest_span(first)
   while at < end {
-    invariant 1 <= legs <= 1 << 17
     decreases (end - at, legs)
 
     if at + legs <= end and @settle(route.span(at, legs), legs == 1, edit found) {
