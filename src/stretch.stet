@@ -1,6 +1,6 @@
 // The stretch, which is the start of what remains of a route, and the tiles that it goes through.
 
-import ./grid { Coordinate, TileId, Zoom, tile_at, tile_bits, wrap }
+import ./grid { Coordinate, TileId, Zoom, tile_at, tile_bits, world_size, wrap }
 import ./route { Leg, Progress, Route }
 
 pub const max_look_ahead = 1000.0
@@ -78,7 +78,7 @@ fn walk(leg: Leg, start: Gone, end: Gone, zoom: Zoom, edit passed: Set<TileId>) 
 
   var at = start
   loop {
-    decreases end_of(leg).x - at.x + end_of(leg).y - at.y
+    decreases 2 * world_size - at.x - at.y
 
     (x, y) = (
       next_edge(leg.start.x, leg.east(), at.x, zoom),
@@ -90,8 +90,9 @@ fn walk(leg: Leg, start: Gone, end: Gone, zoom: Zoom, edit passed: Set<TileId>) 
     // Whole numbers say which comes first, so that a leg through a corner takes no tile beside it.
     when_x = (i128(x.gone) * end_of(leg).y, x.is_backward)
     when_y = (i128(y.gone) * end_of(leg).x, y.is_backward)
-    if crosses_x and (not crosses_y or when_x <= when_y) { at.x = x.entered() }
-    if crosses_y and (not crosses_x or when_y <= when_x) { at.y = y.entered() }
+    is_x_next = crosses_x and (not crosses_y or when_x <= when_y)
+    if is_x_next { at.x = x.entered() }
+    if not is_x_next or (crosses_y and when_x == when_y) { at.y = y.entered() }
     passed.add(tile_of(leg, at, zoom))
   }
 }
