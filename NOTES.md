@@ -1,9 +1,11 @@
 # Notes
 
 ## Open questions
-- **Should a bad `route_width` be refused when there's no route?** It's taken not to be. A new failure
-  from `draw` would break an app that matches on each `DrawProblem`, and existing apps keep their code.
-  So a route is given to `draw_with_route`, and only that checks the width.
+- **Should a sticky pin be shown when it's behind the camera?** It's taken not to be. A sticky pin is
+  kept on screen "however far" beyond the edge it is, but SPEC.md says that pins behind the camera never
+  appear, and that's rule 5. So in a tilted view, a pickup that's been passed waits at the bottom edge,
+  and then vanishes at once as it goes behind the lens. At the default tilt, that's when it's 1.15 screen
+  heights behind the car, at the car's scale. A far pickup goes once the car heads about 90 degrees away.
 
 ## Rules that must always hold
 1. The map is where it should be: each pixel of ground shows the place that the camera sees there.
@@ -11,9 +13,10 @@
 3. The fetch list names each wanted, missing tile exactly once, and no other, so it has no limit.
    A tile is wanted if a pixel would be taken from it, at its row's level.
 4. The fetch list is nearest first, by the distance from the car to a tile's closest point.
-5. A pin behind the camera never appears on screen. Behind means not in front of the lens, so a pin
-   just behind the car is shown.
-6. A pin on screen stands upright, with its tip on its own place on the map.
+5. A pin behind the camera never appears on screen, even if it's sticky. Behind means not in front of
+   the lens, so a pin just behind the car is shown.
+6. A pin on screen stands upright, with its tip on its own place on the map, unless it's a sticky pin
+   that's listed as moved.
 7. No position, heading or set of tiles crashes a frame. Bad input is refused, and changes nothing.
 8. A tile keeps its pixels until it's replaced or removed, whatever happens to the others.
 9. A tile that's replaced or removed gives up its memory for the next one of its kind: with one alpha,
@@ -31,6 +34,9 @@
 16. Removing tiles outside the keep set changes neither that frame's picture nor its lists when it's
     drawn again.
 17. A route never alters the fetch list, the drawn tiles or the pins shown.
+18. A sticky pin that already fits is shown exactly as an ordinary one is.
+19. A moved pin fits on the screen, if the screen is large enough for it.
+20. Making a pin sticky moves no other pin, and changes no list or set of tiles.
 
 ## Other rules
 - A row goes from pixel to pixel by additions alone. It may divide on entering a tile.
@@ -52,6 +58,11 @@
 - A pin's alpha is how solid the whole pin is. Each of a pixel's four channels goes alpha/255 of the way
   from what was under it to what the pin would give with an alpha of 255, to within 2.
 - A pin is shown once, the shorter way around the world, even if the map repeats on screen.
+- A sticky pin counts as moved only if its tip is off its own place. So one that's already centered on a
+  screen that's too small for it isn't moved.
+- Moved pins aren't spread out, so several may land on one spot.
+- A bad `route_width` is only refused when there's a route.
+- A route at most doubles the time of a drive's average frame at street zoom.
 - A route's legs go the shorter way around the world, or west in a tie. Its line is shown once, on
   ground within half a world east or west of the car, and that includes blank ground off the map.
 - The point that the progress names remains, so a finished route ends in a dot of the remaining color.
