@@ -9,8 +9,13 @@ import ./grid { Position }
 
 part proofs/outline, proofs/painting
 
-// The color's alpha is how solid the whole pin is, with its white rim and dot.
-pub data Pin { position: Position, color: u32 = 0xffe5_3935 }
+pub data Pin {
+  position: Position,
+  // Its alpha is how solid the whole pin is, with its white rim and dot.
+  color: u32 = 0xffe5_3935,
+  // A sticky pin is moved just enough to fit on the screen, unless it's behind the camera.
+  is_sticky: Bool = false,
+}
 
 // A pin that's on screen, for labels and taps. Its tip is at x and y, in pixels from the top left.
 pub data ShownPin {
@@ -19,8 +24,10 @@ pub data ShownPin {
   x: F64,
   y: F64,
   height: F64,
-  // How far it is from the camera, where the car is at 1.
+  // How far its own place is from the camera, where the car is at 1.
   depth: F64,
+  // Whether its tip is off its own place, which only a sticky pin's can be.
+  is_moved: Bool = false,
 }
 
 const white: u32 = 0xffff_ffff
@@ -65,12 +72,25 @@ pub fn place(pins: [Pin], view: Projection, full_height: ScreenSize) -> List<Sho
     tip = view.project(pin.position) else continue
     height = F64(full_height) * (1.0 / tip.depth).clamp(smallest_scale, 1.0)
     prove 0.5 <= (1.0 / tip.depth).clamp(smallest_scale, 1.0) <= 1.0
-    shown = ShownPin { index, x: tip.x, y: tip.y, height, depth: tip.depth }
+    standing = ShownPin { index, x: tip.x, y: tip.y, height, depth: tip.depth }
+    shown = if pin.is_sticky { standing.moved_to_fit(view) } else { standing }
     if not shown.box(view).is_empty() { on_screen.push(shown) }
   }
 
   on_screen.sort_by(shown => -shown.depth)
   on_screen
+}
+
+fn ShownPin.moved_to_fit(self, view: Projection) -> ShownPin {
+  radius = @height * head_radius
+  x = kept_between(@x, radius, F64(view.width) - radius)
+  y = kept_between(@y, @height, F64(view.height))
+  ShownPin { ..self, x, y, is_moved: x != @x or y != @y }
+}
+
+// The limits cross on a screen that's too small for the pin, and halfway between them centers it.
+fn kept_between(tip: F64, low: F64, high: F64) -> F64 {
+  if low <= high { tip.clamp(low, high) } else { (low + high) / 2.0 }
 }
 
 // Whether the list has each pin that's in view, and has each just once, farthest first.
