@@ -52,6 +52,22 @@ test "every limit can be reached at once" {
   expect frame.pins.size == 1
 }
 
+test "sticky pins are kept from the ends of the world, at every limit at once" {
+  tilt = each(0.0, F64(90).nextafter(0.0))
+  camera = Camera { position: Position(0.0, 0.0), heading: 0.0, zoom: each(0.0, 24.0), tilt }
+  (width, height) = each((16_384, 1), (1, 16_384))
+  style = Style { pin_height: each(1, 16_384) }
+  pins = [(0.0, 0.0), (1.0 - 1e-16, 0.5)].map(((east, south)) => Pin {
+    position: Position.on_map(east, south),
+    is_sticky: true,
+  })
+
+  frame = tiltmap.render(whole_world(1, 0), camera, width, height, pins, style)
+  expect frame.pins.size == 2
+  expect frame.pins.all(pin => 0.0 < pin.x < F64(width))
+  expect frame.pins.all(pin => 0.0 < pin.y - pin.height / 2.0 < F64(height))
+}
+
 test "haze that starts at the lens doesn't hide the road at the car" {
   camera = Camera { position: Position(0.0, 0.0), heading: 0.0, tilt: 0.0 }
   style = Style { haze_start: each(0.01, 1e-9, 1e-320) }

@@ -12,6 +12,8 @@ fn Vector.plus(self, other: Vector, times: F64) -> Vector {
   Vector { x: @x + other.x * times, y: @y + other.y * times, z: @z + other.z * times }
 }
 
+fn Vector.dot(self, other: Vector) -> F64 { @x * other.x + @y * other.y + @z * other.z }
+
 pub data Eye {
   at: Vector,
   sight: Vector,
@@ -46,9 +48,13 @@ pub fn Eye.new(camera: Camera, width: Int, height: Int) -> Eye {
 }
 
 // How far a point is in front of the eye, where the car is at 1.
-pub fn Eye.depth(self, point: Vector) -> F64 {
+pub fn Eye.depth(self, point: Vector) -> F64 { point.plus(@at, -1.0).dot(@sight) / @distance }
+
+// Where the ray to a point that's in front of the eye passes through the screen.
+pub fn Eye.on_screen(self, point: Vector) -> (F64, F64) {
   to = point.plus(@at, -1.0)
-  (to.x * @sight.x + to.y * @sight.y + to.z * @sight.z) / @distance
+  scale = @focal_length / to.dot(@sight)
+  (@center_x + to.dot(@right) * scale, @center_y - to.dot(@up) * scale)
 }
 
 // Where the ray through a point on the screen meets the ground, or none if it's in the sky.

@@ -158,3 +158,23 @@ test "no pixel jumps as any pin glides in any direction" (seed: u32) {
     before = frame.pixels
   }
 }
+
+test "no pixel jumps as a sticky pin reaches an edge, and slides along it" (seed: u32) {
+  var rng = random.new(seed), frame = Frame(rng.between(1, 12), rng.between(1, 12))
+  (tiles, camera) = (Tiles(1, [0]), Camera { ..overhead(), zoom: 8.0, car_row: 0.0 })
+  style = Style { blank: 0xff00_0000, pin_height: rng.between(1, 12) }
+
+  // Halfway along, the pin just touches two of the screen's edges.
+  x = each(-1.0, 1.0) * (F64(frame.width) / 2.0 - 0.36 * F64(style.pin_height))
+  y = F64(each(style.pin_height, frame.height))
+  direction = rng.float() * tau
+  var before = List<u32>()
+  for step in -20..=20 {
+    moved = F64(step) / 1000.0
+    (east, south) = (x + moved * direction.cos(), y + moved * direction.sin())
+    position = Position.on_map(0.5 + east / 65_536.0, 0.5 + south / 65_536.0)
+    frame.draw(tiles, camera, [Pin { position, color: style.blank, is_sticky: true }], style)
+    if not before.is_empty() { expect largest_jump(before, frame.pixels) <= 2 }
+    before = frame.pixels
+  }
+}

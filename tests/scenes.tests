@@ -39,7 +39,8 @@ pub fn pins_in_view(camera: Camera, frame: Frame, count: Int, edit rng: random.R
     (x, y) = (rng.float() * F64(frame.width), rng.float() * F64(frame.height))
     hit = eye.ground(x, y) else continue
     if not (0.0 <= hit.y < 1.0) { continue }
-    pins.push(Pin { position: Position.on_map(hit.x, hit.y), color: u32(rng.below(1 << 32)) })
+    position = Position.on_map(hit.x, hit.y)
+    pins.push(Pin { position, color: u32(rng.below(1 << 32)), is_sticky: rng.chance(0.25) })
   }
 
   pins
