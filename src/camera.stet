@@ -166,6 +166,8 @@ pub inline fn Offset.plus(self, other: Offset, times: F64) -> Offset {
 }
 
 pub fn Projection.offset(self, place: Position) -> Offset {
+  claim result.right.abs() <= 1e15 and result.ahead.abs() <= 1e15
+
   @offset_by(eastward(@car.x, place.x), place.y - @car.y)
 }
 
@@ -205,6 +207,7 @@ pub data ScreenPoint { x: F64, y: F64, depth: F64 }
 pub fn Projection.project(self, place: Position) -> ScreenPoint? {
   claim (result is not none) == (@depth(place) > 0.0)
   claim if result is some(point) { identical(point.depth, @depth(place)) }
+  claim if result is some(point) { not point.x.is_nan() and not point.y.is_nan() }
 
   depth = @depth(place)
   if not (depth > 0.0) { return none }

@@ -7,7 +7,7 @@ import ./color {
 }
 import ./grid { Position }
 
-part proofs/outline, proofs/painting
+part proofs/outline, proofs/painting, proofs/sticky
 
 pub data Pin {
   position: Position,
@@ -73,6 +73,7 @@ pub fn place(pins: [Pin], view: Projection, full_height: ScreenSize) -> List<Sho
     height = F64(full_height) * (1.0 / tip.depth).clamp(smallest_scale, 1.0)
     prove 0.5 <= (1.0 / tip.depth).clamp(smallest_scale, 1.0) <= 1.0
     standing = ShownPin { index, x: tip.x, y: tip.y, height, depth: tip.depth }
+    proof settling_fits(standing, view)
     shown = if pin.is_sticky { standing.moved_to_fit(view) } else { standing }
     if not shown.box(view).is_empty() { on_screen.push(shown) }
   }
@@ -82,6 +83,8 @@ pub fn place(pins: [Pin], view: Projection, full_height: ScreenSize) -> List<Sho
 }
 
 fn ShownPin.moved_to_fit(self, view: Projection) -> ShownPin {
+  claim if @makes_sense() { identical(result, @settled(view)) }
+
   radius = @height * head_radius
   x = kept_between(@x, radius, F64(view.width) - radius)
   y = kept_between(@y, @height, F64(view.height))
@@ -113,24 +116,31 @@ pub spec fn are_placed(
     }
 }
 
-// Whether its pin is in front of the camera, and it stands where that pin's place is seen.
+// Whether its pin is in front of the camera, and it's shown as that pin should be.
 spec fn ShownPin.stands_for(self, pins: [Pin], view: Projection, full_height: ScreenSize) -> Bool {
   @index < pins.size
     and view.depth(pins[@index].position) > 0.0
     and view.project(pins[@index].position) is some(tip)
-    and identical(self, standing_at(tip, @index, full_height))
+    and identical(self, pins[@index].shown_as(standing_at(tip, @index, full_height), view))
     and not @box(view).is_empty()
 }
 
 spec fn standing_at(tip: ScreenPoint, index: Size, full_height: ScreenSize) -> ShownPin {
   height = F64(full_height) * (1.0 / tip.depth).clamp(0.5, 1.0)
-  ShownPin { index, x: tip.x, y: tip.y, height, depth: tip.depth }
+  ShownPin { index, x: tip.x, y: tip.y, height, depth: tip.depth, is_moved: false }
 }
 
-// Whether a pin is in front of the camera, with its tip or any of its box on the screen.
+spec fn Pin.shown_as(self, standing: ShownPin, view: Projection) -> ShownPin {
+  if @is_sticky { standing.settled(view) } else { standing }
+}
+
+// Whether a pin is in front of the camera, and either is sticky or has its tip or any of its box on
+// the screen.
 spec fn is_in_view(pin: Pin, index: Size, view: Projection, full_height: ScreenSize) -> Bool {
   view.project(pin.position) is some(tip)
-    and (is_on(tip.x, tip.y, view) or not standing_at(tip, index, full_height).box(view).is_empty())
+    and (pin.is_sticky
+      or is_on(tip.x, tip.y, view)
+      or not standing_at(tip, index, full_height).box(view).is_empty())
 }
 
 spec fn is_on(x: F64, y: F64, view: Projection) -> Bool {

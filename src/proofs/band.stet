@@ -40,6 +40,16 @@ pub proof fn line_wants_no_tiles(scene: Scene) {
   }
 }
 
+// Whatever the pins are and wherever they're shown, a frame lists the same tiles.
+pub proof fn pins_want_no_tiles(scene: Scene) {
+  spec (bare, height) = (Scene { ..scene, pins: [], shown: [] }, scene.view.height)
+  claim every id: TileId { scene.wants(id, 0, height) == bare.wants(id, 0, height) }
+
+  prove every row in 0..height {
+    every id: TileId { scene.row_wants(row, id) == bare.row_wants(row, id) }
+  }
+}
+
 // Whether `fewer` still has each tile that the scene is drawn from.
 pub spec fn keeps_the_covers(scene: Scene, fewer: Tiles) -> Bool {
   fewer.is_part_of(scene.tiles) and every id: TileId {
