@@ -31,7 +31,7 @@ fn main() {
   pins = [
     Pin { position: town.place(20.0, -130.0) },
     Pin { position: town.place(480.0, -240.0), color: 0xff1e_88e5 },
-    Pin { position: town.place(-600.0, -2400.0), color: 0xff43_a047 },
+    Pin { position: town.place(-600.0, -2400.0), color: 0xff43_a047, is_sticky: true },
     Pin { position: town.place(0.0, 3000.0) },  // This one is behind the camera all the way.
   ]
 

@@ -13,4 +13,7 @@ test "the demo saves its three pictures, and has every tile by the second" {
     // The car is on what remains of the route.
     expect Fs.files["tmp/drive-{step}.bmp"].le32(54 + 4 * (720 * 540 + 270)) == 0xff1a_73e8
   }
+
+  // After the turn, the pin at the route's end waits at the left edge.
+  expect Fs.files["tmp/drive-85.bmp"].le32(54 + 4 * (433 * 540 + 11)) == 0xff43_a047
 }
