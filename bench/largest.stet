@@ -1,5 +1,5 @@
-// Prints a hash of the largest frame, drawn from opaque tiles, translucent ones and stand-ins, and
-// another with the longest route and look-ahead.
+// Prints a hash of the largest frame, drawn from opaque tiles, translucent ones and stand-ins,
+// another with the longest route and look-ahead, and a third with the tallest sticky pins.
 
 import tiltmap { Camera, Frame, Pin, Position, Route, Style, TileId, Tiles }
 import ./drive { hash_of }
@@ -33,4 +33,10 @@ fn main() {
   style = Style { route_width: 256.0, route_remaining: 0xc01a_73e8 }
   frame.draw_with_route(tiles, camera, spiral, 20_000.5, pins, style, 1000.0)
   Console.print("{frame.ahead.size} ahead, {frame.keep.size} to keep, hash {hash_of(frame, 0)}")
+
+  far_off = [Position(85.0, 179.0), Position(0.0, -179.0)]
+  sticky = far_off.map(position => Pin { position, color: 0xc0e5_3935, is_sticky: true })
+  frame.draw(tiles, Camera { ..camera, tilt: 0.0 }, sticky, Style { pin_height: 16_384 })
+  tips = frame.pins.map(pin => "({pin.x.to_fixed(2)}, {pin.y})").join(" and ")
+  Console.print("moved to {tips}, hash {hash_of(frame, 0)}")
 }
