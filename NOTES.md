@@ -6,6 +6,9 @@
   appear, and that's rule 5. So in a tilted view, a pickup that's been passed waits at the bottom edge,
   and then vanishes at once as it goes behind the lens. At the default tilt, that's when it's 1.15 screen
   heights behind the car, at the car's scale. A far pickup goes once the car heads about 90 degrees away.
+- **May `Pin` and `ShownPin` gain a field, when existing apps keep their code?** It's taken that they may,
+  since the list of shown pins has to say which were moved. Both fields have defaults, so code that builds
+  or reads them is unchanged. But a pattern that names every field, with no `..`, needs one added.
 
 ## Rules that must always hold
 1. The map is where it should be: each pixel of ground shows the place that the camera sees there.

@@ -32,7 +32,7 @@ fn main() {
   // Tiles are 256 pixels wide, and these zoom levels can be fetched.
   var tiles = Tiles(256, [10, 11, 12, 13, 14, 15, 16, 17, 18])
   var frame = Frame(720, 1600)
-  pins = [Pin { position: Position(51.5090, -0.1262) }]
+  pins = [Pin { position: Position(51.5090, -0.1262), is_sticky: true }]
   route = Route([Position(51.5070, -0.1282), Position(51.5086, -0.1266), pins[0].position])
 
   for heading in [30.0, 31.0, 32.0] {
@@ -60,7 +60,8 @@ fn main() {
 | `Position(latitude, longitude)` | A place on the Web Mercator map. `Position.on_map(east, south)` takes fractions of any square map. |
 | `Tiles(size, zooms)` | The tiles that you hold, with `put`, `remove`, `has` and `ids`. The size is a power of two up to 4096, and levels are 0 to 24. |
 | `Camera` | `position` and `heading`, and optionally `zoom` (17), `tilt` (60 degrees) and `car_row` (0.75 of the way down the screen). |
-| `Pin` | A `position`, and optionally a `color`. |
+| `Pin` | A `position`, and optionally a `color` and `is_sticky` (false). |
+| `ShownPin` | An item of `frame.pins`: the pin's `index`, its tip's `x` and `y` as painted, its `height` and `depth`, and `is_moved`. |
 | `Route(positions)` | From 2 to 100,000 positions, which may repeat. Make it once, and give it to any frame. |
 | `Style` | The optional last argument of `draw`: the colors of the sky, the haze and blank ground, where the haze starts and ends, and the pins' height. For a route it has `route_width` (14 pixels across the car's row, from 1 to 256) and the colors `route_remaining` and `route_driven`. |
 | `Frame(width, height)` | Up to 16,384 pixels each way. After `draw` it has `pixels`, `fetch`, `ahead`, `drawn` (the tiles that it used), `keep` (the tiles not to remove) and `pins` (where each one was shown). |
@@ -77,6 +78,20 @@ clear pin is listed.
 
 A tile's alpha, and that of the style's colors, ends up in the frame, so you can lay the frame over
 another picture.
+
+### Sticky pins
+Give a pin `is_sticky: true`, with or without a route, and it won't slide off the screen. If it would
+cross an edge or stand beyond one, however far, it's moved just enough to fit. Across and down are
+settled separately:
+- Its tip stays at least half its width (0.36 of its height) from each side.
+- Its tip stays at least its height below the top edge, and no lower than the bottom edge.
+- On a screen that's too narrow or too short for it, it's centered in that direction.
+
+It keeps its shape and color, and the height, depth and painting order of its own place. `frame.pins`
+gives its tip as painted, and `is_moved` says whether that's off its own place, so that you can label it.
+
+**A pin behind the camera is never shown, even a sticky one.** So in a tilted view, a pickup that's well
+behind the car isn't in `frame.pins`.
 
 ### A route
 Legs are straight on the map, the shorter way around the world. The progress goes from 0 to
@@ -95,7 +110,8 @@ x. `keep` has the drawn tiles and the needed ones that are held. With no route, 
 
 ## Demo and speed
 `stet build demo/main.stet -o tmp/demo && tmp/demo` follows a route through a painted town while its
-tiles trickle in, and saves three frames as BMP files in tmp/.
+tiles trickle in, and saves three frames as BMP files in tmp/. In the last, the sticky pin at the
+route's end waits at the left edge.
 
 `stet build bench/drive.stet -o tmp/drive && tmp/drive` times a two-minute drive through a city, with
 200 pins and tiles coming and going. bench/main.stet times single frames, and its last case needs
@@ -140,9 +156,13 @@ Proved for all input:
 - **The fetch list** has no repeats and nothing that's held, and is nearest first, by the distance
   from the car to each tile's closest point. Of two that are as near, the coarser is first.
 - **A row's level** is the offered one that's nearest to the detail that suits it.
-- **`frame.pins`** has each pin that's in front of the camera and whose tip, or any of the box around
-  it, is on screen. It has each once, farthest first, with its tip where the geometry puts its place.
-  It has none that's behind the camera.
+- **`frame.pins`** has each pin that's in front of the camera and either is sticky or has its tip, or
+  any of the box around it, on screen. It has each once, farthest first, with its tip where the geometry
+  puts its place unless it's marked as moved. It has none that's behind the camera.
+- **A sticky pin is moved just enough to fit,** and keeps its height and depth. Where the screen is too
+  small, it's centered to within a billionth of a pixel. One that already fits is shown as an ordinary
+  one is, and an ordinary one is never moved.
+- **Making a pin sticky** moves no other pin, and leaves the same tiles in each list and set.
 - **Good input is accepted, and bad input changes nothing.** The claims on `Frame`, `Tiles`, `Route`,
   `draw`, `draw_with_route` and `put` say exactly what each refuses.
 - **Nothing crashes.** `draw`, `draw_with_route`, `put` and `remove` always end, and every index, sum
@@ -190,12 +210,12 @@ Only tested:
   are drawn as one, and that's compared with drawing each.
 - That a far leg doesn't blink: it keeps its strength to within a 16th, or a few steps of color.
 - Which tiles the stretch goes through, and the order of `ahead`. Both are compared exactly with a plain
-  version. It's also only tested that the lists keep their order when a route is given or tiles outside
-  `keep` are removed.
+  version. It's also only tested that the lists keep their order when a route is given, a pin is made
+  sticky or tiles outside `keep` are removed.
 - The sky's color, and a pin's shape.
 - That a pin glides: moving it by a thousandth of a pixel, at the same size, changes no channel by
   more than 2.
-- The order of two tiles that are equally near and at the same level.
+- The order of two tiles that are equally near and at the same level, or of two pins at the same depth.
 - That `render` passes its arguments on to `Frame` and `draw`.
 - The built code's threads and vector instructions. test/largest.sh and slow/drive.sh check them against
   known answers, and test/large_tiles.stet draws back every pixel of tiles from 512 to 4096 wide.
