@@ -139,59 +139,64 @@ same alpha, and otherwise 4. A tile's memory is only reused for another of its o
 every tile with the other kind takes 7 until enough are removed.
 
 ## What's proved and what's tested
-The claims are on `Frame.draw`, `Frame.draw_with_route`, `Tiles` and its methods. They start from the
-geometry, which says what line of the map a row shows, how much detail suits it, where a place is on
-screen, how much of a pixel a route covers, and which tiles its stretch goes through. That geometry is
-only tested.
+The proofs take the geometry as given, and **the geometry is only tested.** It says where the horizon
+is, what line of the map a row shows and how much detail suits it, where a place is on screen or whether
+it's behind the camera, what a pin or a route covers, and which tiles a route's stretch goes through.
 
-Proved for all input:
-- **Tiles keep their pixels.** After `put`, a tile has the pixels that were given, each in its right
-  place. Putting, replacing or removing another never changes them, and no two tiles share a byte.
-- **No tile's memory leaks.** Just as many places are in use as there are tiles. `put` never makes
-  more places for one size of texel than there are tiles, and once a tile is removed, there are at
-  most four places for each that's left. A tile's texels take 4 bytes only if its alpha varies, and
-  `put` makes no place of the other size.
-- **The stand-in** is the finest held tile that covers the missing one, and there is one whenever
-  any is held.
-- **The fetch list** has no repeats and nothing that's held, and is nearest first, by the distance
-  from the car to each tile's closest point. Of two that are as near, the coarser is first.
-- **A row's level** is the offered one that's nearest to the detail that suits it.
-- **`frame.pins`** has each pin that's in front of the camera and either is sticky or has its tip, or
-  any of the box around it, on screen. It has each once, farthest first, with its tip where the geometry
-  puts its place unless it's marked as moved. It has none that's behind the camera.
-- **A sticky pin is moved just enough to fit,** and keeps its height and depth. Where the screen is too
-  small, it's centered to within a billionth of a pixel. One that already fits is shown as an ordinary
-  one is, and an ordinary one is never moved.
-- **Making a pin sticky** moves no other pin, and leaves the same tiles in each list and set.
-- **Good input is accepted, and bad input changes nothing.** The claims on `Frame`, `Tiles`, `Route`,
-  `draw`, `draw_with_route` and `put` say exactly what each refuses.
+The rest is proved for all input, by claims on `Frame.draw`, `Frame.draw_with_route` and `Tiles`.
+
+Input:
+- **Good input is accepted, and bad input changes nothing.** That's for making a `Frame`, `Tiles` or a
+  `Route`, and for `draw`, `draw_with_route` and `put`.
 - **Nothing crashes.** `draw`, `draw_with_route`, `put` and `remove` always end, and every index, sum
   and division in the package is safe, with the exceptions under "Checked at run time". Memory can still
   run out.
-- **Every pixel is right.** A pixel of ground is the texel at its own place on its row's line, from
-  its own tile or else from that tile's stand-in, mixed with the haze. With neither it's blank. That
-  covers the stepping by additions, the packed layout, the remembered stand-ins, and any number of
-  bands and rounds.
+
+Tiles and the ground:
+- **Tiles keep their pixels.** After `put`, a tile has the pixels that were given, each in its right
+  place. Putting, replacing or removing another never changes them.
+- **No tile's memory leaks.** A tile takes 4 bytes a pixel only if its alpha varies, and otherwise 3.
+  `put` only adds room for the kind that it's given, and never for more of them than there are tiles.
+  After a tile is removed, there's room for at most four times as many as are left.
+- **A row's level** is the offered one that's nearest to the detail that suits it.
+- **The stand-in** is the finest held tile that covers the missing one, and there is one whenever
+  any is held.
+- **The ground shows the right part of the right tile.** Each pixel is taken from its own place on its
+  row's line, in its own tile or else that tile's stand-in. With neither it's blank. It's then mixed
+  with the haze. That holds however the rows are shared among cores.
+- **`fetch` has each wanted tile that's missing, once, and no other.** A tile is wanted if a pixel of
+  ground is in it, at its row's level. `drawn` has just the tiles that were chosen for the wanted ones.
+- **`fetch` is nearest first,** by the distance from the car to each tile's closest point. Of two that
+  are as near, the coarser is first.
+
+Pins:
+- **`frame.pins`** has each pin that's in front of the camera and either is sticky or has any of its box
+  on screen. The box is a rectangle around the pin and its tip. Each is listed once, farthest first,
+  with its tip on its own place unless it's marked as moved. None is behind the camera.
 - **Only the pins in `frame.pins` are painted,** in that order, each in its own color and only inside
   its box. So a pin behind the camera changes no pixel.
-- **A pin's box holds its soft edge,** under the tip too. The shape covers at most a 256th of any pixel
-  outside the box, if the tip is within 50,000 pixels of the screen's top left corner.
+- **The box doesn't cut off a pin's soft edge,** even under the tip. At most a 256th of any pixel is
+  lost, if the tip is within 50,000 pixels of the screen's top left corner.
 - **A pin's alpha fades the whole pin.** Each of a pixel's four channels goes alpha/255 of the way from
   what was under it to what a solid pin would give, to within 2. A pin never makes an opaque pixel
   see-through, and one with an alpha of 0 changes no pixel.
-- **`fetch` has every wanted tile that's missing, and no other.** A tile is wanted if a pixel of ground
-  is in it, at its row's level. `drawn` has just the tiles that were chosen for the wanted ones.
-- **A route's line is never in the sky,** or on ground that the haze hides. It's mixed into a pixel at
-  most once, over the map and under the pins.
-- **The line's alpha fades it.** In a pixel that has just one of its parts, each channel goes alpha/255
-  of a solid line's way, to within 2. A clear line changes no pixel, and none makes an opaque pixel
-  see-through unless the haze is.
+- **A sticky pin in front of the camera is moved just enough to fit,** and keeps its height and depth.
+  Where the screen is too small, it's centered. One that already fits is shown as an ordinary one is,
+  and an ordinary one is never moved.
+- **Making a pin sticky** moves no other pin, and leaves the same tiles in each list and set.
+
+Routes:
+- **The line is never in the sky,** or on ground that the haze hides. It's mixed into a pixel at most
+  once, over the map and under the pins.
+- **The line's alpha fades it** as a pin's does, unless the driven and remaining parts share the pixel.
+  If both colors are clear, no pixel changes. The line never makes an opaque pixel see-through, unless
+  the haze's color is see-through.
 - **Each needed tile that's missing is named exactly once** across `fetch` and `ahead`, and `ahead` has
   no other. `keep` has just the drawn tiles and the needed ones that are held.
-- **Only the tiles in `keep` matter.** With any others removed, the frame has the same pixels, and the
-  same tiles in each list.
-- **A route changes nothing that's said above of `fetch`, `drawn` and `frame.pins`.** With no route,
-  `ahead` is empty and `keep` is `drawn`.
+- **Only the tiles in `keep` matter.** With any others removed, the same view has the same pixels, and
+  the same tiles in each list.
+- **The rules for `fetch`, `drawn` and `frame.pins` hold with or without a route.** With none, `ahead` is
+  empty and `keep` is `drawn`.
 
 Checked at run time:
 - In each frame, that `sin`, `cos` and `exp2` gave answers in their usual ranges. If one didn't,
@@ -200,19 +205,21 @@ Checked at run time:
   So does asking a `TileId` for its `ancestor` at a finer level.
 
 Only tested:
-- The geometry: latitude and longitude, each row's line, and a pin's depth and place on screen. So it's
-  only tested that the right places count as behind the camera, and that a pin's tip meets its own
-  place in the picture. Rows and pins are compared with each other, and with a model that casts rays.
+- Which latitudes and longitudes are accepted, and where they are on the map.
+- That the map and the pins are where the camera would see them, and that the right places count as
+  behind it. Rows and pins are compared with each other, and with a model that casts rays.
 - How thick the haze is between its start and its end, and so which of those rows are hidden and want
   no tiles. It's proved that there's none before its start, and that it hides all beyond its end.
 - That a route's line is on its own places on the ground, and how much of a pixel each part covers.
   It's compared with the model that casts rays. Legs that are straight to within an eighth of a pixel
   are drawn as one, and that's compared with drawing each.
+- Where the progress falls on a route, and so which part is driven and where the stretch starts.
 - That a far leg doesn't blink: it keeps its strength to within a 16th, or a few steps of color.
 - Which tiles the stretch goes through, and the order of `ahead`. Both are compared exactly with a plain
   version. It's also only tested that the lists keep their order when a route is given, a pin is made
   sticky or tiles outside `keep` are removed.
 - The sky's color, and a pin's shape.
+- That a pin's box is no larger than it needs to be, so that an ordinary pin off the screen isn't listed.
 - That a pin glides: moving it by a thousandth of a pixel, at the same size, changes no channel by
   more than 2.
 - The order of two tiles that are equally near and at the same level, or of two pins at the same depth.
