@@ -1,5 +1,60 @@
 # Reviews
 
+## 2027-01-08, at 9c1c048
+This looked where the review below didn't: at motion, long drives, ties and other kinds of build. There's
+one new bug, a faint one that didn't show with the default style. No wrong list, leak or panic was found.
+
+### Bug: a thin far leg blinks at some slants
+- **Input:** a 720 × 1600 frame with no tiles held, and `Style { route_width: 1.0, haze_start: 20.0 }`.
+  The car is at `Position.on_map(0.5, 0.5)`, with the default zoom and tilt. The route is [-58, 30000],
+  [-58, 35000], in pixels east and north of the car, where a pixel is 2^-25 of the map. Draw it at
+  headings 0, 0.001, 0.002 and 0.003, and compare each frame with one that has no route.
+- **Right answer:** about the same faint line in all four. README.md says that a far leg doesn't blink,
+  and "keeps its strength to within a 16th, or a few steps of color".
+- **What it did:** the leg changed 8 pixels, then **none**, then 8, then 2, by up to 13 steps of red.
+  The same kind of leg on the car's right is steady. Nearer legs pulse as the car turns:
+
+  | Leg | Style | Headings | Red taken from the frame, in all | From its darkest pixel |
+  |-|-|-|-|-|
+  | [-58, 10000], [-58, 20000] | As above | 0.024 and 0.030 | 1,980 and 1,342 | 38 and 26 |
+  | [-58, 3500], [-58, 5000] | Width 1, default haze | 0.024 and 0.029 | 2,978 and 2,536 | 56 and 47 |
+
+  With `haze_start` at 20, far legs of widths 2 and 4 also swing by a 16th of a pixel, which can be half
+  of their strength. With the default style, none of 28 slants swung by more than README.md allows.
+
+### The bug below, of speed, is still there, and isn't only on small screens
+At 720 × 1600, bench/route.stet's rough track takes 2.1 to 2.3 times as long at zoom 16. At zoom 17 it
+takes 2.2 to 2.7 times with a `route_width` of 64, and 3 to 5 times with 256. NOTES.md allows 2 at street
+zoom, and names no width. These are from three runs on one core and three on four.
+
+### For the owner to decide
+1. **Should README.md's example free tiles less eagerly?** It removes all outside `keep` whenever over 200
+   are held. At 1080 × 2400 with a route, `keep` alone has about 235, so that happens in every frame. A
+   parked car whose heading jittered within a degree each way made 1,892 downloads of 236 tiles in 3,600
+   frames. With no route, or at 720 × 1600, it downloaded each tile once. The lists follow their rules,
+   but an app that copies the example wastes the driver's data.
+2. **Which pin is on top when the camera looks straight down?** At tilt 0 all have the same depth, and the
+   last one given wins. So a pin 10 pixels ahead of the car, given second, covers one at the car. At tilt
+   0.001 it's under it, so the two swap as the map starts to tilt.
+
+### What was tried
+- **Other builds:** an app that added the package drew 4,500 frames with routes, pins and see-through
+  colors, and with cameras and styles at their limits. Pixels and lists had the same hashes in plain,
+  development and release builds, without AVX-512, in WebAssembly and in JavaScript. **ARM wasn't tried,**
+  since the toolchain here has no runtime for it.
+- **Long drives:** README.md's loop stayed at 59 MB from frame 20,000 to frame 100,000 of a 100,000-point
+  route. At 15 downloads a second, after the first 20 seconds, a route cut the frames with blank ground
+  from 16% to none at 720 × 1600, and from 29% to 1% at 1080 × 2400.
+- **Ties:** in 3,000 frames up to 4100 × 4200, with levels shuffled and repeated, `fetch` had just the tiles
+  that then appeared, in the right order, with 53,701 ties. A route and a sticky pin never changed that
+  order, and removing the tiles outside `keep` changed nothing.
+- **One change at a time:** 3,000 routes on a grid, with repeats and doubling back, gave the very same
+  pixels when reversed, cut into shorter legs, turned with the camera, scaled to zoom 24 or moved onto
+  the date line. 720 frames drawn at once from one `Tiles` matched those drawn in turn.
+- **Places:** 100,000 latitudes and longitudes were in the level-24 tile that the usual formula gives.
+- **Memory:** tiles from 1 to 4,096 wide were put, removed and swapped for the other kind, again and again.
+  From 256 wide up, they took about what README.md says.
+
 ## 2027-01-07, at d58448b
 One bug, a minor one of speed. No wrong picture, wrong list or panic was found.
 
