@@ -28,11 +28,11 @@ pub fn by_turns(frame: Frame, count: Size) -> List<TileId> {
   ids
 }
 
+// Only tiles outside `keep` count toward the limit, since a large screen keeps hundreds.
 pub fn free_spare_tiles(frame: Frame, edit tiles: Tiles) {
-  if tiles.ids().size <= 200 { return }
-  for id in tiles.ids() {
-    if not frame.keep.has(id) { tiles.remove(id) }
-  }
+  spare = tiles.ids().filter(id => not frame.keep.has(id))
+  if spare.size <= 150 { return }
+  for id in spare { tiles.remove(id) }
 }
 
 fn main() {
@@ -76,6 +76,11 @@ fn main() {
 A tile stays in `fetch` until you `put` it, so keep track of the downloads that you've started. Offer
 levels down to about 7 below the camera's zoom. Distant rows otherwise want thousands of small tiles.
 `fetch` has no limit, so keep the user from zooming out far past your coarsest level.
+
+**Free tiles when too many are outside `frame.keep`,** as the example does at 150, which is 30 MB. Don't
+go by how many you hold in all. With a route, `keep` alone has over 200 at 1080 × 2400, so such a limit
+can free tiles in every frame. Those at the screen's edges are then downloaded again each time the
+heading wobbles.
 
 The alpha of a pin's color is how solid the whole pin is, with its rim, its dot and its soft edge.
 Ground, sky and farther pins show through it. Its color has no bearing on `frame.pins`, so even a

@@ -17,11 +17,11 @@ pub fn by_turns(frame: Frame, count: Size) -> List<TileId> {
   ids
 }
 
+// Only tiles outside `keep` count toward the limit, since a large screen keeps hundreds.
 pub fn free_spare_tiles(frame: Frame, edit tiles: Tiles) {
-  if tiles.ids().size <= 200 { return }
-  for id in tiles.ids() {
-    if not frame.keep.has(id) { tiles.remove(id) }
-  }
+  spare = tiles.ids().filter(id => not frame.keep.has(id))
+  if spare.size <= 150 { return }
+  for id in spare { tiles.remove(id) }
 }
 
 fn main() {

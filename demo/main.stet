@@ -1,12 +1,12 @@
 // Follows a route around a corner on a slow network, and saves three of the frames in tmp/.
 
 import io
-import tiltmap { Camera, Frame, Pin, Route, TileId, Tiles }
+import tiltmap { Camera, Frame, Pin, Route, Tiles }
+import ./example { by_turns, free_spare_tiles }
 import ./town
 
 const frames = 90
 const tiles_per_frame = 4
-const max_tiles_held = 160
 
 // The route's corners, east and south of the town's middle.
 const corners = [
@@ -55,26 +55,9 @@ fn main() {
       )
     }
 
-    if tiles.ids().size > max_tiles_held {
-      for id in tiles.ids() {
-        if not frame.keep.has(id) { tiles.remove(id) }
-      }
-    }
-
+    free_spare_tiles(frame, edit tiles)
     for id in by_turns(frame, tiles_per_frame) { tiles.put(id, town.tile(id)) }
   }
-}
-
-// The first `count` tiles, taking from the two lists by turns.
-fn by_turns(frame: Frame, count: Size) -> List<TileId> {
-  var ids = List<TileId>()
-  for turn in 0..count {
-    if frame.fetch.get(turn) is some(id) { ids.push(id) }
-    if frame.ahead.get(turn) is some(id) { ids.push(id) }
-  }
-
-  ids.truncate(count)
-  ids
 }
 
 fn bitmap_file(frame: Frame) -> List<u8> {
