@@ -1,14 +1,7 @@
 # Notes
 
 ## Open questions
-- **Should a sticky pin be shown when it's behind the camera?** It's taken not to be. A sticky pin is
-  kept on screen "however far" beyond the edge it is, but SPEC.md says that pins behind the camera never
-  appear, and that's rule 5. So in a tilted view, a pickup that's been passed waits at the bottom edge,
-  and then vanishes at once as it goes behind the lens. At the default tilt, that's when it's 1.15 screen
-  heights behind the car, at the car's scale. A far pickup goes once the car heads about 90 degrees away.
-- **May `Pin` and `ShownPin` gain a field, when existing apps keep their code?** It's taken that they may,
-  since the list of shown pins has to say which were moved. Both fields have defaults, so code that builds
-  or reads them is unchanged. But a pattern that names every field, with no `..`, needs one added.
+None.
 
 ## Rules that must always hold
 1. The map is where it should be: each pixel of ground shows the place that the camera sees there.
@@ -40,6 +33,8 @@
 18. A sticky pin that already fits is shown exactly as an ordinary one is.
 19. A moved pin fits on the screen, if the screen is large enough for it.
 20. Making a pin sticky moves no other pin, and changes no list or set of tiles.
+21. If the tiles, sky, haze and blank ground are premultiplied, so is the frame: no pixel's red, green or
+    blue is above its alpha, whatever the colors of the pins and the route.
 
 ## Other rules
 - A row goes from pixel to pixel by additions alone. It may divide on entering a tile.
@@ -54,7 +49,7 @@
 - The map wraps east to west. North and south of it the ground is blank, and no tiles are wanted.
 - A position beyond about 85.05 degrees north or south is refused. Any finite longitude or heading is fine.
 - A pixel takes the one texel under its middle, with no filtering.
-- A tile's alpha, and that of the style's colors, ends up in the frame.
+- A tile, sky, haze or blank ground that isn't premultiplied is neither refused nor converted.
 - The field of view is fixed: the camera is as far from the car as the screen is tall.
 - Pins shrink with distance, to no less than half their height, and never grow past it. Haze doesn't
   hide them, so a far pickup shows on the horizon. Nearer pins cover farther ones.
@@ -63,6 +58,7 @@
 - A pin is shown once, the shorter way around the world, even if the map repeats on screen.
 - A sticky pin counts as moved only if its tip is off its own place. So one that's already centered on a
   screen that's too small for it isn't moved.
+- `Pin` and `ShownPin` may gain fields that have defaults.
 - Moved pins aren't spread out, so several may land on one spot.
 - A bad `route_width` is only refused when there's a route.
 - A route at most doubles the time of a drive's average frame at street zoom.

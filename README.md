@@ -14,6 +14,7 @@ Add it to your project with `stet add PATH/TO/THIS/FOLDER local/tiltmap`.
 import local/tiltmap { Camera, Frame, Pin, Position, Route, TileId, Tiles }
 
 // Yours would download /zoom/x/y from a tile server, and decode it to 0xAARRGGBB pixels.
+// If any are see-through, it would premultiply them too.
 pub fn download(_id: TileId) -> List<u32> { List.filled(256 * 256, u32(0xffec_e8df)) }
 
 // The first `count` tiles, taking from the two lists by turns.
@@ -86,8 +87,37 @@ The alpha of a pin's color is how solid the whole pin is, with its rim, its dot 
 Ground, sky and farther pins show through it. Its color has no bearing on `frame.pins`, so even a
 clear pin is listed.
 
+### See-through frames
 A tile's alpha, and that of the style's colors, ends up in the frame, so you can lay the frame over
-another picture.
+another picture. **A frame's colors are premultiplied by alpha,** which a PNG's aren't. Half-clear red is
+0x80800000 in a frame, and comes out dark if it's taken as a PNG's. Opaque colors are the same both ways.
+- **Tiles, `sky`, `haze` and `blank` must be given premultiplied.** So pass each pixel of a see-through
+  PNG tile through `premultiplied` before you `put` it, unless your decoder has done that.
+- **A pin's color and a route's aren't premultiplied.** A half-clear red pin is 0x80ff0000.
+- **To lay a frame over a picture,** tell your graphics library that it's premultiplied, or use
+  `laid_over`. Each channel is the frame's, plus the picture's times (255 - the frame's alpha) / 255.
+
+```stet
+// Converts a pixel of a PNG, by scaling its red, green and blue by its alpha.
+pub fn premultiplied(pixel: u32) -> u32 {
+  var converted = pixel & 0xff00_0000
+  for shift in [0, 8, 16] {
+    converted |= ((((pixel >> shift) & 255) * (pixel >> 24) + 127) / 255) << shift
+  }
+
+  converted
+}
+
+// Lays a frame's pixel over a picture's, which is opaque or else premultiplied too.
+pub fn laid_over(pixel: u32, under: u32) -> u32 {
+  var sum = pixel
+  for shift in [0, 8, 16, 24] {
+    sum += ((((under >> shift) & 255) * (255 - (pixel >> 24)) + 127) / 255) << shift
+  }
+
+  sum
+}
+```
 
 ### Sticky pins
 Give a pin `is_sticky: true`, with or without a route, and it won't slide off the screen. If it would

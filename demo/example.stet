@@ -3,6 +3,7 @@
 import tiltmap { Camera, Frame, Pin, Position, Route, TileId, Tiles }
 
 // Yours would download /zoom/x/y from a tile server, and decode it to 0xAARRGGBB pixels.
+// If any are see-through, it would premultiply them too.
 pub fn download(_id: TileId) -> List<u32> { List.filled(256 * 256, u32(0xffec_e8df)) }
 
 // The first `count` tiles, taking from the two lists by turns.

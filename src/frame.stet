@@ -20,7 +20,7 @@ part proofs/frame
 pub type Frame {
   pub readonly width: ScreenSize,
   pub readonly height: ScreenSize,
-  // 0xAARRGGBB, row by row from the top left.
+  // 0xAARRGGBB and premultiplied by alpha, row by row from the top left.
   pub readonly pixels: List<u32>,
   // Each tile that the picture wanted and didn't have, once, nearest to the car first.
   pub readonly fetch: List<TileId> = [],

@@ -11,7 +11,7 @@ part proofs/outline, proofs/painting, proofs/sticky
 
 pub data Pin {
   position: Position,
-  // Its alpha is how solid the whole pin is, with its white rim and dot.
+  // Its alpha is how solid the whole pin is, with its white rim and dot. It isn't premultiplied.
   color: u32 = 0xffe5_3935,
   // A sticky pin is moved just enough to fit on the screen, unless it's behind the camera.
   is_sticky: Bool = false,

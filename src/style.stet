@@ -1,4 +1,5 @@
-// How a frame looks. Every color is 0xAARRGGBB.
+// How a frame looks. Every color is 0xAARRGGBB. The sky, the haze and blank ground are
+// premultiplied by alpha, and a route's colors aren't.
 
 import ./camera { max_depth, max_screen_size }
 import ./color { Share, mix, share }

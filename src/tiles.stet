@@ -74,7 +74,8 @@ internal spec fn Tiles.is_part_of(self, all: Tiles) -> Bool {
   }
 }
 
-// Adds a tile or replaces it. Its pixels are 0xAARRGGBB, row by row from the north-west corner.
+// Adds a tile or replaces it. Its pixels are 0xAARRGGBB and premultiplied by alpha, row by row from
+// the north-west corner.
 pub fn Tiles.put(edit self, id: TileId, pixels: [u32]) fails TileProblem {
   claim never panics
   claim terminates
