@@ -204,6 +204,8 @@ Tiles and the ground:
 - **The ground shows the right part of the right tile.** Each pixel is taken from its own place on its
   row's line, in its own tile or else that tile's stand-in. With neither it's blank. It's then mixed
   with the haze. That holds however the rows are shared among cores.
+- **The frame is premultiplied** if the held tiles, the sky, the haze and blank ground are. No pixel's
+  red, green or blue is then above its alpha, whatever the colors of the pins and the route.
 - **`fetch` has each wanted tile that's missing, once, and no other.** A tile is wanted if a pixel of
   ground is in it, at its row's level. `drawn` has just the tiles that were chosen for the wanted ones.
 - **`fetch` is nearest first,** by the distance from the car to each tile's closest point. Of two that

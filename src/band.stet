@@ -1,12 +1,14 @@
 // Draws a band of the screen's rows. Bands share nothing that changes, so each can have a core.
 
 import ./camera { Projection, ScreenSize, max_depth, max_screen_size }
-import ./color { Haze, mixed }
+import ./color { Haze, is_premultiplied, mix_stays_premultiplied, mixed }
 import ./covers { Cover, Covers, are_best, names }
 import ./grid { TileId, Zoom }
-import ./ground { crosses, ground_color, tile_under }
-import ./markers { Pin, ShownPin }
-import ./route_line { Paints, RouteLine, line_over, paint_runs, rows_in_block }
+import ./ground { crosses, ground_color, ground_is_premultiplied, tile_under }
+import ./markers { Pin, ShownPin, pin_keeps_a_pixel_premultiplied }
+import ./route_line {
+  Paints, RouteLine, line_keeps_a_pixel_premultiplied, line_over, paint_runs, rows_in_block,
+}
 import ./samples { Run }
 import ./style { Style }
 import ./tiles { Tiles }
@@ -91,6 +93,22 @@ pub proof fn the_line_is_only_on_the_ground(scene: Scene, at: Int, count: Int) {
   claim scene.pixel(at, count) == Scene { ..scene, line: none }.pixel(at, count)
 
   if count > 0 { the_line_is_only_on_the_ground(scene, at, count - 1) }
+}
+
+// It asks nothing of the pins' colors or the route's.
+pub proof fn the_frame_is_premultiplied(scene: Scene, at: Int, count: Int) {
+  require 0 <= at < most_pixels, 0 <= count <= scene.shown.size
+  require scene.tiles.are_premultiplied(), scene.style.is_premultiplied()
+  claim is_premultiplied(scene.pixel(at, count))
+
+  if count == 0 {
+    background_is_premultiplied(scene, at)
+  } else {
+    the_frame_is_premultiplied(scene, at, count - 1)
+    spec pin = scene.shown[count - 1]
+    spec own = scene.pins.get(pin.index)?.color else 0
+    pin_keeps_a_pixel_premultiplied(pin, own, scene.view, at, scene.pixel(at, count - 1))
+  }
 }
 
 // Whether `found` names the tiles that these rows want, and no others.

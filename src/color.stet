@@ -31,6 +31,11 @@ pub spec fn channel(color: u32, k: Int) -> Int {
   (color >> (8 * k)) % 256
 }
 
+// Whether none of its red, green and blue is above its alpha.
+pub spec fn is_premultiplied(color: u32) -> Bool {
+  every k in 0..3 { channel(color, k) <= channel(color, 3) }
+}
+
 // What mixing means: each channel is a weighted mean of the two colors', rounded down.
 pub spec fn mixed(base: u32, other: u32, share: Share) -> u32 {
   opaque

@@ -1,7 +1,7 @@
 // Draws one row of the ground, a tile at a time.
 
 import ./camera { max_screen_size }
-import ./color { Haze, mixed }
+import ./color { Haze, is_premultiplied, mix_stays_premultiplied, mixed }
 import ./covers { Covers, are_best, names, tile_key }
 import ./grid { TileId, Zoom, tile_at, tile_bits, world_size, wrap }
 import ./texture { Line, later_line_sees_the_same, steps_fit }

@@ -3,7 +3,8 @@
 import cpu/simd512
 import ./camera { Projection, ScreenPoint, ScreenSize }
 import ./color {
-  Share, alpha, channel, faded, faded_share_goes_part_way, lanes, mix_lanes, mixed, solid,
+  Share, alpha, channel, faded, faded_share_goes_part_way, is_premultiplied, lanes, mix_lanes,
+  mix_stays_premultiplied, mixed, solid, solid_is_premultiplied,
 }
 import ./grid { Position }
 
@@ -229,6 +230,27 @@ pub proof fn alpha_fades_the_whole_pin(
       shares.covered,
       alpha(color),
       k,
+    )
+  }
+}
+
+pub proof fn pin_keeps_a_pixel_premultiplied(
+  pin: ShownPin,
+  color: u32,
+  view: Projection,
+  at: Int,
+  under: u32,
+) {
+  require is_premultiplied(under)
+  claim is_premultiplied(pin.over(color, view, at, under))
+
+  solid_is_premultiplied(color)
+  prove every shares: PinShares { is_premultiplied(shares.over(color, under)) } by {
+    mix_stays_premultiplied(white, solid(color), shares.colored)
+    mix_stays_premultiplied(
+      under,
+      mixed(white, solid(color), shares.colored),
+      faded(shares.covered, alpha(color)),
     )
   }
 }

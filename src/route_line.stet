@@ -2,7 +2,8 @@
 
 import ./camera { Projection, max_screen_size }
 import ./color {
-  Alpha, Haze, Share, alpha, channel, faded, faded_share_goes_part_way, mix, mixed, solid,
+  Alpha, Haze, Share, alpha, channel, faded, faded_share_goes_part_way, is_premultiplied, mix,
+  mix_stays_premultiplied, mixed, solid, solid_is_premultiplied,
 }
 import ./route { Progress, Route }
 import ./samples { LineShares, Run, Samples, are_in_order }
@@ -71,6 +72,34 @@ pub proof fn alpha_fades_the_line(style: Style, haze: Haze, shares: LineShares, 
     }
   } by {
     faded_share_goes_part_way(under, hazed, share, alpha(own), k)
+  }
+}
+
+pub proof fn line_keeps_a_pixel_premultiplied(
+  runs: [Run],
+  style: Style,
+  haze: Haze,
+  column: Int,
+  under: u32,
+) {
+  spec paints = Paints(style, haze)
+
+  require is_premultiplied(under), is_premultiplied(haze.color)
+
+  claim is_premultiplied(line_over(runs, paints, column, under))
+
+  prove every own: u32 { is_premultiplied(Paint(own, haze).if_solid) } by {
+    solid_is_premultiplied(own)
+    mix_stays_premultiplied(solid(own), haze.color, haze.share)
+  }
+
+  spec (driven, remaining) = (paints.driven.if_solid, paints.remaining.if_solid)
+  prove every share: Share { is_premultiplied(mixed(driven, remaining, share)) } by {
+    mix_stays_premultiplied(driven, remaining, share)
+  }
+
+  prove every shares: LineShares { is_premultiplied(paints.tint(shares).over(under)) } by {
+    mix_stays_premultiplied(under, paints.tint(shares).color, paints.tint(shares).share)
   }
 }
 

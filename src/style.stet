@@ -29,6 +29,10 @@ internal spec fn Style.makes_sense(self) -> Bool {
   0.0 < @haze_start < @haze_end <= 100.0 and 1 <= @pin_height <= 16_384
 }
 
+internal spec fn Style.is_premultiplied(self) -> Bool {
+  color.is_premultiplied(@sky) and color.is_premultiplied(@haze) and color.is_premultiplied(@blank)
+}
+
 internal fn Style.check(self) fails DrawProblem {
   claim succeeds == @makes_sense()
 

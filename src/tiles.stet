@@ -1,5 +1,6 @@
 // The tiles that have been fetched so far, and which one stands in for a tile that hasn't.
 
+import ./color { is_premultiplied }
 import ./grid { Position, TileId, Zoom, ancestors_cover_the_same_place, tile_bits }
 import ./store { Store, Stored }
 import ./texture {
@@ -65,6 +66,16 @@ internal spec fn Tiles.texture(self, id: TileId) -> Texture? {
 // The color that a held tile has at a place in it.
 internal spec fn Tiles.color_at(self, id: TileId, x: Int, y: Int) -> u32? {
   (try @texture(id)).color_at(tile_bits(id.zoom), x, y)
+}
+
+internal spec fn Tiles.are_premultiplied(self) -> Bool {
+  every id: TileId {
+    every x: Int {
+      every y: Int {
+        if @color_at(id, x, y) is some(texel) { is_premultiplied(texel) }
+      }
+    }
+  }
 }
 
 // Whether it's what `all` would be with some tiles removed.

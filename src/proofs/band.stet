@@ -112,3 +112,33 @@ proof fn pixel_needs_only_its_cover(scene: Scene, fewer: Tiles, at: Int, count: 
     }
   }
 }
+
+proof fn background_is_premultiplied(scene: Scene, at: Int) {
+  require 0 <= at < most_pixels, scene.tiles.are_premultiplied(), scene.style.is_premultiplied()
+  claim is_premultiplied(scene.background(at))
+
+  spec (style, row, column) = (scene.style, at / scene.view.width, at % scene.view.width)
+  prove every base: u32 {
+    every share: color.Share {
+      if is_premultiplied(base) { is_premultiplied(mixed(base, style.haze, share)) }
+    }
+  } by {
+    mix_stays_premultiplied(base, style.haze, share)
+  }
+
+  if scene.is_ground(row) {
+    spec haze = Haze { color: style.haze, share: style.haze_share(scene.view.nearness(row)) }
+    spec blank = mixed(style.blank, haze.color, haze.share)
+    spec map =
+      ground_color(scene.tiles, scene.view.line(row), scene.zoom_in(row), haze, blank, column)
+    ground_is_premultiplied(
+      scene.tiles,
+      scene.view.line(row),
+      scene.zoom_in(row),
+      haze,
+      blank,
+      column,
+    )
+    line_keeps_a_pixel_premultiplied(scene.runs_in(row), style, haze, column, map)
+  }
+}

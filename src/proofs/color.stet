@@ -1,5 +1,5 @@
-// Why mixing several channels with one multiplication gives what mixing each by itself does, and
-// why a faded share goes the right part of the way.
+// Why mixing several channels with one multiplication gives what mixing each by itself does, why
+// a faded share goes the right part of the way, and why a mix stays premultiplied.
 
 part of color
 
@@ -91,3 +91,29 @@ proof fn roundings_add_up(gap: Int, share: Int, part: Int, alpha: Int) {
   // Both mixes round down by less than a step, so between them they cost at most one more.
   prove 0 <= alpha * (gap * share - 256 * (gap * share).floor_div(256)) <= 255 * 255
 }
+
+pub proof fn mix_stays_premultiplied(base: u32, other: u32, share: Share) {
+  require is_premultiplied(base), is_premultiplied(other)
+  claim is_premultiplied(mixed(base, other, share))
+
+  prove every k in 0..3 {
+    channel(mixed(base, other, share), k) <= channel(mixed(base, other, share), 3)
+  } by {
+    channels_mix_apart(base, other, share, k)
+    channels_mix_apart(base, other, share, 3)
+    mixing_keeps_order(
+      channel(base, k),
+      channel(other, k),
+      channel(base, 3),
+      channel(other, 3),
+      share,
+    )
+  }
+}
+
+proof fn mixing_keeps_order(low: Int, to_low: Int, high: Int, to_high: Int, share: Share) {
+  require low <= high, to_low <= to_high
+  claim 256 * low + (to_low - low) * share <= 256 * high + (to_high - high) * share
+}
+
+pub proof fn solid_is_premultiplied(color: u32) { claim is_premultiplied(solid(color)) }

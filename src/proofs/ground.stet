@@ -1,4 +1,5 @@
-// Why a run of pixels can be drawn from the one tile that was looked up for its first.
+// Why a run of pixels can be drawn from the one tile that was looked up for its first, and why
+// it's premultiplied if the tiles are.
 
 part of ground
 
@@ -94,4 +95,23 @@ proof fn run_is_blank(
   require is_one_run(line, zoom, done, count)
   require if tile_under(line.after(done), zoom, 0) is some(id) { tiles.best_slot(id) is none }
   claim every i in done..done + count { ground_color(tiles, line, zoom, haze, blank, i) == blank }
+}
+
+pub proof fn ground_is_premultiplied(
+  tiles: Tiles,
+  line: Line,
+  zoom: Zoom,
+  haze: Haze,
+  blank: u32,
+  pixel: Int,
+) {
+  require line.starts_within(1 << 62), 0 <= pixel < max_screen_size
+  require tiles.are_premultiplied(), is_premultiplied(haze.color), is_premultiplied(blank)
+  claim is_premultiplied(ground_color(tiles, line, zoom, haze, blank, pixel))
+
+  if tile_under(line, zoom, pixel) is some(wanted) and tiles.best_cover(wanted) is some(cover) {
+    spec texel = tiles.color_at(cover, line.x_at(pixel), line.y_at(pixel)) else never
+    steps_fit(line, pixel)
+    mix_stays_premultiplied(texel, haze.color, haze.share)
+  }
 }
