@@ -154,7 +154,10 @@ pub fn Projection.map_bits(self, row: Int) -> F64 {
 pub fn Projection.map_bits_at_car(self) -> F64 { @zoom + map_bits_at_zoom_0 }
 
 // A place's depth. It's 0 or less if the place is behind the camera.
-pub fn Projection.depth(self, place: Position) -> F64 { @depth_at(@offset(place).ahead) }
+pub fn Projection.depth(self, place: Position) -> F64 { @depth_at(@ahead(place)) }
+
+// How far a place is ahead of the car, along the heading. The tilt has no bearing on it.
+pub fn Projection.ahead(self, place: Position) -> F64 { @offset(place).ahead }
 
 pub fn Projection.depth_at(self, ahead: F64) -> F64 { 1.0 + ahead * @depth_gain }
 

@@ -112,9 +112,20 @@ pub spec fn are_placed(
     })
     and every j in 0..shown.size {
       every i in 0..j {
-        shown[i].index != shown[j].index and shown[i].depth >= shown[j].depth
+        shown[i].index != shown[j].index
+          and shown[i].depth >= shown[j].depth
+          and goes_under(pins, shown[i].index, shown[j].index, view)
       }
     }
+}
+
+// Whether one pin's own place is farther ahead than another's, or they're level and it was given
+// first.
+spec fn goes_under(pins: [Pin], one: Size, other: Size, view: Projection) -> Bool {
+  one < pins.size and other < pins.size and {
+    (its, others) = (view.ahead(pins[one].position), view.ahead(pins[other].position))
+    its > others or (its == others and one < other)
+  }
 }
 
 // Whether its pin is in front of the camera, and it's shown as that pin should be.

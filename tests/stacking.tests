@@ -1,5 +1,6 @@
 // Which of two pins is on top.
 
+import random
 import ../tiltmap { Camera, Frame, Pin }
 import ./pin_paint { pixel_at }
 import ./routes { from_car, no_tiles, tilted }
@@ -37,4 +38,29 @@ test "moved pins are stacked by their own places" {
   frame = drawn([pin(0, 500, red, true), pin(0, 1000, green, true)], tilted(0.0))
   expect frame.pins.all(shown => shown.is_moved and (shown.x, shown.y) == (100.5, 64.0))
   expect order(frame) == [1, 0] and pixel_at(frame, 100, 39) == red
+}
+
+// East and north, for each 45 degrees of heading.
+const compass = [(0, 1), (1, 1), (1, 0), (1, -1), (0, -1), (-1, -1), (-1, 0), (-1, 1)]
+
+test "any pins are stacked by how far ahead they are, and then as given, at any tilt" (seed: u32) {
+  var rng = random.new(seed)
+
+  // On a grid, many are level at a point of the compass. Whole numbers say exactly which.
+  (spacing, point) = (1 + rng.below(1 << rng.below(18)), rng.between(-8, 16))
+  places = List.filled_by(24, _ => (spacing * rng.between(-3, 3), spacing * rng.between(-3, 3)))
+  pins = places.map(((east, north)) => pin(east, north, is_sticky: true))
+  (x, y) = compass[point.floor_mod(8)]
+  turn = if rng.chance(0.5) { 0.0 } else { rng.float() }
+  aheads = places.map(
+    ((east, north)) => F64(east * x + north * y) * turn.cos()
+      + F64(east * y - north * x) * turn.sin()
+  )
+
+  expected = List.filled_by(pins.size, index => index).sorted_by(index => (-aheads[index], index))
+  (heading, zoom) = (45.0 * F64(point) + turn.to_degrees(), 24.0 * rng.float())
+  for tilt in [0.0, 1e-300, 1e-12, 0.001, 85.0 * rng.float()] {
+    found = order(tiltmap.render(no_tiles(), Camera { ..tilted(tilt), heading, zoom }, 1, 9, pins))
+    expect found == expected.filter(index => tilt == 0.0 or found.has(index))
+  }
 }
