@@ -1,7 +1,9 @@
 # Notes
 
 ## Open questions
-None.
+- **May a pin's depth change in its last digit, when "depths and heights stay as they are"?** It's taken
+  that it may, at a heading that's a multiple of 45 degrees. Rounding could give level pins different
+  depths there, so that they'd swap as the map tilts, against rule 22. They have exactly the same depth.
 
 ## Rules that must always hold
 1. The map is where it should be: each pixel of ground shows the place that the camera sees there.
@@ -35,6 +37,7 @@ None.
 20. Making a pin sticky moves no other pin, and changes no list or set of tiles.
 21. If the tiles, sky, haze and blank ground are premultiplied, so is the frame: no pixel's red, green or
     blue is above its alpha, whatever the colors of the pins and the route.
+22. Pins seen from straight above are stacked as they are at the slightest tilt.
 
 ## Other rules
 - A row goes from pixel to pixel by additions alone. It may divide on entering a tile.

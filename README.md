@@ -87,6 +87,10 @@ The alpha of a pin's color is how solid the whole pin is, with its rim, its dot 
 Ground, sky and farther pins show through it. Its color has no bearing on `frame.pins`, so even a
 clear pin is listed.
 
+The pin whose own place is farther ahead, along the heading, is listed and painted first. Of two that are
+level, the first one given is. That's so even at tilt 0, where all have a depth of 1, so pins don't swap
+as the map tilts.
+
 ### See-through frames
 A tile's alpha, and that of the style's colors, ends up in the frame, so you can lay the frame over
 another picture. **A frame's colors are premultiplied by alpha,** which a PNG's aren't. Half-clear red is
@@ -213,8 +217,10 @@ Tiles and the ground:
 
 Pins:
 - **`frame.pins`** has each pin that's in front of the camera and either is sticky or has any of its box
-  on screen. The box is a rectangle around the pin and its tip. Each is listed once, farthest first,
-  with its tip on its own place unless it's marked as moved. None is behind the camera.
+  on screen. The box is a rectangle around the pin and its tip. Each is listed once, with its tip on
+  its own place unless it's marked as moved. None is behind the camera.
+- **Pins are listed farthest first,** both by depth and by how far ahead their own places are. Those that
+  are level are in the order that they were given.
 - **Only the pins in `frame.pins` are painted,** in that order, each in its own color and only inside
   its box. So a pin behind the camera changes no pixel.
 - **The box doesn't cut off a pin's soft edge,** even under the tip. At most a 256th of any pixel is
@@ -264,7 +270,8 @@ Only tested:
 - That a pin's box is no larger than it needs to be, so that an ordinary pin off the screen isn't listed.
 - That a pin glides: moving it by a thousandth of a pixel, at the same size, changes no channel by
   more than 2.
-- The order of two tiles that are equally near and at the same level, or of two pins at the same depth.
+- The order of two tiles that are equally near and at the same level.
+- Which of two places is farther ahead or whether they're level, and that the tilt has no bearing on it.
 - That `render` passes its arguments on to `Frame` and `draw`.
 - The built code's threads and vector instructions. test/largest.sh and slow/drive.sh check them against
   known answers, and test/large_tiles.stet draws back every pixel of tiles from 512 to 4096 wide.

@@ -47,6 +47,8 @@ pub type Projection {
   pixel_size: F64,
   sin_heading: F64,
   cos_heading: F64,
+  // Whether the heading is a multiple of 45 degrees.
+  is_on_compass_point: Bool,
   cos_tilt: F64,
   // The depth that's gained by going one pixel_size ahead.
   depth_gain: F64,
@@ -85,6 +87,7 @@ pub fn Projection.new(camera: Camera, width: ScreenSize, height: ScreenSize) -> 
     ),
     sin_heading: checked(heading.sin(), -1.0, 1.0),
     cos_heading: checked(heading.cos(), -1.0, 1.0),
+    is_on_compass_point: camera.heading % 45.0 == 0.0,
     cos_tilt,
     depth_gain: checked(tilt.sin() / F64(height), least_gain, 1.0),
   }
@@ -157,9 +160,23 @@ pub fn Projection.map_bits_at_car(self) -> F64 { @zoom + map_bits_at_zoom_0 }
 pub fn Projection.depth(self, place: Position) -> F64 { @depth_at(@ahead(place)) }
 
 // How far a place is ahead of the car, along the heading. The tilt has no bearing on it.
-pub fn Projection.ahead(self, place: Position) -> F64 { @offset(place).ahead }
+pub fn Projection.ahead(self, place: Position) -> F64 {
+  claim result.abs() <= 1e15
+
+  if not @is_on_compass_point { return @offset(place).ahead }
+
+  // Only at these headings can two places be exactly level. Whole steps keep them so, where the
+  // rounding of sin and cos would put one ahead.
+  (east, south) = (F64(eastward(@car.x, place.x)), F64(place.y - @car.y))
+  steps = east * @sin_heading.round() - south * @cos_heading.round()
+  steps / @pixel_size * max(@sin_heading.abs(), @cos_heading.abs())
+}
 
 pub fn Projection.depth_at(self, ahead: F64) -> F64 { 1.0 + ahead * @depth_gain }
+
+pub proof fn farther_ahead_is_no_nearer(view: Projection, far: Position, near: Position) {
+  claim if view.ahead(far) >= view.ahead(near) { view.depth(far) >= view.depth(near) }
+}
 
 // Where a place is from the car, in multiples of pixel_size.
 pub data Offset { right: F64, ahead: F64 }

@@ -33,7 +33,7 @@ pub type Frame {
   // without changing the picture or the lists.
   pub readonly keep: Set<TileId> = Set(),
   // The pins that are on screen, even clear ones, in the order of painting, which is farthest
-  // first.
+  // ahead first. Those that are level are in the order that they were given.
   pub readonly pins: List<ShownPin> = [],
 } where pixels.size == width * height
 

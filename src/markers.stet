@@ -1,7 +1,7 @@
 // Pickup pins: which are on screen, where, and how they're painted.
 
 import cpu/simd512
-import ./camera { Projection, ScreenPoint, ScreenSize }
+import ./camera { Projection, ScreenPoint, ScreenSize, farther_ahead_is_no_nearer }
 import ./color {
   Share, alpha, channel, faded, faded_share_goes_part_way, is_premultiplied, lanes, mix_lanes,
   mix_stays_premultiplied, mixed, solid, solid_is_premultiplied,
@@ -79,7 +79,16 @@ pub fn place(pins: [Pin], view: Projection, full_height: ScreenSize) -> List<Sho
     if not shown.box(view).is_empty() { on_screen.push(shown) }
   }
 
-  on_screen.sort_by(shown => -shown.depth)
+  // This also sorts them by depth, which can't tell them apart from straight above.
+  on_screen.sort_by(shown => -view.ahead(pins[shown.index].position))
+  prove every far in on_screen {
+    every near in on_screen {
+      if goes_under(pins, far.index, near.index, view) { far.depth >= near.depth }
+    }
+  } by {
+    farther_ahead_is_no_nearer(view, pins[far.index].position, pins[near.index].position)
+  }
+
   on_screen
 }
 
