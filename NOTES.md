@@ -38,6 +38,8 @@
 21. If the tiles, sky, haze and blank ground are premultiplied, so is the frame: no pixel's red, green or
     blue is above its alpha, whatever the colors of the pins and the route.
 22. Pins seen from straight above are stacked as they are at the slightest tilt.
+23. A far leg keeps its strength at any slant. That's what its area on screen gives, to within a 16th,
+    or 6 steps of color for each pixel of its length if that's more.
 
 ## Other rules
 - A row goes from pixel to pixel by additions alone. It may divide on entering a tile.
@@ -65,6 +67,7 @@
 - Moved pins aren't spread out, so several may land on one spot.
 - A bad `route_width` is only refused when there's a route.
 - A route at most doubles the time of a drive's average frame at street zoom.
+- In rule 23, a leg's length is its line's longest extent on screen, rounded up to a whole pixel.
 - A route's legs go the shorter way around the world, or west in a tie. Its line is shown once, on
   ground within half a world east or west of the car, and that includes blank ground off the map.
 - The point that the progress names remains, so a finished route ends in a dot of the remaining color.

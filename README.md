@@ -262,7 +262,8 @@ Only tested:
   It's compared with the model that casts rays. Legs that are straight to within an eighth of a pixel
   are drawn as one, and that's compared with drawing each.
 - Where the progress falls on a route, and so which part is driven and where the stretch starts.
-- That a far leg doesn't blink: it keeps its strength to within a 16th, or a few steps of color.
+- That a far leg doesn't blink, at any slant. Its strength is what its area on screen gives, to within a
+  16th, or 6 steps of color for each pixel of its length if that's more.
 - Which tiles the stretch goes through, and the order of `ahead`. Both are compared exactly with a plain
   version. It's also only tested that the lists keep their order when a route is given, a pin is made
   sticky or tiles outside `keep` are removed.

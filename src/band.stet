@@ -9,7 +9,7 @@ import ./markers { Pin, ShownPin, pin_keeps_a_pixel_premultiplied }
 import ./route_line {
   Paints, RouteLine, line_keeps_a_pixel_premultiplied, line_over, paint_runs, rows_in_block,
 }
-import ./samples { Run }
+import ./scans { Run }
 import ./style { Style }
 import ./tiles { Tiles }
 

@@ -6,7 +6,7 @@ import ./color {
   mix_stays_premultiplied, mixed, solid, solid_is_premultiplied,
 }
 import ./route { Progress, Route }
-import ./samples { LineShares, Run, Samples, are_in_order }
+import ./scans { LineShares, Run, Scanner, are_in_order }
 import ./strokes { Strokes }
 import ./style { Style }
 
@@ -31,10 +31,10 @@ pub fn RouteLine.trace(self, view: Projection, style: Style, block: Int) -> List
   if hidden == rows_in_block { return rows }
   strokes = Strokes(@route, @progress, view, radius, top + hidden, top + rows_in_block)
   if strokes.remaining.is_empty() and strokes.driven.is_empty() { return rows }
-  var samples = Samples(view.width)
+  var scanner = Scanner(view.width)
   for down in hidden..min(rows_in_block, view.height - top) {
     haze = style.haze_share(view.nearness(top + down))
-    rows[down] = samples.runs(strokes, radius, view, top + down, haze)
+    rows[down] = scanner.runs(strokes, radius, view, top + down, haze)
   }
 
   rows

@@ -3,7 +3,7 @@ import ../tests/model { any_camera, on_ground }
 import ../tests/routes { through, tilted }
 import ./camera { Camera }
 import ./grid { Position }
-import ./samples { Run, Samples }
+import ./scans { Run, Scanner }
 
 fn ends(strokes: [Stroke]) -> List<(F64, F64, F64, F64)> {
   strokes.map(each => (each.near.right, each.near.ahead, each.far.right, each.far.ahead))
@@ -66,10 +66,10 @@ test "skipping and joining spans gives the line that drawing every leg does" (se
     }
   }
 
-  var samples = Samples(view.width)
+  var scanner = Scanner(view.width)
   for row in 0..view.height {
-    found = samples.runs(Strokes(route, progress, view, radius, row, row + 1), radius, view, row)
-    expected = samples.runs(all, radius, view, row)
+    found = scanner.runs(Strokes(route, progress, view, radius, row, row + 1), radius, view, row)
+    expected = scanner.runs(all, radius, view, row)
     for column in 0..view.width {
       // Joining may change an eighth of a pixel.
       (a, b) = (shares_at(found, column), shares_at(expected, column))

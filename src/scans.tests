@@ -9,8 +9,8 @@ fn stroke(left: F64, near: F64, right: F64, far: F64) -> Stroke {
 // The car is at (100.5, 150).
 fn rows(strokes: Strokes, radius: F64, tilt: F64 = 0.0) -> List<List<Run>> {
   view = Projection(tilted(tilt), 201, 200)
-  var samples = Samples(201)
-  List.filled_by(200, row => samples.runs(strokes, radius, view, row))
+  var scanner = Scanner(201)
+  List.filled_by(200, row => scanner.runs(strokes, radius, view, row))
 }
 
 // In pixels.
@@ -46,14 +46,14 @@ test "a leg that's far thinner than a row keeps its area, wherever it falls in t
 
 test "under haze, such a leg is still right to within a step of color" {
   (view, haze) = (Projection(tilted(60.0), 1, 200), Share(each(100, 128, 200, 230, 250)))
-  var samples = Samples(1)
+  var scanner = Scanner(1)
   for step in 0..50 {
     ahead = 2000.0 + F64(step) * 5.0
     strokes = Strokes { remaining: [stroke(-1e6, ahead, 1e6, ahead)], driven: [] }
     var error = 0
     for row in 40..50 {
-      error += samples.runs(strokes, 7.0, view, row, haze).sum(run => Int(run.shares.remaining))
-      error -= samples.runs(strokes, 7.0, view, row).sum(run => Int(run.shares.remaining))
+      error += scanner.runs(strokes, 7.0, view, row, haze).sum(run => Int(run.shares.remaining))
+      error -= scanner.runs(strokes, 7.0, view, row).sum(run => Int(run.shares.remaining))
     }
 
     expect error.abs() * (256 - haze) <= 256

@@ -1,0 +1,125 @@
+// Where a route's line crosses 16 scans, and how much of each pixel's width that covers.
+
+import ./camera { max_screen_size }
+import ./color { lanes }
+
+// Places on a scan are counted in ticks from the screen's left.
+pub const ticks_in_pixel = 256
+pub const most_ticks = ticks_in_pixel * max_screen_size
+
+// One stretch of each scan. On a scan that it misses, it starts at `most_ticks` and ends at 0.
+pub data Crossing { starts: [i32; lanes], ends: [i32; lanes] }
+
+// Widens it to take in another, if that leaves no gap on any scan, as along a line that bends
+// gently.
+inline fn Crossing.absorb(edit self, other: Crossing) -> Bool {
+  var gaps: u32 = 0
+  for k in 0..lanes {
+    (start, end) = (max(@starts[k], other.starts[k]), min(@ends[k], other.ends[k]))
+    gaps |= if (0 < end) & (end < start) { u32(1) << k } else { 0 }
+  }
+
+  if gaps != 0 { return false }
+  for k in 0..lanes { @starts[k] = min(@starts[k], other.starts[k]) }
+  for k in 0..lanes { @ends[k] = max(@ends[k], other.ends[k]) }
+  true
+}
+
+// Has each crossing absorb as many of the next ones as it can.
+pub inline fn join(edit crossings: List<Crossing>) {
+  if crossings.size < 2 { return }
+  var joined = copy crossings[0], kept = 0
+  for at in 1..crossings.size {
+    if joined.absorb(crossings[at]) { continue }
+    crossings[kept] = joined
+    kept += 1
+    joined = copy crossings[at]
+  }
+
+  crossings[kept] = joined
+  crossings.truncate(kept + 1)
+}
+
+// Leaves them covering the same places, but none twice.
+//
+// A place is covered if more crossings start before it than end before it, whichever those are. So
+// each scan's starts and ends can be sorted apart, and then only neighbors need to be compared.
+pub inline fn separate(edit crossings: [Crossing]) {
+  if crossings.size < 2 { return }
+  for edit crossing in crossings { crossing.place_misses() }
+  sort(edit crossings)
+
+  var reached = [i32(0); lanes]
+  for edit crossing in crossings {
+    for k in 0..lanes {
+      (start, end) = (max(crossing.starts[k], reached[k]), crossing.ends[k])
+      crossing.starts[k] = if start < end { start } else { most_ticks }
+      crossing.ends[k] = if start < end { end } else { 0 }
+      reached[k] = end
+    }
+  }
+}
+
+// Gives each scan that it misses a stretch of no length. Otherwise sorting would fill those with
+// parts of crossings that are far away, and all the pixels between would have to be measured.
+inline fn Crossing.place_misses(edit self) {
+  left = @left()
+  for k in 0..lanes {
+    @starts[k] = if @starts[k] < @ends[k] { @starts[k] } else { left }
+    @ends[k] = max(@ends[k], left)
+  }
+}
+
+// A bitonic sort, which compares the same pairs whatever they hold, and so sorts all scans at once.
+inline fn sort(edit crossings: [Crossing]) {
+  for level in 0..48 {
+    if 1 << level >= crossings.size { return }
+    for bit in reverse 0..level + 1 {
+      flipped = if bit == level { (2 << bit) - 1 } else { 1 << bit }
+      for high in 1..crossings.size {
+        low = high ^ flipped
+        if low >= high { continue }
+        var (a, b) = (copy crossings[low], copy crossings[high])
+        order(edit a.starts, edit b.starts)
+        order(edit a.ends, edit b.ends)
+        crossings[low] = a
+        crossings[high] = b
+      }
+    }
+  }
+}
+
+inline fn order(edit low: [i32; lanes], edit high: [i32; lanes]) {
+  for k in 0..lanes {
+    (low[k], high[k]) = (min(low[k], high[k]), max(low[k], high[k]))
+  }
+}
+
+pub inline fn Crossing.left(self) -> i32 {
+  var left: i32 = most_ticks
+  for k in 0..lanes { left = min(left, @starts[k]) }
+  left
+}
+
+pub inline fn Crossing.right(self) -> i32 {
+  var right: i32 = 0
+  for k in 0..lanes { right = max(right, @ends[k]) }
+  right
+}
+
+// The ticks that it covers on all its scans, in each of the 16 pixels from the tick `left`.
+//
+// These are far too small to wrap, and plain arithmetic would keep a guard on every vector.
+pub inline fn Crossing.ticks_from(self, left: i32) -> [u32; lanes] {
+  var lows = [i32(0); lanes], highs = [i32(0); lanes], ticks = [u32(0); lanes]
+  for k in 0..lanes { lows[k] = left +% i32(k * ticks_in_pixel) }
+  for k in 0..lanes { highs[k] = lows[k] +% ticks_in_pixel }
+  for scan in 0..lanes {
+    (start, end) = (@starts[scan], @ends[scan])
+    for k in 0..lanes {
+      ticks[k] = ticks[k] +% u32(max(min(end, highs[k]) -% max(start, lows[k]), 0))
+    }
+  }
+
+  ticks
+}
