@@ -7,9 +7,9 @@ import ./grid { TileId, Zoom }
 import ./ground { crosses, ground_color, ground_is_premultiplied, tile_under }
 import ./markers { Pin, ShownPin, pin_keeps_a_pixel_premultiplied }
 import ./route_line {
-  Paints, RouteLine, line_keeps_a_pixel_premultiplied, line_over, paint_runs, rows_in_block,
+  Paints, RouteLine, line_keeps_a_pixel_premultiplied, line_over, paint_patches, rows_in_block,
 }
-import ./scans { Run }
+import ./scans { Patch }
 import ./style { Style }
 import ./tiles { Tiles }
 
@@ -56,7 +56,7 @@ pub spec fn Scene.wants(self, id: TileId, top: Int, bottom: Int) -> Bool {
 }
 
 // Where the route's line is in a row, if there's a route.
-spec fn Scene.runs_in(self, row: Int) -> [Run] {
+spec fn Scene.patches_in(self, row: Int) -> [Patch] {
   require 0 <= row < @view.height
 
   line = @line else return []
@@ -74,7 +74,7 @@ spec fn Scene.background(self, at: Int) -> u32 {
   haze = Haze { color: @style.haze, share: @style.haze_share(@view.nearness(row)) }
   blank = mixed(@style.blank, haze.color, haze.share)
   map = ground_color(@tiles, @view.line(row), @zoom_in(row), haze, blank, column)
-  line_over(@runs_in(row), Paints(@style, haze), column, map)
+  line_over(@patches_in(row), Paints(@style, haze), column, map)
 }
 
 // What it should be once the first `count` of the shown pins are painted.
@@ -136,7 +136,7 @@ pub fn Scene.draw_band(self, top: Int, edit out: [u32]) -> List<Cover> {
   (width, style) = (@view.width, @style)
   bottom = top + out.size / width
   spec first = top * width
-  var covers = Covers(), block = -1, traced = List<List<Run>>()
+  var covers = Covers(), block = -1, traced = List<List<Patch>>()
   for row in top..bottom {
     invariant are_best(covers.found, @tiles) and @is_listed(covers.found, top, row)
     invariant if @line is some(line) and block != -1 {
@@ -175,7 +175,11 @@ pub fn Scene.draw_band(self, top: Int, edit out: [u32]) -> List<Cover> {
         traced = line.trace(@view, style, block)
       }
 
-      paint_runs(traced[row % rows_in_block], Paints(style, haze), edit out[start..start + width])
+      paint_patches(
+        traced[row % rows_in_block],
+        Paints(style, haze),
+        edit out[start..start + width],
+      )
     }
   }
 

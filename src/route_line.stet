@@ -1,12 +1,13 @@
 // A route's line: which pixels of some rows it covers, and how it's painted over them.
 
+import cpu/simd512
 import ./camera { Projection, max_screen_size }
 import ./color {
-  Alpha, Haze, Share, alpha, channel, faded, faded_share_goes_part_way, is_premultiplied, mix,
-  mix_stays_premultiplied, mixed, solid, solid_is_premultiplied,
+  Alpha, Haze, Share, alpha, channel, faded, faded_share_goes_part_way, is_premultiplied, lanes,
+  mix, mix_lanes, mix_stays_premultiplied, mixed, solid, solid_is_premultiplied,
 }
 import ./route { Progress, Route }
-import ./scans { LineShares, Run, Scanner, are_in_order }
+import ./scans { LineShares, Patch, Scanner, are_in_order }
 import ./strokes { Strokes }
 import ./style { Style }
 
@@ -15,15 +16,16 @@ pub data RouteLine { route: read Route, progress: Progress } where progress.leg 
 // The route is searched once for each block of this many rows.
 pub const rows_in_block = 16
 
-// The runs in each row of a block, counting blocks from the top of the screen.
-pub fn RouteLine.trace(self, view: Projection, style: Style, block: Int) -> List<List<Run>> {
+// The patches in each row of a block, counting blocks from the top of the screen.
+pub fn RouteLine.trace(self, view: Projection, style: Style, block: Int) -> List<List<Patch>> {
   require 0 <= block < max_screen_size
   claim never panics
   claim terminates
-  claim result.size == rows_in_block and every runs in result { are_in_order(runs, view.width) }
+  claim result.size == rows_in_block
+    and every patches in result { are_in_order(patches, view.width) }
 
   (top, radius) = (block * rows_in_block, style.route_width / 2.0)
-  var rows = List.filled(rows_in_block, List<Run>()), hidden = 0
+  var rows = List.filled(rows_in_block, List<Patch>()), hidden = 0
   while hidden < rows_in_block and style.haze_share(view.nearness(top + hidden)) == color.whole {
     hidden += 1
   }
@@ -34,17 +36,17 @@ pub fn RouteLine.trace(self, view: Projection, style: Style, block: Int) -> List
   var scanner = Scanner(view.width)
   for down in hidden..min(rows_in_block, view.height - top) {
     haze = style.haze_share(view.nearness(top + down))
-    rows[down] = scanner.runs(strokes, radius, view, top + down, haze)
+    rows[down] = scanner.patches(strokes, radius, view, top + down, haze)
   }
 
   rows
 }
 
 // What a pixel of a row's ground becomes when the line is painted over it.
-pub spec fn line_over(runs: [Run], paints: Paints, column: Int, under: u32) -> u32 {
+pub spec fn line_over(patches: [Patch], paints: Paints, column: Int, under: u32) -> u32 {
   opaque
-  run = runs.first_where(each => each.left <= column < each.right) else return under
-  paints.tint(run.shares).over(under)
+  patch = patches.first_where(each => each.left <= column < each.left + lanes) else return under
+  paints.tint(patch.shares(column - patch.left)).over(under)
 }
 
 // What the line's alphas do to a pixel that has these shares of it.
@@ -76,7 +78,7 @@ pub proof fn alpha_fades_the_line(style: Style, haze: Haze, shares: LineShares, 
 }
 
 pub proof fn line_keeps_a_pixel_premultiplied(
-  runs: [Run],
+  patches: [Patch],
   style: Style,
   haze: Haze,
   column: Int,
@@ -86,7 +88,7 @@ pub proof fn line_keeps_a_pixel_premultiplied(
 
   require is_premultiplied(under), is_premultiplied(haze.color)
 
-  claim is_premultiplied(line_over(runs, paints, column, under))
+  claim is_premultiplied(line_over(patches, paints, column, under))
 
   prove every own: u32 { is_premultiplied(Paint(own, haze).if_solid) } by {
     solid_is_premultiplied(own)
@@ -103,20 +105,39 @@ pub proof fn line_keeps_a_pixel_premultiplied(
   }
 }
 
-pub simd fn paint_runs(runs: [Run], paints: Paints, edit row: [u32]) {
-  proved require are_in_order(runs, row.size)
-  claim every i in 0..row.size { row[i] == line_over(runs, paints, i, (old row)[i]) }
+pub simd fn paint_patches(patches: [Patch], paints: Paints, edit row: [u32]) {
+  proved require are_in_order(patches, row.size)
+  claim every i in 0..row.size { row[i] == line_over(patches, paints, i, (old row)[i]) }
 
-  for run in runs {
-    tint = paints.tint(run.shares)
-
-    // Most runs are one pixel of an edge, which isn't worth starting a vector loop for.
-    if run.right - run.left == 1 {
-      row[run.left] = tint.over(row[run.left])
+  simd512.enable()
+  for patch in patches {
+    edit out = row[patch.left..]
+    var group = [u32(0); lanes]
+    if out.size >= lanes {
+      for k in 0..lanes { group[k] = out[k] }
+      group = paints.over(patch, group)
+      for k in 0..lanes { out[k] = group[k] }
     } else {
-      for edit pixel in row[run.left..run.right] { pixel = tint.over(pixel) }
+      var last = [u32(0); lanes]
+      last[..out.size].copy_from(out)
+      last = paints.over(patch, last)
+      out.copy_from(last[..out.size])
     }
   }
+}
+
+inline fn Paints.over(self, patch: Patch, under: [u32; lanes]) -> [u32; lanes] {
+  claim every k in 0..lanes { result[k] == @tint(patch.shares(k)).over(under[k]) }
+
+  var remaining = [u32(0); lanes], shares = [u32(0); lanes]
+  for k in 0..lanes {
+    blend = @blend(patch.shares(k))
+    remaining[k] = blend.remaining
+    shares[k] = blend.share
+  }
+
+  colors = mix_lanes([@driven.if_solid; lanes], [@remaining.if_solid; lanes], remaining)
+  mix_lanes(under, colors, shares)
 }
 
 // What one part of the line is painted with, in one row.
@@ -136,13 +157,25 @@ pub fn Paints.new(style: Style, haze: Haze) -> Paints {
 // The one color that's mixed into a pixel for both parts of the line.
 data Tint { color: u32, share: Share }
 
-inline fn Tint.over(self, under: u32) -> u32 { mix(under, @color, @share) }
+spec fn Tint.over(self, under: u32) -> u32 { mixed(under, @color, @share) }
 
-inline fn Paints.tint(self, shares: LineShares) -> Tint {
+spec fn Paints.tint(self, shares: LineShares) -> Tint {
+  blend = @blend(shares)
+  Tint { color: mixed(@driven.if_solid, @remaining.if_solid, blend.remaining), share: blend.share }
+}
+
+// How much of the line's color a pixel takes, and how much of that is from what remains.
+data Blend { share: Share, remaining: Share }
+
+inline fn Paints.blend(self, shares: LineShares) -> Blend {
   remaining = faded(shares.remaining, @remaining.alpha)
   driven = faded(shares.driven, @driven.alpha)
-  if driven == 0 { return Tint { color: @remaining.if_solid, share: remaining } }
-  if remaining == 0 { return Tint { color: @driven.if_solid, share: driven } }
   share = remaining + driven
-  Tint { color: mix(@driven.if_solid, @remaining.if_solid, remaining * color.whole / share), share }
+
+  // Vectors can only divide floats.
+  ratio = u32((F32(i32(remaining * color.whole)) / F32(i32(share))).to_int_clamped(0, 256))
+  Blend {
+    share,
+    remaining: if driven == 0 { color.whole } else if remaining == 0 { 0 } else { ratio },
+  }
 }

@@ -7,6 +7,7 @@
 // 16 scans make a slice, and are worked on side by side. A near row is one slice. A far row has
 // more, so that a thin leg that's level with it can't slip between scans.
 
+import masks { bitmask_x16 }
 import cpu/simd512
 import ./camera { Projection, ScreenSize }
 import ./color { Share, lanes }
@@ -17,43 +18,56 @@ import ./strokes { Stroke, Strokes }
 // How much of a pixel is on what remains, and how much is only on what's driven.
 pub data LineShares { remaining: Share, driven: Share } where remaining + driven <= color.whole
 
-// Pixels of a row that are covered alike. `right` is just outside it.
-pub data Run { left: Size, right: Size, shares: LineShares }
+// For each of 16 pixels, half the ticks that are covered on all of a row's scans. What remains is
+// counted in the low 16 bits, and the whole line in the high ones.
+type Tally = [u32; lanes]
 
-// Whether they're all on the screen, and no pixel is in two of them.
-pub spec fn are_in_order(runs: [Run], width: Int) -> Bool {
-  every j in 0..runs.size {
-    runs[j].left < runs[j].right <= width and every i in 0..j { runs[i].right <= runs[j].left }
+const in_remaining: u32 = 1
+const in_whole: u32 = 0x1_0000
+
+// What the line covers of 16 pixels in a row. Some may be past the screen's right edge.
+pub type Patch { pub readonly left: Size, bits: SliceBits, tally: Tally }
+
+pub inline fn Patch.shares(self, pixel: Int) -> LineShares {
+  require 0 <= pixel < lanes
+
+  whole = min(share_of(@tally[pixel] / in_whole, @bits), color.whole)
+  remaining = min(share_of(@tally[pixel] % in_whole, @bits), whole)
+  LineShares { remaining, driven: whole - remaining }
+}
+
+inline fn share_of(count: u32, bits: SliceBits) -> u32 { ((count >> (bits + 2)) + 1) / 2 }
+
+// Whether they all start on the screen, and no pixel is in two of them.
+pub spec fn are_in_order(patches: [Patch], width: Int) -> Bool {
+  every j in 0..patches.size {
+    patches[j].left < width and every i in 0..j { patches[i].left + lanes <= patches[j].left }
   }
 }
 
 // The memory that one row after another is worked out in.
 pub type Scanner {
   pub readonly width: ScreenSize,
-  // For each 16 pixels, half the ticks that are covered in each. What remains is counted in the low
-  // 16 bits, and the whole line in the high ones. Between rows it's all zeros.
-  tallies: List<[u32; lanes]>,
+  // Between rows they're all zeros.
+  tallies: List<Tally>,
   remaining: List<Crossing> = [],
   driven: List<Crossing> = [],
-}
+} where tallies.size == width.ceil_div(lanes)
   claim every method { @width == old @width }
-
-const in_remaining: u32 = 1
-const in_whole: u32 = 0x1_0000
 
 pub fn Scanner.new(width: ScreenSize) -> Scanner {
   Scanner { width, tallies: List.filled(width.ceil_div(lanes), [u32(0); lanes]) }
 }
 
-// The runs of a row that are within `radius` of a stroke, from left to right.
-pub simd fn Scanner.runs(
+// The patches of a row that are within `radius` of a stroke, from left to right.
+pub simd fn Scanner.patches(
   edit self,
   strokes: Strokes,
   radius: F64,
   view: Projection,
   row: Int,
   haze: Share = 0,
-) -> List<Run> {
+) -> List<Patch> {
   claim are_in_order(result, @width)
 
   simd512.enable()
@@ -64,15 +78,15 @@ pub simd fn Scanner.runs(
     slice.cross(strokes.remaining, radius, edit @remaining)
     slice.cross(strokes.driven, radius, edit @driven)
     if @driven.is_empty() {
-      tally(edit @remaining, in_remaining + in_whole, edit @tallies)
+      add_up(edit @remaining, in_remaining + in_whole, edit @tallies)
     } else {
-      tally(edit @remaining, in_remaining, edit @tallies)
+      add_up(edit @remaining, in_remaining, edit @tallies)
       @driven.extend(@remaining)
-      tally(edit @driven, in_whole, edit @tallies)
+      add_up(edit @driven, in_whole, edit @tallies)
     }
   }
 
-  take_runs(edit @tallies, @width, bits)
+  take_patches(edit @tallies, @width, bits)
 }
 
 // A row has `1 << bits` slices.
@@ -178,7 +192,7 @@ inline fn Slice.cross(self, strokes: [Stroke], radius: F64, edit found: List<Cro
 const ticks_in_group = lanes * ticks_in_pixel
 
 // Adds what the crossings cover to the `counts` of each pixel. A count reaches at most 32,768.
-inline fn tally(edit crossings: [Crossing], counts: u32, edit tallies: [[u32; lanes]]) {
+inline fn add_up(edit crossings: [Crossing], counts: u32, edit tallies: [Tally]) {
   separate(edit crossings)
   for crossing in crossings {
     first = max(Int(crossing.left()), 0) / ticks_in_group
@@ -190,25 +204,20 @@ inline fn tally(edit crossings: [Crossing], counts: u32, edit tallies: [[u32; la
   }
 }
 
-// Turns the tallies into shares, and clears them.
-inline fn take_runs(edit tallies: [[u32; lanes]], width: ScreenSize, bits: SliceBits) -> List<Run> {
+// Takes out the tallies that aren't zero.
+inline fn take_patches(edit tallies: [Tally], width: ScreenSize, bits: SliceBits) -> List<Patch> {
+  proved require tallies.size == width.ceil_div(lanes)
   claim are_in_order(result, width)
 
-  var runs = List<Run>()
-  for group, edit pixels in tallies {
-    for k, counts in pixels {
-      column = group * lanes + k
-      if counts == 0 or column >= width { continue }
-      whole = min(share_of(counts / in_whole, bits), color.whole)
-      remaining = min(share_of(counts % in_whole, bits), whole)
-      shares = LineShares { remaining, driven: whole - remaining }
-      runs.push(Run { left: column, right: column + 1, shares })
-    }
+  var patches = List<Patch>()
+  patches.reserve(8)
+  for group, edit counts in tallies {
+    invariant are_in_order(patches, min(group * lanes - lanes + 1, width))
 
-    pixels = [u32(0); lanes]
+    if bitmask_x16(k => counts[k] != 0) == 0 { continue }
+    patches.push(Patch { left: group * lanes, bits, tally: counts })
+    counts = [u32(0); lanes]
   }
 
-  runs
+  patches
 }
-
-inline fn share_of(count: u32, bits: SliceBits) -> u32 { ((count >> (bits + 2)) + 1) / 2 }

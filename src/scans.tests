@@ -7,23 +7,29 @@ fn stroke(left: F64, near: F64, right: F64, far: F64) -> Stroke {
 }
 
 // The car is at (100.5, 150).
-fn rows(strokes: Strokes, radius: F64, tilt: F64 = 0.0) -> List<List<Run>> {
+fn rows(strokes: Strokes, radius: F64, tilt: F64 = 0.0) -> List<List<Patch>> {
   view = Projection(tilted(tilt), 201, 200)
   var scanner = Scanner(201)
-  List.filled_by(200, row => scanner.runs(strokes, radius, view, row))
+  List.filled_by(200, row => scanner.patches(strokes, radius, view, row))
 }
+
+fn pixels_of(patch: Patch) -> List<LineShares> { List.filled_by(lanes, k => patch.shares(k)) }
+
+fn remaining_in(patch: Patch) -> Int { pixels_of(patch).sum(shares => Int(shares.remaining)) }
 
 // In pixels.
 fn area(strokes: List<Stroke>, radius: F64, tilt: F64 = 0.0) -> F64 {
-  runs = rows(Strokes { remaining: strokes, driven: [] }, radius, tilt).flat_map(row => row)
-  F64(runs.sum(run => (run.right - run.left) * run.shares.remaining)) / 256.0
+  patches = rows(Strokes { remaining: strokes, driven: [] }, radius, tilt).flat_map(row => row)
+  F64(patches.sum(remaining_in)) / 256.0
 }
 
-test "a row's runs have the share of each part, and what remains hides what's driven" {
+test "a row's patches have the share of each part, and what remains hides what's driven" {
   (remaining, driven) = (stroke(0.0, -9.0, 0.0, 9.0), stroke(3.0, -9.0, 3.0, 9.0))
-  runs = rows(Strokes { remaining: [remaining], driven: [driven] }, 1.75)[150]
-  expect runs.first()?.left == 98 and runs.last()?.right == 106
-  pixels = runs.flat_map(run => List.filled(run.right - run.left, run.shares))
+  patches = rows(Strokes { remaining: [remaining], driven: [driven] }, 1.75)[150]
+  expect patches.size == 1 and patches[0].left == 96
+  all = pixels_of(patches[0])
+  expect (all[..2] + all[10..]).all(shares => shares.remaining + shares.driven == 0)
+  pixels = all[2..10]
   expect pixels.map(shares => Int(shares.remaining)) == [64, 256, 256, 256, 64, 0, 0, 0]
   expect pixels.map(shares => Int(shares.driven)) == [0, 0, 0, 0, 192, 256, 256, 64]
 }
@@ -52,8 +58,8 @@ test "under haze, such a leg is still right to within a step of color" {
     strokes = Strokes { remaining: [stroke(-1e6, ahead, 1e6, ahead)], driven: [] }
     var error = 0
     for row in 40..50 {
-      error += scanner.runs(strokes, 7.0, view, row, haze).sum(run => Int(run.shares.remaining))
-      error -= scanner.runs(strokes, 7.0, view, row).sum(run => Int(run.shares.remaining))
+      error += scanner.patches(strokes, 7.0, view, row, haze).sum(remaining_in)
+      error -= scanner.patches(strokes, 7.0, view, row).sum(remaining_in)
     }
 
     expect error.abs() * (256 - haze) <= 256

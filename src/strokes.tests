@@ -3,7 +3,7 @@ import ../tests/model { any_camera, on_ground }
 import ../tests/routes { through, tilted }
 import ./camera { Camera }
 import ./grid { Position }
-import ./scans { Run, Scanner }
+import ./scans { Patch, Scanner }
 
 fn ends(strokes: [Stroke]) -> List<(F64, F64, F64, F64)> {
   strokes.map(each => (each.near.right, each.near.ahead, each.far.right, each.far.ahead))
@@ -40,9 +40,10 @@ fn winding(camera: Camera, edit rng: random.Rng) -> Route {
 }
 
 // How much of a pixel remains, and how much is covered at all.
-fn shares_at(runs: [Run], column: Int) -> (Int, Int) {
-  run = runs.first_where(each => each.left <= column < each.right) else return (0, 0)
-  (run.shares.remaining, run.shares.remaining + run.shares.driven)
+fn shares_at(patches: [Patch], column: Int) -> (Int, Int) {
+  patch = patches.first_where(each => each.left <= column < each.left + 16) else return (0, 0)
+  shares = patch.shares(column - patch.left)
+  (shares.remaining, shares.remaining + shares.driven)
 }
 
 test "skipping and joining spans gives the line that drawing every leg does" (seed: u32) {
@@ -68,8 +69,8 @@ test "skipping and joining spans gives the line that drawing every leg does" (se
 
   var scanner = Scanner(view.width)
   for row in 0..view.height {
-    found = scanner.runs(Strokes(route, progress, view, radius, row, row + 1), radius, view, row)
-    expected = scanner.runs(all, radius, view, row)
+    found = scanner.patches(Strokes(route, progress, view, radius, row, row + 1), radius, view, row)
+    expected = scanner.patches(all, radius, view, row)
     for column in 0..view.width {
       // Joining may change an eighth of a pixel.
       (a, b) = (shares_at(found, column), shares_at(expected, column))

@@ -27,7 +27,7 @@ proof fn row_is_ground(scene: Scene, row: Int, haze: Haze, blank: u32) {
   claim every at in start..start + width {
     map = ground_color(scene.tiles, line, zoom, haze, blank, at - start)
     scene.background(at)
-      == line_over(scene.runs_in(row), Paints(scene.style, haze), at - start, map)
+      == line_over(scene.patches_in(row), Paints(scene.style, haze), at - start, map)
   }
 }
 
@@ -139,6 +139,6 @@ proof fn background_is_premultiplied(scene: Scene, at: Int) {
       blank,
       column,
     )
-    line_keeps_a_pixel_premultiplied(scene.runs_in(row), style, haze, column, map)
+    line_keeps_a_pixel_premultiplied(scene.patches_in(row), style, haze, column, map)
   }
 }
