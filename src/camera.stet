@@ -208,15 +208,37 @@ pub fn Projection.magnification(self, depth: F64) -> F64 {
   (1.0 + @car_x * @depth_gain + @cos_tilt / depth) / depth
 }
 
-// The line of ground that's seen at one height on the screen. It's `ahead` of the car, and a place
-// on it is seen `right * nearness` pixels from the middle of the screen.
-pub data Scan { ahead: F64, nearness: F64 }
+// How far ahead of the car the ground is, `y` pixels from the screen's top. Above the horizon, it's
+// far past any map's edge.
+pub inline fn Projection.ahead_at(self, y: F64) -> F64 { @baseline(y).ahead }
 
-// `y` is in pixels from the screen's top. Above the horizon, `ahead` is far past any map's edge.
-pub inline fn Projection.scan(self, y: F64) -> Scan {
-  flat_ahead = (@car_y - y) * (1.0 / @cos_tilt)
+const past_the_horizon = 1e30
+
+// The line of ground that's seen at one height on the screen. Measuring from it lets F32s serve for
+// the rows just above.
+pub type Baseline { pub readonly ahead: F64, nearness: F32, nearness_step: F32, ahead_step: F32 }
+
+pub inline fn Projection.baseline(self, y: F64) -> Baseline {
+  flat_step = 1.0 / @cos_tilt
+  flat_ahead = (@car_y - y) * flat_step
   nearness = 1.0 - flat_ahead * @depth_gain
-  Scan { ahead: if nearness > 0.0 { flat_ahead / nearness } else { 1e30 }, nearness }
+  Baseline {
+    ahead: if nearness > 0.0 { flat_ahead / nearness } else { past_the_horizon },
+    nearness: F32(nearness),
+    nearness_step: F32(flat_step * @depth_gain),
+    ahead_step: F32(flat_step / nearness),
+  }
+}
+
+// A line of ground that's `ahead` of a baseline. A place on it is seen `right * nearness` pixels
+// from the middle of the screen.
+pub data Scan { ahead: F32, nearness: F32 }
+
+// The one that's seen this many pixels `up` the screen.
+pub inline fn Baseline.scan(self, up: F32) -> Scan {
+  nearness = @nearness - up * @nearness_step
+  ahead = up * @ahead_step / nearness
+  Scan { ahead: if nearness > 0.0 { ahead } else { F32(past_the_horizon) }, nearness }
 }
 
 // Pixels from the screen's top left corner. It may be far outside the screen.

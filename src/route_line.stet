@@ -33,10 +33,10 @@ pub fn RouteLine.trace(self, view: Projection, style: Style, block: Int) -> List
   if hidden == rows_in_block { return rows }
   strokes = Strokes(@route, @progress, view, radius, top + hidden, top + rows_in_block)
   if strokes.remaining.is_empty() and strokes.driven.is_empty() { return rows }
-  var scanner = Scanner(view.width)
+  var scanner = Scanner(strokes, radius, view, top + rows_in_block)
   for down in hidden..min(rows_in_block, view.height - top) {
     haze = style.haze_share(view.nearness(top + down))
-    rows[down] = scanner.patches(strokes, radius, view, top + down, haze)
+    rows[down] = scanner.patches(top + down, haze)
   }
 
   rows

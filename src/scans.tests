@@ -1,6 +1,7 @@
 import math { pi }
 import ../tests/routes { tilted }
 import ./camera { Offset }
+import ./strokes { Stroke }
 
 fn stroke(left: F64, near: F64, right: F64, far: F64) -> Stroke {
   Stroke(Offset { right: left, ahead: near }, Offset { right, ahead: far })
@@ -9,8 +10,8 @@ fn stroke(left: F64, near: F64, right: F64, far: F64) -> Stroke {
 // The car is at (100.5, 150).
 fn rows(strokes: Strokes, radius: F64, tilt: F64 = 0.0) -> List<List<Patch>> {
   view = Projection(tilted(tilt), 201, 200)
-  var scanner = Scanner(201)
-  List.filled_by(200, row => scanner.patches(strokes, radius, view, row))
+  var scanner = Scanner(strokes, radius, view, 200)
+  List.filled_by(200, row => scanner.patches(row))
 }
 
 fn pixels_of(patch: Patch) -> List<LineShares> { List.filled_by(lanes, k => patch.shares(k)) }
@@ -52,14 +53,13 @@ test "a leg that's far thinner than a row keeps its area, wherever it falls in t
 
 test "under haze, such a leg is still right to within a step of color" {
   (view, haze) = (Projection(tilted(60.0), 1, 200), Share(each(100, 128, 200, 230, 250)))
-  var scanner = Scanner(1)
   for step in 0..50 {
     ahead = 2000.0 + F64(step) * 5.0
     strokes = Strokes { remaining: [stroke(-1e6, ahead, 1e6, ahead)], driven: [] }
-    var error = 0
+    var scanner = Scanner(strokes, 7.0, view, 50), error = 0
     for row in 40..50 {
-      error += scanner.patches(strokes, 7.0, view, row, haze).sum(remaining_in)
-      error -= scanner.patches(strokes, 7.0, view, row).sum(remaining_in)
+      error += scanner.patches(row, haze).sum(remaining_in)
+      error -= scanner.patches(row).sum(remaining_in)
     }
 
     expect error.abs() * (256 - haze) <= 256

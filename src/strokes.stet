@@ -8,26 +8,10 @@ import ./grid { world_size }
 import ./route { Leg, Progress, Route, Span, longest_span }
 
 // A straight line on the ground. `far` is at least as far ahead as `near`.
-data Segment { near: Offset, far: Offset }
+pub data Stroke { near: Offset, far: Offset }
 
-inline fn Segment.new(a: Offset, b: Offset) -> Segment {
-  if a.ahead <= b.ahead { Segment { near: a, far: b } } else { Segment { near: b, far: a } }
-}
-
-// A segment that's to be drawn, with what each row would otherwise work out for itself.
-pub data Stroke {
-  near: Offset,
-  far: Offset,
-  // Of its angle to the right of straight ahead.
-  sine: F64,
-  // The fraction of it that's passed by going one pixel_size ahead.
-  way_gain: F64,
-}
-
-pub inline fn Stroke.new(near: Offset, far: Offset) -> Stroke {
-  // One that's level with the rows, or has no length, is given the least slope.
-  (right, ahead) = (far.right - near.right, far.ahead - near.ahead + 1e-30)
-  Stroke { near, far, sine: right / (right * right + ahead * ahead).sqrt(), way_gain: 1.0 / ahead }
+pub inline fn Stroke.new(a: Offset, b: Offset) -> Stroke {
+  if a.ahead <= b.ahead { Stroke { near: a, far: b } } else { Stroke { near: b, far: a } }
 }
 
 pub data Strokes { remaining: List<Stroke>, driven: List<Stroke> }
@@ -63,7 +47,7 @@ data Window {
 }
 
 fn Window.new(view: Projection, radius: F64, top: Int, bottom: Int) -> Window {
-  (near, far) = (view.scan(F64(bottom)).ahead, view.scan(F64(top)).ahead)
+  (near, far) = (view.ahead_at(F64(bottom)), view.ahead_at(F64(top)))
   Window {
     view,
     radius,
@@ -75,15 +59,15 @@ fn Window.new(view: Projection, radius: F64, top: Int, bottom: Int) -> Window {
 }
 
 // The part of a leg between two fractions of its way.
-inline fn Window.segment(self, leg: Leg, from: F64, to: F64) -> Segment {
+inline fn Window.segment(self, leg: Leg, from: F64, to: F64) -> Stroke {
   (start, change) = (@view.offset(leg.start), @view.offset_by(leg.east(), leg.south()))
-  Segment(start.plus(change, from), start.plus(change, to))
+  Stroke(start.plus(change, from), start.plus(change, to))
 }
 
 // A leg that crosses the far side of the world is both east and west of the car, so it's tried this
 // many laps each way. That's none if it and the window are both too near the car for a lap to
 // matter.
-inline fn Window.laps(self, segment: Segment, slack: F64) -> Int {
+inline fn Window.laps(self, segment: Stroke, slack: F64) -> Int {
   claim 0 <= result <= 1
 
   (a, b) = (segment.near, segment.far)
@@ -92,12 +76,12 @@ inline fn Window.laps(self, segment: Segment, slack: F64) -> Int {
   Int(reach + own_reach >= (@lap.right.abs() + @lap.ahead.abs()) / 2.0)
 }
 
-inline fn Window.lapped(self, segment: Segment, times: F64) -> Segment {
-  Segment { near: segment.near.plus(@lap, times), far: segment.far.plus(@lap, times) }
+inline fn Window.lapped(self, segment: Stroke, times: F64) -> Stroke {
+  Stroke { near: segment.near.plus(@lap, times), far: segment.far.plus(@lap, times) }
 }
 
 // Whether it might, if it were moved by up to `slack`.
-inline fn Window.may_meet(self, segment: Segment, slack: F64) -> Bool {
+inline fn Window.may_meet(self, segment: Stroke, slack: F64) -> Bool {
   (a, b, aside) = (segment.near, segment.far, @aside + slack)
   (a.ahead <= @far + slack)
     & (b.ahead >= @near - slack)
@@ -105,11 +89,11 @@ inline fn Window.may_meet(self, segment: Segment, slack: F64) -> Bool {
     & ((a.right >= -aside) | (b.right >= -aside))
 }
 
-inline fn Window.add(self, segment: Segment, edit found: List<Stroke>) {
+inline fn Window.add(self, segment: Stroke, edit found: List<Stroke>) {
   laps = @laps(segment, 0.0)
   for times in -laps..laps + 1 {
     lapped = @lapped(segment, F64(times))
-    if @may_meet(lapped, 0.0) { found.push(Stroke(lapped.near, lapped.far)) }
+    if @may_meet(lapped, 0.0) { found.push(lapped) }
   }
 }
 
@@ -117,7 +101,7 @@ inline fn Window.add(self, segment: Segment, edit found: List<Stroke>) {
 const unseen_pixels = 1.0 / 8.0
 const unseen_widths = 1.0 / 32.0
 
-inline fn Window.hides(self, stray: F64, chord: Segment) -> Bool {
+inline fn Window.hides(self, stray: F64, chord: Stroke) -> Bool {
   depth = @view.depth_at(chord.near.ahead - stray - @radius)
   stray <= unseen_widths * 2.0 * @radius
     and depth > 0.0

@@ -67,10 +67,11 @@ test "skipping and joining spans gives the line that drawing every leg does" (se
     }
   }
 
-  var scanner = Scanner(view.width)
+  var scanner = Scanner(all, radius, view, view.height)
   for row in 0..view.height {
-    found = scanner.patches(Strokes(route, progress, view, radius, row, row + 1), radius, view, row)
-    expected = scanner.patches(all, radius, view, row)
+    strokes = Strokes(route, progress, view, radius, row, row + 1)
+    var own = Scanner(strokes, radius, view, view.height)
+    (found, expected) = (own.patches(row), scanner.patches(row))
     for column in 0..view.width {
       // Joining may change an eighth of a pixel.
       (a, b) = (shares_at(found, column), shares_at(expected, column))
