@@ -35,7 +35,9 @@ pub data Scene {
 }
 
 pub spec fn Scene.makes_sense(self) -> Bool {
-  @style.makes_sense() and every pin in @shown { pin.index < @pins.size }
+  @style.makes_sense()
+    and (if @line is some(line) { line.shape.width == @view.width })
+    and every pin in @shown { pin.index < @pins.size }
 }
 
 // Whether some ground can be seen through the haze.

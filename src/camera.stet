@@ -39,7 +39,7 @@ internal spec fn Camera.makes_sense(self) -> Bool {
 pub type Projection {
   pub readonly width: ScreenSize,
   pub readonly height: ScreenSize,
-  car: Position,
+  pub readonly car: Position,
   car_x: F64,
   car_y: F64,
   zoom: F64,
@@ -202,10 +202,13 @@ pub fn Projection.offset_by(self, units_east: Int, units_south: Int) -> Offset {
 
 pub fn Projection.in_pixels(self, map_units: F64) -> F64 { map_units / @pixel_size }
 
+// How much farther the view reaches to each side, for each pixel_size ahead.
+pub fn Projection.spread(self) -> F64 { @car_x * @depth_gain }
+
 // The most pixels that a place on screen moves for each pixel_size that it moves on the ground, if
 // it's at this depth or more.
 pub fn Projection.magnification(self, depth: F64) -> F64 {
-  (1.0 + @car_x * @depth_gain + @cos_tilt / depth) / depth
+  (1.0 + @spread() + @cos_tilt / depth) / depth
 }
 
 // How far ahead of the car the ground is, `y` pixels from the screen's top. Above the horizon, it's

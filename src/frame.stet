@@ -173,8 +173,8 @@ pub fn Frame.draw_with_route(
   }
 
   claim if succeeds {
-    its_line = RouteLine { route, progress: route.progress(progress) }
     its_view = Projection(camera, @width, @height)
+    its_line = RouteLine(route, route.progress(progress), its_view, style)
     @is_the_picture_of(Scene { tiles, view: its_view, style, pins, shown: @pins, line: its_line })
   }
 
@@ -191,7 +191,7 @@ pub fn Frame.draw_with_route(
 
   stretch = tiles_along(route, reached, look_ahead, tiles.nearest_zoom(view.map_bits_at_car()))
   shown = markers.place(pins, view, ScreenSize(style.pin_height))
-  line = RouteLine { route, progress: reached }
+  line = RouteLine(route, reached, view, style)
   scene = Scene { tiles, view, style, pins, shown, line }
   proof line_wants_no_tiles(scene)
   @show(scene, camera.position, stretch)

@@ -29,16 +29,9 @@ test "a route's line is the same, however the frame is cut into bands and rounds
   var frame = Frame(40, 70), pixels = List.filled(40 * 70, u32(0))
   frame.draw_with_route(tiles, camera, route, 1.5)
 
-  line = RouteLine { route, progress: route.progress(1.5) }
-  scene = Scene {
-    tiles,
-    view: Projection(camera, 40, 70),
-    style: Style {},
-    pins: [],
-    shown: [],
-    line,
-  }
-
+  view = Projection(camera, 40, 70)
+  line = RouteLine(route, route.progress(1.5), view, Style {})
+  scene = Scene { tiles, view, style: Style {}, pins: [], shown: [], line }
   _ = draw_bands(scene, each(1, 7, 16, 22), each(5, 32, 70), edit pixels)
   expect pixels == frame.pixels
 }

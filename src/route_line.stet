@@ -7,13 +7,33 @@ import ./color {
   mix, mix_lanes, mix_stays_premultiplied, mixed, solid, solid_is_premultiplied,
 }
 import ./route { Progress, Route }
-import ./scans { LineShares, Patch, Scanner, are_in_order }
+import ./scans { LineShares, Patch, Scanner, Shape, are_in_order }
 import ./strokes { Strokes }
 import ./style { Style }
 
-pub data RouteLine { route: read Route, progress: Progress } where progress.leg < route.leg_count()
+// A route's line as one camera sees it. The rows above `top` are sky, or hidden by the haze.
+pub type RouteLine { pub readonly shape: Shape, top: Size }
 
-// The route is searched once for each block of this many rows.
+pub fn RouteLine.new(
+  route: Route,
+  progress: Progress,
+  view: Projection,
+  style: Style,
+) -> RouteLine {
+  require progress.leg < route.leg_count()
+  claim never panics
+  claim terminates
+  claim result.shape.width == view.width
+
+  var top: Size = 0
+  while top < view.height and style.haze_share(view.nearness(top)) == color.whole { top += 1 }
+
+  radius = style.route_width / 2.0
+  strokes = Strokes(route, progress, view, radius, top, view.height)
+  RouteLine { shape: Shape(strokes, radius, view), top }
+}
+
+// The line is searched once for each block of this many rows.
 pub const rows_in_block = 16
 
 // The patches in each row of a block, counting blocks from the top of the screen.
@@ -22,21 +42,14 @@ pub fn RouteLine.trace(self, view: Projection, style: Style, block: Int) -> List
   claim never panics
   claim terminates
   claim result.size == rows_in_block
-    and every patches in result { are_in_order(patches, view.width) }
+  claim every patches in result { are_in_order(patches, @shape.width) }
 
-  (top, radius) = (block * rows_in_block, style.route_width / 2.0)
-  var rows = List.filled(rows_in_block, List<Patch>()), hidden = 0
-  while hidden < rows_in_block and style.haze_share(view.nearness(top + hidden)) == color.whole {
-    hidden += 1
-  }
-
-  if hidden == rows_in_block { return rows }
-  strokes = Strokes(@route, @progress, view, radius, top + hidden, top + rows_in_block)
-  if strokes.remaining.is_empty() and strokes.driven.is_empty() { return rows }
-  var scanner = Scanner(strokes, radius, view, top + rows_in_block)
-  for down in hidden..min(rows_in_block, view.height - top) {
-    haze = style.haze_share(view.nearness(top + down))
-    rows[down] = scanner.patches(top + down, haze)
+  first = block * rows_in_block
+  (top, bottom) = (max(first, @top), min(first + rows_in_block, view.height))
+  var rows = List.filled(rows_in_block, List<Patch>())
+  var scanner = Scanner(@shape.in_rows(top, bottom) else return rows)
+  for row in top..bottom {
+    rows[row - first] = scanner.patches(row, style.haze_share(view.nearness(row)))
   }
 
   rows

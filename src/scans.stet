@@ -45,51 +45,76 @@ pub spec fn are_in_order(patches: [Patch], width: Int) -> Bool {
   }
 }
 
-// Works out one row after another, of a few that are together.
-pub type Scanner {
+// The line that some of a screen's rows may show.
+pub type Shape {
   pub readonly width: ScreenSize,
-  // The row that's just below them.
-  bottom: Size,
+  height: ScreenSize,
   line_width: F32,
+  // Its baseline is the screen's bottom edge.
   slicer: Slicer,
   remaining: Sweeps,
   driven: Sweeps,
-  // Between rows they're all zeros.
-  tallies: List<Tally>,
-  on_remaining: List<Crossing> = [],
-  on_either: List<Crossing> = [],
-} where tallies.size == width.ceil_div(lanes)
-  claim every method { @width == old @width }
+}
 
 // The line is what's within `radius` of a stroke.
-pub fn Scanner.new(strokes: Strokes, radius: F64, view: Projection, bottom: Size) -> Scanner {
+pub fn Shape.new(strokes: Strokes, radius: F64, view: Projection) -> Shape {
   claim result.width == view.width
 
-  slicer = Slicer(view, bottom)
-  Scanner {
+  slicer = Slicer(view, view.height)
+  Shape {
     width: view.width,
-    bottom,
+    height: view.height,
     line_width: F32(2.0 * radius),
     slicer,
     remaining: Sweeps(strokes.remaining, radius, slicer.base),
     driven: Sweeps(strokes.driven, radius, slicer.base),
-    tallies: List.filled(view.width.ceil_div(lanes), [u32(0); lanes]),
   }
+}
+
+// How far the ground at a row's top edge is ahead of the baseline.
+inline fn Shape.ahead_at(self, row: Size) -> F32 { @slicer.base.scan(F32(@height - row)).ahead }
+
+// The part that reaches the rows from `top` up to `bottom`, if any does.
+pub fn Shape.in_rows(self, top: Size, bottom: Size) -> Shape? {
+  claim if result is some(part) { part.width == @width }
+
+  (near, far) = (@ahead_at(bottom), @ahead_at(top))
+  (remaining, driven) = (@remaining.between(near, far), @driven.between(near, far))
+  if remaining.is_empty() and driven.is_empty() {
+    none
+  } else {
+    Shape { ..self, remaining, driven }
+  }
+}
+
+// Works out one row of a shape after another.
+pub type Scanner {
+  pub readonly shape: Shape,
+  // Between rows they're all zeros.
+  tallies: List<Tally>,
+  on_remaining: List<Crossing> = [],
+  on_either: List<Crossing> = [],
+} where tallies.size == shape.width.ceil_div(lanes)
+  claim every method { @shape.width == old @shape.width }
+
+pub fn Scanner.new(take shape: Shape) -> Scanner {
+  claim result.shape.width == shape.width
+
+  tallies = List.filled(shape.width.ceil_div(lanes), [u32(0); lanes])
+  Scanner { shape, tallies }
 }
 
 // What the line covers of a row, from left to right.
 pub simd fn Scanner.patches(edit self, row: Size, haze: Share = 0) -> List<Patch> {
-  claim are_in_order(result, @width)
+  claim are_in_order(result, @shape.width)
 
   simd512.enable()
-  top = F32(@bottom - row)
-  length = @slicer.base.scan(top).ahead - @slicer.base.scan(top - 1.0).ahead
-  bits = slice_bits(length / @line_width, haze)
-  height = F32(16 >> bits) / 16.0
+  bits = slice_bits((@shape.ahead_at(row) - @shape.ahead_at(row + 1)) / @shape.line_width, haze)
+  (top, height) = (F32(@shape.height - row), F32(16 >> bits) / 16.0)
   for index in 0..1 << bits {
-    slice = @slicer.slice(top - F32(index) * height, height)
-    slice.cross(@remaining, edit @on_remaining)
-    slice.cross(@driven, edit @on_either)
+    slice = @shape.slicer.slice(top - F32(index) * height, height)
+    slice.cross(@shape.remaining, edit @on_remaining)
+    slice.cross(@shape.driven, edit @on_either)
     if @on_either.is_empty() {
       add_up(edit @on_remaining, in_remaining + in_whole, edit @tallies)
     } else {
@@ -99,7 +124,7 @@ pub simd fn Scanner.patches(edit self, row: Size, haze: Share = 0) -> List<Patch
     }
   }
 
-  take_patches(edit @tallies, @width, bits)
+  take_patches(edit @tallies, @shape.width, bits)
 }
 
 // A row has `1 << bits` slices.

@@ -10,7 +10,7 @@ fn stroke(left: F64, near: F64, right: F64, far: F64) -> Stroke {
 // The car is at (100.5, 150).
 fn rows(strokes: Strokes, radius: F64, tilt: F64 = 0.0) -> List<List<Patch>> {
   view = Projection(tilted(tilt), 201, 200)
-  var scanner = Scanner(strokes, radius, view, 200)
+  var scanner = Scanner(Shape(strokes, radius, view))
   List.filled_by(200, row => scanner.patches(row))
 }
 
@@ -56,7 +56,7 @@ test "under haze, such a leg is still right to within a step of color" {
   for step in 0..50 {
     ahead = 2000.0 + F64(step) * 5.0
     strokes = Strokes { remaining: [stroke(-1e6, ahead, 1e6, ahead)], driven: [] }
-    var scanner = Scanner(strokes, 7.0, view, 50), error = 0
+    var scanner = Scanner(Shape(strokes, 7.0, view)), error = 0
     for row in 40..50 {
       error += scanner.patches(row, haze).sum(remaining_in)
       error -= scanner.patches(row).sum(remaining_in)

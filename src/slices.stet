@@ -1,6 +1,7 @@
 // Finds where a slice, which is 16 scans, crosses a route's line.
 
 import masks { bitmask_x16, clear_first_set_bit, first_set_bit }
+import cpu/simd512
 import ./camera { Baseline, Projection }
 import ./color { lanes }
 import ./crossings { Crossing, join, most_ticks, ticks_in_pixel }
@@ -110,25 +111,60 @@ inline fn Sweep.edge(self, radius: F32, ahead: F32, side: F32) -> F32 {
   @right + along * @sine + side * larger(radius * radius - off * off, 0.0).sqrt()
 }
 
-// The driven part of the line, or what remains, above one baseline.
-pub type Sweeps { radius: F32, sweeps: List<Sweep>, reaches: List<Reaches> }
+// The driven part of the line, or what remains.
+pub type Sweeps { radius: F32, sweeps: List<Sweep> = [], reaches: List<Reaches> = [] }
 
 // How near and how far ahead each of 16 sweeps goes.
 data Reaches { nearest: [F32; lanes], farthest: [F32; lanes] }
 
 pub fn Sweeps.new(strokes: [Stroke], radius: F64, base: Baseline) -> Sweeps {
-  var reaches = List<Reaches>()
-  for group in strokes.chunks(lanes) {
-    var nearest = [F32.infinity(); lanes], farthest = [-F32.infinity(); lanes]
-    for k, stroke in group {
-      nearest[k] = F32(stroke.near.ahead - base.ahead - radius)
-      farthest[k] = F32(stroke.far.ahead - base.ahead + radius)
-    }
-
-    reaches.push(Reaches { nearest, farthest })
+  var all = Sweeps { radius: F32(radius) }
+  all.sweeps.reserve(strokes.size)
+  for stroke in strokes {
+    (near, far) = (stroke.near.ahead - base.ahead, stroke.far.ahead - base.ahead)
+    all.push(Sweep(stroke, base), F32(near - radius), F32(far + radius))
   }
 
-  Sweeps { radius: F32(radius), sweeps: strokes.map(stroke => Sweep(stroke, base)), reaches }
+  all
+}
+
+inline fn Sweeps.push(edit self, sweep: Sweep, nearest: F32, farthest: F32) {
+  lane = @sweeps.size % lanes
+  if lane == 0 {
+    @reaches.push(Reaches { nearest: [F32.infinity(); lanes], farthest: [-F32.infinity(); lanes] })
+  }
+
+  edit last = @reaches[@sweeps.size / lanes]
+  last.nearest[lane] = nearest
+  last.farthest[lane] = farthest
+  @sweeps.push(sweep)
+}
+
+pub fn Sweeps.is_empty(self) -> Bool { @sweeps.is_empty() }
+
+// Visits the index of each that reaches between two scans.
+inline fn Sweeps.each_between(self, near: F32, far: F32, visit: fn(Size)) {
+  for group, reaches in @reaches {
+    var met = u64(bitmask_x16(k => (reaches.nearest[k] <= far) & (reaches.farthest[k] >= near)))
+    while met != 0 {
+      decreases met
+
+      visit(group * lanes + first_set_bit(met))
+      met = clear_first_set_bit(met)
+    }
+  }
+}
+
+pub simd fn Sweeps.between(self, near: F32, far: F32) -> Sweeps {
+  simd512.enable()
+  var some_of = Sweeps { radius: @radius }
+  some_of.sweeps.reserve(lanes)
+  @each_between(near, far, at => {
+    reaches = @reaches[at / lanes]
+    some_of.push(@sweeps[at], reaches.nearest[at % lanes], reaches.farthest[at % lanes])
+  })
+
+  some_of
 }
 
 // Replaces `found` with the places where it crosses them.
@@ -137,17 +173,11 @@ pub fn Sweeps.new(strokes: [Stroke], radius: F64, base: Baseline) -> Sweeps {
 // their answers, so they're only joined at the end.
 pub inline fn Slice.cross(self, line: Sweeps, edit found: List<Crossing>) {
   found.clear()
-  (far, near) = (@ahead[0], @ahead[lanes - 1])
-  for group, reaches in line.reaches {
-    var met = u64(bitmask_x16(k => (reaches.nearest[k] <= far) & (reaches.farthest[k] >= near)))
-    while met != 0 {
-      decreases met
-
-      found.push(@crossing(line.sweeps[group * lanes + first_set_bit(met)], line.radius))
-      met = clear_first_set_bit(met)
-    }
-  }
-
+  line.each_between(
+    @ahead[lanes - 1],
+    @ahead[0],
+    at => found.push(@crossing(line.sweeps[at], line.radius)),
+  )
   join(edit found)
 }
 

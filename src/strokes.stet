@@ -35,32 +35,44 @@ pub fn Strokes.new(
   Strokes { remaining, driven }
 }
 
-// A rectangle of ground. It reaches `aside` to the left and the right of the car.
+// The ground that the rows show. It widens with the depth, to both sides of the car.
 data Window {
   view: Projection,
   radius: F64,
   near: F64,
   far: F64,
+  // How far it reaches to each side at the car, and how much farther for each pixel_size ahead.
   aside: F64,
-  // Once around the world, eastward.
+  spread: F64,
+  // One of the map's units, and once around the world, both eastward.
+  unit: Offset,
   lap: Offset,
+  // A lap can't bring a place into view if it's this near the car.
+  lapless: F64,
 }
 
 fn Window.new(view: Projection, radius: F64, top: Int, bottom: Int) -> Window {
-  (near, far) = (view.ahead_at(F64(bottom)), view.ahead_at(F64(top)))
-  Window {
-    view,
-    radius,
-    near: near - radius,
-    far: far + radius,
-    aside: F64(view.width) / 2.0 * view.depth_at(far) + radius,
-    lap: view.offset_by(world_size, 0),
+  (near, far) = (view.ahead_at(F64(bottom)) - radius, view.ahead_at(F64(top)) + radius)
+  (spread, lap) = (view.spread(), view.offset_by(world_size, 0))
+  aside = F64(view.width) / 2.0 + radius * (1.0 + spread)
+  reach = aside + (1.0 + spread) * (near.abs() + far.abs())
+  lapless = (lap.right.abs() + lap.ahead.abs()) / 2.0 - reach
+  Window { view, radius, near, far, aside, spread, unit: view.offset_by(1, 0), lap, lapless }
+}
+
+// Does what the view's `offset_by` does, without dividing.
+inline fn Window.offset_by(self, east: Int, south: Int) -> Offset {
+  Offset {
+    right: F64(east) * @unit.right + F64(south) * @unit.ahead,
+    ahead: F64(east) * @unit.ahead - F64(south) * @unit.right,
   }
 }
 
 // The part of a leg between two fractions of its way.
 inline fn Window.segment(self, leg: Leg, from: F64, to: F64) -> Stroke {
-  (start, change) = (@view.offset(leg.start), @view.offset_by(leg.east(), leg.south()))
+  to_start = Leg { start: @view.car, end: leg.start }
+  (start, change) =
+    (@offset_by(to_start.east(), to_start.south()), @offset_by(leg.east(), leg.south()))
   Stroke(start.plus(change, from), start.plus(change, to))
 }
 
@@ -71,9 +83,7 @@ inline fn Window.laps(self, segment: Stroke, slack: F64) -> Int {
   claim 0 <= result <= 1
 
   (a, b) = (segment.near, segment.far)
-  reach = a.right.abs() + a.ahead.abs() + b.right.abs() + b.ahead.abs() + slack
-  own_reach = @aside.abs() + @near.abs() + @far.abs()
-  Int(reach + own_reach >= (@lap.right.abs() + @lap.ahead.abs()) / 2.0)
+  Int(a.right.abs() + a.ahead.abs() + b.right.abs() + b.ahead.abs() + slack >= @lapless)
 }
 
 inline fn Window.lapped(self, segment: Stroke, times: F64) -> Stroke {
@@ -82,11 +92,12 @@ inline fn Window.lapped(self, segment: Stroke, times: F64) -> Stroke {
 
 // Whether it might, if it were moved by up to `slack`.
 inline fn Window.may_meet(self, segment: Stroke, slack: F64) -> Bool {
-  (a, b, aside) = (segment.near, segment.far, @aside + slack)
+  (a, b, aside) = (segment.near, segment.far, @aside + slack * (1.0 + @spread))
+  (at_a, at_b) = (aside + @spread * a.ahead, aside + @spread * b.ahead)
   (a.ahead <= @far + slack)
     & (b.ahead >= @near - slack)
-    & ((a.right <= aside) | (b.right <= aside))
-    & ((a.right >= -aside) | (b.right >= -aside))
+    & ((a.right <= at_a) | (b.right <= at_b))
+    & ((a.right >= -at_a) | (b.right >= -at_b))
 }
 
 inline fn Window.add(self, segment: Stroke, edit found: List<Stroke>) {

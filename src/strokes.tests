@@ -3,7 +3,7 @@ import ../tests/model { any_camera, on_ground }
 import ../tests/routes { through, tilted }
 import ./camera { Camera }
 import ./grid { Position }
-import ./scans { Patch, Scanner }
+import ./scans { Patch, Scanner, Shape }
 
 fn ends(strokes: [Stroke]) -> List<(F64, F64, F64, F64)> {
   strokes.map(each => (each.near.right, each.near.ahead, each.far.right, each.far.ahead))
@@ -67,10 +67,10 @@ test "skipping and joining spans gives the line that drawing every leg does" (se
     }
   }
 
-  var scanner = Scanner(all, radius, view, view.height)
+  var scanner = Scanner(Shape(all, radius, view))
   for row in 0..view.height {
     strokes = Strokes(route, progress, view, radius, row, row + 1)
-    var own = Scanner(strokes, radius, view, view.height)
+    var own = Scanner(Shape(strokes, radius, view))
     (found, expected) = (own.patches(row), scanner.patches(row))
     for column in 0..view.width {
       // Joining may change an eighth of a pixel.
