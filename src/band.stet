@@ -6,10 +6,11 @@ import ./covers { Cover, Covers, are_best, names }
 import ./grid { TileId, Zoom }
 import ./ground { crosses, ground_color, ground_is_premultiplied, tile_under }
 import ./markers { Pin, ShownPin, pin_keeps_a_pixel_premultiplied }
+import ./patches { Patch }
 import ./route_line {
-  Paints, RouteLine, line_keeps_a_pixel_premultiplied, line_over, paint_patches, rows_in_block,
+  Paints, RouteLine, line_keeps_a_pixel_premultiplied, line_over, paint_patches,
 }
-import ./scans { Patch }
+import ./scans { rows_in_block }
 import ./style { Style }
 import ./tiles { Tiles }
 

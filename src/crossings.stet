@@ -25,11 +25,15 @@ inline fn Crossing.absorb(edit self, other: Crossing) -> Bool {
   true
 }
 
-// Has each crossing absorb as many of the next ones as it can.
-pub inline fn join(edit crossings: List<Crossing>) {
-  if crossings.size < 2 { return }
-  var joined = copy crossings[0], kept = 0
-  for at in 1..crossings.size {
+// Has each crossing absorb as many of the next ones as it can. It starts at `from`, moves those
+// that are left down to `to`, and returns where they end.
+pub inline fn join(edit crossings: [Crossing], from: Size, to: Size) -> Size {
+  proved require to <= from <= crossings.size
+  claim to <= result <= crossings.size
+
+  if from == crossings.size { return to }
+  var joined = copy crossings[from], kept = to
+  for at in from + 1..crossings.size {
     if joined.absorb(crossings[at]) { continue }
     crossings[kept] = joined
     kept += 1
@@ -37,7 +41,7 @@ pub inline fn join(edit crossings: List<Crossing>) {
   }
 
   crossings[kept] = joined
-  crossings.truncate(kept + 1)
+  kept + 1
 }
 
 // Leaves them covering the same places, but none twice.

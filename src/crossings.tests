@@ -18,7 +18,8 @@ test "however crossings overlap, each place that's covered counts once" (seed: u
   var rng = random.new(seed)
   given = List.filled_by(rng.below(40), _ => any_crossing(edit rng))
   var apart = copy given
-  join(edit apart)
+  kept = join(edit apart, 0, 0)
+  apart.truncate(kept)
   separate(edit apart)
 
   var expected = [0; lanes]

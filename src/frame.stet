@@ -10,7 +10,8 @@ import ./covers { Cover, Covers, are_best, names }
 import ./markers { Pin, ShownPin, are_placed }
 import ./problem { DrawProblem, RouteProblem }
 import ./route { Route }
-import ./route_line { RouteLine, rows_in_block }
+import ./route_line { RouteLine }
+import ./scans { rows_in_block }
 import ./stretch { max_look_ahead, tiles_along }
 import ./style { Style }
 import ./tiles { Tiles }

@@ -6,13 +6,14 @@ import ./color {
   Alpha, Haze, Share, alpha, channel, faded, faded_share_goes_part_way, is_premultiplied, lanes,
   mix, mix_lanes, mix_stays_premultiplied, mixed, solid, solid_is_premultiplied,
 }
+import ./patches { LineShares, Patch, are_in_order }
 import ./route { Progress, Route }
-import ./scans { LineShares, Patch, Scanner, Shape, are_in_order }
+import ./scans { Shape, rows_in_block }
 import ./strokes { Strokes }
 import ./style { Style }
 
-// A route's line as one camera sees it. The rows above `top` are sky, or hidden by the haze.
-pub type RouteLine { pub readonly shape: Shape, top: Size }
+// A route's line as one camera sees it.
+pub type RouteLine { pub readonly shape: Shape }
 
 pub fn RouteLine.new(
   route: Route,
@@ -30,11 +31,8 @@ pub fn RouteLine.new(
 
   radius = style.route_width / 2.0
   strokes = Strokes(route, progress, view, radius, top, view.height)
-  RouteLine { shape: Shape(strokes, radius, view), top }
+  RouteLine { shape: Shape(strokes, radius, view) }
 }
-
-// The line is searched once for each block of this many rows.
-pub const rows_in_block = 16
 
 // The patches in each row of a block, counting blocks from the top of the screen.
 pub fn RouteLine.trace(self, view: Projection, style: Style, block: Int) -> List<List<Patch>> {
@@ -44,15 +42,13 @@ pub fn RouteLine.trace(self, view: Projection, style: Style, block: Int) -> List
   claim result.size == rows_in_block
   claim every patches in result { are_in_order(patches, @shape.width) }
 
-  first = block * rows_in_block
-  (top, bottom) = (max(first, @top), min(first + rows_in_block, view.height))
-  var rows = List.filled(rows_in_block, List<Patch>())
-  var scanner = Scanner(@shape.in_rows(top, bottom) else return rows)
-  for row in top..bottom {
-    rows[row - first] = scanner.patches(row, style.haze_share(view.nearness(row)))
+  top = block * rows_in_block
+  var hazes = [color.whole; rows_in_block]
+  for down in 0..min(rows_in_block, view.height - top) {
+    hazes[down] = style.haze_share(view.nearness(top + down))
   }
 
-  rows
+  @shape.patches(top, hazes)
 }
 
 // What a pixel of a row's ground becomes when the line is painted over it.

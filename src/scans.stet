@@ -7,43 +7,13 @@
 // 16 scans make a slice, and are worked on side by side. A near row is one slice. A far row has
 // more, so that a thin leg that's level with it can't slip between scans.
 
-import masks { bitmask_x16 }
 import cpu/simd512
 import ./camera { Projection, ScreenSize }
 import ./color { Share, lanes }
-import ./crossings { Crossing, separate, ticks_in_pixel }
-import ./slices { Slicer, Sweeps, smaller }
+import ./crossings { Crossing, join }
+import ./patches { Patch, SliceBits, Tallies, are_in_order }
+import ./slices { Slice, Slicer, Sweeps, smaller }
 import ./strokes { Strokes }
-
-// How much of a pixel is on what remains, and how much is only on what's driven.
-pub data LineShares { remaining: Share, driven: Share } where remaining + driven <= color.whole
-
-// For each of 16 pixels, half the ticks that are covered on all of a row's scans. What remains is
-// counted in the low 16 bits, and the whole line in the high ones.
-type Tally = [u32; lanes]
-
-const in_remaining: u32 = 1
-const in_whole: u32 = 0x1_0000
-
-// What the line covers of 16 pixels in a row. Some may be past the screen's right edge.
-pub type Patch { pub readonly left: Size, bits: SliceBits, tally: Tally }
-
-pub inline fn Patch.shares(self, pixel: Int) -> LineShares {
-  require 0 <= pixel < lanes
-
-  whole = min(share_of(@tally[pixel] / in_whole, @bits), color.whole)
-  remaining = min(share_of(@tally[pixel] % in_whole, @bits), whole)
-  LineShares { remaining, driven: whole - remaining }
-}
-
-inline fn share_of(count: u32, bits: SliceBits) -> u32 { ((count >> (bits + 2)) + 1) / 2 }
-
-// Whether they all start on the screen, and no pixel is in two of them.
-pub spec fn are_in_order(patches: [Patch], width: Int) -> Bool {
-  every j in 0..patches.size {
-    patches[j].left < width and every i in 0..j { patches[i].left + lanes <= patches[j].left }
-  }
-}
 
 // The line that some of a screen's rows may show.
 pub type Shape {
@@ -72,63 +42,50 @@ pub fn Shape.new(strokes: Strokes, radius: F64, view: Projection) -> Shape {
 }
 
 // How far the ground at a row's top edge is ahead of the baseline.
-inline fn Shape.ahead_at(self, row: Size) -> F32 { @slicer.base.scan(F32(@height - row)).ahead }
+inline fn Shape.ahead_at(self, row: Int) -> F32 { @slicer.base.scan(F32(@height) - F32(row)).ahead }
 
-// The part that reaches the rows from `top` up to `bottom`, if any does.
-pub fn Shape.in_rows(self, top: Size, bottom: Size) -> Shape? {
-  claim if result is some(part) { part.width == @width }
+// This many rows are worked out together.
+pub const rows_in_block = 16
 
-  (near, far) = (@ahead_at(bottom), @ahead_at(top))
-  (remaining, driven) = (@remaining.between(near, far), @driven.between(near, far))
-  if remaining.is_empty() and driven.is_empty() {
-    none
-  } else {
-    Shape { ..self, remaining, driven }
-  }
-}
-
-// Works out one row of a shape after another.
-pub type Scanner {
-  pub readonly shape: Shape,
-  // Between rows they're all zeros.
-  tallies: List<Tally>,
-  on_remaining: List<Crossing> = [],
-  on_either: List<Crossing> = [],
-} where tallies.size == shape.width.ceil_div(lanes)
-  claim every method { @shape.width == old @shape.width }
-
-pub fn Scanner.new(take shape: Shape) -> Scanner {
-  claim result.shape.width == shape.width
-
-  tallies = List.filled(shape.width.ceil_div(lanes), [u32(0); lanes])
-  Scanner { shape, tallies }
-}
-
-// What the line covers of a row, from left to right.
-pub simd fn Scanner.patches(edit self, row: Size, haze: Share = 0) -> List<Patch> {
-  claim are_in_order(result, @shape.width)
+// What the line covers of each row of a block, from left to right. A row that its haze hides is
+// left empty.
+pub simd fn Shape.patches(self, top: Size, hazes: [Share; rows_in_block]) -> List<List<Patch>> {
+  claim result.size == rows_in_block and every row in result { are_in_order(row, @width) }
 
   simd512.enable()
-  bits = slice_bits((@shape.ahead_at(row) - @shape.ahead_at(row + 1)) / @shape.line_width, haze)
-  (top, height) = (F32(@shape.height - row), F32(16 >> bits) / 16.0)
-  for index in 0..1 << bits {
-    slice = @shape.slicer.slice(top - F32(index) * height, height)
-    slice.cross(@shape.remaining, edit @on_remaining)
-    slice.cross(@shape.driven, edit @on_either)
-    if @on_either.is_empty() {
-      add_up(edit @on_remaining, in_remaining + in_whole, edit @tallies)
-    } else {
-      add_up(edit @on_remaining, in_remaining, edit @tallies)
-      @on_either.extend(@on_remaining)
-      add_up(edit @on_either, in_whole, edit @tallies)
+  var rows = List.filled(rows_in_block, List<Patch>())
+  (near, far) = (@ahead_at(top + rows_in_block), @ahead_at(top))
+  (remaining, driven) = (@remaining.between(near, far), @driven.between(near, far))
+  if remaining.is_empty() and driven.is_empty() { return rows }
+
+  cuts = @cuts(top, hazes)
+  var batch = Batch(), tallies = Tallies(@width)
+  for at, cut in cuts {
+    height = F32(16 >> cut.bits) / 16.0
+    slice = @slicer.slice(F32(@height - top - cut.row) - F32(cut.index) * height, height)
+    batch.add(cut, slice, remaining, driven)
+    if batch.crossings.size >= batch_size or at == cuts.size - 1 {
+      batch.drain(edit tallies, edit rows)
     }
   }
 
-  take_patches(edit @tallies, @shape.width, bits)
+  rows
 }
 
-// A row has `1 << bits` slices.
-type SliceBits = Int where 0 <= it <= 4
+// Says which slice of a block's row one is, from the farthest.
+data Cut { row: Int where 0 <= it < rows_in_block, bits: SliceBits, index: Size }
+
+fn Shape.cuts(self, top: Size, hazes: [Share; rows_in_block]) -> List<Cut> {
+  var cuts = List<Cut>()
+  cuts.reserve(rows_in_block)
+  for row, haze in hazes {
+    if haze == color.whole { continue }
+    bits = slice_bits((@ahead_at(top + row) - @ahead_at(top + row + 1)) / @line_width, haze)
+    for index in 0..1 << bits { cuts.push(Cut { row, bits, index }) }
+  }
+
+  cuts
+}
 
 // Enough that 20 scans cross the line, if a row's ground is this many of the line's widths long, or
 // else that one scan is worth at most a step of color through the haze. Gaining or losing one then
@@ -138,35 +95,48 @@ inline fn slice_bits(widths: F32, haze: Share) -> SliceBits {
   Int(slices > 1.0) + Int(slices > 2.0) + Int(slices > 4.0) + Int(slices > 8.0)
 }
 
-const ticks_in_group = lanes * ticks_in_pixel
+// A crossing is a long chain of arithmetic. The processor overlaps several if nothing branches on
+// their answers, so those of several slices are found before any is used.
+type Batch { crossings: List<Crossing> = [], slices: List<Crossed> = [] }
+  claim every slice in @slices { slice.start <= slice.middle <= slice.end <= @crossings.size }
 
-// Adds what the crossings cover to the `counts` of each pixel. A count reaches at most 32,768.
-inline fn add_up(edit crossings: [Crossing], counts: u32, edit tallies: [Tally]) {
-  separate(edit crossings)
-  for crossing in crossings {
-    first = max(Int(crossing.left()), 0) / ticks_in_group
-    for group in first..min(Int(crossing.right()).ceil_div(ticks_in_group), tallies.size) {
-      ticks = crossing.ticks_from(i32(group * ticks_in_group))
-      edit pixels = tallies[group]
-      for k in 0..lanes { pixels[k] = pixels[k] +% ticks[k] / 2 *% counts }
-    }
-  }
+const batch_size = 64
+
+// Where a slice's crossings are in a batch. Those of what's driven begin at the `middle`.
+data Crossed { cut: Cut, start: Size, middle: Size, end: Size }
+
+inline fn Batch.new() -> Batch {
+  var batch = Batch {}
+  batch.crossings.reserve(2 * batch_size)
+  batch.slices.reserve(rows_in_block)
+  batch
 }
 
-// Takes out the tallies that aren't zero.
-inline fn take_patches(edit tallies: [Tally], width: ScreenSize, bits: SliceBits) -> List<Patch> {
-  proved require tallies.size == width.ceil_div(lanes)
-  claim are_in_order(result, width)
+inline fn Batch.add(edit self, cut: Cut, slice: Slice, remaining: Sweeps, driven: Sweeps) {
+  start = @crossings.size
+  slice.cross(remaining, edit @crossings)
+  middle = @crossings.size
+  slice.cross(driven, edit @crossings)
+  @slices.push(Crossed { cut, start, middle, end: @crossings.size })
+}
 
-  var patches = List<Patch>()
-  patches.reserve(8)
-  for group, edit counts in tallies {
-    invariant are_in_order(patches, min(group * lanes - lanes + 1, width))
+// Moves its slices into the tallies, and each row that's then finished into `rows`.
+inline fn Batch.drain(edit self, edit tallies: Tallies, edit rows: [List<Patch>]) {
+  proved require rows.size == rows_in_block, every row in rows { are_in_order(row, tallies.width) }
+  claim tallies.width == old tallies.width
+    and every row in rows { are_in_order(row, tallies.width) }
 
-    if bitmask_x16(k => counts[k] != 0) == 0 { continue }
-    patches.push(Patch { left: group * lanes, bits, tally: counts })
-    counts = [u32(0); lanes]
+  for edit slice in @slices {
+    middle = join(edit @crossings[..slice.middle], slice.start, slice.start)
+    slice.end = join(edit @crossings[..slice.end], slice.middle, middle)
+    slice.middle = middle
   }
 
-  patches
+  for Crossed { cut, start, middle, end } in @slices {
+    tallies.add_slice(edit @crossings[start..end], middle - start)
+    if cut.index + 1 == 1 << cut.bits { rows[cut.row] = tallies.take_patches(cut.bits) }
+  }
+
+  @slices.clear()
+  @crossings.clear()
 }

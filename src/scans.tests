@@ -1,6 +1,7 @@
 import math { pi }
 import ../tests/routes { tilted }
 import ./camera { Offset }
+import ./patches { LineShares }
 import ./strokes { Stroke }
 
 fn stroke(left: F64, near: F64, right: F64, far: F64) -> Stroke {
@@ -10,8 +11,9 @@ fn stroke(left: F64, near: F64, right: F64, far: F64) -> Stroke {
 // The car is at (100.5, 150).
 fn rows(strokes: Strokes, radius: F64, tilt: F64 = 0.0) -> List<List<Patch>> {
   view = Projection(tilted(tilt), 201, 200)
-  var scanner = Scanner(Shape(strokes, radius, view))
-  List.filled_by(200, row => scanner.patches(row))
+  shape = Shape(strokes, radius, view)
+  blocks = List.filled_by(13, block => shape.patches(16 * block, [0; 16]))
+  copy blocks.flat_map(block => block)[..200]
 }
 
 fn pixels_of(patch: Patch) -> List<LineShares> { List.filled_by(lanes, k => patch.shares(k)) }
@@ -56,12 +58,10 @@ test "under haze, such a leg is still right to within a step of color" {
   for step in 0..50 {
     ahead = 2000.0 + F64(step) * 5.0
     strokes = Strokes { remaining: [stroke(-1e6, ahead, 1e6, ahead)], driven: [] }
-    var scanner = Scanner(Shape(strokes, 7.0, view)), error = 0
-    for row in 40..50 {
-      error += scanner.patches(row, haze).sum(remaining_in)
-      error -= scanner.patches(row).sum(remaining_in)
-    }
-
+    shape = Shape(strokes, 7.0, view)
+    [hazed, clear] = [[haze; 16], [Share(0); 16]]
+    error = shape.patches(40, hazed).sum(row => row.sum(remaining_in))
+      - shape.patches(40, clear).sum(row => row.sum(remaining_in))
     expect error.abs() * (256 - haze) <= 256
   }
 }

@@ -1,10 +1,9 @@
 // Finds where a slice, which is 16 scans, crosses a route's line.
 
 import masks { bitmask_x16, clear_first_set_bit, first_set_bit }
-import cpu/simd512
 import ./camera { Baseline, Projection }
 import ./color { lanes }
-import ./crossings { Crossing, join, most_ticks, ticks_in_pixel }
+import ./crossings { Crossing, most_ticks, ticks_in_pixel }
 import ./grid { world_size }
 import ./strokes { Stroke }
 
@@ -108,7 +107,8 @@ inline fn Sweep.edge(self, radius: F32, ahead: F32, side: F32) -> F32 {
   past = ahead - @ahead
   along = smaller(larger((past + side * radius * @sine) * @secant, @to_near), @to_far)
   off = past - along * @cosine
-  @right + along * @sine + side * larger(radius * radius - off * off, 0.0).sqrt()
+  (middle, half) = (@right + along * @sine, larger(radius * radius - off * off, 0.0).sqrt())
+  if side < 0.0 { middle - half } else { middle + half }
 }
 
 // The driven part of the line, or what remains.
@@ -155,8 +155,7 @@ inline fn Sweeps.each_between(self, near: F32, far: F32, visit: fn(Size)) {
   }
 }
 
-pub simd fn Sweeps.between(self, near: F32, far: F32) -> Sweeps {
-  simd512.enable()
+pub inline fn Sweeps.between(self, near: F32, far: F32) -> Sweeps {
   var some_of = Sweeps { radius: @radius }
   some_of.sweeps.reserve(lanes)
   @each_between(near, far, at => {
@@ -167,18 +166,15 @@ pub simd fn Sweeps.between(self, near: F32, far: F32) -> Sweeps {
   some_of
 }
 
-// Replaces `found` with the places where it crosses them.
-//
-// A crossing is a long chain of arithmetic. The processor overlaps several if nothing branches on
-// their answers, so they're only joined at the end.
+// Adds the places where it crosses them to `found`.
 pub inline fn Slice.cross(self, line: Sweeps, edit found: List<Crossing>) {
-  found.clear()
+  claim found.size >= old found.size
+
   line.each_between(
     @ahead[lanes - 1],
     @ahead[0],
     at => found.push(@crossing(line.sweeps[at], line.radius)),
   )
-  join(edit found)
 }
 
 inline fn Slice.crossing(self, sweep: Sweep, radius: F32) -> Crossing {

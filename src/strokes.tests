@@ -2,8 +2,10 @@ import random
 import ../tests/model { any_camera, on_ground }
 import ../tests/routes { through, tilted }
 import ./camera { Camera }
+import ./color
 import ./grid { Position }
-import ./scans { Patch, Scanner, Shape }
+import ./patches { Patch }
+import ./scans { Shape }
 
 fn ends(strokes: [Stroke]) -> List<(F64, F64, F64, F64)> {
   strokes.map(each => (each.near.right, each.near.ahead, each.far.right, each.far.ahead))
@@ -39,6 +41,12 @@ fn winding(camera: Camera, edit rng: random.Rng) -> Route {
   }))
 }
 
+fn patches_in(shape: Shape, row: Size) -> List<Patch> {
+  var hazes = [color.whole; 16]
+  hazes[0] = 0
+  shape.patches(row, hazes)[0]
+}
+
 // How much of a pixel remains, and how much is covered at all.
 fn shares_at(patches: [Patch], column: Int) -> (Int, Int) {
   patch = patches.first_where(each => each.left <= column < each.left + 16) else return (0, 0)
@@ -67,11 +75,10 @@ test "skipping and joining spans gives the line that drawing every leg does" (se
     }
   }
 
-  var scanner = Scanner(Shape(all, radius, view))
+  each_leg = Shape(all, radius, view)
   for row in 0..view.height {
     strokes = Strokes(route, progress, view, radius, row, row + 1)
-    var own = Scanner(Shape(strokes, radius, view))
-    (found, expected) = (own.patches(row), scanner.patches(row))
+    (found, expected) = (patches_in(Shape(strokes, radius, view), row), patches_in(each_leg, row))
     for column in 0..view.width {
       // Joining may change an eighth of a pixel.
       (a, b) = (shares_at(found, column), shares_at(expected, column))
