@@ -1,6 +1,8 @@
 // Where a route's line crosses 16 scans, and how much of each pixel's width that covers.
 
-import ./camera { max_screen_size }
+import masks { bitmask_x16, clear_first_set_bit, first_set_bit }
+import cpu/simd512
+import ./camera { ScreenSize, max_screen_size }
 import ./color { lanes }
 
 // Places on a scan are counted in ticks from the screen's left.
@@ -80,14 +82,15 @@ inline fn sort(edit crossings: [Crossing]) {
     if 1 << level >= crossings.size { return }
     for bit in reverse 0..level + 1 {
       flipped = if bit == level { (2 << bit) - 1 } else { 1 << bit }
-      for high in 1..crossings.size {
+      var high = 1 << bit
+      while high < crossings.size {
         low = high ^ flipped
-        if low >= high { continue }
         var (a, b) = (copy crossings[low], copy crossings[high])
         order(edit a.starts, edit b.starts)
         order(edit a.ends, edit b.ends)
         crossings[low] = a
         crossings[high] = b
+        high = (high + 1) | (1 << bit)
       }
     }
   }
@@ -126,4 +129,55 @@ pub inline fn Crossing.ticks_from(self, left: i32) -> [u32; lanes] {
   }
 
   ticks
+}
+
+// 64 ticks of each scan. It has a bit for each that's covered by a crossing that starts or ends in
+// it, and the last cell that any which start in it reach.
+data Cell { bits: [u64; lanes] = [0; lanes], reach: [i32; lanes] = [0; lanes] }
+
+const cells_in_pixel = ticks_in_pixel / 64
+
+// The ticks that any of them cover in each pixel of a row. It's slow to start, but needs no sort.
+pub simd fn ticks_under_crowd(crossings: [Crossing], width: ScreenSize) -> List<u32> {
+  claim result.size == width
+
+  simd512.enable()
+  var cells = List.filled(width * cells_in_pixel + 1, Cell {})
+  for crossing in crossings { crossing.mark(edit cells) }
+
+  var reach = [i32(0); lanes], pixels = List.filled(width, u32(0))
+  for column, edit pixel in pixels {
+    var ticks = [u32(0); lanes]
+    for at in column * cells_in_pixel..(column + 1) * cells_in_pixel {
+      cell = cells[at]
+      for k in 0..lanes {
+        bits = if i32(at) < reach[k] { u64.max_value() } else { cell.bits[k] }
+        ticks[k] = ticks[k] +% u32(u32.wrap(bits).count_ones() + u32(bits >> 32).count_ones())
+        reach[k] = max(reach[k], cell.reach[k])
+      }
+    }
+
+    var sum: u32 = 0
+    for k in 0..lanes { sum = sum +% ticks[k] }
+    pixel = sum
+  }
+
+  pixels
+}
+
+inline fn Crossing.mark(self, edit cells: [Cell]) {
+  var met = u64(bitmask_x16(k => @starts[k] < @ends[k]))
+  while met != 0 {
+    decreases met
+
+    k = first_set_bit(met)
+    met = clear_first_set_bit(met)
+    (start, end) = (@starts[k], @ends[k])
+    if not (0 <= start < end and end / 64 < cells.size) { continue }
+    (first, last) = (start / 64, end / 64)
+    (head, tail) = (u64.max_value() <<% (start % 64), ~(u64.max_value() <<% (end % 64)))
+    cells[first].bits[k] |= if first == last { head & tail } else { head }
+    cells[last].bits[k] |= if first == last { head & tail } else { tail }
+    cells[first].reach[k] = max(cells[first].reach[k], last)
+  }
 }

@@ -33,4 +33,5 @@ test "however crossings overlap, each place that's covered counts once" (seed: u
 
   found = apart.map(crossing => crossing.ticks_from(0))
   for pixel, ticks in expected { expect found.sum(each => Int(each[pixel])) == ticks }
+  expect ticks_under_crowd(given, 24)[..lanes].map(ticks => Int(ticks)) == expected
 }

@@ -3,7 +3,7 @@
 import masks { clear_first_set_bit, first_set_bit }
 import ./camera { ScreenSize, max_screen_size }
 import ./color { Share, lanes }
-import ./crossings { Crossing, separate, ticks_in_pixel }
+import ./crossings { Crossing, separate, ticks_in_pixel, ticks_under_crowd }
 
 // A row has `1 << bits` slices.
 pub type SliceBits = Int where 0 <= it <= 4
@@ -64,12 +64,29 @@ pub inline fn Tallies.add_slice(edit self, edit crossings: [Crossing], remaining
 const ticks_in_group = lanes * ticks_in_pixel
 
 inline fn Tallies.add(edit self, edit crossings: [Crossing], counts: u32) {
+  // Past about this many, sorting them takes longer than visiting every tick.
+  if crossings.size > @width / 2 {
+    @add_row(ticks_under_crowd(crossings, @width), counts)
+    return
+  }
+
   separate(edit crossings)
   for crossing in crossings {
     first = max(Int(crossing.left()), 0) / ticks_in_group
     for group in first..min(Int(crossing.right()).ceil_div(ticks_in_group), @groups.size) {
       @add_ticks(group, crossing.ticks_from(i32(group * ticks_in_group)), counts)
     }
+  }
+}
+
+fn Tallies.add_row(edit self, row: [u32], counts: u32) {
+  proved require row.size == @width
+
+  for group in 0..@groups.size {
+    own = row[group * lanes..].first_items(lanes)
+    var ticks = [u32(0); lanes]
+    ticks[..own.size].copy_from(own)
+    @add_ticks(group, ticks, counts)
   }
 }
 

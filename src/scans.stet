@@ -7,6 +7,7 @@
 // 16 scans make a slice, and are worked on side by side. A near row is one slice. A far row has
 // more, so that a thin leg that's level with it can't slip between scans.
 
+import hint
 import cpu/simd512
 import ./camera { Projection, ScreenSize }
 import ./color { Share, lanes }
@@ -75,7 +76,10 @@ pub simd fn Shape.patches(self, top: Size, hazes: [Share; rows_in_block]) -> Lis
 // Says which slice of a block's row one is, from the farthest.
 data Cut { row: Int where 0 <= it < rows_in_block, bits: SliceBits, index: Size }
 
-fn Shape.cuts(self, top: Size, hazes: [Share; rows_in_block]) -> List<Cut> {
+fn Shape.cuts(self, top: Size, hazes: [Share]) -> List<Cut> {
+  proved require hazes.size <= rows_in_block
+
+  hint.no_inline()
   var cuts = List<Cut>()
   cuts.reserve(rows_in_block)
   for row, haze in hazes {

@@ -65,3 +65,15 @@ test "under haze, such a leg is still right to within a step of color" {
     expect error.abs() * (256 - haze) <= 256
   }
 }
+
+test "a crowd of strokes covers just what one of each does" {
+  few = [stroke(-90.0, 0.0, -80.0, 3.0), stroke(99.0, 0.0, 85.0, 2.0)]
+  driven = [stroke(-88.0, 0.0, -70.0, 1.0)]
+  crowd = List.filled_by(250, i => few[i % 2])
+  [found, expected] = [crowd, copy few[..]].map(remaining => {
+    patches = rows(Strokes { remaining, driven }, 0.6).flat_map(row => row)
+    patches.flat_map(pixels_of).filter(shares => shares.remaining + shares.driven > 0)
+  }) else panic("two were given")
+
+  expect found == expected and not found.is_empty()
+}
