@@ -7,6 +7,7 @@ import ./color { lanes }
 
 // Places on a scan are counted in ticks from the screen's left.
 pub const ticks_in_pixel = 256
+pub const ticks_in_group = lanes * ticks_in_pixel
 pub const most_ticks = ticks_in_pixel * max_screen_size
 
 // One stretch of each scan. On a scan that it misses, it starts at `most_ticks` and ends at 0.
@@ -118,6 +119,9 @@ pub inline fn Crossing.right(self) -> i32 {
 //
 // These are far too small to wrap, and plain arithmetic would keep a guard on every vector.
 pub inline fn Crossing.ticks_from(self, left: i32) -> [u32; lanes] {
+  is_solid = bitmask_x16(k => (@starts[k] > left) | (@ends[k] < left +% ticks_in_group)) == 0
+  if is_solid { return [lanes * ticks_in_pixel; lanes] }
+
   var lows = [i32(0); lanes], highs = [i32(0); lanes], ticks = [u32(0); lanes]
   for k in 0..lanes { lows[k] = left +% i32(k * ticks_in_pixel) }
   for k in 0..lanes { highs[k] = lows[k] +% ticks_in_pixel }

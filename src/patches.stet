@@ -3,7 +3,7 @@
 import masks { clear_first_set_bit, first_set_bit }
 import ./camera { ScreenSize, max_screen_size }
 import ./color { Share, lanes }
-import ./crossings { Crossing, separate, ticks_in_pixel, ticks_under_crowd }
+import ./crossings { Crossing, separate, ticks_in_group, ticks_under_crowd }
 
 // A row has `1 << bits` slices.
 pub type SliceBits = Int where 0 <= it <= 4
@@ -60,8 +60,6 @@ pub inline fn Tallies.add_slice(edit self, edit crossings: [Crossing], remaining
     @add(edit crossings, in_remaining + in_whole)
   }
 }
-
-const ticks_in_group = lanes * ticks_in_pixel
 
 inline fn Tallies.add(edit self, edit crossings: [Crossing], counts: u32) {
   // Past about this many, sorting them takes longer than visiting every tick.

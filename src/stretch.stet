@@ -19,7 +19,10 @@ pub fn tiles_along(route: Route, progress: Progress, look_ahead: F64, zoom: Zoom
     leg = route.leg(index)
     rest = leg.length() - way * leg.length()
     end = if left < rest { place_on(leg, way, left) } else { end_of(leg) }
-    walk(leg, place_on(leg, way, 0.0), end, zoom, edit passed)
+
+    // A finely drawn route has thousands of legs here, so it pays to skip this arithmetic.
+    start = if way == 0.0 { Gone { x: 0, y: 0 } } else { place_on(leg, way, 0.0) }
+    walk(leg, start, end, zoom, edit passed)
     if left < rest { break }
     (way, left) = (0.0, left - rest)
   }
