@@ -83,9 +83,15 @@ inline fn sort(edit crossings: [Crossing]) {
     if 1 << level >= crossings.size { return }
     for bit in reverse 0..level + 1 {
       flipped = if bit == level { (2 << bit) - 1 } else { 1 << bit }
+
+      // This visits each index that has the bit. With two loops in its place, the compiler takes
+      // minutes and then falls back on 32-byte vectors.
       var high = 1 << bit
       while high < crossings.size {
+        invariant 0 <= high and high & (1 << bit) != 0
+
         low = high ^ flipped
+        proof flipping_lowers(high, bit)
         var (a, b) = (copy crossings[low], copy crossings[high])
         order(edit a.starts, edit b.starts)
         order(edit a.ends, edit b.ends)
@@ -95,6 +101,11 @@ inline fn sort(edit crossings: [Crossing]) {
       }
     }
   }
+}
+
+proof fn flipping_lowers(high: Size, bit: Int) {
+  require 0 <= bit < 48, high & (1 << bit) != 0
+  claim 0 <= high ^ (1 << bit) < high and 0 <= high ^ ((2 << bit) - 1) < high by bits
 }
 
 inline fn order(edit low: [i32; lanes], edit high: [i32; lanes]) {

@@ -45,6 +45,11 @@ pub type Tallies {
   groups: List<Tally>,
   marks: [u64; max_screen_size / lanes / 64] = [0; max_screen_size / lanes / 64],
 } where groups.size == width.ceil_div(lanes)
+  claim every word, marks in @marks {
+    every bit in 0..64 {
+      if has_bit(marks, bit) { 64 * word + bit < @groups.size }
+    }
+  }
   claim every method { @width == old @width }
 
 pub inline fn Tallies.new(width: ScreenSize) -> Tallies {
@@ -104,9 +109,22 @@ pub inline fn Tallies.take_patches(edit self, bits: SliceBits) -> List<Patch> {
   var patches = List<Patch>()
   patches.reserve(8)
   for word in 0..@groups.size.ceil_div(64) {
+    invariant are_in_order(patches, @width)
+      and every patch in patches { patch.left + lanes <= 64 * word * lanes }
+
     var marks = replace(edit @marks[word], 0)
     while marks != 0 {
       decreases marks
+      invariant are_in_order(patches, @width)
+        and every patch in patches { patch.left + lanes <= 64 * (word + 1) * lanes }
+
+      // The groups that are left are on the screen, and past those that have been taken.
+      invariant every bit in 0..64 {
+        if has_bit(marks, bit) {
+          64 * word + bit < @groups.size
+            and every patch in patches { patch.left + lanes <= (64 * word + bit) * lanes }
+        }
+      }
 
       group = 64 * word + first_set_bit(marks)
       patches.push(Patch { left: group * lanes, bits, tally: @groups[group] })

@@ -119,19 +119,48 @@ pub simd fn paint_patches(patches: [Patch], paints: Paints, edit row: [u32]) {
   claim every i in 0..row.size { row[i] == line_over(patches, paints, i, (old row)[i]) }
 
   simd512.enable()
-  for patch in patches {
-    edit out = row[patch.left..]
-    var group = [u32(0); lanes]
-    if out.size >= lanes {
-      for k in 0..lanes { group[k] = out[k] }
-      group = paints.over(patch, group)
-      for k in 0..lanes { out[k] = group[k] }
-    } else {
-      var last = [u32(0); lanes]
-      last[..out.size].copy_from(out)
-      last = paints.over(patch, last)
-      out.copy_from(last[..out.size])
+  for at, patch in patches {
+    invariant every i in 0..row.size {
+      row[i]
+        == if at < patches.size and i >= patches[at].left {
+          (old row)[i]
+        } else {
+          line_over(patches, paints, i, (old row)[i])
+        }
     }
+
+    proof patch_is_alone(patches, at, row.size, paints)
+    paints.paint(patch, edit row[patch.left..])
+  }
+}
+
+proof fn patch_is_alone(patches: [Patch], at: Int, width: Int, paints: Paints) {
+  require are_in_order(patches, width), 0 <= at < patches.size
+
+  spec left = patches[at].left
+  claim every column in left..left + lanes {
+    every under: u32 {
+      line_over(patches, paints, column, under)
+        == paints.tint(patches[at].shares(column - left)).over(under)
+    }
+  }
+}
+
+// `out` is the rest of the row, from the patch's left.
+inline fn Paints.paint(self, patch: Patch, edit out: [u32]) {
+  claim every k in 0..min(lanes, out.size) { out[k] == @tint(patch.shares(k)).over((old out)[k]) }
+  claim every k in lanes..out.size { out[k] == (old out)[k] }
+
+  if out.size >= lanes {
+    var group = [u32(0); lanes]
+    for k in 0..lanes { group[k] = out[k] }
+    group = @over(patch, group)
+    for k in 0..lanes { out[k] = group[k] }
+  } else {
+    var last = [u32(0); lanes]
+    last[..out.size].copy_from(out)
+    last = @over(patch, last)
+    out.copy_from(last[..out.size])
   }
 }
 

@@ -113,6 +113,7 @@ inline fn Sweep.edge(self, radius: F32, ahead: F32, side: F32) -> F32 {
 
 // The driven part of the line, or what remains.
 pub type Sweeps { radius: F32, sweeps: List<Sweep> = [], reaches: List<Reaches> = [] }
+  claim @reaches.size == @sweeps.size.ceil_div(lanes)
 
 // How near and how far ahead each of 16 sweeps goes.
 data Reaches { nearest: [F32; lanes], farthest: [F32; lanes] }
@@ -149,7 +150,10 @@ inline fn Sweeps.each_between(self, near: F32, far: F32, visit: fn(Size)) {
     while met != 0 {
       decreases met
 
-      visit(group * lanes + first_set_bit(met))
+      // The last group has lanes to spare.
+      at = group * lanes + first_set_bit(met)
+      if at >= @sweeps.size { return }
+      visit(at)
       met = clear_first_set_bit(met)
     }
   }
