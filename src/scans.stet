@@ -125,11 +125,14 @@ inline fn Batch.add(edit self, cut: Cut, slice: Slice, remaining: Sweeps, driven
 }
 
 // Moves its slices into the tallies, and each row that's then finished into `rows`.
-inline fn Batch.drain(edit self, edit tallies: Tallies, edit rows: [List<Patch>]) {
+simd fn Batch.drain(edit self, edit tallies: Tallies, edit rows: [List<Patch>]) {
   proved require rows.size == rows_in_block, every row in rows { are_in_order(row, tallies.width) }
   claim tallies.width == old tallies.width
     and every row in rows { are_in_order(row, tallies.width) }
 
+  // Inlining it gains little, and nearly doubles the time of a build.
+  hint.no_inline()
+  simd512.enable()
   for edit slice in @slices {
     middle = join(edit @crossings[..slice.middle], slice.start, slice.start)
     slice.end = join(edit @crossings[..slice.end], slice.middle, middle)
