@@ -79,6 +79,7 @@ data Cut { row: Int where 0 <= it < rows_in_block, bits: SliceBits, index: Size 
 fn Shape.cuts(self, top: Size, hazes: [Share]) -> List<Cut> {
   proved require hazes.size <= rows_in_block
 
+  // It isn't vector code, so it's kept out of its caller.
   hint.no_inline()
   var cuts = List<Cut>()
   cuts.reserve(rows_in_block)

@@ -77,3 +77,11 @@ test "a crowd of strokes covers just what one of each does" {
 
   expect found == expected and not found.is_empty()
 }
+
+test "a stroke from far away covers what a short part of it does" {
+  (right, ahead) = each((1.0, 0.0), (0.0, 1.0), (0.6, 0.8), (-0.999, 0.01))
+  long = area([stroke(3.3 - 1e9 * right, -1e9 * ahead, 3.3 + 2e9 * right, 2e9 * ahead)], 0.5)
+  short =
+    area([stroke(3.3 - 500.0 * right, -500.0 * ahead, 3.3 + 500.0 * right, 500.0 * ahead)], 0.5)
+  expect long.is_near(short, 0.1) and short >= 200.0
+}

@@ -76,13 +76,16 @@ test "skipping and joining spans gives the line that drawing every leg does" (se
   }
 
   each_leg = Shape(all, radius, view)
+  in_frame = Shape(Strokes(route, progress, view, radius, 0, view.height), radius, view)
   for row in 0..view.height {
-    strokes = Strokes(route, progress, view, radius, row, row + 1)
-    (found, expected) = (patches_in(Shape(strokes, radius, view), row), patches_in(each_leg, row))
-    for column in 0..view.width {
-      // Joining may change an eighth of a pixel.
-      (a, b) = (shares_at(found, column), shares_at(expected, column))
-      expect (a.0 - b.0).abs() <= 32 and (a.1 - b.1).abs() <= 32
+    in_row = Shape(Strokes(route, progress, view, radius, row, row + 1), radius, view)
+    expected = patches_in(each_leg, row)
+    for found in [patches_in(in_row, row), patches_in(in_frame, row)] {
+      for column in 0..view.width {
+        // Joining may change an eighth of a pixel.
+        (a, b) = (shares_at(found, column), shares_at(expected, column))
+        expect (a.0 - b.0).abs() <= 32 and (a.1 - b.1).abs() <= 32
+      }
     }
   }
 }
