@@ -1,6 +1,8 @@
 # Notes
 
 ## Open questions
+- **What's a short leg's length, in rule 23?** It's taken to be its line's longest extent on screen,
+  rounded up to a whole pixel. A far leg that heads away can be wider than it's long.
 - **May a pin's depth change in its last digit, when "depths and heights stay as they are"?** It's taken
   that it may, at a heading that's a multiple of 45 degrees. Rounding could give level pins different
   depths there, so that they'd swap as the map tilts, against rule 22. They have exactly the same depth.
@@ -66,8 +68,6 @@
 - `Pin` and `ShownPin` may gain fields that have defaults.
 - Moved pins aren't spread out, so several may land on one spot.
 - A bad `route_width` is only refused when there's a route.
-- A route at most doubles the time of a drive's average frame at street zoom.
-- In rule 23, a leg's length is its line's longest extent on screen, rounded up to a whole pixel.
 - A route's legs go the shorter way around the world, or west in a tie. Its line is shown once, on
   ground within half a world east or west of the car, and that includes blank ground off the map.
 - The point that the progress names remains, so a finished route ends in a dot of the remaining color.

@@ -172,11 +172,23 @@ AVX-512 the drive takes about a quarter longer. It hasn't been timed on a phone.
 
 At 30 frames a second, cores sleep and caches cool between frames, and each takes about twice as long.
 
-bench/route.stet times five city routes of 5,000 points. Along each, a route makes the average frame
-take 1.4 to 1.8 times as long at 720 × 1600, and 1.2 to 1.4 times at 1080 × 2400. The cost goes by how
-much line is on screen and how much it bends. So the worst frames of routes that loop across the screen
-take about 2.5 times, as does the roughest route when it's zoomed out, or 3 at worst. 100,000 legs
-scribbled across the screen take 0.3 s, or 0.7 s at the greatest width.
+**A route at most doubles the average frame's time, on screens of 720 × 1600 and up with the default
+camera and style.** That's measured by bench/route.stet, along five city routes of 5,000 points, and it
+fails if one takes longer. These are how many times as long the average frame took, from the easiest route
+to the rough track. Only the first two rows are promised.
+
+| | One core | Four cores |
+|-|-|-|
+| 720 × 1600 | 1.2 to 1.5 | 1.3 to 1.6 |
+| 1080 × 2400 | 1.0 to 1.1 | 1.1 to 1.5 |
+| 480 × 854 | 1.3 to 1.8 | 1.5 to 2.2 |
+| 360 × 640 | 1.4 to 2.0 | 1.7 to 2.5 |
+| 720 × 1600 at zoom 16 | 1.1 to 1.6 | 1.3 to 1.9 |
+| 720 × 1600 with a line 256 wide | 1.6 to 2.6 | 1.8 to 2.9 |
+
+The cost goes by how much line is on screen and how much it bends. So the rough track's worst frames
+take 2.2 times as long at 720 × 1600, and 4.5 times at 360 × 640. On four cores at 720 × 1600, 100,000
+legs scribbled across the screen take 0.5 s, or 3 s at the least width.
 
 The drive peaks at 54 MB. A frame takes 4 bytes a pixel. A tile takes 3 if all its pixels have the
 same alpha, and otherwise 4. A tile's memory is only reused for another of its own kind, so replacing
@@ -187,7 +199,8 @@ The proofs take the geometry as given, and **the geometry is only tested.** It s
 is, what line of the map a row shows and how much detail suits it, where a place is on screen or whether
 it's behind the camera, what a pin or a route covers, and which tiles a route's stretch goes through.
 
-The rest is proved for all input, by claims on `Frame.draw`, `Frame.draw_with_route` and `Tiles`.
+The rest is proved for all input, by claims on `Frame.draw`, `Frame.draw_with_route` and `Tiles`. They
+trust Stet's sort to ask only for the keys of the items that it's given.
 
 Input:
 - **Good input is accepted, and bad input changes nothing.** That's for making a `Frame`, `Tiles` or a
@@ -273,6 +286,8 @@ Only tested:
   more than 2.
 - The order of two tiles that are equally near and at the same level.
 - Which of two places is farther ahead or whether they're level, and that the tilt has no bearing on it.
+- That the example downloads each tile once when it's parked, and holds at most 150 outside `keep` once
+  it has freed tiles. So are `premultiplied` and `laid_over`.
 - That `render` passes its arguments on to `Frame` and `draw`.
 - The built code's threads and vector instructions. test/largest.sh and slow/drive.sh check them against
   known answers, and test/large_tiles.stet draws back every pixel of tiles from 512 to 4096 wide.
