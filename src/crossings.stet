@@ -88,8 +88,6 @@ inline fn sort(edit crossings: [Crossing]) {
       // minutes and then falls back on 32-byte vectors.
       var high = 1 << bit
       while high < crossings.size {
-        invariant 0 <= high and high & (1 << bit) != 0
-
         low = high ^ flipped
         proof flipping_lowers(high, bit)
         var (a, b) = (copy crossings[low], copy crossings[high])

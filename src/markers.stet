@@ -4,7 +4,7 @@ import cpu/simd512
 import ./camera { Projection, ScreenPoint, ScreenSize, farther_ahead_is_no_nearer }
 import ./color {
   Share, alpha, channel, faded, faded_share_goes_part_way, is_premultiplied, lanes, mix_lanes,
-  mix_stays_premultiplied, mixed, solid, solid_is_premultiplied,
+  mix_stays_premultiplied, mixed, solid,
 }
 import ./grid { Position }
 
@@ -264,14 +264,8 @@ pub proof fn pin_keeps_a_pixel_premultiplied(
   require is_premultiplied(under)
   claim is_premultiplied(pin.over(color, view, at, under))
 
-  solid_is_premultiplied(color)
   prove every shares: PinShares { is_premultiplied(shares.over(color, under)) } by {
     mix_stays_premultiplied(white, solid(color), shares.colored)
-    mix_stays_premultiplied(
-      under,
-      mixed(white, solid(color), shares.colored),
-      faded(shares.covered, alpha(color)),
-    )
   }
 }
 

@@ -115,8 +115,6 @@ pub inline fn Tallies.take_patches(edit self, bits: SliceBits) -> List<Patch> {
     var marks = replace(edit @marks[word], 0)
     while marks != 0 {
       decreases marks
-      invariant are_in_order(patches, @width)
-        and every patch in patches { patch.left + lanes <= 64 * (word + 1) * lanes }
 
       // The groups that are left are on the screen, and past those that have been taken.
       invariant every bit in 0..64 {

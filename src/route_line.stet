@@ -4,7 +4,7 @@ import cpu/simd512
 import ./camera { Projection, max_screen_size }
 import ./color {
   Alpha, Haze, Share, alpha, channel, faded, faded_share_goes_part_way, is_premultiplied, lanes,
-  mix, mix_lanes, mix_stays_premultiplied, mixed, solid, solid_is_premultiplied,
+  mix, mix_lanes, mix_stays_premultiplied, mixed, solid,
 }
 import ./patches { LineShares, Patch, are_in_order }
 import ./route { Progress, Route }
@@ -94,6 +94,7 @@ pub simd fn paint_patches(patches: [Patch], paints: Paints, edit row: [u32]) {
 
   simd512.enable()
   for at, patch in patches {
+    // The row is painted as far as this patch, and untouched from there.
     invariant every i in 0..row.size {
       row[i]
         == if at < patches.size and i >= patches[at].left {
@@ -103,7 +104,6 @@ pub simd fn paint_patches(patches: [Patch], paints: Paints, edit row: [u32]) {
         }
     }
 
-    proof patch_is_alone(patches, at, row.size, paints)
     paints.paint(patch, edit row[patch.left..])
   }
 }

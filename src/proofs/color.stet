@@ -115,5 +115,3 @@ proof fn mixing_keeps_order(low: Int, to_low: Int, high: Int, to_high: Int, shar
   require low <= high, to_low <= to_high
   claim 256 * low + (to_low - low) * share <= 256 * high + (to_high - high) * share
 }
-
-pub proof fn solid_is_premultiplied(color: u32) { claim is_premultiplied(solid(color)) }
