@@ -287,7 +287,8 @@ Only tested:
 - The order of two tiles that are equally near and at the same level.
 - Which of two places is farther ahead or whether they're level, and that the tilt has no bearing on it.
 - That the example downloads each tile once when it's parked, and holds at most 150 outside `keep` once
-  it has freed tiles. So are `premultiplied` and `laid_over`.
+  it has freed tiles.
+- The helpers `premultiplied` and `laid_over`.
 - That `render` passes its arguments on to `Frame` and `draw`.
 - The built code's threads and vector instructions. test/largest.sh and slow/drive.sh check them against
   known answers, and test/large_tiles.stet draws back every pixel of tiles from 512 to 4096 wide.

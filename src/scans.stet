@@ -7,7 +7,6 @@
 // 16 scans make a slice, and are worked on side by side. A near row is one slice. A far row has
 // more, so that a thin leg that's level with it can't slip between scans.
 
-import hint
 import cpu/simd512
 import ./camera { Projection, ScreenSize }
 import ./color { Share, lanes }
@@ -50,7 +49,13 @@ pub const rows_in_block = 16
 
 // What the line covers of each row of a block, from left to right. A row that its haze hides is
 // left empty.
-pub simd fn Shape.patches(self, top: Size, hazes: [Share; rows_in_block]) -> List<List<Patch>> {
+pub fn Shape.patches(self, top: Size, hazes: [Share; rows_in_block]) -> List<List<Patch>> {
+  claim result.size == rows_in_block and every row in result { are_in_order(row, @width) }
+
+  @patches_of(top, @cuts(top, hazes))
+}
+
+simd fn Shape.patches_of(self, top: Size, cuts: [Cut]) -> List<List<Patch>> {
   claim result.size == rows_in_block and every row in result { are_in_order(row, @width) }
 
   simd512.enable()
@@ -59,7 +64,6 @@ pub simd fn Shape.patches(self, top: Size, hazes: [Share; rows_in_block]) -> Lis
   (remaining, driven) = (@remaining.between(near, far), @driven.between(near, far))
   if remaining.is_empty() and driven.is_empty() { return rows }
 
-  cuts = @cuts(top, hazes)
   var batch = Batch(), tallies = Tallies(@width)
   for at, cut in cuts {
     height = F32(16 >> cut.bits) / 16.0
@@ -76,11 +80,7 @@ pub simd fn Shape.patches(self, top: Size, hazes: [Share; rows_in_block]) -> Lis
 // Says which slice of a block's row one is, from the farthest.
 data Cut { row: Int where 0 <= it < rows_in_block, bits: SliceBits, index: Size }
 
-fn Shape.cuts(self, top: Size, hazes: [Share]) -> List<Cut> {
-  proved require hazes.size <= rows_in_block
-
-  // It isn't vector code, so it's kept out of its caller.
-  hint.no_inline()
+fn Shape.cuts(self, top: Size, hazes: [Share; rows_in_block]) -> List<Cut> {
   var cuts = List<Cut>()
   cuts.reserve(rows_in_block)
   for row, haze in hazes {
@@ -131,8 +131,6 @@ simd fn Batch.drain(edit self, edit tallies: Tallies, edit rows: [List<Patch>]) 
   claim tallies.width == old tallies.width
     and every row in rows { are_in_order(row, tallies.width) }
 
-  // Inlining it gains little, and nearly doubles the time of a build.
-  hint.no_inline()
   simd512.enable()
   for edit slice in @slices {
     middle = join(edit @crossings[..slice.middle], slice.start, slice.start)
