@@ -74,6 +74,8 @@ fn main() {
 | `frame.draw_with_route(tiles, camera, route)` | `draw` with a route, and optionally `progress` (0), `pins`, `style` and `look_ahead` (8). It can also fail with a `RouteProblem`. |
 | `render(tiles, camera, width, height)` | Makes and draws a single frame, with no route. |
 
+`Pin` and `ShownPin` may gain fields that have defaults.
+
 A tile stays in `fetch` until you `put` it, so keep track of the downloads that you've started. Offer
 levels down to about 7 below the camera's zoom. Distant rows otherwise want thousands of small tiles.
 `fetch` has no limit, so keep the user from zooming out far past your coarsest level.
@@ -96,7 +98,8 @@ A tile's alpha, and that of the style's colors, ends up in the frame, so you can
 another picture. **A frame's colors are premultiplied by alpha,** which a PNG's aren't. Half-clear red is
 0x80800000 in a frame, and comes out dark if it's taken as a PNG's. Opaque colors are the same both ways.
 - **Tiles, `sky`, `haze` and `blank` must be given premultiplied.** So pass each pixel of a see-through
-  PNG tile through `premultiplied` before you `put` it, unless your decoder has done that.
+  PNG tile through `premultiplied` before you `put` it, unless your decoder has done that. The package
+  neither refuses nor converts a color that isn't.
 - **A pin's color and a route's aren't premultiplied.** A half-clear red pin is 0x80ff0000.
 - **To lay a frame over a picture,** tell your graphics library that it's premultiplied, or use
   `laid_over`. Each channel is the frame's, plus the picture's times (255 - the frame's alpha) / 255.
@@ -133,6 +136,7 @@ settled separately:
 
 It keeps its shape and color, and the height, depth and painting order of its own place. `frame.pins`
 gives its tip as painted, and `is_moved` says whether that's off its own place, so that you can label it.
+Several moved pins may land on one spot.
 
 **A pin behind the camera is never shown, even a sticky one.** So in a tilted view, a pickup that's well
 behind the car isn't in `frame.pins`.
