@@ -1,8 +1,8 @@
 import random
 import tiltmap { Frame, Pin, Route, Style, TileId, Tiles }
 import ../tests/model { any_camera }
-import ../tests/pin_paint { gap, pixel_at }
-import ../tests/routes { from_car, no_tiles, tilted }
+import ../tests/pixels { gap, pixel_at }
+import ../tests/fixtures { from_car, no_tiles, tilted }
 import ../tests/scenes { any_style, pins_in_view }
 
 const readme: [u8] = embed "../README.md"

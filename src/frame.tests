@@ -1,7 +1,7 @@
 import random
 import ../tests/model { any_camera }
 import ../tests/plain
-import ../tests/routes { no_tiles, through, tilted }
+import ../tests/fixtures { no_tiles, through, tilted }
 import ../tests/scenes { any_levels, any_style, pins_in_view }
 
 test "a frame is the plain version's, however it's cut into bands and rounds" (seed: u32) {

@@ -1,5 +1,5 @@
 import math { pi }
-import ../tests/routes { tilted }
+import ../tests/fixtures { tilted }
 import ./camera { Offset }
 import ./patches { LineShares }
 import ./strokes { Stroke }

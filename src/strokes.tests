@@ -1,6 +1,6 @@
 import random
 import ../tests/model { any_camera, on_ground }
-import ../tests/routes { through, tilted }
+import ../tests/fixtures { through, tilted }
 import ./camera { Camera }
 import ./color
 import ./grid { Position }

@@ -4,7 +4,7 @@ import random
 import ../tiltmap { Camera, Frame, Position, Route, TileId, Tiles, Zoom }
 import ./model { any_camera }
 import ./plain_ahead
-import ./routes { no_tiles, through, tilted }
+import ./fixtures { no_tiles, through, tilted }
 import ./scenes { Both, any_style, pins_in_view }
 
 fn named(ids: [TileId]) -> List<Text> { ids.map(id => "{id}") }

@@ -5,7 +5,7 @@ import random
 import ../tiltmap { Camera, Frame, Position, Route, Style }
 import ./model { Eye, Vector, on_ground }
 import ./plain
-import ./routes { no_tiles, through, tilted }
+import ./fixtures { no_tiles, through, tilted }
 
 // The red that a leg to one side of the car takes from a frame, at each of these headings.
 fn red_taken(east: Int, near: Int, far: Int, width: Int, headings: [F64]) -> List<Int> {

@@ -4,6 +4,7 @@ import math { tau }
 import random
 import ../tiltmap { Camera, Frame, Pin, Position, Style, Tiles }
 import ./model { any_camera }
+import ./pixels { gap, is_opaque, largest_jump, pixel_at }
 import ./scenes { any_style, pins_in_view }
 
 const ground: u32 = 0xff00_00ff
@@ -18,31 +19,6 @@ fn at_car(color: u32) -> Pin { Pin { position: overhead().position, color } }
 fn drawn(pins: [Pin], camera: Camera = overhead()) -> Frame {
   tiltmap.render(Tiles(256, [0]), camera, 201, 200, pins, Style { blank: ground })
 }
-
-pub fn pixel_at(frame: Frame, column: Int, row: Int) -> u32 {
-  frame.pixels[row * frame.width + column]
-}
-
-// The most that two colors differ by in any channel.
-pub fn gap(a: u32, b: u32) -> Int {
-  var most = 0
-  for k in 0..4 {
-    most = max(most, (Int(a.le_bytes()[k]) - Int(b.le_bytes()[k])).abs())
-  }
-
-  most
-}
-
-fn largest_jump(before: [u32], after: [u32]) -> Int {
-  var most = 0
-  for i, pixel in after {
-    if pixel != before[i] { most = max(most, gap(pixel, before[i])) }
-  }
-
-  most
-}
-
-pub fn is_opaque(color: u32) -> Bool { color >> 24 == 0xff }
 
 test "the ground shows through a half-clear pin's body and its dot" {
   frame = drawn([at_car(0x80ff_0000)])

@@ -3,7 +3,7 @@
 import random
 import ../tiltmap { Camera, Frame, Position, Route, Style }
 import ./model { Eye, Vector, any_camera, on_ground }
-import ./pin_paint { gap }
+import ./pixels { gap }
 import ./plain
 import ./scenes { any_levels, any_style, pins_in_view }
 

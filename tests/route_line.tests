@@ -1,8 +1,8 @@
 // Where a route's line is painted, and in what colors.
 
 import ../tiltmap { Camera, Frame, Pin, Position, Route, Style, TileId, Tiles }
-import ./pin_paint { gap, is_opaque, pixel_at }
-import ./routes { blank, from_car, no_tiles, through, tilted }
+import ./pixels { expect_color, gap, is_opaque, pixel_at }
+import ./fixtures { blank, from_car, no_tiles, through, tilted }
 
 const remaining: u32 = 0xff1a_73e8
 const driven: u32 = 0xff9a_a0a6
@@ -17,10 +17,6 @@ fn drawn(
   var frame = Frame(201, 200)
   frame.draw_with_route(no_tiles(), camera, route, progress, pins, style)
   frame
-}
-
-fn expect_color(frame: Frame, color: u32, pixels: [(Int, Int)]) {
-  for (x, y) in pixels { expect (x, y, pixel_at(frame, x, y)) == (x, y, color) }
 }
 
 fn right_turn() -> Route { through([(0, -40), (0, 100), (60, 100)]) }

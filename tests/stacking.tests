@@ -2,8 +2,8 @@
 
 import random
 import ../tiltmap { Camera, Frame, Pin }
-import ./pin_paint { pixel_at }
-import ./routes { from_car, no_tiles, tilted }
+import ./pixels { pixel_at }
+import ./fixtures { from_car, no_tiles, tilted }
 
 const red: u32 = 0xffff_0000
 const green: u32 = 0xff00_ff00

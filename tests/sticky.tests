@@ -1,8 +1,8 @@
 // Where sticky pins are shown.
 
 import ../tiltmap { Camera, Frame, Pin, ShownPin, Style }
-import ./pin_paint { gap, is_opaque, pixel_at }
-import ./routes { blank, from_car, no_tiles, through, tilted }
+import ./pixels { gap, is_opaque, pixel_at }
+import ./fixtures { blank, from_car, no_tiles, through, tilted }
 
 const red: u32 = 0xffff_0000
 const green: u32 = 0xff00_ff00
