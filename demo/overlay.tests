@@ -1,8 +1,8 @@
 import random
-import tiltmap { Frame, Pin, Route, Style, TileId, Tiles }
+import tiltmap { Frame, Route, Style, TileId, Tiles }
+import ../tests/fixtures { drawn, pin }
 import ../tests/model { any_camera }
 import ../tests/pixels { gap, pixel_at }
-import ../tests/fixtures { from_car, no_tiles, tilted }
 import ../tests/scenes { any_style, pins_in_view }
 
 const readme: [u8] = embed "../README.md"
@@ -17,8 +17,7 @@ expect premultiplied(0x80ff_4000) == 0x8080_2000
 expect premultiplied(0x00ff_ffff) == 0 and premultiplied(0xff12_3456) == 0xff12_3456
 
 fn half_clear_red_over(blank: u32) -> u32 {
-  pins = [Pin { position: from_car(0, 0), color: 0x80ff_0000 }]
-  pixel_at(tiltmap.render(no_tiles(), tilted(0.0), 201, 200, pins, Style { blank }), 100, 125)
+  pixel_at(drawn([pin(0, 0, 0x80ff_0000)], style: Style { blank }), 100, 125)
 }
 
 test "a half-clear red pin is premultiplied, and is pink when it's laid over white" {
@@ -36,7 +35,7 @@ test "a see-through frame over a picture looks as if its map had been laid there
   var rng = random.new(seed), frame = Frame(20, 30), frames = List<List<u32>>()
   (camera, style) = (any_camera(edit rng, rng.float() * 24.0), any_style(edit rng))
   pins = pins_in_view(camera, frame, 3, edit rng)
-  route = Route(pins.map(pin => pin.position) + [camera.position, camera.position])
+  route = Route(pins.map(each => each.position) + [camera.position, camera.position])
   [picture, route_remaining, route_driven] = colors
   for under in [0, picture | 0xff00_0000] {
     var tiles = Tiles(2, [1])

@@ -1,24 +1,14 @@
 import random
-import ../tiltmap { Camera, Frame, Pin, Position, Style, Tiles }
+import ../tiltmap { Camera, Frame, Pin, Position, Style }
+import ./fixtures { black, blue, drawn, pin, tilted }
 import ./model { Eye, any_camera, on_ground }
 
-const red: u32 = 0xffff_0000
-const blue: u32 = 0xff00_00ff
-const black: u32 = 0xff00_0000
 const dark = Style { sky: black, haze: black, blank: black, pin_height: 20 }
 
-// The place that's this many pixels from the car, at the car's scale.
-fn pin(right: F64, ahead: F64, color: u32 = red) -> Pin {
-  Pin { position: Position.on_map(0.5 + right / 65_536.0, 0.5 - ahead / 65_536.0), color }
-}
-
-// The car is at (40, 45), and the camera's plane meets the ground 69.3 pixels behind it.
-fn driving() -> Camera {
-  Camera { position: pin(0.0, 0.0).position, heading: 0.0, zoom: 8.0 }
-}
-
-fn drawn(pins: [Pin], camera: Camera = driving(), style: Style = dark) -> Frame {
-  tiltmap.render(Tiles(256, [0]), camera, 80, 60, pins, style)
+// A frame that's small enough to sketch. The car is at (40, 45), and at tilt 60 the camera's plane
+// meets the ground 69.3 pixels behind it.
+fn on_black(pins: [Pin], camera: Camera = tilted(60.0)) -> Frame {
+  drawn(pins, camera, dark, 80, 60)
 }
 
 fn sketch(frame: Frame, left: Int, right: Int, top: Int, bottom: Int) -> Text {
@@ -36,8 +26,8 @@ fn sketch(frame: Frame, left: Int, right: Int, top: Int, bottom: Int) -> Text {
 }
 
 test "a pin stands upright on its tip, whatever the heading and the tilt" {
-  camera = Camera { ..driving(), heading: each(0.0, 77.0, 180.0), tilt: each(0.0, 60.0) }
-  expect sketch(drawn([pin(0.0, 0.0)], camera), 32, 48, 24, 46) == """
+  camera = Camera { ..tilted(each(0.0, 60.0)), heading: each(0.0, 77.0, 180.0) }
+  expect sketch(on_black([pin(0.0, 0.0)], camera), 32, 48, 24, 46) == """
     ................
     .....oooooo.....
     ....o######o....
@@ -64,20 +54,20 @@ test "a pin stands upright on its tip, whatever the heading and the tilt" {
 }
 
 test "a pin behind the camera isn't mirrored into the sky" {
-  frame = drawn([pin(0.0, each(-69.3, -70.0, -100.0, -500.0, -30_000.0))])
+  frame = on_black([pin(0.0, each(-69.3, -70.0, -100.0, -500.0, -30_000.0))])
   expect frame.pins.is_empty() and frame.pixels.all(pixel => pixel == black)
 }
 
 test "a pin just behind the car is still in front of the camera" {
-  expect drawn([pin(0.0, -10.0)]).pins.size == 1
+  expect on_black([pin(0.0, -10.0)]).pins.size == 1
 }
 
 test "a pin that's almost under the lens doesn't swell to fill the screen" {
-  expect drawn([pin(0.0, each(-60.0, -69.282))]).pixels.all(pixel => pixel == black)
+  expect on_black([pin(0.0, each(-60.0, -69.282))]).pixels.all(pixel => pixel == black)
 }
 
 test "nearer pins are larger, and cover farther ones" {
-  frame = drawn([pin(0.0, 0.0, blue), pin(0.0, 30_000.0), pin(0.0, 4.0)])
+  frame = on_black([pin(0.0, 0.0, blue), pin(0.0, 30_000.0), pin(0.0, 4.0)])
   expect frame.pins.map(shown => (shown.index, shown.height.round()))
     == [(1, 10.0), (2, 19.0), (0, 20.0)]
 
@@ -85,10 +75,10 @@ test "nearer pins are larger, and cover farther ones" {
 }
 
 test "a pin is cut off at the screen's edges, and doesn't wrap to the other side" {
-  flat = Camera { ..driving(), tilt: 0.0 }
-  whole = drawn([pin(0.0, 0.0)], flat)
+  flat = tilted(0.0)
+  whole = on_black([pin(0.0, 0.0)], flat)
   (right, down) = (each(-43, 0, 43), each(-38, 0, 25))
-  moved = drawn([pin(F64(right), F64(-down))], flat)
+  moved = on_black([pin(F64(right), F64(-down))], flat)
   expect moved.pins.size == 1
   for i, pixel in moved.pixels {
     (x, y) = (i % 80 - right, i / 80 - down)
@@ -98,11 +88,11 @@ test "a pin is cut off at the screen's edges, and doesn't wrap to the other side
 
 test "a pin just across the date line is seen" {
   camera = Camera { position: Position(0.0, 179.99), heading: 90.0, zoom: 8.0 }
-  expect drawn([Pin { position: Position(0.0, -179.99) }], camera).pins.size == 1
+  expect on_black([Pin { position: Position(0.0, -179.99) }], camera).pins.size == 1
 }
 
 test "a pin's height has to make sense" {
-  expect drawn([], style: Style { pin_height: each(-1, 0, 16_385) }) fails :bad_pin_height
+  expect drawn(style: Style { pin_height: each(-1, 0, 16_385) }) fails :bad_pin_height
 }
 
 test "pins are where ray casting puts them, and those behind change nothing" (seed: u32) {
@@ -115,7 +105,7 @@ test "pins are where ray casting puts them, and those behind change nothing" (se
   var in_front = List<Pin>()
   if eye.ground(x, y) is some(hit) and eye.depth(hit) < 20.0 and 0.0 <= hit.y < 1.0 {
     in_front.push(Pin { position: Position.on_map(hit.x, hit.y) })
-    shown = drawn(in_front, camera).pins[0]
+    shown = on_black(in_front, camera).pins[0]
     expect (shown.x - x).hypot(shown.y - y) < 0.001
   }
 
@@ -134,6 +124,6 @@ test "pins are where ray casting puts them, and those behind change nothing" (se
     }
   }
 
-  (without, with_them) = (drawn(in_front, camera), drawn(in_front + behind, camera))
+  (without, with_them) = (on_black(in_front, camera), on_black(in_front + behind, camera))
   expect with_them.pixels == without.pixels and with_them.pins == without.pins
 }

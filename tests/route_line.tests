@@ -1,28 +1,16 @@
 // Where a route's line is painted, and in what colors.
 
-import ../tiltmap { Camera, Frame, Pin, Position, Route, Style, TileId, Tiles }
+import ../tiltmap { Camera, Frame, Position, Route, Style, TileId, Tiles }
+import ./fixtures { blank, drawn, from_car, no_tiles, pin, red, through, tilted }
 import ./pixels { expect_color, gap, is_opaque, pixel_at }
-import ./fixtures { blank, from_car, no_tiles, through, tilted }
 
 const remaining: u32 = 0xff1a_73e8
 const driven: u32 = 0xff9a_a0a6
 
-fn drawn(
-  route: Route,
-  progress: F64 = 0.0,
-  camera: Camera = tilted(0.0),
-  style: Style = Style { blank },
-  pins: [Pin] = [],
-) -> Frame {
-  var frame = Frame(201, 200)
-  frame.draw_with_route(no_tiles(), camera, route, progress, pins, style)
-  frame
-}
-
 fn right_turn() -> Route { through([(0, -40), (0, 100), (60, 100)]) }
 
 test "the line has round ends and corners, and a color for each part" {
-  frame = drawn(right_turn(), 0.25)
+  frame = drawn(route: right_turn(), progress: 0.25)
   expect_color(frame, remaining, [(100, 100), (105, 100), (130, 50), (97, 47), (163, 50)])
   expect_color(frame, driven, [(100, 170)])
   expect_color(frame, blank, [(109, 100), (93, 43), (169, 50)])
@@ -34,26 +22,25 @@ test "the line is over tiles and under pins" {
     tiles.put(TileId { zoom: 0, x: 0, y: 0 }, List.filled(256 * 256, u32(7)))
   }
 
-  pins = [Pin { position: from_car(0, 0), color: 0xffff_0000 }]
-  frame.draw_with_route(tiles, tilted(0.0), right_turn(), 0.25, pins, Style { blank })
-  expect_color(frame, 0xffff_0000, [(100, 125)])
+  frame.draw_with_route(tiles, tilted(0.0), right_turn(), 0.25, [pin(0, 0)], Style { blank })
+  expect_color(frame, red, [(100, 125)])
   expect_color(frame, remaining, [(130, 50)])
 }
 
 test "a line from behind the camera narrows into the haze, and isn't in the sky" {
-  frame = drawn(through([(0, -10_000), (0, 10_000)]), camera: tilted(60.0))
+  frame = drawn([], tilted(60.0), route: through([(0, -10_000), (0, 10_000)]))
   expect_color(frame, remaining, [(100, 199), (108, 199), (100, 100), (102, 100)])
   expect_color(frame, blank, [(112, 199), (106, 100)])
   expect_color(frame, 0xff63_9fec, [(100, 70)])
 
-  bare = tiltmap.render(no_tiles(), tilted(60.0), 201, 200, style: Style { blank })
+  bare = drawn([], tilted(60.0))
   expect frame.pixels[..41 * 201] == bare.pixels[..41 * 201]
 }
 
 test "alpha is applied once, and what remains hides what's driven" {
   route = through([(0, 0), (0, 100), (0, 0)])
   style = Style { blank, route_remaining: 0x80ff_0000 }
-  frames = [0.0, 1.0, 2.0].map(progress => drawn(route, progress, style: style))
+  frames = [0.0, 1.0, 2.0].map(progress => drawn(style: style, route: route, progress: progress))
   expect gap(pixel_at(frames[0], 100, 100), 0xff80_007f) <= 2
   expect frames[1].pixels == frames[0].pixels
   expect_color(frames[2], driven, [(100, 100)])
@@ -63,7 +50,7 @@ test "alpha is applied once, and what remains hides what's driven" {
 
 test "the line crosses the date line" {
   camera = Camera { ..tilted(0.0), position: Position(0.001, 180.0) }
-  frame = drawn(Route([Position(0.001, 179.999), Position(0.001, -179.999)]), camera: camera)
+  frame = drawn([], camera, route: Route([Position(0.001, 179.999), Position(0.001, -179.999)]))
   expect_color(frame, remaining, [(10, 150), (100, 150), (190, 150)])
 }
 
@@ -78,7 +65,7 @@ test "a line around the world is shown once, though the map repeats" {
 }
 
 test "a route that goes nowhere is a dot" {
-  frame = drawn(through([(0, 0), (0, 0)]), each(0.0, 0.5, 1.0))
+  frame = drawn(route: through([(0, 0), (0, 0)]), progress: each(0.0, 0.5, 1.0))
   expect_color(frame, remaining, [(100, 150)])
   expect_color(frame, blank, [(110, 150)])
 }
@@ -86,8 +73,8 @@ test "a route that goes nowhere is a dot" {
 test "many short legs look like one long one, even where each is thinner than a row" {
   (camera, style) =
     (tilted(80.0), Style { blank, route_width: 100.0, haze_start: 99.0, haze_end: 100.0 })
-  many = drawn(through(List.filled_by(2001, i => (i, 10 * i))), 0.0, camera, style)
-  one = drawn(through([(0, 0), (2000, 20_000)]), 0.0, camera, style)
+  many = drawn([], camera, style, route: through(List.filled_by(2001, i => (i, 10 * i))))
+  one = drawn([], camera, style, route: through([(0, 0), (2000, 20_000)]))
   for i, pixel in many.pixels { expect gap(pixel, one.pixels[i]) <= 1 }
 }
 
@@ -104,7 +91,7 @@ test "a far leg that's thinner than a row is faint, and doesn't blink as the car
 
   var frame = Frame(1, 200)
   for north in 0..300 {
-    camera = Camera { ..tilted(60.0), position: from_car(0, -north) }
+    camera = Camera { ..tilted(60.0), position: from_car(0, F64(-north)) }
     frame.draw_with_route(no_tiles(), camera, route, style: style, look_ahead: 0.0)
 
     // A column's blue adds up to the leg's thickness, give or take one scan and two roundings.
@@ -117,7 +104,7 @@ test "a far leg that's thinner than a row is faint, and doesn't blink as the car
 
 test "a bad progress, width or look-ahead is refused, and leaves the frame as it was" {
   (tiles, camera, route) = (no_tiles(), tilted(30.0), right_turn())
-  var frame = drawn(route, 0.25)
+  var frame = drawn(route: route, progress: 0.25)
   before = frame
   for progress in [-0.1, 2.1, F64.nan()] {
     expect frame.draw_with_route(tiles, camera, route, progress) fails :bad_progress

@@ -1,20 +1,9 @@
 // Which of two pins is on top.
 
 import random
-import ../tiltmap { Camera, Frame, Pin }
+import ../tiltmap { Camera, Frame }
+import ./fixtures { drawn, green, pin, red, sticky, tilted }
 import ./pixels { pixel_at }
-import ./fixtures { from_car, no_tiles, tilted }
-
-const red: u32 = 0xffff_0000
-const green: u32 = 0xff00_ff00
-
-fn pin(east: Int, north: Int, color: u32 = red, is_sticky: Bool = false) -> Pin {
-  Pin { position: from_car(east, north), color, is_sticky }
-}
-
-fn drawn(pins: [Pin], camera: Camera) -> Frame {
-  tiltmap.render(no_tiles(), camera, 201, 200, pins)
-}
 
 fn order(frame: Frame) -> List<Int> { frame.pins.map(shown => Int(shown.index)) }
 
@@ -35,7 +24,7 @@ test "of two pins that are level, the first given is underneath" {
 }
 
 test "moved pins are stacked by their own places" {
-  frame = drawn([pin(0, 500, red, true), pin(0, 1000, green, true)], tilted(0.0))
+  frame = drawn([sticky(0, 500), sticky(0, 1000, green)], tilted(0.0))
   expect frame.pins.all(shown => shown.is_moved and (shown.x, shown.y) == (100.5, 64.0))
   expect order(frame) == [1, 0] and pixel_at(frame, 100, 39) == red
 }
@@ -49,7 +38,7 @@ test "any pins are stacked by how far ahead they are, and then as given, at any 
   // On a grid, many are level at a point of the compass. Whole numbers say exactly which.
   (spacing, point) = (1 + rng.below(1 << rng.below(18)), rng.between(-8, 16))
   places = List.filled_by(24, _ => (spacing * rng.between(-3, 3), spacing * rng.between(-3, 3)))
-  pins = places.map(((east, north)) => pin(east, north, is_sticky: true))
+  pins = places.map(((east, north)) => sticky(F64(east), F64(north)))
   (x, y) = compass[point.floor_mod(8)]
   turn = if rng.chance(0.5) { 0.0 } else { rng.float() }
   aheads = places.map(
@@ -60,7 +49,7 @@ test "any pins are stacked by how far ahead they are, and then as given, at any 
   expected = List.filled_by(pins.size, index => index).sorted_by(index => (-aheads[index], index))
   (heading, zoom) = (45.0 * F64(point) + turn.to_degrees(), 24.0 * rng.float())
   for tilt in [0.0, 1e-300, 1e-12, 0.001, 85.0 * rng.float()] {
-    found = order(tiltmap.render(no_tiles(), Camera { ..tilted(tilt), heading, zoom }, 1, 9, pins))
+    found = order(drawn(pins, Camera { ..tilted(tilt), heading, zoom }, width: 1, height: 9))
     expect found == expected.filter(index => tilt == 0.0 or found.has(index))
   }
 }

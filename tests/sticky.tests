@@ -1,37 +1,22 @@
 // Where sticky pins are shown.
 
-import ../tiltmap { Camera, Frame, Pin, ShownPin, Style }
+import ../tiltmap { Camera, ShownPin }
+import ./fixtures { drawn, green, pin, red, sticky, through, tilted }
 import ./pixels { gap, is_opaque, pixel_at }
-import ./fixtures { blank, from_car, no_tiles, through, tilted }
-
-const red: u32 = 0xffff_0000
-const green: u32 = 0xff00_ff00
-
-fn ordinary(east: Int, north: Int, color: u32 = red) -> Pin {
-  Pin { position: from_car(east, north), color }
-}
-
-fn sticky(east: Int, north: Int, color: u32 = red) -> Pin {
-  Pin { ..ordinary(east, north, color), is_sticky: true }
-}
-
-fn drawn(pins: [Pin], camera: Camera = tilted(0.0), width: Int = 201, height: Int = 200) -> Frame {
-  tiltmap.render(no_tiles(), camera, width, height, pins, Style { blank })
-}
 
 fn is_near(found: F64, expected: F64) -> Bool { (found - expected).abs() <= 0.01 }
 
-fn stands_at(pin: ShownPin, x: F64, y: F64) -> Bool {
-  not pin.is_moved and is_near(pin.x, x) and is_near(pin.y, y)
+fn stands_at(shown: ShownPin, x: F64, y: F64) -> Bool {
+  not shown.is_moved and is_near(shown.x, x) and is_near(shown.y, y)
 }
 
-fn is_moved_to(pin: ShownPin, x: F64, y: F64) -> Bool {
-  pin.is_moved and is_near(pin.x, x) and is_near(pin.y, y)
+fn is_moved_to(shown: ShownPin, x: F64, y: F64) -> Bool {
+  shown.is_moved and is_near(shown.x, x) and is_near(shown.y, y)
 }
 
 test "a sticky pin that fits is shown as an ordinary one is, even if it touches an edge" {
-  (north, y) = each((30, 120.0), (86, 64.0), (-50, 200.0))
-  (frame, expected) = (drawn([sticky(20, north)]), drawn([ordinary(20, north)]))
+  (north, y) = each((30.0, 120.0), (86.0, 64.0), (-50.0, 200.0))
+  (frame, expected) = (drawn([sticky(20, north)]), drawn([pin(20, north)]))
   expect stands_at(frame.pins[0], 120.5, y)
   expect frame.pins == expected.pins and frame.pixels == expected.pixels
 }
@@ -44,8 +29,8 @@ test "a sticky pin stops at the screen's side, however far past it its place is"
 }
 
 test "an ordinary pin slides off the screen's side" {
-  expect stands_at(drawn([ordinary(90, 30)]).pins[0], 190.5, 120.0)
-  expect drawn([ordinary(500, 30)]).pins.is_empty()
+  expect stands_at(drawn([pin(90, 30)]).pins[0], 190.5, 120.0)
+  expect drawn([pin(500, 30)]).pins.is_empty()
 }
 
 test "a sticky pin stops at the top, the bottom or a corner" {
@@ -74,7 +59,7 @@ test "a moved pin keeps the height and the depth of its own place" {
 }
 
 test "a nearer pin covers a moved one" {
-  frame = drawn([ordinary(110, 80, green), sticky(2000, 100)], tilted(60.0))
+  frame = drawn([pin(110, 80, green), sticky(2000, 100)], tilted(60.0))
   expect frame.pins.map(shown => shown.index) == [1, 0]
   expect is_moved_to(frame.pins[0], 184.92, 115.11)
   expect stands_at(frame.pins[1], 182.2, 120.29)
@@ -96,10 +81,8 @@ test "a sticky pin that's already centered on a narrow screen isn't moved" {
 }
 
 test "a route's line shows through a moved pin, and its lists are as with no pin" {
-  (route, style) = (through([(0, 55), (500, 55)]), Style { blank })
-  var frame = Frame(201, 200), bare = Frame(201, 200)
-  frame.draw_with_route(no_tiles(), tilted(0.0), route, 0.0, [sticky(500, 30, 0x80ff_0000)], style)
-  bare.draw_with_route(no_tiles(), tilted(0.0), route, style: style)
+  route = through([(0, 55), (500, 55)])
+  (frame, bare) = (drawn([sticky(500, 30, 0x80ff_0000)], route: route), drawn(route: route))
   expect is_moved_to(frame.pins[0], 177.96, 120.0)
   expect gap(pixel_at(frame, 177, 95), 0xff8d_3973) <= 2 and is_opaque(pixel_at(frame, 177, 95))
   expect frame.fetch == bare.fetch and frame.ahead == bare.ahead
