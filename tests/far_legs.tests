@@ -3,9 +3,9 @@
 import math { pi }
 import random
 import ../tiltmap { Camera, Frame, Position, Route, Style }
-import ./model { Eye, Vector, on_ground }
+import ./fixtures { from_car, no_tiles, through, tilted }
+import ./model { Eye, Vector }
 import ./plain
-import ./fixtures { no_tiles, through, tilted }
 
 // The red that a leg to one side of the car takes from a frame, at each of these headings.
 fn red_taken(east: Int, near: Int, far: Int, width: Int, headings: [F64]) -> List<Int> {
@@ -30,6 +30,30 @@ test "a thin far leg is steady as the car turns, on either side" {
   headings = List.filled_by(101, step => F64(step - 50) / 1000.0)
   whole = red_taken(east, near, far, 720, [0.001, 0.024, 0.030])
   for red in whole + red_taken(east, near, far, 24, headings) { expect least <= red <= most }
+}
+
+test "a far leg that's thinner than a row is faint, and doesn't blink as the car moves" {
+  (ahead, route_width) = each((500, 14.0), (1000, 14.0), (3000, 14.0), (800, 1.0))
+  route = through([(-9000, ahead), (9000, ahead)])
+  style = Style {
+    blank: 0,
+    route_remaining: 0xff00_00ff,
+    route_width,
+    haze_start: 99.0,
+    haze_end: 100.0,
+  }
+
+  var frame = Frame(1, 200)
+  for north in 0..300 {
+    camera = Camera { ..tilted(60.0), position: from_car(0, F64(-north)) }
+    frame.draw_with_route(no_tiles(), camera, route, style: style, look_ahead: 0.0)
+
+    // A column's blue adds up to the leg's thickness, give or take one scan and two roundings.
+    depth = 1.0 + F64(ahead + north) * 0.75.sqrt() / 200.0
+    expected = 255.0 * route_width * 0.5 / (depth * depth)
+    blue = F64(frame.pixels[40..].sum(pixel => Int(pixel & 0xff)))
+    expect blue > 0.0 and blue.is_near(expected, max(expected / 16.0, 1.0) + 2.0)
+  }
 }
 
 // Points around the edge of a leg's line, on the ground.

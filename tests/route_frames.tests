@@ -117,7 +117,8 @@ fn check_line(
       on_driven =
         F64(rays.count(hit => driven.covers([hit]) and not remaining.covers([hit]))) / 256.0
 
-      // The package and the model take different samples, and each may be off by a 16th.
+      // The model samples the pixel, and the package measures it along scans. Each may be off by a
+      // 16th.
       expect gap(pixel, painted(under, on_remaining, on_driven, style, haze)) <= 32
     }
   }

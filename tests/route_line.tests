@@ -1,7 +1,7 @@
 // Where a route's line is painted, and in what colors.
 
 import ../tiltmap { Camera, Frame, Position, Route, Style, TileId, Tiles }
-import ./fixtures { blank, drawn, from_car, no_tiles, pin, red, through, tilted }
+import ./fixtures { blank, drawn, no_tiles, pin, red, through, tilted }
 import ./pixels { expect_color, gap, is_opaque, pixel_at }
 
 const remaining: u32 = 0xff1a_73e8
@@ -76,30 +76,6 @@ test "many short legs look like one long one, even where each is thinner than a 
   many = drawn([], camera, style, route: through(List.filled_by(2001, i => (i, 10 * i))))
   one = drawn([], camera, style, route: through([(0, 0), (2000, 20_000)]))
   for i, pixel in many.pixels { expect gap(pixel, one.pixels[i]) <= 1 }
-}
-
-test "a far leg that's thinner than a row is faint, and doesn't blink as the car moves" {
-  (ahead, route_width) = each((500, 14.0), (1000, 14.0), (3000, 14.0), (800, 1.0))
-  route = through([(-9000, ahead), (9000, ahead)])
-  style = Style {
-    blank: 0,
-    route_remaining: 0xff00_00ff,
-    route_width,
-    haze_start: 99.0,
-    haze_end: 100.0,
-  }
-
-  var frame = Frame(1, 200)
-  for north in 0..300 {
-    camera = Camera { ..tilted(60.0), position: from_car(0, F64(-north)) }
-    frame.draw_with_route(no_tiles(), camera, route, style: style, look_ahead: 0.0)
-
-    // A column's blue adds up to the leg's thickness, give or take one scan and two roundings.
-    depth = 1.0 + F64(ahead + north) * 0.75.sqrt() / 200.0
-    expected = 255.0 * route_width * 0.5 / (depth * depth)
-    blue = F64(frame.pixels[40..].sum(pixel => Int(pixel & 0xff)))
-    expect blue > 0.0 and blue.is_near(expected, max(expected / 16.0, 1.0) + 2.0)
-  }
 }
 
 test "a bad progress, width or look-ahead is refused, and leaves the frame as it was" {

@@ -23,6 +23,10 @@ pub fn Both.put(edit self, id: TileId, edit rng: random.Rng) {
   )
 
   if rng.chance(0.15) { picture[rng.below(picture.size)] ^= 0x0100_0000 }
+  @put_picture(id, picture)
+}
+
+pub fn Both.put_picture(edit self, id: TileId, take picture: List<u32>) {
   @tiles.put(id, picture)
   @atlas.pictures[id] = picture
 }

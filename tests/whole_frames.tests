@@ -1,10 +1,10 @@
 // Compares whole frames with a model that casts a ray for each pixel, and looks it up by itself.
 
 import random
-import ../tiltmap { Camera, Frame, Position, Style, TileId, Tiles, Zoom }
+import ../tiltmap { Camera, Frame, Position, Style, TileId, Zoom }
 import ./model { Eye, Vector, any_camera, on_ground }
-
-data Atlas { size: Int, zooms: List<Zoom>, held: Set<TileId> = Set() }
+import ./plain { Atlas }
+import ./scenes { any_levels }
 
 // Every texel of every tile has its own color, all but certainly.
 fn texel(id: TileId, index: Int) -> u32 {
@@ -12,7 +12,7 @@ fn texel(id: TileId, index: Int) -> u32 {
 }
 
 // The tile that a point is in, and which of its texels.
-fn Atlas.locate(self, zoom: Zoom, point: Vector) -> (TileId, Int)? {
+fn Atlas.texel_under(self, zoom: Zoom, point: Vector) -> (TileId, Int)? {
   texels_across = 2.pow(zoom) * @size
   x = (try (point.x * F64(texels_across)).floor().to_int()).floor_mod(texels_across)
   y = try (point.y * F64(texels_across)).floor().to_int(0, texels_across - 1)
@@ -20,10 +20,10 @@ fn Atlas.locate(self, zoom: Zoom, point: Vector) -> (TileId, Int)? {
 }
 
 // The finest tile that's held at a point, and its color there.
-fn Atlas.look_up(self, zoom: Zoom, point: Vector) -> (TileId, u32)? {
+fn Atlas.color_under(self, zoom: Zoom, point: Vector) -> (TileId, u32)? {
   for level in reverse 0..=zoom {
-    (id, index) = try @locate(level, point)
-    if @held.has(id) { return (id, texel(id, index)) }
+    (id, index) = try @texel_under(level, point)
+    if @pictures.get(id) is some(picture) { return (id, picture[index]) }
   }
 
   none
@@ -75,10 +75,10 @@ fn check_frame(frame: Frame, atlas: Atlas, camera: Camera, style: Style) {
     zoom = atlas.zoom_for(camera, eye.depth(point))
     var matches = false
     for corner in corners_around(point) {
-      wanted = atlas.locate(zoom, corner)?.0
+      wanted = atlas.texel_under(zoom, corner)?.0
       if wanted is some(id) { maybe_wanted.add(id) }
-      is_asked_for = wanted.map(id => atlas.held.has(id) or listed.has(id)) else true
-      if atlas.look_up(zoom, corner) is some((id, color)) {
+      is_asked_for = wanted.map(id => atlas.pictures.has(id) or listed.has(id)) else true
+      if atlas.color_under(zoom, corner) is some((id, color)) {
         maybe_drawn.add(id)
         matches |= is_asked_for and pixel == color and frame.drawn.has(id)
       } else {
@@ -90,7 +90,7 @@ fn check_frame(frame: Frame, atlas: Atlas, camera: Camera, style: Style) {
   }
 
   expect maybe_drawn.has_all(frame.drawn)
-  expect frame.fetch.all(id => maybe_wanted.has(id) and not atlas.held.has(id))
+  expect frame.fetch.all(id => maybe_wanted.has(id) and not atlas.pictures.has(id))
   expect listed.size == frame.fetch.size
   distances = frame.fetch.map(id => distance(camera.position, id))
   for i in 1..distances.size { expect distances[i - 1] <= distances[i] + 1.0.ldexp(-46) }
@@ -101,23 +101,19 @@ test "frames agree with ray casting, as tiles arrive" (seed: u32) {
   camera = any_camera(edit rng, rng.float() * 19.0)
 
   // Tiles are tiny, so the levels are finer than the camera's zoom.
-  size_bits = rng.below(4)
-  near = camera.zoom.to_int_clamped(0, 24) + 8 - size_bits
-  zooms = List.filled_by(rng.between(1, 6), _ => Zoom((near + rng.between(-8, 1)).clamp(0, 24)))
-  var atlas = Atlas { size: 1 << size_bits, zooms }, tiles = Tiles(1 << size_bits, zooms)
+  var both = any_levels(camera, rng.below(4), edit rng)
 
   // The haze is a wall, so that the ground in front of it keeps its colors.
   haze_end = 0.5 + rng.float().powi(2) * 99.0
   style = Style { sky: 1, haze: 1, blank: 2, haze_start: haze_end - 1e-9, haze_end }
   var frame = Frame(rng.between(1, 32), rng.between(1, 24))
   for _ in 0..3 {
-    frame.draw(tiles, camera, style: style)
-    check_frame(frame, atlas, camera, style)
+    frame.draw(both.tiles, camera, style: style)
+    check_frame(frame, both.atlas, camera, style)
     for wanted in frame.fetch {
       if rng.chance(0.5) { continue }
       id = wanted.ancestor(max(wanted.zoom - rng.below(4), 0))
-      tiles.put(id, List.filled_by(atlas.size * atlas.size, index => texel(id, index)))
-      atlas.held.add(id)
+      both.put_picture(id, List.filled_by(both.atlas.size.pow(2), index => texel(id, index)))
     }
   }
 }
