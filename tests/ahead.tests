@@ -2,12 +2,11 @@
 
 import random
 import ../tiltmap { Camera, Frame, Position, Route, TileId, Tiles, Zoom }
+import ./fixtures { named, no_tiles, through, tilted }
 import ./model { any_camera }
 import ./plain_ahead
-import ./fixtures { no_tiles, through, tilted }
 import ./scenes { Both, any_style, pins_in_view }
 
-fn named(ids: [TileId]) -> List<Text> { ids.map(id => "{id}") }
 fn names(text: Str) -> List<Text> { text.words().map(word => "{word}") }
 
 const one_tile_east = """

@@ -1,7 +1,7 @@
 // The camera, places, pins and routes that tests with known answers start from. scenes.tests
 // generates random ones.
 
-import ../tiltmap { Camera, Frame, Pin, Position, Route, Style, Tiles }
+import ../tiltmap { Camera, Frame, Pin, Position, Route, Style, TileId, Tiles }
 
 pub const red: u32 = 0xffff_0000
 pub const green: u32 = 0xff00_ff00
@@ -34,6 +34,8 @@ pub fn through(places: [(Int, Int)]) -> Route {
 pub fn tilted(tilt: F64) -> Camera { Camera { position: from_car(0, 0), heading: 0.0, tilt } }
 
 pub fn no_tiles() -> Tiles { Tiles(256, [16, 17, 18]) }
+
+pub fn named(ids: [TileId]) -> List<Text> { ids.map(id => "{id}") }
 
 // A frame with no tiles held. At 201 by 200, the car is at (100.5, 150).
 pub fn drawn(
