@@ -1,9 +1,10 @@
 // Times a two-minute drive through a city, on two phones' screens. With the argument `check` it
-// also prints a hash of all that the frames held, for comparing two builds.
+// also prints a hash of all that the frames held, which slow/drive.sh compares with a recorded one.
 
 import math { tau }
 import random
 import tiltmap { Camera, Frame, Pin, Position, TileId, Tiles }
+import ../checks/frame_hash { hash_of }
 
 const frames_a_second = 30.0
 const frames = 3600
@@ -47,17 +48,6 @@ fn download(noise: [u32], id: TileId) -> [u32] {
   noise[start..start + tile_pixels]
 }
 
-pub fn hash_of(frame: Frame, so_far: u64) -> u64 {
-  var hash = so_far
-  for pixel in frame.pixels { hash = (hash ^ pixel) *% 0x100_0000_01b3 }
-
-  // Only a moved pin adds its flag, so hashes that were recorded before there was one still hold.
-  pins = "{frame.pins}".replace(", is_moved: false", "")
-  for byte in "{frame.fetch} {frame.drawn} {pins}".bytes { hash = (hash ^ byte) *% 0x100_0000_01b3 }
-
-  hash
-}
-
 fn drive(width: Int, height: Int, is_checked: Bool) {
   var rng = random.new(1), car = Spot { east: 0.0, north: 0.0 }
   noise = List.filled_by(2 * tile_pixels, _ => u32(0xff00_0000 | rng.below(1 << 24)))
@@ -89,6 +79,8 @@ fn drive(width: Int, height: Int, is_checked: Bool) {
       arrived += 1
     }
 
+    // An app shouldn't free tiles by the total that it holds, as README.md explains. This drive
+    // does, because it keeps tiles coming and going, and the recorded hashes and times rely on it.
     held = tiles.ids()
     if held.size > max_tiles_held {
       for id in held {

@@ -7,7 +7,7 @@ expected='221 tiles, 1000 pins, hash 1669748835005969352
 moved to (10485.76, 16384) and (5898.24, 16384), hash 5677611392551148432'
 mkdir -p tmp
 for flag in '' --no-avx512; do
-  stet build $flag bench/largest.stet -o tmp/largest
+  stet build $flag checks/largest.stet -o tmp/largest
   for cores in 1 4; do
     found=$(STET_CORES=$cores tmp/largest)
     if [ "$found" != "$expected" ]; then

@@ -1,4 +1,5 @@
 // Runs the loop of README.md's example on phones' screens, parked and on a long drive.
+// test/downloads.sh builds it, since it takes minutes without optimizing.
 
 import tiltmap { Camera, Frame, Position, Route, TileId, Tiles, Zoom }
 import ../demo/example { by_turns, download, free_spare_tiles }

@@ -1,8 +1,9 @@
 // Prints a hash of the largest frame, drawn from opaque tiles, translucent ones and stand-ins,
 // another with the longest route and look-ahead, and a third with the tallest sticky pins.
+// test/largest.sh builds it in two ways, and has the answers.
 
 import tiltmap { Camera, Frame, Pin, Position, Route, Style, TileId, Tiles }
-import ./drive { hash_of }
+import ./frame_hash { hash_of }
 
 fn picture(id: TileId) -> List<u32> {
   alpha: u32 = if id.x % 3 == 0 { 0 } else { 0xff00_0000 }
