@@ -6,7 +6,6 @@
 
 import ./grid { Position, eastward, max_zoom, world_bits }
 import ./problem { DrawProblem }
-import ./texture { Line }
 
 // These two limits keep the ends of every row within an Int, however far out the camera is zoomed.
 pub const max_screen_size = 16_384
@@ -108,6 +107,31 @@ pub fn Projection.nearness(self, row: Int) -> F64 {
   claim if 0 <= row < @height { result.abs() <= 1e22 }
 
   1.0 - @flat_ahead(row) * @depth_gain
+}
+
+// A straight line on the map: where its first pixel is, and what's added to reach each next one.
+pub data Line { x: Int, y: Int, step_x: Int, step_y: Int }
+
+// Where a pixel is, by multiplying.
+pub spec fn Line.x_at(self, pixel: Int) -> Int { @x + pixel * @step_x }
+pub spec fn Line.y_at(self, pixel: Int) -> Int { @y + pixel * @step_y }
+
+// Whether it starts within this many units of 0, and takes steps that a row can add up in an Int.
+pub spec fn Line.starts_within(self, reach: Int) -> Bool {
+  @x.abs() <= reach and @y.abs() <= reach and @step_x.abs() < 1 << 47 and @step_y.abs() < 1 << 47
+}
+
+// The line that starts this many pixels further on.
+pub inline fn Line.after(self, pixels: Int) -> Line {
+  proved require @starts_within(3 << 61), 0 <= pixels <= max_screen_size
+
+  proof steps_fit(self, pixels)
+  Line { ..self, x: @x + pixels * @step_x, y: @y + pixels * @step_y }
+}
+
+pub proof fn steps_fit(line: Line, pixels: Int) {
+  require line.step_x.abs() < 1 << 47, line.step_y.abs() < 1 << 47, 0 <= pixels <= max_screen_size
+  claim (pixels * line.step_x).abs() < 1 << 61 and (pixels * line.step_y).abs() < 1 << 61
 }
 
 // The line of the map that passes through the middles of a row's pixels.

@@ -1,10 +1,9 @@
 // Draws one row of the ground, a tile at a time.
 
-import ./camera { max_screen_size }
+import ./camera { Line, max_screen_size, steps_fit }
 import ./color { Haze, is_premultiplied, mix_stays_premultiplied, mixed }
 import ./covers { Covers, are_best, names, tile_key }
 import ./grid { TileId, Zoom, tile_at, tile_bits, world_size, wrap }
-import ./texture { Line, later_line_sees_the_same, steps_fit }
 import ./tiles { Slot, Tiles }
 
 part proofs/ground

@@ -1,6 +1,6 @@
 import random
+import ./camera { Line }
 import ./color { Haze }
-import ./texture { Line }
 
 fn picture(bits: SizeBits, edit rng: random.Rng) -> List<u32> {
   colors = rng.choice([1 << 24, 1 << 32]) else 1

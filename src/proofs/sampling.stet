@@ -139,12 +139,7 @@ proof fn axes_follow_the_line(
   unfold texture.walked(across, down, haze, pixel)
 }
 
-pub proof fn steps_fit(line: Line, pixels: Int) {
-  require line.step_x.abs() < 1 << 47, line.step_y.abs() < 1 << 47, 0 <= pixels <= max_screen_size
-  claim (pixels * line.step_x).abs() < 1 << 61 and (pixels * line.step_y).abs() < 1 << 61
-}
-
-pub proof fn later_line_sees_the_same(
+proof fn later_line_sees_the_same(
   texture: Texture,
   span_bits: SpanBits,
   line: Line,
