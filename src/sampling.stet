@@ -75,14 +75,20 @@ simd fn Texture.walk_usual(self, across: Axis, down: Axis, haze: Haze, edit out:
   proved require out.size <= max_screen_size, out.size % lanes == 0, @layout == usual_layout
   claim every i in 0..out.size { out[i] == @walked(across, down, haze, i) }
 
-  walk(@bytes[..usual_layout.byte_count()], usual_layout, @alpha, across, down, haze, edit out)
+  usual = Texture {
+    layout: usual_layout,
+    alpha: @alpha,
+    bytes: @bytes[..usual_layout.byte_count()],
+  }
+
+  usual.walk(across, down, haze, edit out)
 }
 
 simd fn Texture.walk_any(self, across: Axis, down: Axis, haze: Haze, edit out: [u32]) {
   proved require out.size <= max_screen_size, out.size % lanes == 0
   claim every i in 0..out.size { out[i] == @walked(across, down, haze, i) }
 
-  walk(@bytes, @layout, @alpha, across, down, haze, edit out)
+  @walk(across, down, haze, edit out)
 }
 
 // A distance in 2^48ths of a texture's width, split so that each part fits a narrow lane.
@@ -127,111 +133,120 @@ inline fn Places.rounded_down(self) -> [u32; lanes] {
   places
 }
 
+inline fn Places.advance(edit self) {
+  add_to_each(edit @high, @stride.high)
+  add_to_each(edit @low, @stride.low)
+}
+
 inline fn add_to_each(edit row: [u32; lanes], amount: u32) {
   claim every k in 0..lanes { row[k] == (old row)[k] +% amount }
 
   for k in 0..lanes { row[k] = row[k] +% amount }
 }
 
-inline fn walk(
-  bytes: [u8],
-  layout: Layout,
-  alpha: u32,
-  across: Axis,
-  down: Axis,
-  haze: Haze,
-  edit out: [u32],
-) {
-  spec texture = Texture { layout, alpha, bytes }
-  proved require bytes.size == layout.byte_count()
+// The first of these calls would give the right pixels for any line. The other two are for speed:
+// each becomes its own copy of a loop, without the work that most rows don't need. With AVX-512, a
+// group takes 36, 30 or 22 instructions.
+inline fn Texture.walk(self, across: Axis, down: Axis, haze: Haze, edit out: [u32]) {
   proved require out.size <= max_screen_size, out.size % lanes == 0
-  claim every i in 0..out.size { out[i] == texture.walked(across, down, haze, i) }
+  claim every i in 0..out.size { out[i] == @walked(across, down, haze, i) }
 
   simd.enable_gathers()
   simd512.enable()
-  var x = Places(across), y = Places(down), at: Size = 0
-  if (x.stride.low | y.stride.low) != 0 {
-    while at + lanes <= out.size {
-      invariant at <= out.size and at % lanes == 0
-      invariant every i in 0..at { out[i] == texture.walked(across, down, haze, i) }
 
-      // Each lane is exactly where multiplying would put it.
-      invariant x.is_at(across, at) and y.is_at(down, at)
-
-      texels = haze.over(gather(bytes, layout, alpha, x.rounded_down(), y.rounded_down()))
-      proof places_round_down(x, across, at)
-      proof group_is_walked(texture, across, down, haze, at, x.rounded_down(), y.rounded_down())
-      spec (last_x, last_y) = (x, y)
-      for k in 0..lanes { out[at + k] = texels[k] }
-      add_to_each(edit x.high, x.stride.high)
-      add_to_each(edit x.low, x.stride.low)
-      add_to_each(edit y.high, y.stride.high)
-      add_to_each(edit y.low, y.stride.low)
-      proof places_advance(last_x, x, across, at)
-      proof places_advance(last_y, y, down, at)
-      at += lanes
-    }
-
-    return
-  }
-
-  // From level 12 up, a stride has no low part, so 32 bits are exact.
-  var xs = x.rounded_down(), ys = y.rounded_down()
-  if haze.share > 0 {
-    while at + lanes <= out.size {
-      invariant at <= out.size and at % lanes == 0
-
-      texels = haze.over(gather(bytes, layout, alpha, xs, ys))
-      proof group_is_walked(texture, across, down, haze, at, xs, ys)
-      proof group_advances(across, at, xs, x.stride)
-      proof group_advances(down, at, ys, y.stride)
-      for k in 0..lanes { out[at + k] = texels[k] }
-      add_to_each(edit xs, x.stride.high)
-      add_to_each(edit ys, y.stride.high)
-      at += lanes
-    }
+  // From level 12 up, a stride has no low part, so 32 bits are exact. Near rows have no haze.
+  start = (Places(across), Places(down))
+  if (start.0.stride.low | start.1.stride.low) != 0 {
+    @walk_in_48_bits(across, down, start, haze, edit out)
+  } else if haze.share > 0 {
+    @walk_in_32_bits(across, down, start, haze, is_hazy: true, edit out)
   } else {
-    while at + lanes <= out.size {
-      invariant at <= out.size and at % lanes == 0
-      invariant across.has_group(at, xs) and down.has_group(at, ys)
+    @walk_in_32_bits(across, down, start, haze, is_hazy: false, edit out)
+  }
+}
 
-      texels = gather(bytes, layout, alpha, xs, ys)
-      for k in 0..lanes { out[at + k] = texels[k] }
-      add_to_each(edit xs, x.stride.high)
-      add_to_each(edit ys, y.stride.high)
-      at += lanes
-    }
+inline fn Texture.walk_in_48_bits(
+  self,
+  across: Axis,
+  down: Axis,
+  start: (Places, Places),
+  haze: Haze,
+  edit out: [u32],
+) {
+  proved require out.size <= max_screen_size, out.size % lanes == 0
+  proved require start.0.is_at(across, 0), start.1.is_at(down, 0)
+  claim every i in 0..out.size { out[i] == @walked(across, down, haze, i) }
+
+  var x = copy start.0, y = copy start.1, at: Size = 0
+  while at + lanes <= out.size {
+    invariant at <= out.size and at % lanes == 0
+    invariant every i in 0..at { out[i] == @walked(across, down, haze, i) }
+
+    // Each lane is exactly where multiplying would put it.
+    invariant x.is_at(across, at) and y.is_at(down, at)
+
+    texels = haze.over(@gather(x.rounded_down(), y.rounded_down()))
+    proof places_round_down(x, across, at)
+    proof group_is_walked(self, across, down, haze, at, x.rounded_down(), y.rounded_down())
+    spec (last_x, last_y) = (x, y)
+    for k in 0..lanes { out[at + k] = texels[k] }
+    x.advance()
+    y.advance()
+    proof places_advance(last_x, x, across, at)
+    proof places_advance(last_y, y, down, at)
+    at += lanes
+  }
+}
+
+inline fn Texture.walk_in_32_bits(
+  self,
+  across: Axis,
+  down: Axis,
+  start: (Places, Places),
+  haze: Haze,
+  is_hazy: Bool,
+  edit out: [u32],
+) {
+  proved require out.size <= max_screen_size, out.size % lanes == 0
+  proved require start.0.is_at(across, 0), start.1.is_at(down, 0)
+  proved require start.0.stride.low == 0, start.1.stride.low == 0, is_hazy or haze.share == 0
+  claim every i in 0..out.size { out[i] == @walked(across, down, haze, i) }
+
+  (x, y) = start
+  var xs = x.rounded_down(), ys = y.rounded_down(), at: Size = 0
+  while at + lanes <= out.size {
+    invariant at <= out.size and at % lanes == 0
+    invariant across.has_group(at, xs) and down.has_group(at, ys)
+
+    var texels = @gather(xs, ys)
+    if is_hazy { texels = haze.over(texels) }
+    proof group_is_walked(self, across, down, haze, at, xs, ys)
+    proof group_advances(across, at, xs, x.stride)
+    proof group_advances(down, at, ys, y.stride)
+    for k in 0..lanes { out[at + k] = texels[k] }
+    add_to_each(edit xs, x.stride.high)
+    add_to_each(edit ys, y.stride.high)
+    at += lanes
   }
 }
 
 // The texels at these places, which are in 2^32nds of the texture's width.
-inline fn gather(
-  bytes: [u8],
-  layout: Layout,
-  alpha: u32,
-  xs: [u32; lanes],
-  ys: [u32; lanes],
-) -> [u32; lanes] {
-  proved require bytes.size == layout.byte_count()
-  claim every k in 0..lanes {
-    result[k] == Texture { layout, alpha, bytes }.under(xs[k], ys[k])
-  }
+inline fn Texture.gather(self, xs: [u32; lanes], ys: [u32; lanes]) -> [u32; lanes] {
+  claim every k in 0..lanes { result[k] == @under(xs[k], ys[k]) }
 
-  stored: u32 = if layout.texel_size == 3 { 0xff_ffff } else { 0xffff_ffff }
+  stored: u32 = if @layout.texel_size == 3 { 0xff_ffff } else { 0xffff_ffff }
   var starts = [i32(0); lanes], texels = [u32(0); lanes]
   for k in 0..lanes {
-    invariant every j in 0..k { starts[j] == layout.start_under(xs[j], ys[j]) }
+    invariant every j in 0..k { starts[j] == @layout.start_under(xs[j], ys[j]) }
 
-    starts[k] = layout.texel_start(xs[k], ys[k])
+    starts[k] = @layout.texel_start(xs[k], ys[k])
   }
 
   for k in 0..lanes {
-    invariant every j in 0..k {
-      texels[j] == Texture { layout, alpha, bytes }.under(xs[j], ys[j])
-    }
+    invariant every j in 0..k { texels[j] == @under(xs[j], ys[j]) }
 
-    proof load_gives_texel(Texture { layout, alpha, bytes }, xs[k], ys[k])
-    texels[k] = pick(stored, bytes.load_le32(Int(starts[k])), alpha)
+    proof load_gives_texel(self, xs[k], ys[k])
+    texels[k] = pick(stored, @bytes.load_le32(Int(starts[k])), @alpha)
   }
 
   texels
