@@ -10,7 +10,7 @@ must only panic explicitly
 import ./src/camera
 import ./src/frame
 import ./src/grid
-import ./src/markers
+import ./src/pins
 import ./src/problem
 import ./src/route
 import ./src/style
@@ -26,7 +26,7 @@ pub type Zoom = grid.Zoom
 pub type TileProblem = tiles.TileProblem
 
 pub type Camera = camera.Camera
-pub type Pin = markers.Pin
+pub type Pin = pins.Pin
 pub type Style = style.Style
 
 pub type Route = route.Route
@@ -34,7 +34,7 @@ pub type RouteProblem = problem.RouteProblem
 
 pub type Frame = frame.Frame
 pub type ScreenSize = camera.ScreenSize
-pub type ShownPin = markers.ShownPin
+pub type ShownPin = pins.ShownPin
 pub type DrawProblem = problem.DrawProblem
 
 // Draws one frame. To draw many, keep a Frame and call its `draw`, which reuses the memory.

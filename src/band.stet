@@ -5,7 +5,7 @@ import ./color { Haze, is_premultiplied, mix_stays_premultiplied, mixed }
 import ./covers { Cover, Covers, are_best, names }
 import ./grid { TileId, Zoom }
 import ./ground { crosses, ground_color, ground_is_premultiplied, tile_under }
-import ./markers { Pin, ShownPin, pin_keeps_a_pixel_premultiplied }
+import ./pins { Pin, ShownPin, paint_pin, pin_keeps_a_pixel_premultiplied }
 import ./patches { Patch }
 import ./route_line {
   Paints, RouteLine, line_keeps_a_pixel_premultiplied, line_over, paint_patches,
@@ -189,7 +189,7 @@ pub fn Scene.draw_band(self, top: Int, edit out: [u32]) -> List<Cover> {
   for painted, pin in @shown {
     invariant every i in 0..out.size { out[i] == @pixel(first + i, painted) }
 
-    markers.paint(pin, @pins[pin.index].color, @view, top, bottom, edit out)
+    paint_pin(pin, @pins[pin.index].color, @view, top, bottom, edit out)
   }
 
   covers.into_found()

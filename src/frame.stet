@@ -7,7 +7,7 @@ import ./camera { Camera, Projection, ScreenSize, checked }
 import ./fetch { fetch_list, has_no_repeats, is_nearest_first }
 import ./grid { Position, TileId }
 import ./covers { Cover, Covers, are_best, names }
-import ./markers { Pin, ShownPin, are_placed }
+import ./pins { Pin, ShownPin, are_placed, place_pins }
 import ./problem { DrawProblem, RouteProblem }
 import ./route { Route }
 import ./route_line { RouteLine }
@@ -134,7 +134,7 @@ pub fn Frame.draw(
 
   view = Projection(camera, @width, @height)
   style.check()
-  shown = markers.place(pins, view, ScreenSize(style.pin_height))
+  shown = place_pins(pins, view, ScreenSize(style.pin_height))
   @show(Scene { tiles, view, style, pins, shown }, camera.position, [])
   @pins = shown
 }
@@ -191,7 +191,7 @@ pub fn Frame.draw_with_route(
   if not (0.0 <= look_ahead <= max_look_ahead) { fail RouteProblem.bad_look_ahead }
 
   stretch = tiles_along(route, reached, look_ahead, tiles.nearest_zoom(view.map_bits_at_car()))
-  shown = markers.place(pins, view, ScreenSize(style.pin_height))
+  shown = place_pins(pins, view, ScreenSize(style.pin_height))
   line = RouteLine(route, reached, view, style)
   scene = Scene { tiles, view, style, pins, shown, line }
   proof line_wants_no_tiles(scene)

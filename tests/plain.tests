@@ -4,7 +4,7 @@
 
 import ../src/camera { Camera, Projection }
 import ../src/grid { Position, TileId, Zoom, eastward, world_size }
-import ../src/markers { Pin, ShownPin }
+import ../src/pins { Pin, ShownPin, place_pins }
 import ../src/style { Style }
 
 pub data Atlas { size: Int, zooms: List<Zoom>, pictures: Map<TileId, List<u32>> = Map() }
@@ -109,7 +109,7 @@ pub fn draw(
     }
   }
 
-  shown = markers.place(pins, view, style.pin_height)
+  shown = place_pins(pins, view, style.pin_height)
   for pin in shown {
     paint(pin, pins[pin.index].color, width, height, edit pixels)
   }

@@ -1,6 +1,6 @@
 // Why a pin's soft edge ends within its box.
 
-part of markers
+part of pins
 
 // Along one axis, on which the pin reaches this far `before` its tip and this far `after` it.
 proof fn middle_is_outside(tip: F64, before: F64, after: F64, pixel: Int, size: ScreenSize) {

@@ -1,6 +1,6 @@
 // Why painting a pin by groups of columns changes just the pixels in its box, and each just once.
 
-part of markers
+part of pins
 
 proof fn some_pixel_is_between(low: F64, high: F64, size: ScreenSize) {
   spec (first, end) = (low.floor().to_int_clamped(0, size), high.ceil().to_int_clamped(0, size))

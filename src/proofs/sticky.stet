@@ -1,6 +1,6 @@
 // Where a sticky pin should be, and why that keeps it on screen and disturbs nothing else.
 
-part of markers
+part of pins
 
 spec fn ShownPin.makes_sense(self) -> Bool {
   not @x.is_nan() and not @y.is_nan() and 0.5 <= @height <= 16_384.0

@@ -51,7 +51,7 @@ const cone_cos = (1.0 - cone_sin * cone_sin).sqrt()
 const tip_overhang = 0.5 / cone_sin - 0.5
 
 // The pins that are at least partly on screen, farthest first, which is the order to paint them in.
-pub fn place(pins: [Pin], view: Projection, full_height: ScreenSize) -> List<ShownPin> {
+pub fn place_pins(pins: [Pin], view: Projection, full_height: ScreenSize) -> List<ShownPin> {
   claim are_placed(result, pins, view, full_height)
 
   var on_screen = List<ShownPin>()
@@ -270,7 +270,7 @@ pub proof fn pin_keeps_a_pixel_premultiplied(
 }
 
 // Paints the part of the pin that's in `pixels`, which holds the rows from `top` up to `bottom`.
-pub fn paint(
+pub fn paint_pin(
   pin: ShownPin,
   color: u32,
   view: Projection,
