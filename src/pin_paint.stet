@@ -161,17 +161,7 @@ inline fn paint_group(
 
   claim every k in count..out.size { out[k] == (old out)[k] }
 
-  if out.size >= lanes {
-    var group = [u32(0); lanes]
-    for k in 0..lanes { group[k] = out[k] }
-    group = pin_over(group, height, color, xs, up, in_box)
-    for k in 0..lanes { out[k] = group[k] }
-  } else {
-    var last = [u32(0); lanes]
-    last[..count].copy_from(out[..count])
-    last = pin_over(last, height, color, xs, up, in_box)
-    out[..count].copy_from(last[..count])
-  }
+  repaint_group(edit out, under => pin_over(under, height, color, xs, up, in_box))
 }
 
 inline fn pin_over(

@@ -10,6 +10,7 @@ import ./color {
   mix_stays_premultiplied, mixed, solid,
 }
 import ./grid { Position }
+import ./groups { repaint_group }
 
 part sticky, pin_shape, pin_paint, proofs/outline, proofs/painting, proofs/sticky
 

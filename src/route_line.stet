@@ -6,6 +6,7 @@ import ./color {
   Alpha, Haze, Share, alpha, channel, faded, faded_share_goes_part_way, is_premultiplied, lanes,
   mix, mix_lanes, mix_stays_premultiplied, mixed, solid,
 }
+import ./groups { repaint_group }
 import ./patches { LineShares, Patch, are_in_order }
 import ./route { Progress, Route }
 import ./scans { Shape, rows_in_block }
@@ -113,17 +114,7 @@ inline fn Paints.paint(self, patch: Patch, edit out: [u32]) {
   claim every k in 0..min(lanes, out.size) { out[k] == @tint(patch.shares(k)).over((old out)[k]) }
   claim every k in lanes..out.size { out[k] == (old out)[k] }
 
-  if out.size >= lanes {
-    var group = [u32(0); lanes]
-    for k in 0..lanes { group[k] = out[k] }
-    group = @over(patch, group)
-    for k in 0..lanes { out[k] = group[k] }
-  } else {
-    var last = [u32(0); lanes]
-    last[..out.size].copy_from(out)
-    last = @over(patch, last)
-    out.copy_from(last[..out.size])
-  }
+  repaint_group(edit out, under => @over(patch, under))
 }
 
 inline fn Paints.over(self, patch: Patch, under: [u32; lanes]) -> [u32; lanes] {
