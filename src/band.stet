@@ -5,12 +5,10 @@ import ./color { Haze, is_premultiplied, mix_stays_premultiplied, mixed }
 import ./covers { Cover, Covers, are_best, names }
 import ./grid { TileId, Zoom }
 import ./ground { crosses, ground_color, ground_is_premultiplied, tile_under }
-import ./pins { Pin, ShownPin, paint_pin, pin_keeps_a_pixel_premultiplied }
 import ./patches { Patch }
-import ./route_line {
-  Paints, RouteLine, line_keeps_a_pixel_premultiplied, line_over, paint_patches,
-}
-import ./scans { rows_in_block }
+import ./pins { Pin, ShownPin, paint_pin, pin_keeps_a_pixel_premultiplied }
+import ./route_line { RouteLine, rows_in_block }
+import ./route_paint { Paints, line_keeps_a_pixel_premultiplied, line_over, paint_patches }
 import ./style { Style }
 import ./tiles { Tiles }
 
@@ -37,7 +35,7 @@ pub data Scene {
 
 pub spec fn Scene.makes_sense(self) -> Bool {
   @style.makes_sense()
-    and (if @line is some(line) { line.shape.width == @view.width })
+    and (if @line is some(line) { line.view.width == @view.width })
     and every pin in @shown { pin.index < @pins.size }
 }
 
@@ -63,7 +61,7 @@ spec fn Scene.patches_in(self, row: Int) -> [Patch] {
   require 0 <= row < @view.height
 
   line = @line else return []
-  line.trace(@view, @style, row / rows_in_block).get(row % rows_in_block) else []
+  line.trace(row / rows_in_block).get(row % rows_in_block) else []
 }
 
 // What a pixel should be before any pins are painted. `at` counts row by row from the top left.
@@ -143,9 +141,7 @@ pub fn Scene.draw_band(self, top: Int, edit out: [u32]) -> List<Cover> {
   for row in top..bottom {
     invariant are_best(covers.found, @tiles) and @is_listed(covers.found, top, row)
     invariant if @line is some(line) and block != -1 {
-      0 <= block < max_screen_size
-        and traced.size == rows_in_block
-        and traced == line.trace(@view, style, block)
+      0 <= block < max_screen_size and traced.size == rows_in_block and traced == line.trace(block)
     }
 
     invariant every i in 0..(row - top) * width { out[i] == @background(first + i) }
@@ -175,7 +171,7 @@ pub fn Scene.draw_band(self, top: Int, edit out: [u32]) -> List<Cover> {
     if @line is some(line) {
       if block != row / rows_in_block {
         block = row / rows_in_block
-        traced = line.trace(@view, style, block)
+        traced = line.trace(block)
       }
 
       paint_patches(

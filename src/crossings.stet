@@ -1,4 +1,5 @@
-// Where a route's line crosses 16 scans, and how much of each pixel's width that covers.
+// Where a route's line crosses 16 scans, and how much of each pixel's width that covers. It's step
+// 4 in route_line.stet.
 
 import masks { bitmask_x16, clear_first_set_bit, first_set_bit }
 import cpu/simd512

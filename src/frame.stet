@@ -4,14 +4,13 @@ import parallel
 import ./ahead { is_needed, needed_tiles }
 import ./band { Scene, line_wants_no_tiles, most_pixels, only_covers_matter, rows_in_band }
 import ./camera { Camera, Projection, ScreenSize, checked }
+import ./covers { Cover, Covers, are_best }
 import ./fetch { fetch_list, has_no_repeats, is_nearest_first }
 import ./grid { Position, TileId }
-import ./covers { Cover, Covers, are_best, names }
 import ./pins { Pin, ShownPin, are_placed, place_pins }
 import ./problem { DrawProblem, RouteProblem }
 import ./route { Route }
-import ./route_line { RouteLine }
-import ./scans { rows_in_block }
+import ./route_line { RouteLine, rows_in_block }
 import ./stretch { max_look_ahead, tiles_along }
 import ./style { Style }
 import ./tiles { Tiles }

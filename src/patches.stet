@@ -1,4 +1,4 @@
-// Adds up what a route's line covers of a row, 16 pixels at a time.
+// Adds up what a route's line covers of a row, 16 pixels at a time. It's step 5 in route_line.stet.
 
 import masks { clear_first_set_bit, first_set_bit }
 import ./camera { ScreenSize, max_screen_size }

@@ -1,22 +1,41 @@
-// A route's line: which pixels of some rows it covers, and how it's painted over them.
+// A route's line as one camera sees it, and how much of each pixel it covers.
+//
+// The line is measured along scans, which go straight across the screen and the ground. Lengths are
+// measured and not sampled, so a thin leg is as strong at any slant. Legs that overlap count once,
+// and short legs that each cover a sliver of a pixel add up.
+//
+// `RouteLine.new` takes the first two steps, once for a frame:
+// 1. strokes.stet finds the legs that may be in view. Each becomes a `Stroke` on the ground, or
+//    several become one if they look straight.
+// 2. slices.stet gives each stroke the line's width, which makes it a `Sweep`.
+//
+// `trace` takes the next three, for a block of 16 rows at a time:
+// 3. Each row is cut into one `Slice` of 16 scans, or several if it's far away. slices.stet finds
+//    the `Crossing` of a slice with each sweep, which is where each scan enters and leaves it.
+// 4. crossings.stet joins the crossings that overlap, and measures them in each pixel.
+// 5. patches.stet adds up a row's slices, and makes a `Patch` of each 16 pixels that they touch.
+//
+// band.stet then asks for the last step, a row at a time:
+// 6. route_paint.stet paints the patches over the ground.
 
 import cpu/simd512
 import ./camera { Projection, max_screen_size }
-import ./color {
-  Alpha, Haze, Share, alpha, channel, faded, faded_share_goes_part_way, is_premultiplied, lanes,
-  mix, mix_lanes, mix_stays_premultiplied, mixed, solid,
-}
-import ./groups { repaint_group }
-import ./patches { LineShares, Patch, are_in_order }
+import ./color { Share, lanes }
+import ./crossings { Crossing, join }
+import ./patches { Patch, SliceBits, Tallies, are_in_order }
 import ./route { Progress, Route }
-import ./scans { Shape, rows_in_block }
+import ./slices { Slice, Slicer, Sweeps, smaller }
 import ./strokes { Strokes }
 import ./style { Style }
 
-part proofs/line
-
-// A route's line as one camera sees it.
-pub type RouteLine { pub readonly shape: Shape }
+pub type RouteLine {
+  pub readonly view: Projection,
+  style: Style,
+  // Its baseline is the screen's bottom edge.
+  slicer: Slicer,
+  remaining: Sweeps,
+  driven: Sweeps,
+}
 
 pub fn RouteLine.new(
   route: Route,
@@ -27,146 +46,152 @@ pub fn RouteLine.new(
   require progress.leg < route.leg_count()
   claim never panics
   claim terminates
-  claim result.shape.width == view.width
+  claim result.view.width == view.width
 
   var top: Size = 0
   while top < view.height and style.haze_share(view.nearness(top)) == color.whole { top += 1 }
 
-  radius = style.route_width / 2.0
-  strokes = Strokes(route, progress, view, radius, top, view.height)
-  RouteLine { shape: Shape(strokes, radius, view) }
+  strokes = Strokes(route, progress, view, style.route_width / 2.0, top, view.height)
+  RouteLine.along(strokes, view, style)
 }
 
-// The patches in each row of a block, counting blocks from the top of the screen.
-pub fn RouteLine.trace(self, view: Projection, style: Style, block: Int) -> List<List<Patch>> {
+// The line is what's within half its width of a stroke.
+pub fn RouteLine.along(strokes: Strokes, view: Projection, style: Style) -> RouteLine {
+  claim result.view.width == view.width
+
+  (slicer, radius) = (Slicer(view, view.height), style.route_width / 2.0)
+  RouteLine {
+    view,
+    style,
+    slicer,
+    remaining: Sweeps(strokes.remaining, radius, slicer.base),
+    driven: Sweeps(strokes.driven, radius, slicer.base),
+  }
+}
+
+// How far the ground at a row's top edge is ahead of the baseline.
+inline fn RouteLine.ahead_at(self, row: Int) -> F32 {
+  @slicer.base.scan(F32(@view.height) - F32(row)).ahead
+}
+
+// This many rows are worked out together.
+pub const rows_in_block = 16
+
+// The patches in each row of a block, from left to right. Blocks count from the top of the screen.
+pub fn RouteLine.trace(self, block: Int) -> List<List<Patch>> {
   require 0 <= block < max_screen_size
   claim never panics
   claim terminates
   claim result.size == rows_in_block
-  claim every patches in result { are_in_order(patches, @shape.width) }
+  claim every patches in result { are_in_order(patches, @view.width) }
 
   top = block * rows_in_block
   var hazes = [color.whole; rows_in_block]
-  for down in 0..min(rows_in_block, view.height - top) {
-    hazes[down] = style.haze_share(view.nearness(top + down))
+  for down in 0..min(rows_in_block, @view.height - top) {
+    hazes[down] = @style.haze_share(@view.nearness(top + down))
   }
 
-  @shape.patches(top, hazes)
+  @trace_rows(top, hazes)
 }
 
-// What a pixel of a row's ground becomes when the line is painted over it.
-pub spec fn line_over(patches: [Patch], paints: Paints, column: Int, under: u32) -> u32 {
-  opaque
-  patch = patches.first_where(each => each.left <= column < each.left + lanes) else return under
-  paints.tint(patch.shares(column - patch.left)).over(under)
+// A row that its haze hides is left empty.
+pub fn RouteLine.trace_rows(self, top: Size, hazes: [Share; rows_in_block]) -> List<List<Patch>> {
+  claim result.size == rows_in_block and every row in result { are_in_order(row, @view.width) }
+
+  @trace_slices(top, @cuts(top, hazes))
 }
 
-// What the line's alphas do to a pixel that has these shares of it.
-pub proof fn alpha_fades_the_line(style: Style, haze: Haze, shares: LineShares, under: u32) {
-  spec painted = Paints(style, haze).tint(shares).over(under)
-  spec (remaining, driven) = (style.route_remaining, style.route_driven)
-
-  // It never cuts a hole in the picture, and a clear line leaves no trace.
-  claim if alpha(under) == 255 and (haze.share == 0 or alpha(haze.color) == 255) {
-    alpha(painted) == 255
-  }
-
-  claim if alpha(remaining) == 0 and alpha(driven) == 0 { painted == under }
-
-  // Where there's just one part, each channel goes alpha/255 of the way that a solid line would
-  // take it, to within 2.
-  spec own = if shares.driven == 0 { remaining } else { driven }
-  spec hazed = mixed(solid(own), haze.color, haze.share)
-  spec share = Share(shares.remaining + shares.driven)
-  claim every k in 0..4 {
-    gone = channel(painted, k) - channel(under, k)
-    whole_way = channel(mixed(under, hazed, share), k) - channel(under, k)
-    if shares.remaining == 0 or shares.driven == 0 {
-      (255 * gone - alpha(own) * whole_way).abs() <= 2 * 255
-    }
-  } by {
-    faded_share_goes_part_way(under, hazed, share, alpha(own), k)
-  }
-}
-
-pub simd fn paint_patches(patches: [Patch], paints: Paints, edit row: [u32]) {
-  proved require are_in_order(patches, row.size)
-  claim every i in 0..row.size { row[i] == line_over(patches, paints, i, (old row)[i]) }
+simd fn RouteLine.trace_slices(self, top: Size, cuts: [Cut]) -> List<List<Patch>> {
+  claim result.size == rows_in_block and every row in result { are_in_order(row, @view.width) }
 
   simd512.enable()
-  for at, patch in patches {
-    // The row is painted as far as this patch, and untouched from there.
-    invariant every i in 0..row.size {
-      row[i]
-        == if at < patches.size and i >= patches[at].left {
-          (old row)[i]
-        } else {
-          line_over(patches, paints, i, (old row)[i])
-        }
+  var rows = List.filled(rows_in_block, List<Patch>())
+  (near, far) = (@ahead_at(top + rows_in_block), @ahead_at(top))
+  (remaining, driven) = (@remaining.between(near, far), @driven.between(near, far))
+  if remaining.is_empty() and driven.is_empty() { return rows }
+
+  var batch = Batch(), tallies = Tallies(@view.width)
+  for at, cut in cuts {
+    height = F32(16 >> cut.bits) / 16.0
+    slice = @slicer.slice(F32(@view.height - top - cut.row) - F32(cut.index) * height, height)
+    batch.add(cut, slice, remaining, driven)
+    if batch.crossings.size >= batch_size or at == cuts.size - 1 {
+      batch.drain(edit tallies, edit rows)
     }
-
-    paints.paint(patch, edit row[patch.left..])
-  }
-}
-
-// `out` is the rest of the row, from the patch's left.
-inline fn Paints.paint(self, patch: Patch, edit out: [u32]) {
-  claim every k in 0..min(lanes, out.size) { out[k] == @tint(patch.shares(k)).over((old out)[k]) }
-  claim every k in lanes..out.size { out[k] == (old out)[k] }
-
-  repaint_group(edit out, under => @over(patch, under))
-}
-
-inline fn Paints.over(self, patch: Patch, under: [u32; lanes]) -> [u32; lanes] {
-  claim every k in 0..lanes { result[k] == @tint(patch.shares(k)).over(under[k]) }
-
-  var remaining = [u32(0); lanes], shares = [u32(0); lanes]
-  for k in 0..lanes {
-    blend = @blend(patch.shares(k))
-    remaining[k] = blend.remaining
-    shares[k] = blend.share
   }
 
-  colors = mix_lanes([@driven.if_solid; lanes], [@remaining.if_solid; lanes], remaining)
-  mix_lanes(under, colors, shares)
+  rows
 }
 
-// What one part of the line is painted with, in one row.
-data Paint { if_solid: u32, alpha: Alpha }
+// Says which slice of a block's row one is, from the farthest.
+data Cut { row: Int where 0 <= it < rows_in_block, bits: SliceBits, index: Size }
 
-// The ground already has its haze, so giving the line the same puts it under the haze too.
-inline fn Paint.new(color: u32, haze: Haze) -> Paint {
-  Paint { if_solid: mix(solid(color), haze.color, haze.share), alpha: alpha(color) }
-}
-
-pub type Paints { remaining: Paint, driven: Paint }
-
-pub fn Paints.new(style: Style, haze: Haze) -> Paints {
-  Paints { remaining: Paint(style.route_remaining, haze), driven: Paint(style.route_driven, haze) }
-}
-
-// The one color that's mixed into a pixel for both parts of the line.
-data Tint { color: u32, share: Share }
-
-spec fn Tint.over(self, under: u32) -> u32 { mixed(under, @color, @share) }
-
-spec fn Paints.tint(self, shares: LineShares) -> Tint {
-  blend = @blend(shares)
-  Tint { color: mixed(@driven.if_solid, @remaining.if_solid, blend.remaining), share: blend.share }
-}
-
-// How much of the line's color a pixel takes, and how much of that is from what remains.
-data Blend { share: Share, remaining: Share }
-
-inline fn Paints.blend(self, shares: LineShares) -> Blend {
-  remaining = faded(shares.remaining, @remaining.alpha)
-  driven = faded(shares.driven, @driven.alpha)
-  share = remaining + driven
-
-  // Vectors can only divide floats.
-  ratio = u32((F32(i32(remaining * color.whole)) / F32(i32(share))).to_int_clamped(0, 256))
-  Blend {
-    share,
-    remaining: if driven == 0 { color.whole } else if remaining == 0 { 0 } else { ratio },
+fn RouteLine.cuts(self, top: Size, hazes: [Share; rows_in_block]) -> List<Cut> {
+  var cuts = List<Cut>()
+  cuts.reserve(rows_in_block)
+  for row, haze in hazes {
+    if haze == color.whole { continue }
+    bits =
+      slice_bits((@ahead_at(top + row) - @ahead_at(top + row + 1)) / F32(@style.route_width), haze)
+    for index in 0..1 << bits { cuts.push(Cut { row, bits, index }) }
   }
+
+  cuts
+}
+
+// A far row needs more slices, so that a thin leg that's level with it can't slip between scans.
+//
+// It gets enough that 20 scans cross the line, if a row's ground is this many of the line's widths
+// long, or else that one scan is worth at most a step of color through the haze. Gaining or losing
+// one then changes a leg by under a 16th, with room for its colors to be rounded.
+inline fn slice_bits(widths: F32, haze: Share) -> SliceBits {
+  slices = smaller(20.0 * widths, F32(color.whole - haze)) / F32(lanes)
+  Int(slices > 1.0) + Int(slices > 2.0) + Int(slices > 4.0) + Int(slices > 8.0)
+}
+
+// A crossing is a long chain of arithmetic. The processor overlaps several if nothing branches on
+// their answers, so those of several slices are found before any is used.
+type Batch { crossings: List<Crossing> = [], slices: List<Crossed> = [] }
+  claim every slice in @slices { slice.start <= slice.middle <= slice.end <= @crossings.size }
+
+const batch_size = 64
+
+// Where a slice's crossings are in a batch. Those of what's driven begin at the `middle`.
+data Crossed { cut: Cut, start: Size, middle: Size, end: Size }
+
+inline fn Batch.new() -> Batch {
+  var batch = Batch {}
+  batch.crossings.reserve(2 * batch_size)
+  batch.slices.reserve(rows_in_block)
+  batch
+}
+
+inline fn Batch.add(edit self, cut: Cut, slice: Slice, remaining: Sweeps, driven: Sweeps) {
+  start = @crossings.size
+  slice.cross(remaining, edit @crossings)
+  middle = @crossings.size
+  slice.cross(driven, edit @crossings)
+  @slices.push(Crossed { cut, start, middle, end: @crossings.size })
+}
+
+// Moves its slices into the tallies, and each row that's then finished into `rows`.
+simd fn Batch.drain(edit self, edit tallies: Tallies, edit rows: [List<Patch>]) {
+  proved require rows.size == rows_in_block, every row in rows { are_in_order(row, tallies.width) }
+  claim tallies.width == old tallies.width
+    and every row in rows { are_in_order(row, tallies.width) }
+
+  simd512.enable()
+  for edit slice in @slices {
+    middle = join(edit @crossings[..slice.middle], slice.start, slice.start)
+    slice.end = join(edit @crossings[..slice.end], slice.middle, middle)
+    slice.middle = middle
+  }
+
+  for Crossed { cut, start, middle, end } in @slices {
+    tallies.add_slice(edit @crossings[start..end], middle - start)
+    if cut.index + 1 == 1 << cut.bits { rows[cut.row] = tallies.take_patches(cut.bits) }
+  }
+
+  @slices.clear()
+  @crossings.clear()
 }

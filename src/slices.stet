@@ -1,4 +1,5 @@
-// Finds where a slice, which is 16 scans, crosses a route's line.
+// Finds where a slice, which is 16 scans, crosses a route's line. It has steps 2 and 3 in
+// route_line.stet.
 
 import masks { bitmask_x16, clear_first_set_bit, first_set_bit }
 import ./camera { Baseline, Projection }

@@ -1,4 +1,5 @@
-// Finds the parts of a route that some rows of the screen may show.
+// Finds the parts of a route that some rows of the screen may show. It's step 1 in
+// route_line.stet.
 //
 // A leg is never projected onto the screen. It stays on the ground, and the rows come to it, so one
 // that passes behind the camera needs no special care.

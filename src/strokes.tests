@@ -1,11 +1,12 @@
 import random
-import ../tests/model { any_camera, on_ground }
 import ../tests/fixtures { through, tilted }
+import ../tests/model { any_camera, on_ground }
 import ./camera { Camera }
 import ./color
 import ./grid { Position }
 import ./patches { Patch }
-import ./scans { Shape }
+import ./route_line { RouteLine }
+import ./style { Style }
 
 fn ends(strokes: [Stroke]) -> List<(F64, F64, F64, F64)> {
   strokes.map(each => (each.near.right, each.near.ahead, each.far.right, each.far.ahead))
@@ -41,10 +42,10 @@ fn winding(camera: Camera, edit rng: random.Rng) -> Route {
   }))
 }
 
-fn patches_in(shape: Shape, row: Size) -> List<Patch> {
+fn patches_in(line: RouteLine, row: Size) -> List<Patch> {
   var hazes = [color.whole; 16]
   hazes[0] = 0
-  shape.patches(row, hazes)[0]
+  line.trace_rows(row, hazes)[0]
 }
 
 // How much of a pixel remains, and how much is covered at all.
@@ -75,10 +76,11 @@ test "skipping and joining spans gives the line that drawing every leg does" (se
     }
   }
 
-  each_leg = Shape(all, radius, view)
-  in_frame = Shape(Strokes(route, progress, view, radius, 0, view.height), radius, view)
+  style = Style { route_width: 2.0 * radius }
+  each_leg = RouteLine.along(all, view, style)
+  in_frame = RouteLine.along(Strokes(route, progress, view, radius, 0, view.height), view, style)
   for row in 0..view.height {
-    in_row = Shape(Strokes(route, progress, view, radius, row, row + 1), radius, view)
+    in_row = RouteLine.along(Strokes(route, progress, view, radius, row, row + 1), view, style)
     expected = patches_in(each_leg, row)
     for found in [patches_in(in_row, row), patches_in(in_frame, row)] {
       for column in 0..view.width {

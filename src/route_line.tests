@@ -11,8 +11,8 @@ fn stroke(left: F64, near: F64, right: F64, far: F64) -> Stroke {
 // The car is at (100.5, 150).
 fn rows(strokes: Strokes, radius: F64, tilt: F64 = 0.0) -> List<List<Patch>> {
   view = Projection(tilted(tilt), 201, 200)
-  shape = Shape(strokes, radius, view)
-  blocks = List.filled_by(13, block => shape.patches(16 * block, [0; 16]))
+  line = RouteLine.along(strokes, view, Style { route_width: 2.0 * radius })
+  blocks = List.filled_by(13, block => line.trace_rows(16 * block, [0; 16]))
   copy blocks.flat_map(block => block)[..200]
 }
 
@@ -58,10 +58,10 @@ test "under haze, such a leg is still right to within a step of color" {
   for step in 0..50 {
     ahead = 2000.0 + F64(step) * 5.0
     strokes = Strokes { remaining: [stroke(-1e6, ahead, 1e6, ahead)], driven: [] }
-    shape = Shape(strokes, 7.0, view)
+    line = RouteLine.along(strokes, view, Style { route_width: 14.0 })
     [hazed, clear] = [[haze; 16], [Share(0); 16]]
-    error = shape.patches(40, hazed).sum(row => row.sum(remaining_in))
-      - shape.patches(40, clear).sum(row => row.sum(remaining_in))
+    error = line.trace_rows(40, hazed).sum(row => row.sum(remaining_in))
+      - line.trace_rows(40, clear).sum(row => row.sum(remaining_in))
     expect error.abs() * (256 - haze) <= 256
   }
 }

@@ -1,6 +1,6 @@
 // Why the line keeps a pixel premultiplied: it's only ever mixed with solid colors and the haze.
 
-part of route_line
+part of route_paint
 
 pub proof fn line_keeps_a_pixel_premultiplied(
   patches: [Patch],
