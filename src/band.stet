@@ -8,7 +8,7 @@ import ./ground { crosses, ground_color, ground_is_premultiplied, tile_under }
 import ./patches { Patch }
 import ./pins { Pin, ShownPin, paint_pin, pin_keeps_a_pixel_premultiplied }
 import ./route_line { RouteLine, rows_in_block }
-import ./route_paint { Paints, line_keeps_a_pixel_premultiplied, line_over, paint_patches }
+import ./route_paint { LineColors, line_keeps_a_pixel_premultiplied, line_over, paint_patches }
 import ./style { Style }
 import ./tiles { Tiles }
 
@@ -75,7 +75,7 @@ spec fn Scene.background(self, at: Int) -> u32 {
   haze = Haze { color: @style.haze, share: @style.haze_share(@view.nearness(row)) }
   blank = mixed(@style.blank, haze.color, haze.share)
   map = ground_color(@tiles, @view.line(row), @zoom_in(row), haze, blank, column)
-  line_over(@patches_in(row), Paints(@style, haze), column, map)
+  line_over(@patches_in(row), LineColors(@style, haze), column, map)
 }
 
 // What it should be once the first `count` of the shown pins are painted.
@@ -176,7 +176,7 @@ pub fn Scene.draw_band(self, top: Int, edit out: [u32]) -> List<Cover> {
 
       paint_patches(
         traced[row % rows_in_block],
-        Paints(style, haze),
+        LineColors(style, haze),
         edit out[start..start + width],
       )
     }

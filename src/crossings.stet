@@ -78,9 +78,13 @@ inline fn Crossing.place_misses(edit self) {
   }
 }
 
+// Each level of the sort doubles how many it has in order, and no memory holds 2^48 crossings. So
+// it never gets this far, but a limit shows the prover that it ends and that its shifts fit.
+const max_sort_levels = 48
+
 // A bitonic sort, which compares the same pairs whatever they hold, and so sorts all scans at once.
 inline fn sort(edit crossings: [Crossing]) {
-  for level in 0..48 {
+  for level in 0..max_sort_levels {
     if 1 << level >= crossings.size { return }
     for bit in reverse 0..level + 1 {
       flipped = if bit == level { (2 << bit) - 1 } else { 1 << bit }
@@ -103,7 +107,7 @@ inline fn sort(edit crossings: [Crossing]) {
 }
 
 proof fn flipping_lowers(high: Size, bit: Int) {
-  require 0 <= bit < 48, high & (1 << bit) != 0
+  require 0 <= bit < max_sort_levels, high & (1 << bit) != 0
   claim 0 <= high ^ (1 << bit) < high and 0 <= high ^ ((2 << bit) - 1) < high by bits
 }
 

@@ -29,6 +29,9 @@ pub inline fn Patch.shares(self, pixel: Int) -> LineShares {
   LineShares { remaining, driven: whole - remaining }
 }
 
+// A whole pixel counts half of 256 ticks on each of 16 scans, which is `1 << 11` for each slice,
+// and its share is `1 << 8`. So this divides by `1 << (bits + 3)`. It does the last halving by
+// itself, to round to the nearest.
 inline fn share_of(count: u32, bits: SliceBits) -> u32 { ((count >> (bits + 2)) + 1) / 2 }
 
 // Whether they all start on the screen, and no pixel is in two of them.

@@ -98,10 +98,10 @@ pub fn RouteLine.trace(self, block: Int) -> List<List<Patch>> {
 pub fn RouteLine.trace_rows(self, top: Size, hazes: [Share; rows_in_block]) -> List<List<Patch>> {
   claim result.size == rows_in_block and every row in result { are_in_order(row, @view.width) }
 
-  @trace_slices(top, @cuts(top, hazes))
+  @trace_slices(top, @slice_ids(top, hazes))
 }
 
-simd fn RouteLine.trace_slices(self, top: Size, cuts: [Cut]) -> List<List<Patch>> {
+simd fn RouteLine.trace_slices(self, top: Size, ids: [SliceId]) -> List<List<Patch>> {
   claim result.size == rows_in_block and every row in result { are_in_order(row, @view.width) }
 
   simd512.enable()
@@ -111,11 +111,11 @@ simd fn RouteLine.trace_slices(self, top: Size, cuts: [Cut]) -> List<List<Patch>
   if remaining.is_empty() and driven.is_empty() { return rows }
 
   var batch = Batch(), tallies = Tallies(@view.width)
-  for at, cut in cuts {
-    height = F32(16 >> cut.bits) / 16.0
-    slice = @slicer.slice(F32(@view.height - top - cut.row) - F32(cut.index) * height, height)
-    batch.add(cut, slice, remaining, driven)
-    if batch.crossings.size >= batch_size or at == cuts.size - 1 {
+  for at, id in ids {
+    height = F32(16 >> id.bits) / 16.0
+    slice = @slicer.slice(F32(@view.height - top - id.row) - F32(id.index) * height, height)
+    batch.add(id, slice, remaining, driven)
+    if batch.crossings.size >= batch_size or at == ids.size - 1 {
       batch.drain(edit tallies, edit rows)
     }
   }
@@ -123,20 +123,20 @@ simd fn RouteLine.trace_slices(self, top: Size, cuts: [Cut]) -> List<List<Patch>
   rows
 }
 
-// Says which slice of a block's row one is, from the farthest.
-data Cut { row: Int where 0 <= it < rows_in_block, bits: SliceBits, index: Size }
+// Which slice one is: its row in the block, and its index among that row's, from the farthest.
+data SliceId { row: Int where 0 <= it < rows_in_block, bits: SliceBits, index: Size }
 
-fn RouteLine.cuts(self, top: Size, hazes: [Share; rows_in_block]) -> List<Cut> {
-  var cuts = List<Cut>()
-  cuts.reserve(rows_in_block)
+fn RouteLine.slice_ids(self, top: Size, hazes: [Share; rows_in_block]) -> List<SliceId> {
+  var ids = List<SliceId>()
+  ids.reserve(rows_in_block)
   for row, haze in hazes {
     if haze == color.whole { continue }
     bits =
       slice_bits((@ahead_at(top + row) - @ahead_at(top + row + 1)) / F32(@style.route_width), haze)
-    for index in 0..1 << bits { cuts.push(Cut { row, bits, index }) }
+    for index in 0..1 << bits { ids.push(SliceId { row, bits, index }) }
   }
 
-  cuts
+  ids
 }
 
 // A far row needs more slices, so that a thin leg that's level with it can't slip between scans.
@@ -151,27 +151,27 @@ inline fn slice_bits(widths: F32, haze: Share) -> SliceBits {
 
 // A crossing is a long chain of arithmetic. The processor overlaps several if nothing branches on
 // their answers, so those of several slices are found before any is used.
-type Batch { crossings: List<Crossing> = [], slices: List<Crossed> = [] }
-  claim every slice in @slices { slice.start <= slice.middle <= slice.end <= @crossings.size }
+type Batch { crossings: List<Crossing> = [], entries: List<BatchEntry> = [] }
+  claim every entry in @entries { entry.start <= entry.middle <= entry.end <= @crossings.size }
 
 const batch_size = 64
 
 // Where a slice's crossings are in a batch. Those of what's driven begin at the `middle`.
-data Crossed { cut: Cut, start: Size, middle: Size, end: Size }
+data BatchEntry { id: SliceId, start: Size, middle: Size, end: Size }
 
 inline fn Batch.new() -> Batch {
   var batch = Batch {}
   batch.crossings.reserve(2 * batch_size)
-  batch.slices.reserve(rows_in_block)
+  batch.entries.reserve(rows_in_block)
   batch
 }
 
-inline fn Batch.add(edit self, cut: Cut, slice: Slice, remaining: Sweeps, driven: Sweeps) {
+inline fn Batch.add(edit self, id: SliceId, slice: Slice, remaining: Sweeps, driven: Sweeps) {
   start = @crossings.size
   slice.cross(remaining, edit @crossings)
   middle = @crossings.size
   slice.cross(driven, edit @crossings)
-  @slices.push(Crossed { cut, start, middle, end: @crossings.size })
+  @entries.push(BatchEntry { id, start, middle, end: @crossings.size })
 }
 
 // Moves its slices into the tallies, and each row that's then finished into `rows`.
@@ -181,17 +181,17 @@ simd fn Batch.drain(edit self, edit tallies: Tallies, edit rows: [List<Patch>]) 
     and every row in rows { are_in_order(row, tallies.width) }
 
   simd512.enable()
-  for edit slice in @slices {
-    middle = join(edit @crossings[..slice.middle], slice.start, slice.start)
-    slice.end = join(edit @crossings[..slice.end], slice.middle, middle)
-    slice.middle = middle
+  for edit entry in @entries {
+    middle = join(edit @crossings[..entry.middle], entry.start, entry.start)
+    entry.end = join(edit @crossings[..entry.end], entry.middle, middle)
+    entry.middle = middle
   }
 
-  for Crossed { cut, start, middle, end } in @slices {
+  for BatchEntry { id, start, middle, end } in @entries {
     tallies.add_slice(edit @crossings[start..end], middle - start)
-    if cut.index + 1 == 1 << cut.bits { rows[cut.row] = tallies.take_patches(cut.bits) }
+    if id.index + 1 == 1 << id.bits { rows[id.row] = tallies.take_patches(id.bits) }
   }
 
-  @slices.clear()
+  @entries.clear()
   @crossings.clear()
 }

@@ -11,16 +11,55 @@ import ./style { Style }
 
 part proofs/route_paint
 
+// The colors of the line's two parts in one row, each as it would be if it were solid, and their
+// alphas.
+pub type LineColors { remaining: u32, driven: u32, remaining_alpha: Alpha, driven_alpha: Alpha }
+
+pub fn LineColors.new(style: Style, haze: Haze) -> LineColors {
+  LineColors {
+    remaining: solid_under(haze, style.route_remaining),
+    driven: solid_under(haze, style.route_driven),
+    remaining_alpha: alpha(style.route_remaining),
+    driven_alpha: alpha(style.route_driven),
+  }
+}
+
+// The ground already has its haze, so giving the line the same puts it under the haze too.
+inline fn solid_under(haze: Haze, color: u32) -> u32 { mix(solid(color), haze.color, haze.share) }
+
+// A pixel is mixed just once, with one color for both parts. This says how much of that color is
+// from what remains, and how much of it the pixel takes.
+data MixShares { of_remaining: Share, of_line: Share }
+
+inline fn LineColors.mix_shares(self, shares: LineShares) -> MixShares {
+  remaining = faded(shares.remaining, @remaining_alpha)
+  driven = faded(shares.driven, @driven_alpha)
+  share = remaining + driven
+
+  // Vectors can only divide floats.
+  ratio = u32((F32(i32(remaining * color.whole)) / F32(i32(share))).to_int_clamped(0, 256))
+  MixShares {
+    of_remaining: if driven == 0 { color.whole } else if remaining == 0 { 0 } else { ratio },
+    of_line: share,
+  }
+}
+
+// What a pixel becomes if the line's parts cover these shares of it.
+spec fn LineColors.over(self, shares: LineShares, under: u32) -> u32 {
+  mixes = @mix_shares(shares)
+  mixed(under, mixed(@driven, @remaining, mixes.of_remaining), mixes.of_line)
+}
+
 // What a pixel of a row's ground becomes when the line is painted over it.
-pub spec fn line_over(patches: [Patch], paints: Paints, column: Int, under: u32) -> u32 {
+pub spec fn line_over(patches: [Patch], colors: LineColors, column: Int, under: u32) -> u32 {
   opaque
   patch = patches.first_where(each => each.left <= column < each.left + lanes) else return under
-  paints.tint(patch.shares(column - patch.left)).over(under)
+  colors.over(patch.shares(column - patch.left), under)
 }
 
 // What the line's alphas do to a pixel that has these shares of it.
 pub proof fn alpha_fades_the_line(style: Style, haze: Haze, shares: LineShares, under: u32) {
-  spec painted = Paints(style, haze).tint(shares).over(under)
+  spec painted = LineColors(style, haze).over(shares, under)
   spec (remaining, driven) = (style.route_remaining, style.route_driven)
 
   // It never cuts a hole in the picture, and a clear line leaves no trace.
@@ -46,9 +85,9 @@ pub proof fn alpha_fades_the_line(style: Style, haze: Haze, shares: LineShares, 
   }
 }
 
-pub simd fn paint_patches(patches: [Patch], paints: Paints, edit row: [u32]) {
+pub simd fn paint_patches(patches: [Patch], colors: LineColors, edit row: [u32]) {
   proved require are_in_order(patches, row.size)
-  claim every i in 0..row.size { row[i] == line_over(patches, paints, i, (old row)[i]) }
+  claim every i in 0..row.size { row[i] == line_over(patches, colors, i, (old row)[i]) }
 
   simd512.enable()
   for at, patch in patches {
@@ -58,72 +97,32 @@ pub simd fn paint_patches(patches: [Patch], paints: Paints, edit row: [u32]) {
         == if at < patches.size and i >= patches[at].left {
           (old row)[i]
         } else {
-          line_over(patches, paints, i, (old row)[i])
+          line_over(patches, colors, i, (old row)[i])
         }
     }
 
-    paints.paint(patch, edit row[patch.left..])
+    colors.paint(patch, edit row[patch.left..])
   }
 }
 
 // `out` is the rest of the row, from the patch's left.
-inline fn Paints.paint(self, patch: Patch, edit out: [u32]) {
-  claim every k in 0..min(lanes, out.size) { out[k] == @tint(patch.shares(k)).over((old out)[k]) }
+inline fn LineColors.paint(self, patch: Patch, edit out: [u32]) {
+  claim every k in 0..min(lanes, out.size) { out[k] == @over(patch.shares(k), (old out)[k]) }
   claim every k in lanes..out.size { out[k] == (old out)[k] }
 
-  repaint_group(edit out, under => @over(patch, under))
+  repaint_group(edit out, under => @over_group(patch, under))
 }
 
-inline fn Paints.over(self, patch: Patch, under: [u32; lanes]) -> [u32; lanes] {
-  claim every k in 0..lanes { result[k] == @tint(patch.shares(k)).over(under[k]) }
+inline fn LineColors.over_group(self, patch: Patch, under: [u32; lanes]) -> [u32; lanes] {
+  claim every k in 0..lanes { result[k] == @over(patch.shares(k), under[k]) }
 
-  var remaining = [u32(0); lanes], shares = [u32(0); lanes]
+  var of_remaining = [u32(0); lanes], of_line = [u32(0); lanes]
   for k in 0..lanes {
-    blend = @blend(patch.shares(k))
-    remaining[k] = blend.remaining
-    shares[k] = blend.share
+    mixes = @mix_shares(patch.shares(k))
+    of_remaining[k] = mixes.of_remaining
+    of_line[k] = mixes.of_line
   }
 
-  colors = mix_lanes([@driven.if_solid; lanes], [@remaining.if_solid; lanes], remaining)
-  mix_lanes(under, colors, shares)
-}
-
-// What one part of the line is painted with, in one row.
-data Paint { if_solid: u32, alpha: Alpha }
-
-// The ground already has its haze, so giving the line the same puts it under the haze too.
-inline fn Paint.new(color: u32, haze: Haze) -> Paint {
-  Paint { if_solid: mix(solid(color), haze.color, haze.share), alpha: alpha(color) }
-}
-
-pub type Paints { remaining: Paint, driven: Paint }
-
-pub fn Paints.new(style: Style, haze: Haze) -> Paints {
-  Paints { remaining: Paint(style.route_remaining, haze), driven: Paint(style.route_driven, haze) }
-}
-
-// The one color that's mixed into a pixel for both parts of the line.
-data Tint { color: u32, share: Share }
-
-spec fn Tint.over(self, under: u32) -> u32 { mixed(under, @color, @share) }
-
-spec fn Paints.tint(self, shares: LineShares) -> Tint {
-  blend = @blend(shares)
-  Tint { color: mixed(@driven.if_solid, @remaining.if_solid, blend.remaining), share: blend.share }
-}
-
-// How much of the line's color a pixel takes, and how much of that is from what remains.
-data Blend { share: Share, remaining: Share }
-
-inline fn Paints.blend(self, shares: LineShares) -> Blend {
-  remaining = faded(shares.remaining, @remaining.alpha)
-  driven = faded(shares.driven, @driven.alpha)
-  share = remaining + driven
-
-  // Vectors can only divide floats.
-  ratio = u32((F32(i32(remaining * color.whole)) / F32(i32(share))).to_int_clamped(0, 256))
-  Blend {
-    share,
-    remaining: if driven == 0 { color.whole } else if remaining == 0 { 0 } else { ratio },
-  }
+  colors = mix_lanes([@driven; lanes], [@remaining; lanes], of_remaining)
+  mix_lanes(under, colors, of_line)
 }

@@ -31,8 +31,8 @@ pub fn Strokes.new(
   window = Window(view, radius, top, bottom)
   var driven = window.strokes(route, 0, progress.leg)
   var remaining = window.strokes(route, progress.leg + 1, route.leg_count())
-  window.add(window.segment(route.leg(progress.leg), 0.0, progress.way), edit driven)
-  window.add(window.segment(route.leg(progress.leg), progress.way, 1.0), edit remaining)
+  window.add(window.stroke_along(route.leg(progress.leg), 0.0, progress.way), edit driven)
+  window.add(window.stroke_along(route.leg(progress.leg), progress.way, 1.0), edit remaining)
   Strokes { remaining, driven }
 }
 
@@ -70,7 +70,7 @@ inline fn Window.offset_by(self, east: Int, south: Int) -> Offset {
 }
 
 // The part of a leg between two fractions of its way.
-inline fn Window.segment(self, leg: Leg, from: F64, to: F64) -> Stroke {
+inline fn Window.stroke_along(self, leg: Leg, from: F64, to: F64) -> Stroke {
   to_start = Leg { start: @view.car, end: leg.start }
   (start, change) =
     (@offset_by(to_start.east(), to_start.south()), @offset_by(leg.east(), leg.south()))
@@ -80,20 +80,20 @@ inline fn Window.segment(self, leg: Leg, from: F64, to: F64) -> Stroke {
 // A leg that crosses the far side of the world is both east and west of the car, so it's tried this
 // many laps each way. That's none if it and the window are both too near the car for a lap to
 // matter.
-inline fn Window.laps(self, segment: Stroke, slack: F64) -> Int {
+inline fn Window.laps(self, stroke: Stroke, slack: F64) -> Int {
   claim 0 <= result <= 1
 
-  (a, b) = (segment.near, segment.far)
+  (a, b) = (stroke.near, stroke.far)
   Int(a.right.abs() + a.ahead.abs() + b.right.abs() + b.ahead.abs() + slack >= @lapless)
 }
 
-inline fn Window.lapped(self, segment: Stroke, times: F64) -> Stroke {
-  Stroke { near: segment.near.plus(@lap, times), far: segment.far.plus(@lap, times) }
+inline fn Window.lapped(self, stroke: Stroke, times: F64) -> Stroke {
+  Stroke { near: stroke.near.plus(@lap, times), far: stroke.far.plus(@lap, times) }
 }
 
 // Whether it might, if it were moved by up to `slack`.
-inline fn Window.may_meet(self, segment: Stroke, slack: F64) -> Bool {
-  (a, b, aside) = (segment.near, segment.far, @aside + slack * (1.0 + @spread))
+inline fn Window.may_meet(self, stroke: Stroke, slack: F64) -> Bool {
+  (a, b, aside) = (stroke.near, stroke.far, @aside + slack * (1.0 + @spread))
   (at_a, at_b) = (aside + @spread * a.ahead, aside + @spread * b.ahead)
   (a.ahead <= @far + slack)
     & (b.ahead >= @near - slack)
@@ -101,10 +101,10 @@ inline fn Window.may_meet(self, segment: Stroke, slack: F64) -> Bool {
     & ((a.right >= -at_a) | (b.right >= -at_b))
 }
 
-inline fn Window.add(self, segment: Stroke, edit found: List<Stroke>) {
-  laps = @laps(segment, 0.0)
+inline fn Window.add(self, stroke: Stroke, edit found: List<Stroke>) {
+  laps = @laps(stroke, 0.0)
   for times in -laps..laps + 1 {
-    lapped = @lapped(segment, F64(times))
+    lapped = @lapped(stroke, F64(times))
     if @may_meet(lapped, 0.0) { found.push(lapped) }
   }
 }
@@ -144,7 +144,7 @@ fn Window.strokes(self, route: Route, first: Size, end: Size) -> List<Stroke> {
 inline fn Window.settle(self, span: Span, is_one_leg: Bool, edit found: List<Stroke>) -> Bool {
   claim if is_one_leg { result }
 
-  (chord, stray) = (@segment(span.chord, 0.0, 1.0), @view.in_pixels(span.stray))
+  (chord, stray) = (@stroke_along(span.chord, 0.0, 1.0), @view.in_pixels(span.stray))
   is_near = @may_meet(chord, stray)
     or (@laps(chord, stray) > 0
       and [-1.0, 1.0].any(times => @may_meet(@lapped(chord, times), stray)))

@@ -68,11 +68,11 @@ test "skipping and joining spans gives the line that drawing every leg does" (se
   for index in 0..route.leg_count() {
     (leg, way) = (route.leg(index), (F64(progress.leg - index) + progress.way).clamp(0.0, 1.0))
     if index <= progress.leg {
-      everywhere.add(everywhere.segment(leg, 0.0, way), edit all.driven)
+      everywhere.add(everywhere.stroke_along(leg, 0.0, way), edit all.driven)
     }
 
     if index >= progress.leg {
-      everywhere.add(everywhere.segment(leg, way, 1.0), edit all.remaining)
+      everywhere.add(everywhere.stroke_along(leg, way, 1.0), edit all.remaining)
     }
   }
 

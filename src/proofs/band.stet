@@ -27,7 +27,7 @@ proof fn row_is_ground(scene: Scene, row: Int, haze: Haze, blank: u32) {
   claim every at in start..start + width {
     map = ground_color(scene.tiles, line, zoom, haze, blank, at - start)
     scene.background(at)
-      == line_over(scene.patches_in(row), Paints(scene.style, haze), at - start, map)
+      == line_over(scene.patches_in(row), LineColors(scene.style, haze), at - start, map)
   }
 }
 

@@ -9,15 +9,15 @@ pub proof fn line_keeps_a_pixel_premultiplied(
   column: Int,
   under: u32,
 ) {
-  spec paints = Paints(style, haze)
+  spec colors = LineColors(style, haze)
 
   require is_premultiplied(under), is_premultiplied(haze.color)
 
-  claim is_premultiplied(line_over(patches, paints, column, under))
+  claim is_premultiplied(line_over(patches, colors, column, under))
 
-  prove every own: u32 { is_premultiplied(Paint(own, haze).if_solid) } by {
+  prove every own: u32 { is_premultiplied(solid_under(haze, own)) } by {
     mix_stays_premultiplied(solid(own), haze.color, haze.share)
   }
 
-  prove every shares: LineShares { is_premultiplied(paints.tint(shares).over(under)) }
+  prove every shares: LineShares { is_premultiplied(colors.over(shares, under)) }
 }
