@@ -1,18 +1,17 @@
 // Which tiles to fetch, and in what order.
 
 import ./grid { Coordinate, Position, TileId, Zoom, eastward, tile_bits }
-import ./tiles { Tiles }
 
-// The wanted tiles that aren't held, nearest to the car first. Of two that are as near, the coarser
-// is first, since it can stand in for more of the picture.
-pub fn fetch_list(wanted: Set<TileId>, tiles: Tiles, car: Position) -> List<TileId> {
-  claim every id: TileId { result.has(id) == (wanted.has(id) and not tiles.has(id)) }
+// The missing tiles, nearest to the car first. Of two that are as near, the coarser is first, since
+// it can stand in for more of the picture.
+pub fn fetch_list(missing: Set<TileId>, car: Position) -> List<TileId> {
+  claim every id: TileId { result.has(id) == missing.has(id) }
   claim has_no_repeats(result)
   claim is_nearest_first(result, car)
 
-  var missing = wanted.keys().filter(id => not tiles.has(id))
-  missing.sort_by(id => (squared_distance(car, id), id.zoom))
-  missing
+  var ids = missing.keys()
+  ids.sort_by(id => (squared_distance(car, id), id.zoom))
+  ids
 }
 
 pub spec fn has_no_repeats(ids: [TileId]) -> Bool {

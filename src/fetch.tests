@@ -1,6 +1,10 @@
+import ./covers { Covers, tile_key }
+import ./tiles { Tiles }
+
 fn listed(wanted: [(Zoom, Int, Int)], tiles: Tiles, car: Position) -> Text {
-  ids = wanted.map(((zoom, x, y)) => TileId { zoom, x, y })
-  fetch_list(Set.of(ids), tiles, car).map(id => "{id}").join(" ")
+  var covers = Covers()
+  for (zoom, x, y) in wanted { _ = covers.want(tile_key(TileId { zoom, x, y }), tiles) }
+  fetch_list(covers.missing(tiles), car).map(id => "{id}").join(" ")
 }
 
 test "held tiles are left out, and the rest are nearest first" {

@@ -215,7 +215,7 @@ fn Frame.show(edit self, scene: Scene, car: Position, stretch: [TileId]) {
   covers =
     draw_bands(scene, rows - rows % grain, rows_in_round - rows_in_round % grain, edit @pixels)
   (missing, needed) = (covers.missing(tiles), needed_tiles(stretch, tiles).into_list())
-  @fetch = fetch_list(missing, tiles, car)
+  @fetch = fetch_list(missing, car)
   @ahead = needed.filter(id => not tiles.has(id) and not missing.has(id))
   @drawn = covers.drawn(tiles)
   @keep = @drawn

@@ -19,7 +19,7 @@ test "a frame is the plain version's, however it's cut into bands and rounds" (s
   scene = Scene { tiles: both.tiles, view, style, pins, shown: expected.pins }
   covers = draw_bands(scene, rng.between(1, 9), rng.between(1, 25), edit frame.pixels)
   expect frame.pixels == expected.pixels
-  expect fetch_list(covers.missing(both.tiles), both.tiles, camera.position) == expected.fetch
+  expect fetch_list(covers.missing(both.tiles), camera.position) == expected.fetch
   expect covers.drawn(both.tiles).keys() == expected.drawn
 }
 
