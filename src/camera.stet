@@ -62,6 +62,7 @@ pub type Projection {
 pub fn Projection.new(camera: Camera, width: ScreenSize, height: ScreenSize) -> Projection {
   claim succeeds == camera.makes_sense()
   claim if succeeds { result.width == width and result.height == height }
+  claim if succeeds { result.car == camera.position }
 
   if not camera.heading.is_finite() { fail DrawProblem.bad_heading }
   if not (0.0 <= camera.zoom <= F64(max_zoom)) { fail DrawProblem.bad_zoom }

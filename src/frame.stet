@@ -48,6 +48,29 @@ pub fn Frame.new(width: Int, height: Int) -> Frame fails DrawProblem {
   Frame { width: columns, height: rows, pixels: List.filled(columns * rows, u32(0)) }
 }
 
+// What `draw` and `draw_with_route` both promise. With no route, there's no line and no stretch.
+spec fn Frame.shows(
+  self,
+  tiles: Tiles,
+  view: Projection,
+  pins: [Pin],
+  style: Style,
+  line: RouteLine?,
+  stretch: [TileId],
+) -> Bool {
+  require style.makes_sense()
+
+  bare = Scene { tiles, view, style, pins, shown: @pins }
+
+  // The first four say nothing of the route, so it has no bearing on them.
+  @lists_the_tiles_of(bare)
+    and has_no_repeats(@fetch)
+    and is_nearest_first(@fetch, view.car)
+    and are_placed(@pins, pins, view, ScreenSize(style.pin_height))
+    and @is_the_picture_of(Scene { ..bare, line })
+    and @lists_the_tiles_along(stretch, tiles)
+}
+
 // `fetch` has just the wanted tiles that are missing, and `drawn` has just the wanted ones' covers.
 spec fn Frame.lists_the_tiles_of(self, scene: Scene) -> Bool {
   every id: TileId {
@@ -58,6 +81,7 @@ spec fn Frame.lists_the_tiles_of(self, scene: Scene) -> Bool {
   }
 }
 
+// Each pixel is the map at its own place, under any line, and under the shown pins and no others.
 spec fn Frame.is_the_picture_of(self, scene: Scene) -> Bool {
   @pixels.size <= most_pixels
     and every at, pixel in @pixels { pixel == scene.pixel(at, scene.shown.size) }
@@ -106,36 +130,14 @@ pub fn Frame.draw(
   claim @width == old @width and @height == old @height
   claim if fails { identical(self, old self) }
   claim if succeeds {
-    has_no_repeats(@fetch) and is_nearest_first(@fetch, camera.position)
-  }
-
-  claim if succeeds {
-    every id in @fetch { not tiles.has(id) }
-  }
-
-  // Each pixel is the map at its own place, under the shown pins and no others.
-  claim if succeeds {
-    seen = Scene { tiles, view: Projection(camera, @width, @height), style, pins, shown: @pins }
-    @lists_the_tiles_of(seen) and @is_the_picture_of(seen)
-  }
-
-  claim if succeeds {
-    every shown in @pins {
-      Projection(camera, @width, @height).depth(pins[shown.index].position) > 0.0
-    }
-  }
-
-  claim if succeeds {
-    are_placed(@pins, pins, Projection(camera, @width, @height), ScreenSize(style.pin_height))
+    @shows(tiles, Projection(camera, @width, @height), pins, style, none, [])
   }
 
   claim if succeeds { @ahead.is_empty() and @keep == @drawn }
 
   view = Projection(camera, @width, @height)
   style.check()
-  shown = place_pins(pins, view, ScreenSize(style.pin_height))
-  @show(Scene { tiles, view, style, pins, shown }, camera.position, [])
-  @pins = shown
+  @show(tiles, view, pins, style, none, [])
 }
 
 // Does what `draw` does, and also shows a route and lists the tiles along it.
@@ -162,25 +164,12 @@ pub fn Frame.draw_with_route(
       and 0.0 <= look_ahead <= 1000.0)
   claim @width == old @width and @height == old @height
   claim if fails { identical(self, old self) }
-
-  // These say nothing of the route, so it has no bearing on them.
   claim if succeeds {
-    bare = Scene { tiles, view: Projection(camera, @width, @height), style, pins, shown: @pins }
-    @lists_the_tiles_of(bare)
-      and has_no_repeats(@fetch)
-      and is_nearest_first(@fetch, camera.position)
-      and are_placed(@pins, pins, bare.view, ScreenSize(style.pin_height))
-  }
-
-  claim if succeeds {
-    its_view = Projection(camera, @width, @height)
-    its_line = RouteLine(route, route.progress(progress), its_view, style)
-    @is_the_picture_of(Scene { tiles, view: its_view, style, pins, shown: @pins, line: its_line })
-  }
-
-  claim if succeeds {
-    level = tiles.nearest_zoom(Projection(camera, @width, @height).map_bits_at_car())
-    @lists_the_tiles_along(tiles_along(route, route.progress(progress), look_ahead, level), tiles)
+    (its_view, its_progress) = (Projection(camera, @width, @height), route.progress(progress))
+    level = tiles.nearest_zoom(its_view.map_bits_at_car())
+    its_line = RouteLine(route, its_progress, its_view, style)
+    its_stretch = tiles_along(route, its_progress, look_ahead, level)
+    @shows(tiles, its_view, pins, style, its_line, its_stretch)
   }
 
   view = Projection(camera, @width, @height)
@@ -190,23 +179,27 @@ pub fn Frame.draw_with_route(
   if not (0.0 <= look_ahead <= max_look_ahead) { fail RouteProblem.bad_look_ahead }
 
   stretch = tiles_along(route, reached, look_ahead, tiles.nearest_zoom(view.map_bits_at_car()))
-  shown = place_pins(pins, view, ScreenSize(style.pin_height))
-  line = RouteLine(route, reached, view, style)
-  scene = Scene { tiles, view, style, pins, shown, line }
-  proof line_wants_no_tiles(scene)
-  @show(scene, camera.position, stretch)
-  @pins = shown
+  @show(tiles, view, pins, style, RouteLine(route, reached, view, style), stretch)
 }
 
-// Replaces the picture and all that's said about tiles.
-fn Frame.show(edit self, scene: Scene, car: Position, stretch: [TileId]) {
-  proved require scene.makes_sense(), scene.view.width == @width, scene.view.height == @height
+// Replaces everything in the frame, once the input has been checked.
+fn Frame.show(
+  edit self,
+  tiles: Tiles,
+  view: Projection,
+  pins: [Pin],
+  style: Style,
+  take line: RouteLine?,
+  stretch: [TileId],
+) {
+  proved require style.makes_sense(), view.width == @width, view.height == @height
+  proved require if line is some(given) { given.view.width == @width }
   claim @width == old @width and @height == old @height
-  claim has_no_repeats(@fetch) and is_nearest_first(@fetch, car)
-  claim @lists_the_tiles_of(scene) and @is_the_picture_of(scene)
-  claim @lists_the_tiles_along(stretch, scene.tiles)
+  claim @shows(tiles, view, pins, style, old line, stretch)
 
-  tiles = scene.tiles
+  shown = place_pins(pins, view, ScreenSize(style.pin_height))
+  scene = Scene { tiles, view, style, pins, shown, line }
+  proof line_wants_no_tiles(scene)
 
   // A route's line is traced a block of rows at a time, so bands that shared one would each trace
   // it.
@@ -215,11 +208,12 @@ fn Frame.show(edit self, scene: Scene, car: Position, stretch: [TileId]) {
   covers =
     draw_bands(scene, rows - rows % grain, rows_in_round - rows_in_round % grain, edit @pixels)
   (missing, needed) = (covers.missing(tiles), needed_tiles(stretch, tiles).into_list())
-  @fetch = fetch_list(missing, car)
+  @fetch = fetch_list(missing, view.car)
   @ahead = needed.filter(id => not tiles.has(id) and not missing.has(id))
   @drawn = covers.drawn(tiles)
   @keep = @drawn
   @keep.extend(needed.filter(id => tiles.has(id)))
+  @pins = shown
 }
 
 // Bands may all list the same tiles, so a huge frame is drawn in rounds, with their lists merged
