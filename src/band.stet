@@ -1,6 +1,8 @@
 // Draws a band of the screen's rows. Bands share nothing that changes, so each can have a core.
+//
+// A band has three layers: the map and the sky, then the route's line, and then the pins.
 
-import ./camera { Projection, ScreenSize, max_depth, max_screen_size }
+import ./camera { Projection, max_depth, max_screen_size }
 import ./color { Haze, is_premultiplied, mix_stays_premultiplied, mixed }
 import ./covers { Cover, Covers, are_best, names }
 import ./grid { TileId, Zoom }
@@ -17,9 +19,7 @@ part proofs/band
 // Shorter bands would read the texels along their edges twice, and taller ones would leave cores
 // idle at the end of a frame. A small frame is a single band, and so wakes no other core.
 const least_rows = 16
-const least_pixels = 16_384
-
-pub fn rows_in_band(width: ScreenSize) -> ScreenSize { max(least_rows, least_pixels / width) }
+pub const pixels_in_band = 16_384
 
 pub const most_pixels = max_screen_size * max_screen_size
 
@@ -37,6 +37,15 @@ pub spec fn Scene.makes_sense(self) -> Bool {
   @style.makes_sense()
     and (if @line is some(line) { line.view.width == @view.width })
     and every pin in @shown { pin.index < @pins.size }
+}
+
+// How many rows to draw together, to make about this many pixels. A route's line is traced a block
+// at a time, so they're then whole blocks, or two bands would trace the same one.
+pub fn Scene.rows_for(self, pixels: Size) -> Size {
+  claim least_rows <= result <= max(least_rows, pixels)
+
+  rows = max(least_rows, pixels / @view.width)
+  if @line is none { rows } else { rows - rows % rows_in_block }
 }
 
 // Whether some ground can be seen through the haze.
@@ -64,8 +73,8 @@ spec fn Scene.patches_in(self, row: Int) -> [Patch] {
   line.trace(row / rows_in_block).get(row % rows_in_block) else []
 }
 
-// What a pixel should be before any pins are painted. `at` counts row by row from the top left.
-spec fn Scene.background(self, at: Int) -> u32 {
+// What a pixel should be with just the map and the sky. `at` counts row by row from the top left.
+spec fn Scene.map_pixel(self, at: Int) -> u32 {
   opaque
 
   require 0 <= at < most_pixels
@@ -74,8 +83,19 @@ spec fn Scene.background(self, at: Int) -> u32 {
   if not @is_ground(row) { return @style.backdrop(@view.nearness(row)) }
   haze = Haze { color: @style.haze, share: @style.haze_share(@view.nearness(row)) }
   blank = mixed(@style.blank, haze.color, haze.share)
-  map = ground_color(@tiles, @view.line(row), @zoom_in(row), haze, blank, column)
-  line_over(@patches_in(row), LineColors(@style, haze), column, map)
+  ground_color(@tiles, @view.line(row), @zoom_in(row), haze, blank, column)
+}
+
+// What it should be with the route's line too, before any pins are painted.
+spec fn Scene.background(self, at: Int) -> u32 {
+  opaque
+
+  require 0 <= at < most_pixels
+
+  (row, column) = (at / @view.width, at % @view.width)
+  if not @is_ground(row) { return @map_pixel(at) }
+  haze = Haze { color: @style.haze, share: @style.haze_share(@view.nearness(row)) }
+  line_over(@patches_in(row), LineColors(@style, haze), column, @map_pixel(at))
 }
 
 // What it should be once the first `count` of the shown pins are painted.
@@ -134,17 +154,31 @@ pub fn Scene.draw_band(self, top: Int, edit out: [u32]) -> List<Cover> {
   claim @is_drawn(out, top * @view.width, out.size)
   claim are_best(result, @tiles) and @is_listed(result, top, end)
 
+  bottom = top + out.size / @view.width
+  found = @draw_map(top, bottom, edit out)
+  @paint_line(top, bottom, edit out)
+  for painted, pin in @shown {
+    invariant every i in 0..out.size { out[i] == @pixel(top * @view.width + i, painted) }
+
+    paint_pin(pin, @pins[pin.index].color, @view, top, bottom, edit out)
+  }
+
+  found
+}
+
+// Draws the ground and the sky in the rows from `top` up to `bottom`.
+fn Scene.draw_map(self, top: Int, bottom: Int, edit out: [u32]) -> List<Cover> {
+  spec first = top * @view.width
+  proved require 0 <= top <= bottom <= @view.height, out.size == (bottom - top) * @view.width
+  proved require @makes_sense()
+  claim every i in 0..out.size { out[i] == @map_pixel(first + i) }
+  claim are_best(result, @tiles) and @is_listed(result, top, bottom)
+
   (width, style) = (@view.width, @style)
-  bottom = top + out.size / width
-  spec first = top * width
-  var covers = Covers(), block = -1, traced = List<List<Patch>>()
+  var covers = Covers()
   for row in top..bottom {
     invariant are_best(covers.found, @tiles) and @is_listed(covers.found, top, row)
-    invariant if @line is some(line) and block != -1 {
-      0 <= block < max_screen_size and traced.size == rows_in_block and traced == line.trace(block)
-    }
-
-    invariant every i in 0..(row - top) * width { out[i] == @background(first + i) }
+    invariant every i in 0..(row - top) * width { out[i] == @map_pixel(first + i) }
 
     start = (row - top) * width
     nearness = @view.nearness(row)
@@ -167,28 +201,38 @@ pub fn Scene.draw_band(self, top: Int, edit out: [u32]) -> List<Cover> {
       edit covers,
       edit out[start..],
     )
-
-    if @line is some(line) {
-      if block != row / rows_in_block {
-        block = row / rows_in_block
-        traced = line.trace(block)
-      }
-
-      paint_patches(
-        traced[row % rows_in_block],
-        LineColors(style, haze),
-        edit out[start..start + width],
-      )
-    }
-  }
-
-  for painted, pin in @shown {
-    invariant every i in 0..out.size { out[i] == @pixel(first + i, painted) }
-
-    paint_pin(pin, @pins[pin.index].color, @view, top, bottom, edit out)
   }
 
   covers.into_found()
+}
+
+// Paints the route's line over those rows, if there's a route.
+fn Scene.paint_line(self, top: Int, bottom: Int, edit out: [u32]) {
+  spec first = top * @view.width
+  proved require 0 <= top <= bottom <= @view.height, out.size == (bottom - top) * @view.width
+  proved require @makes_sense(), every i in 0..out.size { out[i] == @map_pixel(first + i) }
+  claim every i in 0..out.size { out[i] == @background(first + i) }
+
+  line = @line else return
+  for block in top / rows_in_block..bottom.ceil_div(rows_in_block) {
+    invariant @has_line_above((block * rows_in_block).clamp(top, bottom), top, out)
+
+    traced = line.trace(block)
+    for row in max(block * rows_in_block, top)..min((block + 1) * rows_in_block, bottom) {
+      invariant @has_line_above(row, top, out)
+
+      proof line_in_row(self, row)
+      patches = traced[row % rows_in_block]
+      if patches.is_empty() { continue }
+      (haze, start) = (@haze_in(row), (row - top) * @view.width)
+      if haze.share == color.whole { continue }
+      paint_patches(patches, LineColors(@style, haze), edit out[start..start + @view.width])
+    }
+  }
+}
+
+inline fn Scene.haze_in(self, row: Int) -> Haze {
+  Haze { color: @style.haze, share: @style.haze_share(@view.nearness(row)) }
 }
 
 fn Scene.zoom_in(self, row: Int) -> Zoom {

@@ -1,6 +1,6 @@
 import random
 import ../tests/model { any_camera }
-import ./camera { Camera }
+import ./camera { Camera, ScreenSize }
 
 fn expect_levels_only_get_finer(camera: Camera, height: ScreenSize, tiles: Tiles) {
   view = Projection(camera, 1, height)

@@ -2,15 +2,15 @@
 
 import parallel
 import ./ahead { is_needed, needed_tiles }
-import ./band { Scene, line_wants_no_tiles, most_pixels, only_covers_matter, rows_in_band }
+import ./band { Scene, line_wants_no_tiles, most_pixels, only_covers_matter, pixels_in_band }
 import ./camera { Camera, Projection, ScreenSize, checked }
 import ./covers { Cover, Covers, are_best }
 import ./fetch { fetch_list, has_no_repeats, is_nearest_first }
-import ./grid { Position, TileId }
+import ./grid { TileId }
 import ./pins { Pin, ShownPin, are_placed, place_pins }
 import ./problem { DrawProblem, RouteProblem }
 import ./route { Route }
-import ./route_line { RouteLine, rows_in_block }
+import ./route_line { RouteLine }
 import ./stretch { max_look_ahead, tiles_along }
 import ./style { Style }
 import ./tiles { Tiles }
@@ -200,13 +200,8 @@ fn Frame.show(
   shown = place_pins(pins, view, ScreenSize(style.pin_height))
   scene = Scene { tiles, view, style, pins, shown, line }
   proof line_wants_no_tiles(scene)
-
-  // A route's line is traced a block of rows at a time, so bands that shared one would each trace
-  // it.
-  grain = if scene.line is none { 1 } else { rows_in_block }
-  (rows, rows_in_round) = (rows_in_band(@width), pixels_in_round / @width)
-  covers =
-    draw_bands(scene, rows - rows % grain, rows_in_round - rows_in_round % grain, edit @pixels)
+  (rows, rows_in_round) = (scene.rows_for(pixels_in_band), scene.rows_for(pixels_in_round))
+  covers = draw_bands(scene, rows, rows_in_round, edit @pixels)
   (missing, needed) = (covers.missing(tiles), needed_tiles(stretch, tiles).into_list())
   @fetch = fetch_list(missing, view.car)
   @ahead = needed.filter(id => not tiles.has(id) and not missing.has(id))

@@ -31,6 +31,8 @@ import ./style { Style }
 pub type RouteLine {
   pub readonly view: Projection,
   style: Style,
+  // The sky and the haze hide this many rows at the top of the screen.
+  hidden_rows: Size,
   // Its baseline is the screen's bottom edge.
   slicer: Slicer,
   remaining: Sweeps,
@@ -52,17 +54,23 @@ pub fn RouteLine.new(
   while top < view.height and style.haze_share(view.nearness(top)) == color.whole { top += 1 }
 
   strokes = Strokes(route, progress, view, style.route_width / 2.0, top, view.height)
-  RouteLine.along(strokes, view, style)
+  RouteLine.along(strokes, view, style, top)
 }
 
 // The line is what's within half its width of a stroke.
-pub fn RouteLine.along(strokes: Strokes, view: Projection, style: Style) -> RouteLine {
+pub fn RouteLine.along(
+  strokes: Strokes,
+  view: Projection,
+  style: Style,
+  hidden_rows: Size = 0,
+) -> RouteLine {
   claim result.view.width == view.width
 
   (slicer, radius) = (Slicer(view, view.height), style.route_width / 2.0)
   RouteLine {
     view,
     style,
+    hidden_rows,
     slicer,
     remaining: Sweeps(strokes.remaining, radius, slicer.base),
     driven: Sweeps(strokes.driven, radius, slicer.base),
@@ -86,6 +94,7 @@ pub fn RouteLine.trace(self, block: Int) -> List<List<Patch>> {
   claim every patches in result { are_in_order(patches, @view.width) }
 
   top = block * rows_in_block
+  if top + rows_in_block <= @hidden_rows { return List.filled(rows_in_block, List<Patch>()) }
   var hazes = [color.whole; rows_in_block]
   for down in 0..min(rows_in_block, @view.height - top) {
     hazes[down] = @style.haze_share(@view.nearness(top + down))

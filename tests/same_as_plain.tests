@@ -3,7 +3,9 @@
 
 import random
 import ../tiltmap { Camera, Frame, Pin, Position, Style }
-import ../src/band { rows_in_band }
+import ../src/band { Scene, pixels_in_band }
+import ../src/camera { Projection }
+import ./fixtures { no_tiles }
 import ./model { any_camera }
 import ./plain
 import ./scenes { Both, any_levels, any_style, pins_in_view }
@@ -43,7 +45,15 @@ test "a frame of several bands is exactly the plain version's" (seed: u32) {
   var rng = random.new(seed)
   (camera, style) = (any_camera(edit rng, rng.float() * 24.0), any_style(edit rng))
   width = (2 << rng.below(10)) + rng.below(16)
-  var frame = Frame(width, rows_in_band(width) + rng.between(1, 20))
+  scene = Scene {
+    tiles: no_tiles(),
+    view: Projection(camera, width, 1),
+    style,
+    pins: [],
+    shown: [],
+  }
+
+  var frame = Frame(width, scene.rows_for(pixels_in_band) + rng.between(1, 20))
   var both = any_levels(camera, rng.between(3, 6), edit rng)
   frame.draw(both.tiles, camera, style: style)
   both.put_covers(frame.fetch.first_items(12), edit rng)

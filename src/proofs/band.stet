@@ -9,7 +9,7 @@ proof fn row_is_hidden(scene: Scene, row: Int) {
 
   claim every id: TileId { not scene.row_wants(row, id) }
   claim every at in start..start + width {
-    scene.background(at) == scene.style.backdrop(scene.view.nearness(row))
+    scene.map_pixel(at) == scene.style.backdrop(scene.view.nearness(row))
   }
 }
 
@@ -25,9 +25,32 @@ proof fn row_is_ground(scene: Scene, row: Int, haze: Haze, blank: u32) {
   claim every id: TileId { scene.row_wants(row, id) == crosses(line, zoom, width, id) }
 
   claim every at in start..start + width {
-    map = ground_color(scene.tiles, line, zoom, haze, blank, at - start)
+    scene.map_pixel(at) == ground_color(scene.tiles, line, zoom, haze, blank, at - start)
+  }
+}
+
+// Whether a band that starts at row `top` has its line above this row, and just the map from there.
+spec fn Scene.has_line_above(self, row: Int, top: Int, pixels: [u32]) -> Bool {
+  (first, done) = (top * @view.width, (row - top) * @view.width)
+  0 <= first and first + pixels.size <= most_pixels and every i in 0..pixels.size {
+    pixels[i] == if i < done { @background(first + i) } else { @map_pixel(first + i) }
+  }
+}
+
+proof fn line_in_row(scene: Scene, row: Int) {
+  spec (width, start) = (scene.view.width, row * scene.view.width)
+  spec colors = LineColors(scene.style, scene.haze_in(row))
+
+  require 0 <= row < scene.view.height, 0 <= start <= most_pixels - width
+
+  claim every at in start..start + width {
+    map = scene.map_pixel(at)
     scene.background(at)
-      == line_over(scene.patches_in(row), LineColors(scene.style, haze), at - start, map)
+      == if scene.is_ground(row) {
+        line_over(scene.patches_in(row), colors, at - start, map)
+      } else {
+        map
+      }
   }
 }
 
