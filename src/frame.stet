@@ -202,13 +202,25 @@ fn Frame.show(
   proof line_wants_no_tiles(scene)
   (rows, rows_in_round) = (scene.rows_for(pixels_in_band), scene.rows_for(pixels_in_round))
   covers = draw_bands(scene, rows, rows_in_round, edit @pixels)
+  @list_tiles(scene, covers, stretch)
+  @pins = shown
+}
+
+// Replaces all that's said about tiles.
+fn Frame.list_tiles(edit self, scene: Scene, covers: Covers, stretch: [TileId]) {
+  proved require are_best(covers.found, scene.tiles), scene.is_listed(covers.found, 0, @height)
+  claim @width == old @width and @height == old @height and @pixels == old @pixels
+  claim has_no_repeats(@fetch) and is_nearest_first(@fetch, scene.view.car)
+  claim @lists_the_tiles_of(scene)
+  claim @lists_the_tiles_along(stretch, scene.tiles)
+
+  tiles = scene.tiles
   (missing, needed) = (covers.missing(tiles), needed_tiles(stretch, tiles).into_list())
-  @fetch = fetch_list(missing, view.car)
+  @fetch = fetch_list(missing, scene.view.car)
   @ahead = needed.filter(id => not tiles.has(id) and not missing.has(id))
   @drawn = covers.drawn(tiles)
   @keep = @drawn
   @keep.extend(needed.filter(id => tiles.has(id)))
-  @pins = shown
 }
 
 // Bands may all list the same tiles, so a huge frame is drawn in rounds, with their lists merged
