@@ -54,8 +54,8 @@ Routes:
 The view and the ground:
 - The field of view is fixed: the camera is as far from the car as the screen is tall.
 - The car itself isn't drawn.
-- A position beyond about 85.05 degrees north or south is refused. Any finite longitude or heading is fine.
-- The map wraps east to west. North and south of it the ground is blank, and no tiles are wanted.
+- The map wraps east to west, so any finite longitude is fine. North and south of it, a position is
+  refused, the ground is blank, and no tiles are wanted.
 - A row takes the offered level nearest to `zoom - 1.5 * log2(depth)`. That's for tiles of 256 pixels,
   and it's one level coarser for each doubling of their size.
 - A row may divide on entering a tile, though it goes from pixel to pixel by additions alone.

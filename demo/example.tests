@@ -1,4 +1,5 @@
 import random
+import system { FakeStdout }
 
 const readme: [u8] = embed "../README.md"
 const source: [u8] = embed "example.stet"
@@ -6,6 +7,13 @@ const source: [u8] = embed "example.stet"
 test "the README's example is this one" {
   code = source.utf8_lossy().cut_text("import ").1 else panic("no import")
   expect readme.contains("```stet\nimport local/{code}```")
+}
+
+test "it prints what the README says" {
+  set_time_limit(120s)
+  var stdout = FakeStdout.new()
+  with Console = edit stdout { _ = main() }
+  expect readme.contains("```text\n{stdout.out.utf8_lossy()}```")
 }
 
 // A phone's screen and its tiles, both at a 64th of their size, so that it wants about as many.
