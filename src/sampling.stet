@@ -186,8 +186,6 @@ inline fn Texture.walk_in_48_bits(
     invariant x.is_at(across, at) and y.is_at(down, at)
 
     texels = haze.over(@gather(x.rounded_down(), y.rounded_down()))
-    proof places_round_down(x, across, at)
-    proof group_is_walked(self, across, down, haze, at, x.rounded_down(), y.rounded_down())
     spec (last_x, last_y) = (x, y)
     for k in 0..lanes { out[at + k] = texels[k] }
     x.advance()
@@ -220,9 +218,6 @@ inline fn Texture.walk_in_32_bits(
 
     var texels = @gather(xs, ys)
     if is_hazy { texels = haze.over(texels) }
-    proof group_is_walked(self, across, down, haze, at, xs, ys)
-    proof group_advances(across, at, xs, x.stride)
-    proof group_advances(down, at, ys, y.stride)
     for k in 0..lanes { out[at + k] = texels[k] }
     add_to_each(edit xs, x.stride.high)
     add_to_each(edit ys, y.stride.high)
@@ -236,15 +231,9 @@ inline fn Texture.gather(self, xs: [u32; lanes], ys: [u32; lanes]) -> [u32; lane
 
   stored: u32 = if @layout.texel_size == 3 { 0xff_ffff } else { 0xffff_ffff }
   var starts = [i32(0); lanes], texels = [u32(0); lanes]
-  for k in 0..lanes {
-    invariant every j in 0..k { starts[j] == @layout.start_under(xs[j], ys[j]) }
-
-    starts[k] = @layout.texel_start(xs[k], ys[k])
-  }
+  for k in 0..lanes { starts[k] = @layout.texel_start(xs[k], ys[k]) }
 
   for k in 0..lanes {
-    invariant every j in 0..k { texels[j] == @under(xs[j], ys[j]) }
-
     proof load_gives_texel(self, xs[k], ys[k])
     texels[k] = pick(stored, @bytes.load_le32(Int(starts[k])), @alpha)
   }

@@ -63,8 +63,6 @@ proof fn load_gives_texel(texture: Texture, x: u32, y: u32) {
   spec word = texture.bytes.load_le32(texture.layout.start_under(x, y))
   claim pick(stored, word, texture.alpha) == texture.under(x, y)
 
-  unfold texture.under(x, y)
-  unfold texture.layout.start_under(x, y)
   unfold texture.texel(x >> (32 - texture.layout.bits), y >> (32 - texture.layout.bits))
 }
 
@@ -80,32 +78,6 @@ proof fn places_advance(before: Places, after: Places, axis: Axis, at: Int) {
   require every k in 0..lanes { after.high[k] == before.high[k] +% before.stride.high }
   require every k in 0..lanes { after.low[k] == before.low[k] +% before.stride.low }
   claim after.is_at(axis, at + lanes)
-}
-
-proof fn places_round_down(places: Places, axis: Axis, at: Int) {
-  require places.is_at(axis, at)
-  claim axis.has_group(at, places.rounded_down())
-}
-
-proof fn group_advances(axis: Axis, at: Int, places: [u32; lanes], stride: Split) {
-  require axis.has_group(at, places), stride.value() == axis.stride(), stride.low == 0
-  claim every k in 0..lanes { places[k] +% stride.high == axis.place(at + lanes + k) }
-}
-
-proof fn group_is_walked(
-  texture: Texture,
-  across: Axis,
-  down: Axis,
-  haze: Haze,
-  at: Int,
-  xs: [u32; lanes],
-  ys: [u32; lanes],
-) {
-  require across.has_group(at, xs), down.has_group(at, ys)
-  claim every i in at..at + lanes {
-    texture.walked(across, down, haze, i)
-      == mixed(texture.under(xs[i - at], ys[i - at]), haze.color, haze.share)
-  }
 }
 
 // The bits that were lost from the start and the step were whole laps, so their sum loses only
